@@ -1,0 +1,20 @@
+# Notes
+
+## Open questions
+The spec is a short brief. These are the decisions that its owner is most likely to want changed.
+
+- **What does the log look like?** It's taken to be a text file with a time, a signal and on or off on each line. README.md has the format.
+- **Where does a cycle begin?** The user names one change, such as `cycle on`. A cycle runs from that change to the next one like it, and only then is it finished.
+- **May a person approve a faulty cycle?** "Never by themselves" is read as yes, after being shown the faults and confirming. Otherwise a second, harmless order could never be taught. An unfinished cycle can't be approved at all.
+- **What about a change that only some approved cycles have,** such as a reject gate's? No ordering with it held in every cycle, so it's allowed, but never awaited or blamed. A machine with several recipes needs a reference for each.
+- **Does a change precede another that has the same time?** No, whichever line is first. If both are missing, both are named.
+
+## Rules that must always hold
+1. An ordering is learned only if it held in every approved cycle, and every such ordering is learned.
+2. A signal is blamed only when all its learned predecessors have happened, and it hasn't.
+3. When the machine stops in the middle of a learned cycle, a signal is named.
+4. A cycle that I approved never raises an alarm.
+5. Faulty or unfinished cycles never change the reference by themselves. Only my keys change it.
+6. An approval that the screen shows has been saved, and a reference that can't be read is never overwritten.
+
+## Other rules
