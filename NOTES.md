@@ -18,3 +18,5 @@ The spec is a short brief. These are the decisions that its owner is most likely
 6. An approval that the screen shows has been saved, and a reference that can't be read is never overwritten.
 
 ## Other rules
+- The first line about a signal counts as a change. Changes before the first start belong to no cycle.
+- Changes with the same time as a start belong to the cycle on their side of its line.

@@ -13,9 +13,9 @@ fn shows(app: HostProcess, text: Str) -> Bool { becomes_true(1s, () => screen(ap
 test "q quits, and Ctrl-C isn't a success" with scenarios {
   (key, exit_code) = each(("q", 0), ("\x03", 130))
   scenarios.run(main, autostart: false, () => {
-    write_file("m.log", "1 cycle on\n")
-    app = start_command("m.log", has_terminal: true)
-    expect shows(app, "cycle on")
+    write_file("m.log", "1 go on\n")
+    app = start_command("m.log --start 'go on'", has_terminal: true)
+    expect shows(app, "running")
     app.type_text(key)
     expect app.wait_for_exit(1s) == exit_code
   })
@@ -23,11 +23,11 @@ test "q quits, and Ctrl-C isn't a success" with scenarios {
 
 test "it says so if there's no log, or no terminal" with scenarios {
   scenarios.run(main, autostart: false, () => {
-    without_log = run_command("m.log")
+    without_log = run_command("m.log --start 'go on'")
     expect without_log.exit_code == 1 and without_log.stderr.contains("can't read the log")
 
     write_file("m.log", "")
-    without_terminal = run_command("m.log")
+    without_terminal = run_command("m.log --start 'go on'")
     expect without_terminal.exit_code == 1
     expect without_terminal.stderr.contains("can't use the terminal")
   })

@@ -1,0 +1,28 @@
+// One cycle of the machine: which changes it had, and when.
+import ./log { Change, Millis }
+
+// A signal may switch several times in a cycle, so a step is the first, second or later time that
+// the cycle has a change.
+pub data Step { change: Change, nth: Size = 1 }
+
+pub Step is Shown {
+  fn text(self) -> Text {
+    if @nth == 1 { "{@change}" } else { "{@change} #{@nth}" }
+  }
+}
+
+// A cycle is finished when the next one starts, and is cut off if the log's clock goes back first.
+pub type Progress = running | finished | cut_off
+
+pub data Cycle {
+  began: Text,  // as the log wrote it
+  // Counted from the start. A finished cycle's last step is the next cycle's start, so that this
+  // can be awaited like any other signal.
+  times: Map<Step, Millis>,
+  on_at_start: List<Text> = [],
+  progress: Progress,
+  unreadable_line: Int? = none,  // the first in this cycle
+}
+
+// The time of its last change.
+pub fn Cycle.length(self) -> Millis { @times.values().max() else 0 }

@@ -1,0 +1,116 @@
+// Cuts the log into cycles, and remembers all of them.
+import ./cycle { Cycle, Progress, Step }
+import ./log { Change, Entry, Level, Millis }
+
+// A log may have millions of changes, so each holds its signal's position in `levels`, and not its
+// name.
+type PackedChange { signal: u32, level: Level, at: Millis }
+
+type PackedCycle {
+  stamp: Text,
+  began: Millis,
+  changes: List<PackedChange> = [],
+  on_at_start: List<u32>,
+  progress: Progress = :running,
+  unreadable_line: Int? = none,
+}
+
+pub type History {
+  pub readonly start: Change,
+  // The time on the last line that was read.
+  pub readonly clock: Millis = 0,
+  pub readonly unreadable_count: Size = 0,
+  pub readonly last_unreadable_line: Int? = none,
+  levels: Map<Text, Level> = Map(),
+  cycles: List<PackedCycle> = [],
+}
+
+pub fn History.new(start: Change) -> History { History { start } }
+
+pub fn History.cycle_count(self) -> Size { @cycles.size }
+
+// Returns none for a signal that the log hasn't mentioned.
+pub fn History.level(self, signal: Str) -> Level? { @levels.get(signal) }
+
+// How long the last cycle has run by the log's clock, unless it has ended.
+pub fn History.running_time(self) -> Millis? {
+  last = try @cycles.last()
+  if last.progress is :running { Millis(@clock - last.began) } else { none }
+}
+
+pub fn History.add_line(edit self, line: [u8], number: Int) {
+  match log.parse_line(line) {
+    :entry(entry) => @add(entry)
+    :blank => {}
+    :unreadable => {
+      @unreadable_count += 1
+      @last_unreadable_line = number
+      if edit @running_cycle() is some(running) and running.unreadable_line is none {
+        running.unreadable_line = number
+      }
+    }
+  }
+}
+
+// An entry that repeats a signal's level only moves the clock, so adding one twice does no harm.
+pub fn History.add(edit self, entry: Entry) {
+  if entry.at < @clock and edit @running_cycle() is some(running) { running.progress = :cut_off }
+  @clock = entry.at
+
+  change = entry.change
+  if @levels.get(change.signal) == change.level { return }
+  if change == @start { return @begin_cycle(entry) }
+  @record(change)
+}
+
+// Ends the running cycle, if there is one. The start belongs to both cycles.
+fn History.begin_cycle(edit self, entry: Entry) {
+  var on_at_start = List<u32>()
+  for signal in 0..@levels.size {
+    if @levels.value_at(signal) is :on { on_at_start.push(u32(signal)) }
+  }
+
+  @record(entry.change)
+  if edit @running_cycle() is some(running) {
+    running.progress = :finished
+    running.changes.shrink_to_fit()
+  }
+
+  @cycles.push(PackedCycle { stamp: entry.stamp, began: entry.at, on_at_start })
+  @record(entry.change)
+}
+
+fn History.record(edit self, change: Change) {
+  position = @levels.position_or_insert(change.signal, change.level)
+  @levels.value_at(position) = change.level
+
+  at = @running_time() else return
+  edit running = @running_cycle() else return
+  running.changes.push(PackedChange { signal: u32(position), level: change.level, at })
+}
+
+fn History.running_cycle(self) -> edit PackedCycle? {
+  edit last = try @cycles.last()
+  if last.progress is :running { last } else { none }
+}
+
+// The oldest cycle is at 0.
+pub fn History.cycle(self, index: Size) -> Cycle {
+  require index < @cycle_count()
+
+  packed = @cycles[index]
+  var times = Map<Step, Millis>(), counts = Map<(u32, Level), Int>()
+  for PackedChange { signal, level, at } in packed.changes {
+    counts.increment((signal, level))
+    change = Change { signal: @levels.key_at(signal), level }
+    times[Step { change, nth: counts[(signal, level)] }] = at
+  }
+
+  Cycle {
+    began: packed.stamp,
+    times,
+    on_at_start: packed.on_at_start.map(signal => copy @levels.key_at(signal)),
+    progress: packed.progress,
+    unreadable_line: packed.unreadable_line,
+  }
+}

@@ -1,0 +1,59 @@
+import ./samples { cycle_of, go, history_of, step }
+
+fn steps(of: Cycle) -> Text {
+  of.times.map((each_step, at) => "{each_step} {at}").join(", ")
+}
+
+test "a cycle runs from one start to the next, and what comes before the first is left out" {
+  read = history_of("9 a on; 10 go on; 10.1 go off; 10.5 a off; 12 go on; 12.2 a on")
+  expect read.cycle_count() == 2 and read.running_time() == 200
+
+  (first, second) = (read.cycle(0), read.cycle(1))
+  expect steps(first) == "go on 0, go off 100, a off 500, go on #2 2000"
+  expect first.began == "10" and first.progress is :finished and first.on_at_start == ["a"]
+  expect steps(second) == "go on 0, a on 200"
+  expect second.progress is :running and second.on_at_start.is_empty()
+}
+
+test "a change that comes again is another step" {
+  expect steps(cycle_of("0 go on; 1 a on; 2 a off; 3 a on"))
+    == "go on 0, a on 1000, a off 2000, a on #2 3000"
+}
+
+test "a line that repeats a level only moves the clock" {
+  read = history_of("0 go on; 1 a on; 2 a on; 3 go on")
+  expect steps(read.cycle(0)) == "go on 0, a on 1000" and read.running_time() == 3000
+}
+
+test "when the clock goes back, the cycle is cut off, and the next start begins a new one" {
+  before = "50 go on; 51 go off; 1 a on"
+  expect history_of(before).running_time() is none
+
+  read = history_of("{before}; 2 go on; 3 a off")
+  expect read.cycle(0).progress is :cut_off and steps(read.cycle(0)) == "go on 0, go off 1000"
+  expect steps(read.cycle(1)) == "go on 0, a off 1000"
+}
+
+test "an unreadable line is counted, and marks its cycle" {
+  read = history_of("?; 0 go on; ?; ?; 1 go off; 2 go on")
+  expect read.unreadable_count == 3 and read.last_unreadable_line == 4
+  expect read.cycle(0).unreadable_line == 3 and read.cycle(1).unreadable_line is none
+}
+
+type Switch = go | a
+
+test "in any log, times never fall within a cycle, and only the last can be running" (
+  lines: List<(u8, Switch, Level)>,
+) {
+  var read = History.new(go)
+  for (at, switch, level) in lines {
+    read.add(Entry { stamp: "", at, change: Change { signal: switch.name, level } })
+  }
+
+  for index in 0..read.cycle_count() {
+    found = read.cycle(index)
+    expect found.times.get(step("go on")) == 0 and found.times.values().is_sorted()
+    expect found.times.has(step("go on", 2)) == (found.progress is :finished)
+    expect found.progress is not :running or index == read.cycle_count() - 1
+  }
+}
