@@ -1,7 +1,7 @@
 // Ways for tests to write logs and cycles. Every cycle here starts with `go on`.
 import ./cycle { Cycle, Step }
 import ./history { History }
-import ./log { Change }
+import ./log { Change, Millis }
 
 pub const go = Change { signal: "go", level: :on }
 
@@ -17,3 +17,33 @@ pub fn history_of(lines: Str) -> History {
 }
 
 pub fn cycle_of(lines: Str) -> Cycle { history_of(lines).cycle(0) }
+
+// A press clamps a part while it feeds a strip, and punches once both are done. The times are in
+// milliseconds, and a step whose time is none doesn't happen.
+pub fn press_cycle(clamped: Millis? = 400, fed: Millis? = 500, punched: Millis? = 1000) -> Cycle {
+  var times = Map<Step, Millis>.of_pairs([(step("go on"), 0), (step("go off"), 100)])
+  if clamped is some(at) { times[step("clamped on")] = at }
+  if fed is some(at) { times[step("fed on")] = at }
+  if punched is some(at) { times[step("punched on")] = at }
+  times[step("go on", 2)] = (times.values().max() else 0) + 1000
+  Cycle { began: "0", times, progress: :finished }
+}
+
+// A cycle as it was when it had run for this long.
+pub fn so_far(whole: Cycle, now: Int) -> Cycle {
+  Cycle { ..whole, times: whole.times.filter((_, at) => at <= now), progress: :running }
+}
+
+// A finished cycle for generated tests. It has few signals, so that cycles have steps in common.
+pub data Sketch { a: u8, b: u8, c: u8, d: u8?, pause: u8 }
+
+pub fn Sketch.cycle(self) -> Cycle {
+  var times = Map<Step, Millis>.of_pairs([(step("go on"), 0)])
+  for (name, tenths) in [("a", @a), ("b", @b), ("c", @c)] {
+    times[step("{name} on")] = Int(tenths) * 100
+  }
+
+  if @d is some(tenths) { times[step("d on")] = Int(tenths) * 100 }
+  times[step("go on", 2)] = (times.values().max() else 0) + Int(@pause) * 100
+  Cycle { began: "0", times, progress: :finished }
+}
