@@ -26,3 +26,8 @@ pub data Cycle {
 
 // The time of its last change.
 pub fn Cycle.length(self) -> Millis { @times.values().max() else 0 }
+
+// The time of the last of these steps to have happened, or else the cycle's start.
+pub fn Cycle.last_time_of(self, steps: [Step]) -> Millis {
+  steps.filter_map(step => @times.get(step)).max() else 0
+}

@@ -1,0 +1,106 @@
+// Learns how long each step follows its predecessors by.
+import ./cycle { Cycle, Step }
+import ./log { Millis }
+import ./order { Order, is_always_earlier }
+
+// A step may take a quarter longer than it ever has, and this many milliseconds more.
+const margin = 250
+
+// How long a step came after the last of some others, in the approved cycles. If `after` is empty,
+// it's counted from the cycle's start.
+pub data Lag { after: List<Step>, shortest: Int, usual: Int, longest: Int }
+
+// `gate` is counted from the step's direct predecessors, which have no step between them and it.
+// But one of those may belong to another part of the machine, and only happen to come first. So
+// `cue` is counted from what the step follows most steadily, which is the likely cause: for a
+// cylinder's end switch, its valve.
+pub data Timing { gate: Lag, cue: Lag }
+
+pub fn Timing.learn(known: Order, step: Step) -> Timing {
+  require known.times.has(step)
+  claim every one in known.approved { result.allows(one, step) }
+
+  row = known.times[step]
+  earlier = predecessors(known, row)
+  gate = Lag.measure(known.approved, step, direct_predecessors(known, earlier))
+  steadiest = steadiest_predecessor(known, step, earlier) else return Timing { gate, cue: gate }
+
+  single = Lag.measure(known.approved, step, [known.times.key_at(steadiest)])
+  count = known.approved.size
+  is_steadier =
+    doubt(single.shortest, single.longest, count) <= doubt(gate.shortest, gate.longest, count)
+  Timing { gate, cue: if is_steadier { single } else { gate } }
+}
+
+// The step is late after this time in the cycle. It has to be late by both measures, so that it
+// isn't blamed when one predecessor was slow, or another was quick.
+pub fn Timing.deadline(self, current: Cycle) -> Int {
+  max(@gate.deadline(current), @cue.deadline(current))
+}
+
+pub spec fn Timing.allows(self, one: Cycle, step: Step) -> Bool { @gate.covers(one, step) }
+
+spec fn Lag.covers(self, one: Cycle, step: Step) -> Bool {
+  one.times.has(step) and one.times[step] - one.last_time_of(@after) <= @longest
+}
+
+fn Lag.deadline(self, current: Cycle) -> Int {
+  current.last_time_of(@after) + @longest + max(@longest, 0) / 4 + margin
+}
+
+fn Lag.measure(approved: [Cycle], step: Step, take after: List<Step>) -> Lag {
+  require approved.size > 0, approved.all(one => one.times.has(step))
+  claim every one in approved { result.covers(one, step) }
+
+  lags = approved.map(one => one.times[step] - one.last_time_of(after)).sorted()
+  Lag { after, shortest: lags[0], usual: lags[lags.size / 2], longest: lags[lags.size - 1] }
+}
+
+// Returns positions in `known.times`, the latest first.
+fn predecessors(known: Order, row: [Millis]) -> List<Int> {
+  var positions = List<Int>()
+  for position in reverse 0..known.times.size {
+    if is_always_earlier(known.times.value_at(position), row) { positions.push(position) }
+  }
+
+  positions
+}
+
+fn direct_predecessors(known: Order, earlier: [Int]) -> List<Step> {
+  var direct = List<Int>()
+  for position in earlier {
+    row = known.times.value_at(position)
+    if direct.any(other => is_always_earlier(row, known.times.value_at(other))) { continue }
+    direct.retain(other => not is_always_earlier(known.times.value_at(other), row))
+    direct.push(position)
+  }
+
+  direct.reversed().map(position => copy known.times.key_at(position))
+}
+
+// Outputs that switch together can't be told apart by their times, so the names decide a tie.
+fn steadiest_predecessor(known: Order, step: Step, earlier: [Int]) -> Int? {
+  row = known.times[step]
+  earlier.min_by(position => {
+    var shortest = Int.max_value(), longest = 0
+    for at, time in known.times.value_at(position) {
+      shortest = min(shortest, row[at] - time)
+      longest = max(longest, row[at] - time)
+    }
+
+    likeness = shared_prefix_size(known.times.key_at(position).change.signal, step.change.signal)
+    (doubt(shortest, longest, row.size), shortest, -likeness)
+  })
+}
+
+// How poor a cue is, which is mostly how much its lag varies. Over a few cycles, a distant step may
+// be steady by chance, so distance counts too, but less with each cycle.
+fn doubt(shortest: Int, longest: Int, cycle_count: Size) -> Int {
+  longest - shortest + shortest / (cycle_count * cycle_count)
+}
+
+fn shared_prefix_size(a: Str, b: Str) -> Size {
+  var size = 0
+  while size < a.size and size < b.size and a[size] == b[size] { size += 1 }
+  size
+}
