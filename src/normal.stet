@@ -31,6 +31,7 @@ pub fn Normal.overdue(self, current: Cycle, now: Int) -> List<Step> {
 
 pub proof fn approved_cycles_are_on_time(usual: Normal, index: Size, step: Step) {
   require index < usual.order.approved.size, usual.timings.has(step)
+
   spec one = usual.order.approved[index]
   claim one.times[step] <= usual.timings[step].deadline(one)
 }

@@ -1,0 +1,72 @@
+// The ways in which a cycle can differ from the normal one.
+import ./cycle { Cycle, Step }
+import ./log { Millis }
+import ./normal { Normal }
+import ./words
+
+pub type Fault =
+  | unreadable(line: Int)
+  | cut_off
+  | missing(Step)
+  | early(step: Step, predecessor: Step)
+  | late(step: Step, excess: Int)
+  | unexpected(Step)
+
+pub Fault is Shown {
+  fn text(self) -> Text {
+    match self {
+      :unreadable(line) => "line {line} of the log is unreadable"
+      :cut_off => "the log's clock went back"
+      :missing(step) => "{step} never came"
+      :early(step, predecessor) => "{step} came before {predecessor}"
+      :late(step, excess) => "{step} came {words.duration(excess)} late"
+      :unexpected(step) => "{step} is in no approved cycle"
+    }
+  }
+}
+
+// Faults of the log come first, then missing steps, and then the rest in the order they happened.
+// Of several missing steps, only those that should have come next are named.
+pub fn faults_of(judged: Cycle, usual: Normal) -> List<Fault> {
+  var faults = List<Fault>()
+  if judged.unreadable_line is some(line) { faults.push(:unreadable(line)) }
+  match judged.progress {
+    :running => {}
+    :cut_off => faults.push(:cut_off)
+    :finished => for step in usual.order.awaited(judged) { faults.push(:missing(step)) }
+  }
+
+  for step, at in judged.times {
+    if step_fault(judged, usual, step, at) is some(fault) { faults.push(fault) }
+  }
+
+  faults
+}
+
+// What's wrong with a step that happened at this time, if anything.
+pub fn step_fault(judged: Cycle, usual: Normal, step: Step, at: Millis) -> Fault? {
+  approved = usual.order.approved
+  learned = usual.timings.get(step) else {
+    is_new = approved.size > 0 and not approved.any(one => one.times.has(step))
+    return if is_new { :unexpected(step) } else { none }
+  }
+
+  // Any broken ordering breaks a direct one too. A tie is too close to call a fault.
+  for predecessor in learned.gate.after {
+    is_overtaken = match judged.times.get(predecessor) {
+      some(time) => time > at
+      none => judged.progress is not :finished  // If it's finished, the step is listed as missing.
+    }
+
+    if is_overtaken { return :early(step, predecessor) }
+  }
+
+  if at <= learned.deadline(judged) or not was_ready(judged, usual, step, at) { return none }
+  :late(step, at - judged.last_time_of(learned.cue.after) - learned.cue.usual)
+}
+
+fn was_ready(judged: Cycle, usual: Normal, step: Step, at: Millis) -> Bool {
+  usual.timings.all((other, _) => {
+    (judged.times.get(other) is some(time) and time <= at) or not usual.order.precedes(other, step)
+  })
+}
