@@ -1,9 +1,12 @@
 // One cycle of the machine: which changes it had, and when.
+import json { Json }
 import ./log { Change, Millis }
 
 // A signal may switch several times in a cycle, so a step is the first, second or later time that
 // the cycle has a change.
 pub data Step { change: Change, nth: Size = 1 }
+
+pub Step is Json
 
 pub Step is Shown {
   fn text(self) -> Text {
@@ -30,4 +33,9 @@ pub fn Cycle.length(self) -> Millis { @times.values().max() else 0 }
 // The time of the last of these steps to have happened, or else the cycle's start.
 pub fn Cycle.last_time_of(self, steps: [Step]) -> Millis {
   steps.filter_map(step => @times.get(step)).max() else 0
+}
+
+// Two logs may count from the same zero, so the time that a cycle began isn't enough to know it by.
+pub fn Cycle.is_same_as(self, other: Cycle) -> Bool {
+  @began == other.began and @times == other.times
 }

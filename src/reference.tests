@@ -1,0 +1,61 @@
+import system { FakeDisk }
+import tasks
+import ./log { Millis }
+import ./samples { cycle_of, go, press_cycle, so_far }
+
+with Fs, Disk, FileInfo, FileControl = FakeDisk.new()
+
+fn approve(one: Cycle) -> Reference { save_decision("normal.json", go, :approve(one)) }
+
+fn saved_cycles() -> List<Cycle> {
+  if load("normal.json", none) is some(found) { found.cycles } else { [] }
+}
+
+test "approvals are saved once each, and can be withdrawn" {
+  expect load("normal.json", go) is none
+  (first, second) = (press_cycle(), press_cycle(fed: 300))
+  for one in [first, second, first] { _ = approve(one) }
+  expect saved_cycles() == [first, second]
+
+  expect save_decision("normal.json", go, :withdraw(first)).cycles == [second]
+  expect saved_cycles() == [second]
+}
+
+test "an unfinished cycle can't be approved" {
+  unfinished = each(so_far(press_cycle(), 500), cycle_of("5 go on; 1 go off"))
+  expect approve(unfinished) fails Refusal.unfinished
+  expect not io.exists("normal.json")
+}
+
+test "a file that isn't a reference, or has an unfinished cycle, is refused and left alone" {
+  _ = approve(press_cycle())
+  good = io.read_text("normal.json")
+  bad = each("", "0 go on\n", good.first_bytes(40), good.replace("finished", "running"))
+  io.save("normal.json", bad)
+
+  expect load("normal.json", go) fails json.Error { .. }
+  expect approve(press_cycle(fed: 300)) fails json.Error { .. }
+  expect io.read_text("normal.json") == bad
+}
+
+test "cycles with different starts aren't mixed" {
+  _ = approve(press_cycle())
+  other = Change { signal: "go", level: :off }
+  expect load("normal.json", other) fails Refusal.other_start(go)
+  expect save_decision("normal.json", other, :approve(press_cycle())) fails Refusal.other_start(go)
+}
+
+test "whatever the log calls a signal, its cycle reads back" (name: Text) {
+  signal = each(name, " {name}\u{b}", "\u{c}{name} on")
+  line = each("1,{signal},on", "1 {signal} on")
+  var seen = samples.history_of("0 go on; 1 go off")
+  seen.add_line(line, 3)
+  seen.add_line("2 go on", 4)
+  _ = approve(seen.cycle(0))
+  expect saved_cycles() == [seen.cycle(0)]
+}
+
+test "monitors that approve at the same time keep each other's cycles" {
+  _ = tasks.map([300, 310, 320], at => approve(press_cycle(fed: Millis(at))))
+  expect saved_cycles().size == 3
+}
