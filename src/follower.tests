@@ -1,0 +1,78 @@
+import sim
+import system { FakeDisk }
+import tasks
+import ./samples { go, history_of }
+
+with Fs, Disk, FileInfo, FileControl = FakeDisk.new()
+
+const two_lines = "0 go on\n1 a on\n"
+
+fn append(path: Path, bytes: [u8]) { io.open_to_write(path).add(bytes) }
+
+fn follow(text: Str) -> (Follower, History) {
+  io.save("m.log", text)
+  var seen = History.new(go)
+  follower = Follower.open("m.log", edit seen)
+  (follower, seen)
+}
+
+test "it doesn't matter how the log's bytes are split between polls" (sizes: List<u8>) {
+  text = "0 go on\r\n# é\n1 go off\nbad\n1.5 é 1\n1.75 é off\n2 go on\n3 a on\n"
+  var (follower, seen) = follow("")
+  var rest = text.bytes
+  for size in sizes + [255] {
+    piece = rest.first_items(Int(size))
+    append("m.log", piece)
+    follower.poll(edit seen)
+    rest = rest[piece.size..]
+  }
+
+  expect seen == history_of(text)
+}
+
+test "a last line needs no line break, but half a line is left to wait" {
+  expect follow("0 go on\n1 a on").1 == history_of(two_lines)
+  expect follow("{two_lines}2 a of").1 == history_of(two_lines)
+}
+
+test "nothing is lost in a rotation" {
+  var (follower, seen) = follow(two_lines)
+  io.rename("m.log", "old.log")
+  append("old.log", "2 b on\n")
+  expect follower.poll(edit seen) fails io.Error { reason: :missing, .. }
+
+  io.save("m.log", "")
+  follower.poll(edit seen)
+  append("old.log", "3 c on\n")
+  append("m.log", "4 d on\n")
+  follower.poll(edit seen)
+  expect seen == history_of("{two_lines}2 b on; 3 c on; 4 d on")
+}
+
+test "a log that's emptied is read from its top, however far it has grown again" {
+  var (follower, seen) = follow(two_lines)
+  more = each("", "2 b on\n", "2 b on\n3 c on\n4 d on\n")
+  io.open_to_write("m.log").resize(0)
+  append("m.log", more)
+  follower.poll(edit seen)
+  expect seen == history_of("{two_lines}{more}")
+}
+
+test "a longer copy in the log's place isn't read twice" {
+  var (follower, seen) = follow(two_lines)
+  io.save("m.log", "{two_lines}2 b on\n")
+  follower.poll(edit seen)
+  expect seen == history_of("{two_lines}2 b on")
+}
+
+test "silence counts from the last line that moved the log's clock" {
+  run_as_written()
+  sim.set_max_delay(0ms)
+  var (follower, seen) = follow(two_lines)
+  append("m.log", "2 a on\n")
+  follower.poll(edit seen)
+  _ = tasks.sleep(5s)
+  append("m.log", "# a comment\n")
+  follower.poll(edit seen)
+  expect follower.silence() == 5s
+}
