@@ -21,6 +21,8 @@ pub type History {
   pub readonly clock: Millis = 0,
   pub readonly unreadable_count: Size = 0,
   pub readonly last_unreadable_line: Int? = none,
+  // Goes up whenever a cycle changes.
+  pub readonly revision: Size = 0,
   levels: Map<Text, Level> = Map(),
   cycles: List<PackedCycle> = [],
 }
@@ -43,6 +45,7 @@ pub fn History.add_line(edit self, line: [u8], number: Int) {
     :entry(entry) => @add(entry)
     :blank => {}
     :unreadable => {
+      @revision += 1
       @unreadable_count += 1
       @last_unreadable_line = number
       if edit @running_cycle() is some(running) and running.unreadable_line is none {
@@ -54,7 +57,11 @@ pub fn History.add_line(edit self, line: [u8], number: Int) {
 
 // An entry that repeats a signal's level only moves the clock, so adding one twice does no harm.
 pub fn History.add(edit self, entry: Entry) {
-  if entry.at < @clock and edit @running_cycle() is some(running) { running.progress = :cut_off }
+  if entry.at < @clock and edit @running_cycle() is some(running) {
+    running.progress = :cut_off
+    @revision += 1
+  }
+
   @clock = entry.at
 
   change = entry.change
@@ -81,6 +88,7 @@ fn History.begin_cycle(edit self, entry: Entry) {
 }
 
 fn History.record(edit self, change: Change) {
+  @revision += 1
   position = @levels.position_or_insert(change.signal, change.level)
   @levels.value_at(position) = change.level
 

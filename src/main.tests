@@ -1,6 +1,11 @@
 // These tests run the real main on a simulated machine, where waiting takes no time.
+import json
 import extra/tui
-import server/scenarios { HostProcess, becomes_true, run_command, start_command, write_file }
+import server/scenarios {
+  HostProcess, becomes_true, consistently, remove_file, run_command, start_command, wait,
+  write_file,
+}
+import ./samples { history_of, press_log }
 
 fn screen(app: HostProcess) -> Text {
   var pane = tui.Pane.new(80, 24, 0)
@@ -10,25 +15,77 @@ fn screen(app: HostProcess) -> Text {
 
 fn shows(app: HostProcess, text: Str) -> Bool { becomes_true(1s, () => screen(app).contains(text)) }
 
+// Writes a reference that has one cycle of the press.
+fn write_reference() {
+  approved = json.encode(history_of("{press_log(0)}2 go on").cycle(0).times)
+  write_file(
+    "normal.json",
+    `{"start":"go on","cycles":[{"began":"0.000","progress":"finished","times":` + approved + "}]}",
+  )
+}
+
 test "q quits, and Ctrl-C isn't a success" with scenarios {
   (key, exit_code) = each(("q", 0), ("\x03", 130))
   scenarios.run(main, autostart: false, () => {
-    write_file("m.log", "1 go on\n")
-    app = start_command("m.log --start 'go on'", has_terminal: true)
-    expect shows(app, "running")
+    write_file("m.log", "")
+    app = start_command("m.log normal.json --start 'go on'", has_terminal: true)
+    expect shows(app, "Awaiting go on")
     app.type_text(key)
     expect app.wait_for_exit(1s) == exit_code
   })
 }
 
-test "it says so if there's no log, or no terminal" with scenarios {
+test "a stall is named when the log falls silent, and is over when the signal comes"
+    with scenarios {
   scenarios.run(main, autostart: false, () => {
-    without_log = run_command("m.log --start 'go on'")
-    expect without_log.exit_code == 1 and without_log.stderr.contains("can't read the log")
+    write_reference()
+    write_file("m.log", "10 go on\n")
+    app = start_command("m.log normal.json", has_terminal: true)
+    expect shows(app, "Running cycle 1")
+    expect shows(app, "go off usually comes 100 ms after go on")
 
-    write_file("m.log", "")
-    without_terminal = run_command("m.log --start 'go on'")
-    expect without_terminal.exit_code == 1
-    expect without_terminal.stderr.contains("can't use the terminal")
+    write_file("m.log", "10 go on\n12 go off\n")
+    expect shows(app, "Awaiting clamped on")
+
+    remove_file("m.log")
+    expect shows(app, "Can't read the log")
+    expect consistently(2s, () => not screen(app).contains("STALLED"))
+  })
+}
+
+test "a machine that stopped before the monitor started is stalled at once" with scenarios {
+  scenarios.run(main, autostart: false, () => {
+    write_reference()
+    write_file("m.log", "10 go on\n")
+    wait(10m)
+    expect shows(start_command("m.log normal.json", has_terminal: true), "It has been 10 min")
+  })
+}
+
+test "--log-delay gives the logger time" with scenarios {
+  scenarios.run(main, autostart: false, () => {
+    write_reference()
+    write_file("m.log", "10 go on\n")
+    app = start_command("m.log normal.json --log-delay 3s", has_terminal: true)
+    expect consistently(3s, () => not screen(app).contains("STALLED"))
+    expect shows(app, "STALLED")
+  })
+}
+
+fn refusal(arguments: Str) -> Text {
+  outcome = run_command(arguments)
+  expect outcome.exit_code == 1
+  outcome.stderr
+}
+
+test "it says why it can't start" with scenarios {
+  scenarios.run(main, autostart: false, () => {
+    expect refusal("m.log normal.json").contains("--start")
+    write_reference()
+    expect refusal("m.log normal.json").contains("can't read the log")
+    write_file("m.log", "0 go on\n")
+    expect refusal("m.log normal.json").contains("can't use the terminal")
+    expect refusal("m.log normal.json --start 'go off'").contains("go on")
+    expect refusal("normal.json m.log --start 'go on'").contains("can't use the reference")
   })
 }

@@ -47,3 +47,24 @@ pub fn Sketch.cycle(self) -> Cycle {
   times[step("go on", 2)] = (times.values().max() else 0) + Int(@pause) * 100
   Cycle { began: "0", times, progress: :finished }
 }
+
+// The log of a press's cycle that begins at this second. It's as in `press_cycle`, but it also
+// switches everything off, and the next one is due 2 s after it.
+pub fn press_log(second: Int, clamped: Int = 400) -> Text {
+  changes = [
+    (0, "go on"),
+    (100, "go off"),
+    (clamped, "clamped on"),
+    (500, "fed on"),
+    (1000, "punched on"),
+    (1500, "clamped off"),
+    (1500, "fed off"),
+    (1500, "punched off"),
+  ]
+
+  lines = changes
+    .sorted_by(((at, _)) => at)
+    .map(((at, change)) => { "{second + at / 1000}.{(at % 1000).zero_pad(3)} {change}\n" })
+
+  lines.join("")
+}

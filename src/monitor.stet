@@ -1,0 +1,68 @@
+// All that's known about the machine: what its log says, and what's normal for it.
+import ./cycle { Cycle, Step }
+import ./follower { Follower }
+import ./history { History }
+import ./normal { Normal }
+import ./order { comes_next }
+
+pub type Monitor {
+  pub readonly seen: History,
+  pub readonly usual: Normal,
+  // The last cycle of `seen`, which is too slow to unpack for each frame if a long stop has filled
+  // it with a blinking lamp.
+  pub readonly latest: Cycle? = none,
+  // How long that cycle has run, unless it has ended.
+  pub readonly now: Int? = none,
+  pub readonly log_problem: Text? = none,
+}
+
+pub type Status =
+  | log_lost(problem: Text)
+  | between_cycles
+  | nothing_approved
+  | running(awaited: List<Step>)
+  | stalled(overdue: List<Step>)
+
+pub fn Monitor.new(take seen: History, take approved: List<Cycle>) -> Monitor {
+  var created = Monitor { seen, usual: Normal.learn(approved) }
+  created.refresh()
+  created.set_silence(0s)
+  created
+}
+
+// Reads the log's new lines. The logger may hold a line back for as long as `log_delay`.
+pub fn Monitor.follow(edit self, edit source: Follower, log_delay: Duration) {
+  claim identical(@usual, old @usual)
+  claim never uses files except [files.read]
+
+  before = @seen.revision
+  @log_problem = none
+  source.poll(edit @seen) catch e { @log_problem = "{e}" }
+  if @seen.revision != before { @refresh() }
+  @set_silence(max(source.silence() - log_delay, 0s))
+}
+
+pub fn Monitor.set_silence(edit self, silence: Duration) {
+  @now = @seen.running_time().map(logged => logged + silence.ms())
+}
+
+fn Monitor.refresh(edit self) {
+  count = @seen.cycle_count()
+  if count > 0 { @latest = @seen.cycle(count - 1) }
+}
+
+pub fn Monitor.status(self) -> Status {
+  claim if result is :stalled(blamed) {
+    @latest is some(current)
+      and every step in blamed { comes_next(@usual.order.approved, current, step) }
+  }
+
+  // Without the log, silence says nothing about the machine.
+  if @log_problem is some(problem) { return :log_lost(problem) }
+  current = @latest else return :between_cycles
+  now = @now else return :between_cycles
+  if @usual.order.approved.is_empty() { return :nothing_approved }
+
+  overdue = @usual.overdue(current, now)
+  if overdue.is_empty() { :running(@usual.order.awaited(current)) } else { :stalled(overdue) }
+}
