@@ -102,6 +102,10 @@ fn History.running_cycle(self) -> edit PackedCycle? {
   if last.progress is :running { last } else { none }
 }
 
+pub fn History.began(self, index: Size) -> Str { @cycles[index].stamp }
+
+pub fn History.length(self, index: Size) -> Millis { @cycles[index].changes.last()?.at else 0 }
+
 // The oldest cycle is at 0.
 pub fn History.cycle(self, index: Size) -> Cycle {
   require index < @cycle_count()

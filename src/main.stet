@@ -7,11 +7,12 @@ import io
 import screen_io { ScreenIo }
 import terminal
 import extra/term_ui as ui
+import ./app { App }
 import ./follower { Follower }
 import ./history { History }
 import ./log { Change }
 import ./monitor { Monitor }
-import ./reference { Reference }
+import ./reference { Decision, Reference }
 import ./view
 
 // Follows a machine's LOG, and compares it with the approved cycles that are kept in REFERENCE.
@@ -46,6 +47,17 @@ fn open_reference(options: Options) -> Reference {
   Reference.new(start)
 }
 
+// The monitor learns only from what has been saved.
+fn carry_out(decision: Decision, options: Options, edit machine: Monitor, edit state: App) {
+  saved = reference.save_decision(options.reference.path(), machine.seen.start, decision) catch e {
+    state.notice = "The reference couldn't be saved: {e}"
+    return
+  }
+
+  machine.relearn(saved.cycles)
+  state.report_saved(decision, machine)
+}
+
 fn watch(options: Options) -> ui.Ending {
   approved = open_reference(options)
   var seen = History.new(approved.start)
@@ -53,7 +65,7 @@ fn watch(options: Options) -> ui.Ending {
     fail Failure { message: "can't read the log: {e}" }
   }
 
-  var machine = Monitor.new(seen, approved.cycles)
+  var machine = Monitor.new(seen, approved.cycles), state = App {}
   machine.follow(edit source, options.log_delay)
 
   (ending, received) = terminal.full_screen(time_to_stop, screen => with ScreenIo = screen.io() {
@@ -61,7 +73,9 @@ fn watch(options: Options) -> ui.Ending {
     ui.run_without_undo(ui.Options { uses_mouse: false }, (edit provider) => {
       with ui.View = edit provider {
         if ui.every("poll", poll_interval) { machine.follow(edit source, options.log_delay) }
-        view.show(machine)
+        if view.show(edit state, machine) is some(decision) {
+          carry_out(decision, options, edit machine, edit state)
+        }
       }
     })
   }) catch e {

@@ -2,8 +2,8 @@
 import json
 import extra/tui
 import server/scenarios {
-  HostProcess, becomes_true, consistently, remove_file, run_command, start_command, wait,
-  write_file,
+  HostProcess, becomes_true, consistently, read_file, remove_file, set_disk_fault, run_command,
+  start_command, wait, write_file,
 }
 import ./samples { history_of, press_log }
 
@@ -87,5 +87,51 @@ test "it says why it can't start" with scenarios {
     expect refusal("m.log normal.json").contains("can't use the terminal")
     expect refusal("m.log normal.json --start 'go off'").contains("go on")
     expect refusal("normal.json m.log --start 'go on'").contains("can't use the reference")
+  })
+}
+
+const home = "\x1b[H"
+
+fn teach(log_text: Str) -> HostProcess {
+  write_file("m.log", log_text)
+  app = start_command("m.log normal.json --start 'go on'", has_terminal: true)
+  expect shows(app, "Nothing is learned yet")
+  app
+}
+
+test "approvals survive a kill and a new log, and nothing else changes the reference"
+    with scenarios {
+  scenarios.run(main, autostart: false, () => {
+    good = "{press_log(0)}{press_log(2, clamped: 450)}"
+    first = teach("{good}4 go on\n")
+    first.type_text("2{home}aa")
+    expect shows(first, "Approved the cycle that began at 2.000.")
+    saved = read_file("normal.json")
+
+    write_file("m.log", "{good}4 go on\n5 go off\n{press_log(6, clamped: 1200)}{press_log(8)}")
+    expect shows(first, "clamped on never came") and shows(first, "STALLED in cycle 5")
+    first.signal(:kill)
+    expect read_file("normal.json") == saved
+
+    write_file("m.log", "")
+    second = start_command("m.log normal.json", has_terminal: true)
+    second.type_text("5")
+    expect shows(second, "0.000") and shows(second, "2.000")
+    second.type_text("wy")
+    expect shows(second, "Withdrew the cycle that began at 0.000.")
+    expect read_file("normal.json") is some(text) and not text.contains(`"0.000"`)
+  })
+}
+
+test "an approval that can't be saved isn't learned, and can be tried again" with scenarios {
+  scenarios.run(main, autostart: false, () => {
+    app = teach("{press_log(0)}2 go on\n")
+    set_disk_fault(:full)
+    app.type_text("2{home}a")
+    expect shows(app, "couldn't be saved") and shows(app, "Nothing is learned yet")
+
+    set_disk_fault(:ok)
+    app.type_text("a")
+    expect shows(app, "✓ approved")
   })
 }

@@ -42,6 +42,12 @@ pub fn Monitor.follow(edit self, edit source: Follower, log_delay: Duration) {
   @set_silence(max(source.silence() - log_delay, 0s))
 }
 
+pub fn Monitor.relearn(edit self, take approved: List<Cycle>) { @usual = Normal.learn(approved) }
+
+pub fn Monitor.is_approved(self, wanted: Cycle) -> Bool {
+  @usual.order.approved.any(one => one.is_same_as(wanted))
+}
+
 pub fn Monitor.set_silence(edit self, silence: Duration) {
   @now = @seen.running_time().map(logged => logged + silence.ms())
 }

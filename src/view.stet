@@ -1,17 +1,117 @@
 // What the screen shows, and what each key does.
 import extra/term_ui as ui
+import extra/tui { Run, Style }
+import ./app { App, Page, Question }
+import ./lists
 import ./monitor { Monitor }
+import ./reference { Decision }
 import ./status_panel
 import ./styles
 
-pub fn show(machine: Monitor) {
+const notice_time = 6s
+const faults_in_dialog = 5
+
+// Returns what the user has just decided about the reference, for the caller to save.
+pub fn show(edit state: App, machine: Monitor) -> Decision? {
+  page_tabs(edit state)
   status_panel.show(machine)
-  ui.spacer()
+
+  var decision: Decision? = none
+  match state.page {
+    :history => {
+      state.pick(lists.history(machine, state.cycle_index(machine) else 0), machine)
+      decision = cycle_keys(edit state, machine)
+    }
+    :approved => approved_page(edit state, machine)
+  }
+
+  if ui.is_pressed(:char('q'), help: "quit") { ui.quit() }
+  footer(edit state, machine)
+
+  if state.question is some(question) and confirm(question) is some(is_yes) {
+    if is_yes { decision = question.decision }
+    state.question = none
+  }
+
+  decision
+}
+
+fn page_tabs(edit state: App) {
+  for page in Page.all {
+    if ui.is_pressed(:char(page.key)) { state.page = page }
+  }
+
+  ui.styled_text(
+    Page.all.map(page => {
+      Run { text: " {page.key} {page.title} ", style: Style { reverse: page == state.page } }
+    }),
+    wraps: false,
+  )
+}
+
+fn cycle_keys(edit state: App, machine: Monitor) -> Decision? {
+  index = try state.cycle_index(machine)
+  if ui.is_pressed(:char('a'), help: "approve") {
+    return state.ask_to_approve(machine.seen.cycle(index), machine.usual)
+  }
+
+  if ui.is_pressed(:char('w'), help: "withdraw") {
+    one = machine.seen.cycle(index)
+    if machine.is_approved(one) {
+      state.ask_to_withdraw(one)
+    } else {
+      state.notice = "That cycle isn't approved."
+    }
+  }
+
+  none
+}
+
+fn approved_page(edit state: App, machine: Monitor) {
+  state.approved_row = lists.approved(machine, state.approved_row)
+  one = machine.usual.order.approved.get(state.approved_row) else return
+  if ui.is_pressed(:char('w'), help: "withdraw") { state.ask_to_withdraw(one) }
+}
+
+fn footer(edit state: App, machine: Monitor) {
   if machine.seen.last_unreadable_line is some(line) {
     count = machine.seen.unreadable_count.with_noun("unreadable line", "unreadable lines")
     ui.label("The log has {count}. The last is line {line}.", style: styles.warning)
   }
 
-  if ui.is_pressed(:char('q'), help: "quit") { ui.quit() }
+  if not state.notice.is_empty() {
+    ui.text(state.notice, style: Style { bold: true })
+
+    // The timer is named after the notice, so a new notice gets its full time.
+    if ui.after(state.notice, notice_time) { state.notice.clear() }
+  }
+
   ui.key_help()
+}
+
+// Returns the answer, once there is one.
+fn confirm(question: Question) -> Bool? {
+  (title, consequence) = match question.decision {
+    :approve(_) => ("Approve a faulty cycle?", "If you do, all of this will count as normal.")
+    :withdraw(one) =>
+      ("Withdraw this approval?", "The cycle that began at {one.began} won't be learned from.")
+  }
+
+  var answer: Bool? = none
+  ui.dialog("confirm", title, width: :fixed(70), () => {
+    for fault in question.faults.first_items(faults_in_dialog) {
+      ui.text("! {fault}", style: styles.warning)
+    }
+
+    if question.faults.size > faults_in_dialog {
+      ui.label("  and {question.faults.size - faults_in_dialog} more", style: styles.warning)
+    }
+
+    ui.text(consequence)
+    if ui.is_pressed(:char('y'), help: "yes") { answer = true }
+    if ui.is_pressed(:char('n'), help: "no") or ui.is_pressed(:escape) { answer = false }
+    ui.key_help()
+  })
+
+  answer
 }

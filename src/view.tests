@@ -10,10 +10,23 @@ fn press(lines: Str, silence: Duration = 0s) -> Monitor {
   machine
 }
 
-fn screen(machine: Monitor) -> Text {
-  var session = ui.Session.new((120, 24))
-  session.render((edit provider) => with ui.View = edit provider { show(machine) }).text()
+const up = "\x1b[A"
+const home = "\x1b[H"
+
+// Returns the screen after these keys, and the decisions that they made.
+fn typed(machine: Monitor, keys: Str) -> (Text, List<Decision>) {
+  var state = App {}, session = ui.Session.new((120, 24)), decisions = List<Decision>()
+  session.send_keys(keys)
+  frame = session.render((edit provider) => with ui.View = edit provider {
+    if show(edit state, machine) is some(decision) { decisions.push(decision) }
+  })
+
+  (frame.text(), decisions)
 }
+
+fn screen(machine: Monitor, keys: Str = "") -> Text { typed(machine, keys).0 }
+
+fn decisions(machine: Monitor, keys: Str) -> List<Decision> { typed(machine, keys).1 }
 
 test "while the machine runs, the screen says what may come next" {
   shown = screen(press("4 go on; 4.1 go off"))
@@ -45,4 +58,43 @@ test "nothing is blamed without a running cycle or an approved one" {
   expect screen(press("4 go on; 1 go off", silence: 9s))
     .contains("Awaiting go on, which starts one.")
   expect screen(Monitor.new(history_of("0 go on"), [])).contains("Nothing is learned yet")
+}
+
+// Cycle 3 is normal, cycle 4 is faulty and cycle 5 is running.
+fn mixed_history() -> Monitor {
+  press("{press_log(4, clamped: 450)}{press_log(6, clamped: 1200)}8 go on")
+}
+
+test "the history has a verdict on each cycle" {
+  rows = screen(mixed_history(), "2").lines().map(line => line.words().list().join(" "))
+  expect rows.has("2 2.000 2.00 s ✓ approved") and rows.has("3 4.000 2.00 s normal")
+  expect rows.has("4 6.000 2.00 s ! punched on came before clamped on, and 1 more")
+  expect rows.has("5 8 0 ms unfinished")
+}
+
+test "a normal cycle is approved by one key" {
+  machine = mixed_history()
+  expect decisions(machine, "2{up}{up}a") == [:approve(machine.seen.cycle(2))]
+}
+
+test "a faulty cycle is approved only after its faults are shown, and y is pressed" {
+  machine = mixed_history()
+  asking = screen(machine, "2{up}a")
+  expect asking.contains("Approve a faulty cycle?")
+    and asking.contains("clamped on came 600 ms late")
+  expect decisions(machine, "2{up}a{each("", "aaa", "\r", " ", "ny")}").is_empty()
+  expect decisions(machine, "2{up}ay") == [:approve(machine.seen.cycle(3))]
+}
+
+test "an unfinished cycle is refused" {
+  (shown, decided) = typed(mixed_history(), "2ay")
+  expect shown.contains("hasn't finished") and decided.is_empty()
+}
+
+test "an approval is withdrawn after a question, from either list" {
+  machine = mixed_history()
+  keys = each("2{home}w", "5w")
+  expect decisions(machine, keys).is_empty()
+  expect decisions(machine, "{keys}y") == [:withdraw(machine.seen.cycle(0))]
+  expect screen(machine, "2w").contains("That cycle isn't approved.")
 }
