@@ -3,13 +3,15 @@ import json { Json }
 import ./log { Change, Millis }
 
 // A signal may switch several times in a cycle, so a step is the first, second or later time that
-// the cycle has a change.
-pub data Step { change: Change, nth: Size = 1 }
+// the cycle has a change. The next cycle's start is a step too, so that it can be awaited like any
+// other signal.
+pub data Step { change: Change, nth: Size = 1, is_next_start: Bool = false }
 
 pub Step is Json
 
 pub Step is Shown {
   fn text(self) -> Text {
+    if @is_next_start { return "{@change} (next cycle)" }
     if @nth == 1 { "{@change}" } else { "{@change} #{@nth}" }
   }
 }
@@ -18,10 +20,8 @@ pub Step is Shown {
 pub type Progress = running | finished | cut_off
 
 pub data Cycle {
-  began: Text,  // as the log wrote it
-  // Counted from the start. A finished cycle's last step is the next cycle's start, so that this
-  // can be awaited like any other signal.
-  times: Map<Step, Millis>,
+  began: Text,               // as the log wrote it
+  times: Map<Step, Millis>,  // counted from the start
   on_at_start: List<Text> = [],
   progress: Progress,
   unreadable_line: Int? = none,  // the first in this cycle

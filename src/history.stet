@@ -115,7 +115,9 @@ pub fn History.cycle(self, index: Size) -> Cycle {
   for PackedChange { signal, level, at } in packed.changes {
     counts.increment((signal, level))
     change = Change { signal: @levels.key_at(signal), level }
-    times[Step { change, nth: counts[(signal, level)] }] = at
+    nth = counts[(signal, level)]
+    is_next_start = nth > 1 and change == @start
+    times[Step { change, nth: if is_next_start { 1 } else { nth }, is_next_start }] = at
   }
 
   Cycle {

@@ -1,4 +1,4 @@
-import ./samples { cycle_of, go, history_of, step }
+import ./samples { cycle_of, go, history_of, next_start, step }
 
 fn steps(of: Cycle) -> Text {
   of.times.map((each_step, at) => "{each_step} {at}").join(", ")
@@ -9,7 +9,7 @@ test "a cycle runs from one start to the next, and what comes before the first i
   expect read.cycle_count() == 2 and read.running_time() == 200
 
   (first, second) = (read.cycle(0), read.cycle(1))
-  expect steps(first) == "go on 0, go off 100, a off 500, go on #2 2000"
+  expect steps(first) == "go on 0, go off 100, a off 500, go on (next cycle) 2000"
   expect first.began == "10" and first.progress is :finished and first.on_at_start == ["a"]
   expect steps(second) == "go on 0, a on 200"
   expect second.progress is :running and second.on_at_start.is_empty()
@@ -53,7 +53,7 @@ test "in any log, times never fall within a cycle, and only the last can be runn
   for index in 0..read.cycle_count() {
     found = read.cycle(index)
     expect found.times.get(step("go on")) == 0 and found.times.values().is_sorted()
-    expect found.times.has(step("go on", 2)) == (found.progress is :finished)
+    expect found.times.has(next_start) == (found.progress is :finished)
     expect found.progress is not :running or index == read.cycle_count() - 1
   }
 }

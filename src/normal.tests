@@ -1,4 +1,4 @@
-import ./samples { Sketch, cycle_of, press_cycle, so_far, step }
+import ./samples { Sketch, cycle_of, next_start, press_cycle, so_far, step }
 import ./timing { Lag }
 
 fn press() -> Normal {

@@ -1,4 +1,4 @@
-import ./samples { Sketch, press_cycle, so_far, step }
+import ./samples { Sketch, next_start, press_cycle, so_far, step }
 
 fn either_way() -> Order { Order.learn([press_cycle(), press_cycle(clamped: 550)]) }
 
@@ -20,7 +20,7 @@ test "a step is awaited once all that precedes it has happened" {
   expect order.awaited(so_far(press_cycle(), 100)) == [step("clamped on"), step("fed on")]
   expect order.awaited(so_far(press_cycle(), 400)) == [step("fed on")]
   expect order.awaited(so_far(press_cycle(), 500)) == [step("punched on")]
-  expect order.awaited(so_far(press_cycle(), 1000)) == [step("go on", 2)]
+  expect order.awaited(so_far(press_cycle(), 1000)) == [next_start]
   expect order.awaited(press_cycle()).is_empty()
 }
 

@@ -4,6 +4,7 @@ import ./history { History }
 import ./log { Change, Millis }
 
 pub const go = Change { signal: "go", level: :on }
+pub const next_start = Step { change: go, is_next_start: true }
 
 pub fn step(change: Str, nth: Size = 1) -> Step {
   Step { change: Change.read(change) else panic("that isn't a change"), nth }
@@ -25,7 +26,7 @@ pub fn press_cycle(clamped: Millis? = 400, fed: Millis? = 500, punched: Millis? 
   if clamped is some(at) { times[step("clamped on")] = at }
   if fed is some(at) { times[step("fed on")] = at }
   if punched is some(at) { times[step("punched on")] = at }
-  times[step("go on", 2)] = (times.values().max() else 0) + 1000
+  times[next_start] = (times.values().max() else 0) + 1000
   Cycle { began: "0", times, progress: :finished }
 }
 
@@ -44,7 +45,7 @@ pub fn Sketch.cycle(self) -> Cycle {
   }
 
   if @d is some(tenths) { times[step("d on")] = Int(tenths) * 100 }
-  times[step("go on", 2)] = (times.values().max() else 0) + Int(@pause) * 100
+  times[next_start] = (times.values().max() else 0) + Int(@pause) * 100
   Cycle { began: "0", times, progress: :finished }
 }
 

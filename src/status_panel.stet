@@ -58,8 +58,8 @@ fn explanation(machine: Monitor, current: Cycle, now: Int, step: Step) -> Text {
 
   if machine.seen.level(step.change.signal) == step.change.level {
     text.add(" It's {step.change.level.name} already, so it may be stuck.")
-  } else if step.change == machine.seen.start {
-    text.add(" It starts the next cycle, so the machine may just be idle.")
+  } else if step.is_next_start {
+    text.add(" The machine may just be idle.")
   }
 
   text

@@ -47,7 +47,7 @@ test "a lamp that goes on blinking doesn't hide a stall" {
 
 test "it says if the signal is stuck, if the machine may be idle, or if a line was unreadable" {
   expect screen(press("3.9 fed on; 4 go on; 4.1 go off", silence: 9s)).contains("It's on already")
-  expect screen(press("", silence: 9s)).contains("It starts the next cycle")
+  expect screen(press("", silence: 9s)).contains("may just be idle")
 
   damaged = screen(press("4 go on; 4.1 go of", silence: 9s))
   expect damaged.contains("Line 18 of the log is unreadable, and may be the signal.")
