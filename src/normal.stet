@@ -18,6 +18,13 @@ pub fn Normal.learn(take approved: List<Cycle>) -> Normal {
   Normal { order: known, timings }
 }
 
+// Each step with its median time, in order. Medians keep every learned ordering.
+pub fn Normal.schedule(self) -> List<(Int, Step)> {
+  @order.times
+    .map((step, row) => (Int(row.sorted()[row.size / 2]), copy step))
+    .sorted_by(((at, _)) => at)
+}
+
 // The steps to blame when the current cycle has run for `now` milliseconds.
 pub fn Normal.overdue(self, current: Cycle, now: Int) -> List<Step> {
   claim every step in result { comes_next(@order.approved, current, step) }

@@ -1,0 +1,45 @@
+import ./fault { faults_of }
+import ./samples { cycle_of, history_of, press_log }
+
+fn press() -> Normal {
+  seen = history_of("{press_log(0)}{press_log(2, clamped: 600)}{press_log(4)}6 go on")
+  Normal.learn([seen.cycle(0), seen.cycle(1), seen.cycle(2)])
+}
+
+// Draws one signal, at 100 ms to a column.
+fn drawn(lines: Str, signal: Str, now: Int) -> Text {
+  (shown, usual) = (cycle_of(lines), press())
+  track = tracks(shown, usual, faults_of(shown, usual), usual.overdue(shown, now))[signal]
+  cells = track.cells(Scale { columns: 22, millis_per_column: 100 }, 2000, now)
+  cells.map(one => one.glyph).join("")
+}
+
+test "a cycle is drawn over the normal one, as far as it has come" {
+  expect drawn("{press_log(0)}2 go on", "fed", 2000) == "·····▅▅▅▅▅▅▅▅▅▅······ "
+  expect drawn("0 go on; 0.1 go off; 0.4 clamped on", "clamped", 700) == "····▅▅▅▂▂▂▂▂▂▂▂       "
+}
+
+test "independent movements have no mark in either order" {
+  expect drawn("{press_log(0, clamped: 200)}2 go on", "clamped", 2000) == "··━━▅▅▅▅▅▅▅▅▅▅▅······ "
+  expect drawn("{press_log(0, clamped: 700)}2 go on", "clamped", 2000) == "····▂▂▂▅▅▅▅▅▅▅▅······ "
+}
+
+test "an overdue signal is marked where it was due, and what waits for it isn't" {
+  stall = "0 go on; 0.1 go off; 0.4 clamped on"
+  expect drawn(stall, "fed", 9000) == "·····?▂▂▂▂▂▂▂▂▂·······"
+  expect drawn(stall, "punched", 9000) == "··········▂▂▂▂▂·······"
+}
+
+test "a signal that's stuck on is drawn as on" {
+  expect drawn("0 fed on; 0 go on; 0.1 go off", "fed", 9000) == "━━━━━?▅▅▅▅▅▅▅▅▅━━━━━━━"
+}
+
+test "a fault is marked, at the edge if it's off the scale" {
+  expect drawn("0 go on; 0.2 door off", "door", 300) == "━━!·                  "
+  expect drawn("0 go on; 0.1 go off; 60 fed on", "fed", 60_000) == "·····▂▂▂▂▂▂▂▂▂▂······!"
+}
+
+test "a pulse that's shorter than a column is drawn" {
+  pulse = [Edge { at: 250, level: :on }, Edge { at: 250, level: :off }]
+  expect columns_on(false, pulse, 400, Scale.to_fit(399, 4)) == [false, false, true, false]
+}
