@@ -6,6 +6,7 @@ import ./normal { Normal }
 import ./reference { Decision }
 
 pub table Page | key: Char | title: Str {
+  cycle        | '1'       | "Cycle"
   history      | '2'       | "History"
   approved     | '5'       | "Approved"
 }
@@ -14,9 +15,10 @@ pub table Page | key: Char | title: Str {
 pub data Question { decision: Decision, faults: List<Fault> = [] }
 
 pub data App {
-  page: Page = :history,
+  page: Page = :cycle,
   // The cycle that the user picked from the history. With none, the pages follow the latest.
   picked: Size? = none,
+  fits_whole_cycle: Bool = false,
   approved_row: Size = 0,
   question: Question? = none,
   notice: Text = "",

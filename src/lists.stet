@@ -2,7 +2,7 @@
 import extra/term_ui as ui
 import extra/tui { Style }
 import ./cycle { Cycle }
-import ./fault { faults_of }
+import ./fault { Fault, faults_of }
 import ./monitor { Monitor }
 import ./styles
 import ./words
@@ -21,16 +21,15 @@ pub fn history(machine: Monitor, selected: Size) -> Size {
     1 => ui.label(machine.seen.began(row))
     2 => ui.label(words.duration(machine.seen.length(row)), align: :right)
     else => {
-      (text, style) = verdict(machine.seen.cycle(row), machine)
+      listed = machine.cycle(row)
+      (text, style) = verdict(listed, faults_of(listed, machine.usual), machine)
       ui.label(text, style: style)
     }
   })
 }
 
-pub fn verdict(judged: Cycle, machine: Monitor) -> (Text, Style) {
+pub fn verdict(judged: Cycle, faults: [Fault], machine: Monitor) -> (Text, Style) {
   if machine.is_approved(judged) { return ("✓ approved", styles.good) }
-
-  faults = faults_of(judged, machine.usual)
   if faults.first() is some(first) {
     more = if faults.size > 1 { ", and {faults.size - 1} more" } else { "" }
     return ("! {first}{more}", styles.warning)

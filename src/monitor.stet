@@ -8,9 +8,9 @@ import ./order { comes_next }
 pub type Monitor {
   pub readonly seen: History,
   pub readonly usual: Normal,
-  // The last cycle of `seen`, which is too slow to unpack for each frame if a long stop has filled
-  // it with a blinking lamp.
-  pub readonly latest: Cycle? = none,
+  // The last cycle of `seen`, which is too slow to unpack or copy for each frame if a long stop has
+  // filled it with a blinking lamp.
+  pub readonly latest: Frozen<Cycle>? = none,
   // How long that cycle has run, unless it has ended.
   pub readonly now: Int? = none,
   pub readonly log_problem: Text? = none,
@@ -44,6 +44,11 @@ pub fn Monitor.follow(edit self, edit source: Follower, log_delay: Duration) {
 
 pub fn Monitor.relearn(edit self, take approved: List<Cycle>) { @usual = Normal.learn(approved) }
 
+pub fn Monitor.cycle(self, index: Size) -> Frozen<Cycle> {
+  if index == @seen.cycle_count() - 1 and @latest is some(last) { return last }
+  Frozen.of(@seen.cycle(index))
+}
+
 pub fn Monitor.is_approved(self, wanted: Cycle) -> Bool {
   @usual.order.approved.any(one => one.is_same_as(wanted))
 }
@@ -54,7 +59,7 @@ pub fn Monitor.set_silence(edit self, silence: Duration) {
 
 fn Monitor.refresh(edit self) {
   count = @seen.cycle_count()
-  if count > 0 { @latest = @seen.cycle(count - 1) }
+  if count > 0 { @latest = Frozen.of(@seen.cycle(count - 1)) }
 }
 
 pub fn Monitor.status(self) -> Status {

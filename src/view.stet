@@ -2,6 +2,7 @@
 import extra/term_ui as ui
 import extra/tui { Run, Style }
 import ./app { App, Page, Question }
+import ./chart_page
 import ./lists
 import ./monitor { Monitor }
 import ./reference { Decision }
@@ -18,10 +19,8 @@ pub fn show(edit state: App, machine: Monitor) -> Decision? {
 
   var decision: Decision? = none
   match state.page {
-    :history => {
-      state.pick(lists.history(machine, state.cycle_index(machine) else 0), machine)
-      decision = cycle_keys(edit state, machine)
-    }
+    :cycle => decision = cycle_page(edit state, machine)
+    :history => decision = history_page(edit state, machine)
     :approved => approved_page(edit state, machine)
   }
 
@@ -49,8 +48,27 @@ fn page_tabs(edit state: App) {
   )
 }
 
-fn cycle_keys(edit state: App, machine: Monitor) -> Decision? {
-  index = try state.cycle_index(machine)
+fn cycle_page(edit state: App, machine: Monitor) -> Decision? {
+  index = state.cycle_index(machine) else {
+    ui.spacer()
+    return none
+  }
+
+  chart_page.show(machine, index, state.fits_whole_cycle)
+  if ui.is_pressed(:left, help: "older") and index > 0 { state.pick(index - 1, machine) }
+  if ui.is_pressed(:right, help: "newer") { state.pick(index + 1, machine) }
+  if ui.is_pressed(:char('l'), help: "live") { state.picked = none }
+  if ui.is_pressed(:char('z'), help: "zoom") { state.fits_whole_cycle = not state.fits_whole_cycle }
+  approval_keys(edit state, machine, index)
+}
+
+fn history_page(edit state: App, machine: Monitor) -> Decision? {
+  state.pick(lists.history(machine, state.cycle_index(machine) else 0), machine)
+  if ui.is_pressed(:enter, help: "draw") { state.page = :cycle }
+  approval_keys(edit state, machine, try state.cycle_index(machine))
+}
+
+fn approval_keys(edit state: App, machine: Monitor, index: Size) -> Decision? {
   if ui.is_pressed(:char('a'), help: "approve") {
     return state.ask_to_approve(machine.seen.cycle(index), machine.usual)
   }

@@ -11,6 +11,7 @@ fn press(lines: Str, silence: Duration = 0s) -> Monitor {
 }
 
 const up = "\x1b[A"
+const left = "\x1b[D"
 const home = "\x1b[H"
 
 // Returns the screen after these keys, and the decisions that they made.
@@ -97,4 +98,26 @@ test "an approval is withdrawn after a question, from either list" {
   expect decisions(machine, keys).is_empty()
   expect decisions(machine, "{keys}y") == [:withdraw(machine.seen.cycle(0))]
   expect screen(machine, "2w").contains("That cycle isn't approved.")
+}
+
+test "the chart follows the latest cycle, until another is picked" {
+  machine = mixed_history()
+  expect screen(machine).contains("Cycle 5 began at 8  unfinished")
+  expect screen(machine, each(left, "2{up}\r")).contains("Cycle 4 began at 6.000  ! punched on")
+  expect screen(machine, left.repeat(9)).contains("Cycle 1 began")
+  expect screen(machine, "{left}{left}l").contains("Cycle 5 began")
+  expect decisions(machine, "{left}{left}a") == [:approve(machine.seen.cycle(2))]
+}
+
+test "z fits a long cycle on the screen" {
+  machine = press("4 go on", silence: 60s)
+  expect not screen(machine).contains("╷50 s") and screen(machine, "z").contains("╷50 s")
+}
+
+test "among a hundred signals, the chart scrolls to the overdue one" {
+  changes = List.filled_by(100, at => "{at + 1} lamp_{at + 1} on")
+  approved = samples.cycle_of("0 go on; {changes.join(";")}; 101 go off; 102 go on")
+  var machine = Monitor.new(history_of("0 go on; {changes[..79].join(";")}"), [approved])
+  machine.set_silence(9s)
+  expect screen(machine).lines().any(line => line.contains("lamp_80") and line.contains("?"))
 }

@@ -13,6 +13,8 @@ pub fn duration(millis: Int) -> Text {
   "{seconds / 3600} h {seconds / 60 % 60} min"
 }
 
+pub fn seconds(millis: Int) -> Text { "{F64(millis) / 1000.0} s" }
+
 // Names what a lag is counted from.
 pub fn origin(steps: [Step]) -> Text {
   if steps.is_empty() { "the start" } else { steps.map(step => "{step}").join(" and ") }
