@@ -44,21 +44,19 @@ pub fn faults_of(judged: Cycle, usual: Normal) -> List<Fault> {
 }
 
 // What's wrong with a step that happened at this time, if anything.
-pub fn step_fault(judged: Cycle, usual: Normal, step: Step, at: Millis) -> Fault? {
+fn step_fault(judged: Cycle, usual: Normal, step: Step, at: Millis) -> Fault? {
   approved = usual.order.approved
   learned = usual.timings.get(step) else {
     is_new = approved.size > 0 and not approved.any(one => one.times.has(step))
     return if is_new { :unexpected(step) } else { none }
   }
 
-  // Any broken ordering breaks a direct one too. A tie is too close to call a fault.
+  // Any broken ordering breaks a direct one too. A tie is too close to call a fault. If the
+  // predecessor hasn't come at all, it's the one to name, as overdue or missing.
   for predecessor in learned.gate.after {
-    is_overtaken = match judged.times.get(predecessor) {
-      some(time) => time > at
-      none => judged.progress is not :finished  // If it's finished, the step is listed as missing.
+    if judged.times.get(predecessor) is some(time) and time > at {
+      return :early(step, predecessor)
     }
-
-    if is_overtaken { return :early(step, predecessor) }
   }
 
   if at <= learned.deadline(judged) or not was_ready(judged, usual, step, at) { return none }

@@ -11,8 +11,12 @@ test "independent movements may come in either order" {
 
 test "a broken ordering is a fault, but a tie isn't" {
   expect described(press_cycle(punched: 450)) == ["punched on came before fed on"]
-  expect described(so_far(press_cycle(punched: 450), 450)) == ["punched on came before fed on"]
+  expect described(so_far(press_cycle(punched: 450), 500)) == ["punched on came before fed on"]
   expect described(press_cycle(punched: 500)).is_empty()
+}
+
+test "a step that goes ahead in a stall isn't faulted for what hasn't come" {
+  expect described(so_far(press_cycle(fed: none, punched: 9000), 9000)).is_empty()
 }
 
 test "only the step that held the cycle up is late" {
