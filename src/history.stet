@@ -31,6 +31,11 @@ pub fn History.new(start: Change) -> History { History { start } }
 
 pub fn History.cycle_count(self) -> Size { @cycles.size }
 
+// All but a cycle that's running.
+pub fn History.ended_count(self) -> Size {
+  if @running_time() is none { @cycles.size } else { @cycles.size - 1 }
+}
+
 // Returns none for a signal that the log hasn't mentioned.
 pub fn History.level(self, signal: Str) -> Level? { @levels.get(signal) }
 
