@@ -8,6 +8,8 @@ import ./reference { Decision }
 pub table Page | key: Char | title: Str {
   cycle        | '1'       | "Cycle"
   history      | '2'       | "History"
+  slowing      | '3'       | "Slowing"
+  order        | '4'       | "Order"
   approved     | '5'       | "Approved"
 }
 

@@ -1,9 +1,11 @@
-// The pages that are tables. Each takes the selected row and returns it, as the keys moved it.
+// The pages that are lists. One with a selected row takes it, and returns it as the keys moved it.
 import extra/term_ui as ui
-import extra/tui { Style }
+import extra/tui { Run, Style }
 import ./cycle { Cycle }
 import ./fault { Fault, faults_of }
 import ./monitor { Monitor }
+import ./normal { Normal }
+import ./slowing { Trend }
 import ./styles
 import ./words
 
@@ -38,6 +40,59 @@ pub fn verdict(judged: Cycle, faults: [Fault], machine: Monitor) -> (Text, Style
   if judged.progress is :running { return ("unfinished", styles.muted) }
   if machine.usual.order.approved.is_empty() { return ("finished", styles.plain) }
   ("normal", styles.plain)
+}
+
+pub fn slowing_movements(machine: Monitor) {
+  if machine.trends.is_empty() {
+    ui.text(why_no_trends(machine))
+    return ui.spacer()
+  }
+
+  ui.scroll_list("slowing", machine.trends.size, row => {
+    trend = machine.trends[row]
+    ui.styled_text([
+      Run { text: "{trend.step}", style: Style { ..styles.warning, bold: true } },
+      Run { text: " takes {trend.percent()}% longer after {words.origin(trend.after)}" },
+    ])
+
+    lags = trend.lags.map(words.duration).join(" → ")
+    ui.text("{bars(trend)} {lags}, over {trend.cycle_count.with_commas()} cycles")
+    ui.label("")
+  })
+}
+
+fn why_no_trends(machine: Monitor) -> Text {
+  count = machine.seen.ended_count()
+  if machine.usual.timings.is_empty() { return "No movements are known until a cycle is approved." }
+  if count < slowing.cycles_needed {
+    return "It takes {slowing.cycles_needed} cycles to see a trend, and the log has {count}."
+  }
+
+  "No movement has been gradually slowing."
+}
+
+// The bars go from the shortest lag to the longest.
+fn bars(trend: Trend) -> Text {
+  heights = "▁▂▃▄▅▆▇".char_list()
+  ordered = trend.lags.sorted()
+  (low, high) = (ordered[0], ordered[ordered.size - 1])
+  trend.lags.map(lag => "{heights[(lag - low) * heights.size / (high - low + 1)]}").join("")
+}
+
+// Only direct orderings are listed, since the rest follow from them.
+pub fn learned_order(usual: Normal) {
+  schedule = usual.schedule()
+  ui.label("What held in every approved cycle ({usual.order.approved.size}):", style: styles.muted)
+  ui.scroll_list("order", schedule.size, row => {
+    step = schedule[row].1
+    gate = usual.timings[step].gate
+    (shortest, longest) = (words.duration(gate.shortest), words.duration(gate.longest))
+    range = if shortest == longest { longest } else { "{shortest} to {longest}" }
+    ui.styled_text([
+      Run { text: "{step}", style: Style { bold: true } },
+      Run { text: " comes {range} after {words.origin(gate.after)}" },
+    ])
+  })
 }
 
 pub fn approved(machine: Monitor, selected: Size) -> Size {

@@ -4,6 +4,7 @@ import ./follower { Follower }
 import ./history { History }
 import ./normal { Normal }
 import ./order { comes_next }
+import ./slowing { Trend }
 
 pub type Monitor {
   pub readonly seen: History,
@@ -13,6 +14,7 @@ pub type Monitor {
   pub readonly latest: Frozen<Cycle>? = none,
   // How long that cycle has run, unless it has ended.
   pub readonly now: Int? = none,
+  pub readonly trends: List<Trend> = [],
   pub readonly log_problem: Text? = none,
 }
 
@@ -25,7 +27,8 @@ pub type Status =
 
 pub fn Monitor.new(take seen: History, take approved: List<Cycle>) -> Monitor {
   var created = Monitor { seen, usual: Normal.learn(approved) }
-  created.refresh()
+  created.refresh_latest()
+  created.refresh_trends()
   created.set_silence(0s)
   created
 }
@@ -35,14 +38,18 @@ pub fn Monitor.follow(edit self, edit source: Follower, log_delay: Duration) {
   claim identical(@usual, old @usual)
   claim never uses files except [files.read]
 
-  before = @seen.revision
+  (revision, ended_count) = (@seen.revision, @seen.ended_count())
   @log_problem = none
   source.poll(edit @seen) catch e { @log_problem = "{e}" }
-  if @seen.revision != before { @refresh() }
+  if @seen.revision != revision { @refresh_latest() }
+  if @seen.ended_count() != ended_count { @refresh_trends() }
   @set_silence(max(source.silence() - log_delay, 0s))
 }
 
-pub fn Monitor.relearn(edit self, take approved: List<Cycle>) { @usual = Normal.learn(approved) }
+pub fn Monitor.relearn(edit self, take approved: List<Cycle>) {
+  @usual = Normal.learn(approved)
+  @refresh_trends()
+}
 
 pub fn Monitor.cycle(self, index: Size) -> Frozen<Cycle> {
   if index == @seen.cycle_count() - 1 and @latest is some(last) { return last }
@@ -57,7 +64,9 @@ pub fn Monitor.set_silence(edit self, silence: Duration) {
   @now = @seen.running_time().map(logged => logged + silence.ms())
 }
 
-fn Monitor.refresh(edit self) {
+fn Monitor.refresh_trends(edit self) { @trends = slowing.trends(@seen, @usual) }
+
+fn Monitor.refresh_latest(edit self) {
   count = @seen.cycle_count()
   if count > 0 { @latest = Frozen.of(@seen.cycle(count - 1)) }
 }

@@ -14,13 +14,15 @@ const faults_in_dialog = 5
 
 // Returns what the user has just decided about the reference, for the caller to save.
 pub fn show(edit state: App, machine: Monitor) -> Decision? {
-  page_tabs(edit state)
+  page_tabs(edit state, machine)
   status_panel.show(machine)
 
   var decision: Decision? = none
   match state.page {
     :cycle => decision = cycle_page(edit state, machine)
     :history => decision = history_page(edit state, machine)
+    :slowing => lists.slowing_movements(machine)
+    :order => lists.learned_order(machine.usual)
     :approved => approved_page(edit state, machine)
   }
 
@@ -35,14 +37,20 @@ pub fn show(edit state: App, machine: Monitor) -> Decision? {
   decision
 }
 
-fn page_tabs(edit state: App) {
+fn page_tabs(edit state: App, machine: Monitor) {
   for page in Page.all {
     if ui.is_pressed(:char(page.key)) { state.page = page }
   }
 
   ui.styled_text(
     Page.all.map(page => {
-      Run { text: " {page.key} {page.title} ", style: Style { reverse: page == state.page } }
+      has_news = page is :slowing and not machine.trends.is_empty()
+      count = if has_news { " ({machine.trends.size})" } else { "" }
+      style = if has_news { styles.warning } else { styles.plain }
+      Run {
+        text: " {page.key} {page.title}{count} ",
+        style: Style { ..style, reverse: page == state.page },
+      }
     }),
     wraps: false,
   )

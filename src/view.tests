@@ -1,4 +1,5 @@
 // A Session runs the view with no terminal.
+import ./log
 import ./samples { history_of, press_log }
 
 // Two cycles with their movements in either order, which are approved, and then these lines.
@@ -120,4 +121,63 @@ test "among a hundred signals, the chart scrolls to the overdue one" {
   var machine = Monitor.new(history_of("0 go on; {changes[..79].join(";")}"), [approved])
   machine.set_silence(9s)
   expect screen(machine).lines().any(line => line.contains("lamp_80") and line.contains("?"))
+}
+
+test "the order page says what each step follows, and by how long" {
+  shown = screen(press(""), "4")
+  expect shown.contains("clamped on comes 300 ms to 500 ms after go off")
+  expect shown.contains("punched on comes 400 ms to 500 ms after clamped on and fed on")
+}
+
+test "the slowing page lists a worn movement, or says why there's none" {
+  wearing = List.filled_by(40, at => press_log(4 + 2 * at, clamped: 400 + 5 * at)).join("")
+  shown = screen(press("{wearing}84 go on"), "3")
+  expect shown.contains("Slowing (1)")
+    and shown.contains("clamped on takes 54% longer after go off")
+  expect shown.contains("▁▂▄▆▇ 310 ms → 345 ms → 390 ms → 435 ms → 480 ms, over 42 cycles")
+
+  expect screen(press(""), "3").contains("It takes 35 cycles to see a trend, and the log has 1.")
+}
+
+// The lines of a log that makes little sense, with names that are wide, long or unsafe to print.
+type Odd = go | fed | wide | long | escape
+
+fn odd_line(at: log.Millis, name: Odd, level: log.Level) -> Text {
+  signal = match name {
+    :go | :fed => name.name
+    :wide => "送り"
+    :long => "x".repeat(300)
+    :escape => "\x1b[2J"
+  }
+
+  "{at / 1000}.{(at % 1000).zero_pad(3)} {signal} {level.name}"
+}
+
+test "any log, keys and size can be drawn, and only a or y decides anything" (
+  lines: List<(log.Millis, Odd, log.Level)>,
+  is_sorted: Bool,
+  choices: List<u8>,
+  size: (u8, u8),
+) {
+  ordered = if is_sorted { lines.sorted_by(line => line.0) } else { lines }
+  var machine = press(ordered.map(((at, name, level)) => odd_line(at, name, level)).join("\n"), 9s)
+  var state = App {}, session = ui.Session.new((Int(size.0), Int(size.1) % 40))
+  keys = ["1", "2", "3", "4", "5", "a", "y", "n", "w", "l", "z", "\r", up, left, home]
+  for choice in choices.first_items(20) {
+    key = keys[Int(choice) % keys.size]
+    session.send_keys(key)
+    var decided: Decision? = none
+    frame = session.render((edit provider) => with ui.View = edit provider {
+      if show(edit state, machine) is some(decision) { decided = decision }
+    })
+
+    expect not frame.text().contains("\x1b")
+    decision = decided else continue
+    expect key == "y" or key == "a"
+    approved = machine.usual.order.approved
+    machine.relearn(match decision {
+      :approve(one) => approved + [one]
+      :withdraw(one) => approved.filter(kept => kept != one)
+    })
+  }
 }
