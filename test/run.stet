@@ -1,0 +1,106 @@
+// Types into the built monitor, PROGRAM, on a terminal of its own, and checks what it draws.
+import exec
+import io
+import settings
+import tasks
+import extra/tui
+import /src/bagger/machine as bagger
+
+const home = "\x1b[H"
+
+unique type Running { child: exec.Child, screen: tui.Pane }
+
+fn start() -> Running {
+  program = settings.text("PROGRAM") else panic("PROGRAM isn't set")
+  options = exec.Start {
+    input: :terminal,
+    output: :terminal,
+    rows: 24,
+    columns: 80,
+    input_permit: exec.any_input(),
+  }
+
+  :started(child) = exec.start(
+    "{program} m.log normal.json --start {exec.any_argument("cycle on")}",
+    options,
+  ) else panic("it didn't start")
+  Running { child, screen: tui.Pane.new(80, 24, 0) }
+}
+
+// Types the keys, and plays the program's output on a terminal emulator until that shows `text`.
+fn Running.press(edit self, keys: Str, text: Str) {
+  terminal = Exec.stream(@child, :input) else panic("it has no terminal")
+  terminal.add(keys.bytes)
+  tasks.limit_waits(40s, () => {
+    while not @screen.frame(0).text().contains(text) {
+      _ = @screen.push(terminal.next() else break)
+    }
+  }) catch _ {}
+
+  shown = @screen.frame(0).text()
+  if not shown.contains(text) { panic("it didn't show {text}, but {shown}") }
+}
+
+fn Running.quit(edit self) {
+  terminal = Exec.stream(@child, :input) else panic("it has no terminal")
+  terminal.add("q".bytes)
+
+  // Read to the end, since it can't end while the terminal's buffer is full.
+  while tasks.limit_waits(10s, () => terminal.next()) is not none {}
+  if not exec.wait_for_end(@child) is :exited(0) { panic("it didn't end cleanly") }
+}
+
+// The walk that README.md describes.
+fn find_the_jam() {
+  lines = bagger.events().map(event => "{event.line()}\n")
+  half = lines.size / 2
+  io.save("m.log", lines[..half].join(""))
+
+  var monitor = start()
+  monitor.press("", "Nothing is learned yet")
+  monitor.press("2{home}{"ay".repeat(12)}", "Approved the cycle that began at 29.395")
+
+  io.rename("m.log", "m.log.1")
+  io.save("m.log", lines[half..].join(""))
+  monitor.press("", "STALLED in cycle 64: 1 signal overdue")
+  monitor.press("", "jaws_closed on usually comes 320 ms after jaws_valve on")
+  monitor.press("3", "Slowing (1)")
+  monitor.press("", "jaws_closed on takes")
+  monitor.quit()
+
+  var restarted = start()
+  restarted.press("", "jaws_closed on usually comes")
+  restarted.quit()
+}
+
+// A hundred signals run for 10,000 cycles, and then a lamp blinks through a night's stall.
+fn follow_a_large_log() {
+  io.remove("normal.json")
+  io.save_with("m.log", durable: false, add => {
+    for cycle in 0..=10_000 {
+      add("{cycle * 3} cycle on\n{cycle * 3} cycle off\n")
+      for signal in 100..200 {
+        if cycle == 10_000 and signal == 180 { break }
+        add("{cycle * 3}.{signal} switch_{signal} on\n")
+      }
+
+      if cycle == 10_000 { break }
+      for signal in 100..200 { add("{cycle * 3 + 1}.{signal} switch_{signal} off\n") }
+    }
+
+    for second in 30_001..80_000 { add("{second} lamp on\n{second}.5 lamp off\n") }
+  })
+
+  var monitor = start()
+  monitor.press("", "Nothing is learned yet")
+  monitor.press("2{home}{"a".repeat(50)}", "Approved the cycle that began at 147.")
+  monitor.press("", "switch_180 on usually comes 1 ms after switch_179 on")
+  monitor.press("1l", "Cycle 10001 began")
+  monitor.press("3", "No movement has been gradually slowing")
+  monitor.quit()
+}
+
+fn main() {
+  find_the_jam()
+  follow_a_large_log()
+}
