@@ -45,11 +45,9 @@ pub fn faults_of(judged: Cycle, usual: Normal) -> List<Fault> {
 
 // What's wrong with a step that happened at this time, if anything.
 fn step_fault(judged: Cycle, usual: Normal, step: Step, at: Millis) -> Fault? {
-  approved = usual.order.approved
-  learned = usual.timings.get(step) else {
-    is_new = approved.size > 0 and not approved.any(one => one.times.has(step))
-    return if is_new { :unexpected(step) } else { none }
-  }
+  if usual.order.approved.is_empty() { return none }
+  if not usual.allowed.has(step) { return :unexpected(step) }
+  learned = try usual.timings.get(step)
 
   // Any broken ordering breaks a direct one too. A tie is too close to call a fault. If the
   // predecessor hasn't come at all, it's the one to name, as overdue or missing.

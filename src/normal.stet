@@ -3,7 +3,11 @@ import ./cycle { Cycle, Step }
 import ./order { Order, comes_next }
 import ./timing { Timing }
 
-pub type Normal { pub readonly order: Order, pub readonly timings: Map<Step, Timing> }
+pub type Normal {
+  pub readonly order: Order,
+  pub readonly timings: Map<Step, Timing>,  // of the steps that every approved cycle has
+  pub readonly allowed: Set<Step>,          // the steps that any of them has
+}
   claim every step: Step { @timings.has(step) == @order.times.has(step) }
   claim every step, learned in @timings {
     every one in @order.approved { learned.allows(one, step) }
@@ -15,7 +19,10 @@ pub fn Normal.learn(take approved: List<Cycle>) -> Normal {
   known = Order.learn(approved)
   var timings = Map<Step, Timing>()
   for step, _ in known.times { timings[step] = Timing.learn(known, step) }
-  Normal { order: known, timings }
+
+  var allowed = Set<Step>()
+  for one in known.approved { allowed.extend(one.times.keys()) }
+  Normal { order: known, timings, allowed }
 }
 
 // Each step with its median time, in order. Medians keep every learned ordering.
