@@ -15,6 +15,10 @@ import ./monitor { Monitor }
 import ./reference { Decision, Reference }
 import ./view
 
+// The only thing that's ever written is a decision that the view has just returned.
+claim never uses files except [files.read, reference.save_decision]
+claim before reference.save_decision(_, _, decision) { last view.show returned some(decision) }
+
 // Follows a machine's LOG, and compares it with the approved cycles that are kept in REFERENCE.
 data Options {
   log: cli.File,

@@ -14,6 +14,10 @@ const faults_in_dialog = 5
 
 // Returns what the user has just decided about the reference, for the caller to save.
 pub fn show(edit state: App, machine: Monitor) -> Decision? {
+  claim if result is not none {
+    ui.is_pressed(key: :char('a')) returned true or ui.is_pressed(key: :char('y')) returned true
+  }
+
   page_tabs(edit state, machine)
   status_panel.show(machine)
 
