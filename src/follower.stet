@@ -20,11 +20,17 @@ pub unique type Follower {
 // Reads all that the log has so far. The machine may have stopped long ago, so the file's age
 // counts as silence.
 pub fn Follower.open(path: Path, edit seen: History) -> Follower {
-  file = io.open(path)
+  file = open_file(path)
   var position = Position {}
   position.read_on(file, edit seen)
   age = max(Clock.now() - file.stat().modified.moment(), 0s)
   Follower { path, file, position, last_heard: Clock.monotonic() - age }
+}
+
+// Opening a named pipe could wait forever, and it can't be read by position.
+fn open_file(path: Path) -> io.File {
+  if io.stat(path) is some(found) and found.kind is not :file { fail io.error(path, :not_file) }
+  io.open(path)
 }
 
 // The machine's clock may differ from this computer's, so the time now is taken to be the log's
@@ -40,7 +46,7 @@ pub fn Follower.poll(edit self, edit seen: History) {
   if is_intact { @read_on(edit seen) }
 
   // A logger may go on with the old file for a while after the new one is made.
-  latest = io.open(@path)
+  latest = open_file(@path)
   if is_intact and latest.size() == 0 { return }
 
   if not @position.is_in(latest) { @position = Position {} }

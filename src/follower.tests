@@ -76,3 +76,9 @@ test "silence counts from the last line that moved the log's clock" {
   follower.poll(edit seen)
   expect follower.silence() == 5s
 }
+
+test "only an ordinary file is followed" {
+  io.make_folders("m.log")
+  var seen = History.new(go)
+  expect Follower.open("m.log", edit seen) fails io.Error { reason: :not_file, .. }
+}
