@@ -7,6 +7,7 @@ import ./monitor { Monitor }
 import ./normal { Normal }
 import ./slowing { Trend }
 import ./styles
+import ./timing { Lag }
 import ./words
 
 pub fn history(machine: Monitor, selected: Size) -> Size {
@@ -85,14 +86,18 @@ pub fn learned_order(usual: Normal) {
   ui.label("What held in every approved cycle ({usual.order.approved.size}):", style: styles.muted)
   ui.scroll_list("order", schedule.size, row => {
     step = schedule[row].1
-    gate = usual.timings[step].gate
-    (shortest, longest) = (words.duration(gate.shortest), words.duration(gate.longest))
-    range = if shortest == longest { longest } else { "{shortest} to {longest}" }
     ui.styled_text([
       Run { text: "{step}", style: Style { bold: true } },
-      Run { text: " comes {range} after {words.origin(gate.after)}" },
+      Run { text: " comes {placement(usual.timings[step].gate)}" },
     ])
   })
+}
+
+fn placement(lag: Lag) -> Text {
+  if lag.longest == 0 { return "at the start" }
+  (shortest, longest) = (words.duration(lag.shortest), words.duration(lag.longest))
+  range = if shortest == longest { longest } else { "{shortest} to {longest}" }
+  "{range} after {words.origin(lag.after)}"
 }
 
 pub fn approved(machine: Monitor, selected: Size) -> Size {

@@ -125,6 +125,7 @@ test "among a hundred signals, the chart scrolls to the overdue one" {
 
 test "the order page says what each step follows, and by how long" {
   shown = screen(press(""), "4")
+  expect shown.contains("go on comes at the start")
   expect shown.contains("clamped on comes 300 ms to 500 ms after go off")
   expect shown.contains("punched on comes 400 ms to 500 ms after clamped on and fed on")
 }
