@@ -44,6 +44,8 @@ pub fn App.ask_to_approve(edit self, one: Cycle, usual: Normal) -> Decision? {
       and faults_of(one, usual).is_empty()
   }
 
+  claim if one.progress is :finished and faults_of(one, usual).is_empty() { result is not none }
+
   if one.progress is not :finished {
     @notice = "That cycle hasn't finished, so it can't be approved."
     return none

@@ -76,8 +76,22 @@ pub fn Order.precedes(self, first: Step, second: Step) -> Bool {
 pub fn Order.awaited(self, current: Cycle) -> List<Step> {
   claim every step: Step { result.has(step) == comes_next(@approved, current, step) }
 
-  missing = @times.keys().filter(step => not current.times.has(step))
-  missing.filter(step => not missing.any(other => @precedes(other, step)))
+  missing = @missing(current)
+  missing.filter(step => not @waits_for_any(step, missing))
+}
+
+fn Order.missing(self, current: Cycle) -> List<Step> {
+  claim every step: Step {
+    result.has(step) == (always_happens(@approved, step) and not current.times.has(step))
+  }
+
+  @times.keys().filter(step => not current.times.has(step))
+}
+
+fn Order.waits_for_any(self, step: Step, others: [Step]) -> Bool {
+  claim result == any other in others { always_precedes(@approved, other, step) }
+
+  others.any(other => @precedes(other, step))
 }
 
 // The orderings never form a circle in which each missing step is excused by another.
