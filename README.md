@@ -13,7 +13,7 @@ A terminal monitor that follows an automatic machine's log of on and off changes
     ▂ normally on  ━ on in this cycle  ▅ both  ? overdue  ! fault
 
 ## Try it
-`bagger` prints the log of a pretend machine. Here it has 40 cycles behind it, and jams a minute from now.
+`bagger` prints the log of a pretend machine. Here it has some 40 cycles behind it, and jams a minute from now.
 
     stet build src/main.stet -o tmp/awaits
     stet build src/bagger/main.stet -o tmp/bagger

@@ -105,6 +105,7 @@ pub proof fn something_is_awaited(order: Order, current: Cycle, missing: Step) {
   }) is some(earlier) {
     something_is_awaited(order, current, earlier)
   } else {
+    // Going back through missing predecessors ends at a step that has none.
     prove comes_next(order.approved, current, missing)
   }
 }
