@@ -46,7 +46,7 @@ Each line of the log has a time, a signal, and `on`, `off`, `1` or `0`. A time i
 | Up, Down, Home, End, Page Up, Page Down | Scrolls |
 | `q` | Quits |
 
-A log of 200 MB opens in about a second, and takes about that much memory. The time to learn grows with the square of a cycle's changes, and is under a second for 5,000, so leave encoder pulses out of the log.
+A log of 200 MB opens in about a second, and takes about that much memory. The time to learn grows with the square of a cycle's changes, and is about a second for ten approved cycles of 5,000, so leave encoder pulses out of the log.
 
 ## What's proved
 - One change is learned to precede another exactly when it came earlier in every approved cycle.
