@@ -49,16 +49,39 @@ fn step_fault(judged: Cycle, usual: Normal, step: Step, at: Millis) -> Fault? {
   if not usual.allowed.has(step) { return :unexpected(step) }
   learned = try usual.timings.get(step)
 
-  // Any broken ordering breaks a direct one too. A tie is too close to call a fault. If the
-  // predecessor hasn't come at all, it's the one to name, as overdue or missing.
-  for predecessor in learned.gate.after {
-    if judged.times.get(predecessor) is some(time) and time > at {
-      return :early(step, predecessor)
-    }
+  if later_predecessor(judged, usual, learned.gate.after, at) is some(predecessor) {
+    return :early(step, predecessor)
   }
 
   if at <= learned.deadline(judged) or not was_ready(judged, usual, step, at) { return none }
   :late(step, at - judged.last_time_of(learned.cue.after) - learned.cue.usual)
+}
+
+// Finds a predecessor that came after this time. A direct one that came in time answers for those
+// before it, but a missing one can't, so the search goes back through such gaps. The missing one
+// itself is left to be named as overdue or missing.
+fn later_predecessor(judged: Cycle, usual: Normal, direct: [Step], at: Millis) -> Step? {
+  var gaps = Set<Step>(), searched = 0
+  if first_later(judged, direct, at, edit gaps) is some(found) { return found }
+  while searched < gaps.size {
+    behind = usual.timings[gaps.key_at(searched)].gate.after
+    if first_later(judged, behind, at, edit gaps) is some(found) { return found }
+    searched += 1
+  }
+
+  none
+}
+
+// Adds the steps that haven't come to `gaps`. A tie is too close to call a fault.
+fn first_later(judged: Cycle, steps: [Step], at: Millis, edit gaps: Set<Step>) -> Step? {
+  for step in steps {
+    match judged.times.get(step) {
+      some(time) => if time > at { return step }
+      none => gaps.add(step)
+    }
+  }
+
+  none
 }
 
 fn was_ready(judged: Cycle, usual: Normal, step: Step, at: Millis) -> Bool {

@@ -1,3 +1,4 @@
+import ./cycle { Progress }
 import ./samples { Sketch, cycle_of, press_cycle, so_far, step }
 
 fn described(judged: Cycle) -> List<Text> {
@@ -13,6 +14,15 @@ test "a broken ordering is a fault, but a tie isn't" {
   expect described(press_cycle(punched: 450)) == ["punched on came before fed on"]
   expect described(so_far(press_cycle(punched: 450), 500)) == ["punched on came before fed on"]
   expect described(press_cycle(punched: 500)).is_empty()
+}
+
+test "an ordering is broken even if the step in between never comes" {
+  usual = Normal.learn([cycle_of("0 go on; 1 a on; 2 b on; 3 c on; 4 go off; 5 go on")])
+  swapped = "0 go on; 0.5 c on; 1 a on"
+  early = Fault.early(step("c on"), step("a on"))
+  expect faults_of(cycle_of(swapped), usual) == [early]
+  expect faults_of(cycle_of("{swapped}; 4 go off; 5 go on"), usual)
+    == [:missing(step("b on")), early]
 }
 
 test "a step that goes ahead in a stall isn't faulted for what hasn't come" {
@@ -51,20 +61,56 @@ test "an approved cycle has no faults, at any moment" (one: Sketch, others: List
   for _, at in whole.times { expect faults_of(so_far(whole, at), usual).is_empty() }
 }
 
-test "a fault is found whenever any learned ordering is broken" (
+// Goes by the approved cycles themselves, and not by what was learned from them.
+fn broken_orderings(judged: Cycle, approved: [Cycle]) -> List<(Step, Step)> {
+  var broken = List<(Step, Step)>()
+  for first, first_at in judged.times {
+    for second, second_at in judged.times {
+      always_held = approved.all(one => {
+        one.times.has(first) and one.times.has(second) and one.times[first] < one.times[second]
+      })
+
+      if always_held and first_at > second_at { broken.push((first, second)) }
+    }
+  }
+
+  broken
+}
+
+fn expect_order_is_judged(judged: Cycle, approved: [Cycle]) {
+  broken = broken_orderings(judged, approved)
+  named = faults_of(judged, Normal.learn(approved)).filter_map(fault => {
+    if fault is :early(second, first) { (copy first, copy second) } else { none }
+  })
+
+  expect named.is_empty() == broken.is_empty()
+  expect named.all(pair => broken.has(pair))
+}
+
+test "a step is out of order whenever any learned ordering is broken" (
   judged: Sketch,
   one: Sketch,
   other: Sketch,
 ) {
-  (times, usual) = (judged.cycle().times, Normal.learn([one.cycle(), other.cycle()]))
-  is_broken = times.any((first, first_at) => {
-    times.any((second, second_at) => usual.order.precedes(first, second) and first_at > second_at)
-  })
+  expect_order_is_judged(judged.cycle(), [one.cycle(), other.cycle()])
+}
 
-  faults = faults_of(judged.cycle(), usual)
-  if is_broken {
-    expect faults.any(fault => fault is :early(_, _) | :missing(_))
+// The steps a, b, c and d come at these seconds, or not at all for a 0.
+fn lettered(seconds: [Int], progress: Progress = :finished) -> Cycle {
+  var times = Map<Step, Millis>()
+  for index, name in ["a", "b", "c", "d"] {
+    if seconds[index] > 0 { times[step("{name} on")] = Millis(seconds[index] * 1000) }
   }
 
-  if not is_broken { expect not faults.any(fault => fault is :early(_, _)) }
+  Cycle { began: "0", times, progress }
+}
+
+test "that's so for every way that four steps can come, tie or be left out" {
+  in_turn = lettered([1, 2, 3, 4])
+  other = lettered(each([1, 2, 3, 4], [1, 3, 2, 4], [3, 4, 1, 2], [2, 1, 4, 3], [1, 0, 3, 4]))
+  progress = each(Progress.all)
+  for way in 0..5 * 5 * 5 * 5 {
+    judged = lettered([way % 5, way / 5 % 5, way / 25 % 5, way / 125], progress)
+    expect_order_is_judged(judged, [in_turn, other])
+  }
 }
