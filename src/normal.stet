@@ -12,6 +12,7 @@ pub type Normal {
   claim every step, learned in @timings {
     every one in @order.approved { learned.allows(one, step) }
   }
+  claim every step, learned in @timings { learned.follows_order(@order.approved, step) }
 
 pub fn Normal.learn(take approved: List<Cycle>) -> Normal {
   claim identical(result.order.approved, approved)

@@ -20,6 +20,17 @@ pub spec fn comes_next(approved: [Cycle], current: Cycle, step: Step) -> Bool {
   }
 }
 
+// A list that stands for all of a step's predecessors: each one is in it or precedes one that is,
+// and none is both.
+pub spec fn are_direct_predecessors(approved: [Cycle], direct: [Step], step: Step) -> Bool {
+  (every listed in direct { always_precedes(approved, listed, step) })
+    and (every earlier: Step {
+      if always_precedes(approved, earlier, step) {
+        direct.has(earlier) != any listed in direct { always_precedes(approved, earlier, listed) }
+      }
+    })
+}
+
 // There may be an ordering for each pair of steps, so they aren't listed. `times` has a row for
 // each step that always happens, with its time in each approved cycle, and two rows are compared.
 pub type Order { pub readonly approved: List<Cycle>, pub readonly times: Map<Step, List<Millis>> }
@@ -53,7 +64,7 @@ fn row_of(approved: [Cycle], step: Step) -> List<Millis>? {
 }
 
 // Whether the step with the first row precedes the step with the second.
-pub fn is_always_earlier(first: [Millis], second: [Millis]) -> Bool {
+fn is_always_earlier(first: [Millis], second: [Millis]) -> Bool {
   require first.size == second.size
   claim result == every at in 0..first.size { first[at] < second[at] }
 
@@ -70,6 +81,14 @@ pub fn Order.precedes(self, first: Step, second: Step) -> Bool {
   first_row = @times.get(first) else return false
   second_row = @times.get(second) else return false
   is_always_earlier(first_row, second_row)
+}
+
+// The same by positions in `times`, which saves looking the steps up.
+pub fn Order.precedes_at(self, first: Int, second: Int) -> Bool {
+  require 0 <= first < @times.size, 0 <= second < @times.size
+  claim result == always_precedes(@approved, @times.key_at(first), @times.key_at(second))
+
+  is_always_earlier(@times.value_at(first), @times.value_at(second))
 }
 
 // The steps that could happen next.
@@ -108,4 +127,12 @@ pub proof fn something_is_awaited(order: Order, current: Cycle, missing: Step) {
     // Going back through missing predecessors ends at a step that has none.
     prove comes_next(order.approved, current, missing)
   }
+}
+
+pub proof fn precedence_is_transitive(approved: [Cycle], first: Step, second: Step, third: Step) {
+  about always_precedes(approved, first, second), always_precedes(approved, second, third)
+
+  require always_precedes(approved, first, second), always_precedes(approved, second, third)
+
+  claim always_precedes(approved, first, third)
 }

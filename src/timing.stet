@@ -1,7 +1,6 @@
 // Learns how long each step follows its predecessors by.
 import ./cycle { Cycle, Step }
-import ./log { Millis }
-import ./order { Order, is_always_earlier }
+import ./order { Order, always_precedes, are_direct_predecessors }
 
 // A step may take a quarter longer than it ever has, and this many milliseconds more.
 const margin = 250
@@ -19,10 +18,10 @@ pub data Timing { gate: Lag, cue: Lag }
 pub fn Timing.learn(known: Order, step: Step) -> Timing {
   require known.times.has(step)
   claim every one in known.approved { result.allows(one, step) }
+  claim result.follows_order(known.approved, step)
 
-  row = known.times[step]
-  earlier = predecessors(known, row)
-  gate = Lag.measure(known.approved, step, direct_predecessors(known, earlier))
+  earlier = predecessors(known, step)
+  gate = Lag.measure(known.approved, step, direct_predecessors(known, step, earlier))
   steadiest = steadiest_predecessor(known, step, earlier) else return Timing { gate, cue: gate }
 
   single = Lag.measure(known.approved, step, [known.times.key_at(steadiest)])
@@ -38,6 +37,12 @@ pub fn Timing.deadline(self, current: Cycle) -> Int {
   max(@gate.deadline(current), @cue.deadline(current))
 }
 
+pub spec fn Timing.follows_order(self, approved: [Cycle], step: Step) -> Bool {
+  are_direct_predecessors(approved, @gate.after, step)
+    and (every earlier in @cue.after { always_precedes(approved, earlier, step) })
+    and @cue.after.is_empty() == @gate.after.is_empty()
+}
+
 pub spec fn Timing.allows(self, one: Cycle, step: Step) -> Bool { @gate.covers(one, step) }
 
 spec fn Lag.covers(self, one: Cycle, step: Step) -> Bool {
@@ -51,35 +56,81 @@ fn Lag.deadline(self, current: Cycle) -> Int {
 fn Lag.measure(approved: [Cycle], step: Step, take after: List<Step>) -> Lag {
   require approved.size > 0, approved.all(one => one.times.has(step))
   claim every one in approved { result.covers(one, step) }
+  claim result.after == after
 
   lags = approved.map(one => one.times[step] - one.last_time_of(after)).sorted()
   Lag { after, shortest: lags[0], usual: lags[lags.size / 2], longest: lags[lags.size - 1] }
 }
 
 // Returns positions in `known.times`, the latest first.
-fn predecessors(known: Order, row: [Millis]) -> List<Int> {
+fn predecessors(known: Order, step: Step) -> List<Int> {
+  claim every position: Int { result.has(position) == is_before(known, position, step) }
+
+  own = known.times.position(step) else panic("the step is learned")
   var positions = List<Int>()
   for position in reverse 0..known.times.size {
-    if is_always_earlier(known.times.value_at(position), row) { positions.push(position) }
+    invariant every other: Int {
+      positions.has(other) == (other >= position and is_before(known, other, step))
+    }
+
+    if known.precedes_at(position, own) { positions.push(position) }
   }
 
   positions
 }
 
-fn direct_predecessors(known: Order, earlier: [Int]) -> List<Step> {
-  var direct = List<Int>()
-  for position in earlier {
-    row = known.times.value_at(position)
-    if direct.any(other => is_always_earlier(row, known.times.value_at(other))) { continue }
-    direct.retain(other => not is_always_earlier(known.times.value_at(other), row))
-    direct.push(position)
+spec fn is_before(known: Order, position: Int, step: Step) -> Bool {
+  0 <= position < known.times.size
+    and always_precedes(known.approved, known.times.key_at(position), step)
+}
+
+spec fn leads_to(known: Order, first: Int, second: Int) -> Bool {
+  0 <= second < known.times.size and is_before(known, first, known.times.key_at(second))
+}
+
+// Keeps the positions that precede none of the others.
+fn last_of(known: Order, positions: [Int]) -> List<Int> {
+  proved require every position in positions { 0 <= position < known.times.size }
+  claim every kept in result { positions.has(kept) }
+  claim every kept in result {
+    every other in result { not leads_to(known, kept, other) }
   }
 
-  direct.reversed().map(position => copy known.times.key_at(position))
+  claim every position in positions {
+    any kept in result { kept == position or leads_to(known, position, kept) }
+  }
+
+  var last = List<Int>()
+  for index, position in positions {
+    invariant every kept in last { positions.has(kept) }
+    invariant every kept in last {
+      every other in last { not leads_to(known, kept, other) }
+    }
+
+    invariant every done in positions[..index] {
+      any kept in last { kept == done or leads_to(known, done, kept) }
+    }
+
+    if last.any(other => known.precedes_at(position, other)) { continue }
+    last.retain(other => not known.precedes_at(other, position))
+    last.push(position)
+  }
+
+  last
+}
+
+fn direct_predecessors(known: Order, step: Step, earlier: [Int]) -> List<Step> {
+  proved require every position: Int { earlier.has(position) == is_before(known, position, step) }
+
+  claim are_direct_predecessors(known.approved, result, step)
+
+  last_of(known, earlier).reversed().map(position => copy known.times.key_at(position))
 }
 
 // Outputs that switch together can't be told apart by their times, so the names decide a tie.
 fn steadiest_predecessor(known: Order, step: Step, earlier: [Int]) -> Int? {
+  claim if result is some(position) { earlier.has(position) } else { earlier.is_empty() }
+
   row = known.times[step]
   earlier.min_by(position => {
     var shortest = Int.max_value(), longest = 0
