@@ -32,6 +32,12 @@ pub fn Cycle.length(self) -> Millis { @times.values().max() else 0 }
 
 // The time of the last of these steps to have happened, or else the cycle's start.
 pub fn Cycle.last_time_of(self, steps: [Step]) -> Millis {
+  claim every step in steps {
+    if @times.get(step) is some(time) { time <= result }
+  }
+
+  claim result == 0 or any step in steps { @times.get(step) == result }
+
   steps.filter_map(step => @times.get(step)).max() else 0
 }
 

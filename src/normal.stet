@@ -10,7 +10,8 @@ pub type Normal {
 }
   claim every step: Step { @timings.has(step) == @order.times.has(step) }
   claim every step, learned in @timings {
-    every one in @order.approved { learned.allows(one, step) }
+    learned.gate.is_measured_in(@order.approved, step)
+      and learned.cue.is_measured_in(@order.approved, step)
   }
   claim every step, learned in @timings { learned.follows_order(@order.approved, step) }
 
@@ -28,6 +29,10 @@ pub fn Normal.learn(take approved: List<Cycle>) -> Normal {
 
 // Each step with its median time, in order. Medians keep every learned ordering.
 pub fn Normal.schedule(self) -> List<(Int, Step)> {
+  claim every step: Step {
+    @timings.has(step) == any listed in result { listed.1 == step }
+  }
+
   @order.times
     .map((step, row) => (Int(row.sorted()[row.size / 2]), copy step))
     .sorted_by(((at, _)) => at)

@@ -17,8 +17,9 @@ pub data Timing { gate: Lag, cue: Lag }
 
 pub fn Timing.learn(known: Order, step: Step) -> Timing {
   require known.times.has(step)
-  claim every one in known.approved { result.allows(one, step) }
   claim result.follows_order(known.approved, step)
+  claim result.gate.is_measured_in(known.approved, step)
+  claim result.cue.is_measured_in(known.approved, step)
 
   earlier = predecessors(known, step)
   gate = Lag.measure(known.approved, step, direct_predecessors(known, step, earlier))
@@ -43,10 +44,38 @@ pub spec fn Timing.follows_order(self, approved: [Cycle], step: Step) -> Bool {
     and @cue.after.is_empty() == @gate.after.is_empty()
 }
 
-pub spec fn Timing.allows(self, one: Cycle, step: Step) -> Bool { @gate.covers(one, step) }
+// How long the step came after the last of `after`, in this cycle.
+pub spec fn Lag.taken_in(self, one: Cycle, step: Step) -> Int {
+  (one.times.get(step) else 0) - one.last_time_of(@after)
+}
 
-spec fn Lag.covers(self, one: Cycle, step: Step) -> Bool {
-  one.times.has(step) and one.times[step] - one.last_time_of(@after) <= @longest
+// The range has every approved cycle's lag, and is no wider than that takes.
+pub spec fn Lag.is_measured_in(self, approved: [Cycle], step: Step) -> Bool {
+  (every one in approved { @shortest <= @taken_in(one, step) <= @longest })
+    and (any one in approved { @taken_in(one, step) == @shortest })
+    and (any one in approved { @taken_in(one, step) == @usual })
+    and (any one in approved { @taken_in(one, step) == @longest })
+}
+
+// The step has been awaited for a quarter longer than in any approved cycle, and 250 ms more.
+pub spec fn Lag.is_exceeded(self, approved: [Cycle], step: Step, current: Cycle, now: Int) -> Bool {
+  every one in approved {
+    4 * (now - current.last_time_of(@after) - 250) > 5 * @taken_in(one, step)
+  }
+}
+
+pub proof fn deadline_is_as_stated(
+  learned: Timing,
+  approved: [Cycle],
+  step: Step,
+  current: Cycle,
+  now: Int,
+) {
+  require learned.follows_order(approved, step)
+  require learned.gate.is_measured_in(approved, step), learned.cue.is_measured_in(approved, step)
+  claim (now > learned.deadline(current))
+    == (learned.gate.is_exceeded(approved, step, current, now)
+      and learned.cue.is_exceeded(approved, step, current, now))
 }
 
 fn Lag.deadline(self, current: Cycle) -> Int {
@@ -55,8 +84,7 @@ fn Lag.deadline(self, current: Cycle) -> Int {
 
 fn Lag.measure(approved: [Cycle], step: Step, take after: List<Step>) -> Lag {
   require approved.size > 0, approved.all(one => one.times.has(step))
-  claim every one in approved { result.covers(one, step) }
-  claim result.after == after
+  claim result.after == after and result.is_measured_in(approved, step)
 
   lags = approved.map(one => one.times[step] - one.last_time_of(after)).sorted()
   Lag { after, shortest: lags[0], usual: lags[lags.size / 2], longest: lags[lags.size - 1] }
