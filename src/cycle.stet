@@ -41,6 +41,19 @@ pub fn Cycle.last_time_of(self, steps: [Step]) -> Millis {
   steps.filter_map(step => @times.get(step)).max() else 0
 }
 
+// This is what `whole` was when it had run for `now`. What's due at that instant may be still to
+// come.
+pub spec fn Cycle.is_moment_of(self, whole: Cycle, now: Int) -> Bool {
+  (every step, at in @times { whole.times.get(step) == at and at <= now })
+    and (every step, at in whole.times {
+      if at < now { @times.has(step) }
+    })
+}
+
+pub spec fn Cycle.is_within(self, length: Int) -> Bool {
+  every _, at in @times { at <= length }
+}
+
 // Two logs may count from the same zero, so the time that a cycle began isn't enough to know it by.
 pub fn Cycle.is_same_as(self, other: Cycle) -> Bool {
   @began == other.began and @times == other.times

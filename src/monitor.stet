@@ -71,10 +71,37 @@ fn Monitor.refresh_latest(edit self) {
   if count > 0 { @latest = Frozen.of(@seen.cycle(count - 1)) }
 }
 
+spec fn Monitor.is_judging(self) -> Bool {
+  @log_problem is none
+    and @latest is not none
+    and @now is not none
+    and not @usual.order.approved.is_empty()
+}
+
+spec fn Monitor.comes_next(self, step: Step) -> Bool {
+  @latest is some(current) and comes_next(@usual.order.approved, current, step)
+}
+
+spec fn Monitor.is_overdue(self, step: Step) -> Bool {
+  @latest is some(current) and @now is some(now) and @usual.is_overdue(current, now, step)
+}
+
 pub fn Monitor.status(self) -> Status {
   claim if result is :stalled(blamed) {
     @latest is some(current)
       and every step in blamed { comes_next(@usual.order.approved, current, step) }
+  }
+
+  claim match result {
+    :log_lost(problem) => @log_problem == problem
+    :between_cycles => @log_problem is none and (@latest is none or @now is none)
+    :nothing_approved => @log_problem is none and @usual.order.approved.is_empty()
+    :running(awaited) => @is_judging() and every step: Step {
+      not @is_overdue(step) and awaited.has(step) == @comes_next(step)
+    }
+    :stalled(blamed) => @is_judging()
+      and not blamed.is_empty()
+      and every step: Step { blamed.has(step) == @is_overdue(step) }
   }
 
   // Without the log, silence says nothing about the machine.

@@ -1,7 +1,7 @@
 // The normal cycle, which is all that's learned from the approved ones, and what it makes overdue.
 import ./cycle { Cycle, Step }
-import ./order { Order, comes_next }
-import ./timing { Timing }
+import ./order { Order, always_happens, comes_next, something_is_awaited }
+import ./timing { Timing, deadline_is_as_stated }
 
 pub type Normal {
   pub readonly order: Order,
@@ -38,12 +38,30 @@ pub fn Normal.schedule(self) -> List<(Int, Step)> {
     .sorted_by(((at, _)) => at)
 }
 
+pub spec fn Normal.is_overdue(self, current: Cycle, now: Int, step: Step) -> Bool {
+  comes_next(@order.approved, current, step)
+    and @timings.get(step) is some(learned)
+    and learned.gate.is_exceeded(@order.approved, step, current, now)
+    and learned.cue.is_exceeded(@order.approved, step, current, now)
+}
+
 // The steps to blame when the current cycle has run for `now` milliseconds.
 pub fn Normal.overdue(self, current: Cycle, now: Int) -> List<Step> {
   claim every step in result { comes_next(@order.approved, current, step) }
   claim every step, learned in @timings {
     result.has(step)
       == (comes_next(@order.approved, current, step) and now > learned.deadline(current))
+  }
+
+  claim every step: Step { result.has(step) == @is_overdue(current, now, step) }
+
+  // This ties the deadline that the code works out to the rule in `is_overdue`.
+  prove every step, learned in @timings {
+    if comes_next(@order.approved, current, step) {
+      (now > learned.deadline(current)) == @is_overdue(current, now, step)
+    }
+  } by {
+    deadline_is_as_stated(learned, @order.approved, step, current, now)
   }
 
   @order.awaited(current).filter(step => now > @timings[step].deadline(current))
@@ -54,4 +72,37 @@ pub proof fn approved_cycles_are_on_time(usual: Normal, index: Size, step: Step)
 
   spec one = usual.order.approved[index]
   claim one.times[step] <= usual.timings[step].deadline(one)
+}
+
+pub proof fn approved_cycles_never_stall(
+  usual: Normal,
+  index: Size,
+  current: Cycle,
+  now: Int,
+  step: Step,
+) {
+  require index < usual.order.approved.size
+  require current.is_moment_of(usual.order.approved[index], now)
+  claim not usual.is_overdue(current, now, step)
+}
+
+// If the machine stops short at `stopped`, and no approved cycle is longer than `length`, something
+// is overdue by the time that a quarter more than that, and 250 ms, have passed.
+pub proof fn every_stop_is_noticed(
+  usual: Normal,
+  current: Cycle,
+  missing: Step,
+  stopped: Size,
+  length: Size,
+  now: Int,
+) {
+  require always_happens(usual.order.approved, missing), not current.times.has(missing)
+  require current.is_within(stopped), every one in usual.order.approved { one.is_within(length) }
+  require 4 * (now - stopped - 250) > 5 * length
+  claim any step: Step { usual.is_overdue(current, now, step) }
+
+  something_is_awaited(usual.order, current, missing)
+  prove every step: Step {
+    if comes_next(usual.order.approved, current, step) { usual.is_overdue(current, now, step) }
+  }
 }

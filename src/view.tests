@@ -42,6 +42,23 @@ test "in a stall, it names the overdue signal, and none that wait for it" {
   expect not shown.contains("punched on")
 }
 
+test "every overdue signal is named, with its details if there are few" {
+  count = each(2, 3, 4, 30)
+  names = List.filled_by(count, at => "cup_{at}")
+  together = names.map(name => "1 {name} on").join(";")
+  approved = samples.cycle_of("0 go on; {together}; 2 go off; 3 go on")
+  var machine = Monitor.new(history_of("0 go on"), [approved])
+  machine.set_silence(9s)
+
+  // On the Slowing page, only the stall's box has names.
+  shown = screen(machine, "3").replace("│", " ").words().list().join(" ")
+  expect shown.contains("{count} signals overdue")
+  for name in names {
+    expect shown.contains("{name} on")
+    expect shown.contains("{name} on usually comes 1.00 s after go on.") == (count <= 3)
+  }
+}
+
 test "a lamp that goes on blinking doesn't hide a stall" {
   shown = screen(press("4 go on; 4.1 go off; 4.4 clamped on; 5 lamp on; 6 lamp off; 7 lamp on"))
   expect shown.contains("STALLED") and shown.contains("fed on usually comes")
