@@ -2,6 +2,7 @@
 import ./cycle { Cycle, Step }
 import ./log { Millis }
 import ./normal { Normal }
+import ./order { always_happens, always_precedes, comes_next }
 import ./words
 
 pub type Fault =
@@ -25,9 +26,72 @@ pub Fault is Shown {
   }
 }
 
+spec fn came_by(judged: Cycle, step: Step, at: Int) -> Bool {
+  judged.times.get(step) is some(time) and time <= at
+}
+
+spec fn came_after(judged: Cycle, step: Step, at: Int) -> Bool {
+  judged.times.get(step) is some(time) and time > at
+}
+
+spec fn is_out_of_order(judged: Cycle, approved: [Cycle], step: Step, predecessor: Step) -> Bool {
+  always_precedes(approved, predecessor, step)
+    and judged.times.get(step) is some(at)
+    and came_after(judged, predecessor, at)
+}
+
+spec fn is_unexpected(judged: Cycle, approved: [Cycle], step: Step) -> Bool {
+  judged.times.has(step) and approved.size > 0 and every one in approved { not one.times.has(step) }
+}
+
+spec fn was_ready_at(judged: Cycle, approved: [Cycle], step: Step, at: Int) -> Bool {
+  every earlier: Step {
+    if always_precedes(approved, earlier, step) { came_by(judged, earlier, at) }
+  }
+}
+
+spec fn is_late(judged: Cycle, usual: Normal, step: Step) -> Bool {
+  judged.times.get(step) is some(at)
+    and was_ready_at(judged, usual.order.approved, step, at)
+    and usual.is_past_deadline(judged, at, step)
+}
+
+pub spec fn Fault.is_true_of(self, judged: Cycle, usual: Normal) -> Bool {
+  match self {
+    :unreadable(line) => judged.unreadable_line == line
+    :cut_off => judged.progress is :cut_off
+    :missing(step) =>
+      judged.progress is :finished and comes_next(usual.order.approved, judged, step)
+    :early(step, predecessor) => is_out_of_order(judged, usual.order.approved, step, predecessor)
+    :late(step, excess) => is_late(judged, usual, step) and excess > 0
+    :unexpected(step) => is_unexpected(judged, usual.order.approved, step)
+  }
+}
+
 // Faults of the log come first, then missing steps, and then the rest in the order they happened.
 // Of several missing steps, only those that should have come next are named.
 pub fn faults_of(judged: Cycle, usual: Normal) -> List<Fault> {
+  claim every fault in result { fault.is_true_of(judged, usual) }
+
+  // Nothing is overlooked.
+  claim if judged.unreadable_line is some(line) { result.has(:unreadable(line)) }
+  claim if judged.progress is :cut_off { result.has(:cut_off) }
+  claim every step: Step {
+    if judged.progress is :finished and comes_next(usual.order.approved, judged, step) {
+      result.has(:missing(step))
+    }
+  }
+
+  claim every step: Step {
+    if is_unexpected(judged, usual.order.approved, step) { result.has(:unexpected(step)) }
+  }
+
+  claim every step: Step {
+    if is_late(judged, usual, step) {
+      any fault in result { fault is :late(named, _) and named == step }
+    }
+  }
+
   var faults = List<Fault>()
   if judged.unreadable_line is some(line) { faults.push(:unreadable(line)) }
   match judged.progress {
@@ -45,11 +109,16 @@ pub fn faults_of(judged: Cycle, usual: Normal) -> List<Fault> {
 
 // What's wrong with a step that happened at this time, if anything.
 fn step_fault(judged: Cycle, usual: Normal, step: Step, at: Millis) -> Fault? {
+  proved require judged.times.get(step) == at
+  claim if result is some(fault) { fault.is_true_of(judged, usual) }
+  claim if is_unexpected(judged, usual.order.approved, step) { result == :unexpected(step) }
+  claim if is_late(judged, usual, step) { result is some(:late(named, _)) and named == step }
+
   if usual.order.approved.is_empty() { return none }
   if not usual.allowed.has(step) { return :unexpected(step) }
   learned = try usual.timings.get(step)
 
-  if later_predecessor(judged, usual, learned.gate.after, at) is some(predecessor) {
+  if later_predecessor(judged, usual, step, at) is some(predecessor) {
     return :early(step, predecessor)
   }
 
@@ -60,10 +129,18 @@ fn step_fault(judged: Cycle, usual: Normal, step: Step, at: Millis) -> Fault? {
 // Finds a predecessor that came after this time. A direct one that came in time answers for those
 // before it, but a missing one can't, so the search goes back through such gaps. The missing one
 // itself is left to be named as overdue or missing.
-fn later_predecessor(judged: Cycle, usual: Normal, direct: [Step], at: Millis) -> Step? {
+fn later_predecessor(judged: Cycle, usual: Normal, step: Step, at: Millis) -> Step? {
+  proved require usual.timings.has(step)
+  claim if result is some(found) {
+    always_precedes(usual.order.approved, found, step) and came_after(judged, found, at)
+  }
+
   var gaps = Set<Step>(), searched = 0
+  direct = usual.timings[step].gate.after
   if first_later(judged, direct, at, edit gaps) is some(found) { return found }
   while searched < gaps.size {
+    invariant every gap in gaps { always_precedes(usual.order.approved, gap, step) }
+
     behind = usual.timings[gaps.key_at(searched)].gate.after
     if first_later(judged, behind, at, edit gaps) is some(found) { return found }
     searched += 1
@@ -74,6 +151,11 @@ fn later_predecessor(judged: Cycle, usual: Normal, direct: [Step], at: Millis) -
 
 // Adds the steps that haven't come to `gaps`. A tie is too close to call a fault.
 fn first_later(judged: Cycle, steps: [Step], at: Millis, edit gaps: Set<Step>) -> Step? {
+  claim if result is some(found) { steps.has(found) and came_after(judged, found, at) }
+  claim every gap in gaps {
+    (old gaps).has(gap) or (steps.has(gap) and not judged.times.has(gap))
+  }
+
   for step in steps {
     match judged.times.get(step) {
       some(time) => if time > at { return step }
@@ -85,7 +167,25 @@ fn first_later(judged: Cycle, steps: [Step], at: Millis, edit gaps: Set<Step>) -
 }
 
 fn was_ready(judged: Cycle, usual: Normal, step: Step, at: Millis) -> Bool {
+  claim result == was_ready_at(judged, usual.order.approved, step, at)
+
   usual.timings.all((other, _) => {
     (judged.times.get(other) is some(time) and time <= at) or not usual.order.precedes(other, step)
   })
+}
+
+// A line that was unreadable stays so, but nothing else is held against an approved cycle, whether
+// it's whole or still running.
+pub proof fn approved_cycles_have_no_fault(
+  usual: Normal,
+  index: Size,
+  current: Cycle,
+  now: Int,
+  fault: Fault,
+) {
+  require index < usual.order.approved.size
+  require current.is_moment_of(usual.order.approved[index], now)
+  require current.progress is :running or identical(current, usual.order.approved[index])
+  require current.progress is not :cut_off, fault.is_true_of(current, usual)
+  claim fault is :unreadable(_)
 }

@@ -13,6 +13,9 @@ pub type Normal {
     learned.gate.is_measured_in(@order.approved, step)
       and learned.cue.is_measured_in(@order.approved, step)
   }
+  claim every step: Step {
+    @allowed.has(step) == any one in @order.approved { one.times.has(step) }
+  }
   claim every step, learned in @timings { learned.follows_order(@order.approved, step) }
 
 pub fn Normal.learn(take approved: List<Cycle>) -> Normal {
@@ -39,8 +42,11 @@ pub fn Normal.schedule(self) -> List<(Int, Step)> {
 }
 
 pub spec fn Normal.is_overdue(self, current: Cycle, now: Int, step: Step) -> Bool {
-  comes_next(@order.approved, current, step)
-    and @timings.get(step) is some(learned)
+  comes_next(@order.approved, current, step) and @is_past_deadline(current, now, step)
+}
+
+pub spec fn Normal.is_past_deadline(self, current: Cycle, now: Int, step: Step) -> Bool {
+  @timings.get(step) is some(learned)
     and learned.gate.is_exceeded(@order.approved, step, current, now)
     and learned.cue.is_exceeded(@order.approved, step, current, now)
 }
