@@ -5,6 +5,8 @@ import ./normal { Normal }
 import ./order { always_happens, always_precedes, comes_next }
 import ./words
 
+part proofs/fault
+
 pub type Fault =
   | unreadable(line: Int)
   | cut_off
@@ -56,6 +58,12 @@ spec fn is_late(judged: Cycle, usual: Normal, step: Step) -> Bool {
     and usual.is_past_deadline(judged, at, step)
 }
 
+spec fn names_early_step(faults: [Fault], approved: [Cycle], step: Step) -> Bool {
+  any fault in faults {
+    fault is :early(named, _) and (named == step or always_precedes(approved, named, step))
+  }
+}
+
 pub spec fn Fault.is_true_of(self, judged: Cycle, usual: Normal) -> Bool {
   match self {
     :unreadable(line) => judged.unreadable_line == line
@@ -92,6 +100,13 @@ pub fn faults_of(judged: Cycle, usual: Normal) -> List<Fault> {
     }
   }
 
+  // If a step overtook a predecessor, it's named, or else an earlier step that was out of order.
+  claim every step: Step, predecessor: Step {
+    if is_out_of_order(judged, usual.order.approved, step, predecessor) {
+      names_early_step(result, usual.order.approved, step)
+    }
+  }
+
   var faults = List<Fault>()
   if judged.unreadable_line is some(line) { faults.push(:unreadable(line)) }
   match judged.progress {
@@ -104,6 +119,14 @@ pub fn faults_of(judged: Cycle, usual: Normal) -> List<Fault> {
     if step_fault(judged, usual, step, at) is some(fault) { faults.push(fault) }
   }
 
+  prove every step: Step, predecessor: Step {
+    if is_out_of_order(judged, usual.order.approved, step, predecessor) {
+      names_early_step(faults, usual.order.approved, step)
+    }
+  } by {
+    broken_ordering_is_named(judged, usual, faults, step, predecessor)
+  }
+
   faults
 }
 
@@ -113,6 +136,8 @@ fn step_fault(judged: Cycle, usual: Normal, step: Step, at: Millis) -> Fault? {
   claim if result is some(fault) { fault.is_true_of(judged, usual) }
   claim if is_unexpected(judged, usual.order.approved, step) { result == :unexpected(step) }
   claim if is_late(judged, usual, step) { result is some(:late(named, _)) and named == step }
+  claim (result is some(:early(named, _)) and named == step)
+    or is_answered_for(judged, usual.order.approved, step, at)
 
   if usual.order.approved.is_empty() { return none }
   if not usual.allowed.has(step) { return :unexpected(step) }
@@ -133,6 +158,8 @@ fn later_predecessor(judged: Cycle, usual: Normal, step: Step, at: Millis) -> St
   proved require usual.timings.has(step)
   claim if result is some(found) {
     always_precedes(usual.order.approved, found, step) and came_after(judged, found, at)
+  } else {
+    is_answered_for(judged, usual.order.approved, step, at)
   }
 
   var gaps = Set<Step>(), searched = 0
@@ -140,10 +167,22 @@ fn later_predecessor(judged: Cycle, usual: Normal, step: Step, at: Millis) -> St
   if first_later(judged, direct, at, edit gaps) is some(found) { return found }
   while searched < gaps.size {
     invariant every gap in gaps { always_precedes(usual.order.approved, gap, step) }
+    invariant is_searched(judged, direct, at, gaps)
+    invariant every index in 0..searched {
+      is_searched(judged, usual.timings[gaps.key_at(index)].gate.after, at, gaps)
+    }
 
     behind = usual.timings[gaps.key_at(searched)].gate.after
     if first_later(judged, behind, at, edit gaps) is some(found) { return found }
     searched += 1
+  }
+
+  prove every earlier: Step {
+    if always_precedes(usual.order.approved, earlier, step) and came_after(judged, earlier, at) {
+      has_timely_step_between(judged, usual.order.approved, earlier, step, at)
+    }
+  } by {
+    search_is_complete(judged, usual, earlier, step, at, gaps)
   }
 
   none
@@ -151,7 +190,14 @@ fn later_predecessor(judged: Cycle, usual: Normal, step: Step, at: Millis) -> St
 
 // Adds the steps that haven't come to `gaps`. A tie is too close to call a fault.
 fn first_later(judged: Cycle, steps: [Step], at: Millis, edit gaps: Set<Step>) -> Step? {
-  claim if result is some(found) { steps.has(found) and came_after(judged, found, at) }
+  claim if result is some(found) {
+    steps.has(found) and came_after(judged, found, at)
+  } else {
+    is_searched(judged, steps, at, gaps)
+  }
+
+  claim (old gaps).keys().is_prefix_of(gaps.keys())
+  claim every gap in old gaps { gaps.has(gap) }
   claim every gap in gaps {
     (old gaps).has(gap) or (steps.has(gap) and not judged.times.has(gap))
   }
