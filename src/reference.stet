@@ -27,6 +27,22 @@ pub fn Reference.new(start: Change) -> Reference { Reference { start } }
 
 pub fn Reference.has(self, wanted: Cycle) -> Bool { @cycles.any(one => one.is_same_as(wanted)) }
 
+spec fn is_same_cycle(one: Cycle, other: Cycle) -> Bool {
+  one.began == other.began and one.times == other.times
+}
+
+// An approval adds just that cycle, once, and a withdrawal removes just that one.
+spec fn cycles_after(cycles: [Cycle], decision: Decision) -> [Cycle] {
+  match decision {
+    :approve(one) => if cycles.any(kept => is_same_cycle(kept, one)) {
+      cycles
+    } else {
+      cycles + [one]
+    }
+    :withdraw(one) => cycles.filter(kept => not is_same_cycle(kept, one))
+  }
+}
+
 fn Reference.apply(edit self, decision: Decision) {
   claim match decision {
     :approve(one) => fails == (one.progress is not :finished)
@@ -34,6 +50,9 @@ fn Reference.apply(edit self, decision: Decision) {
   }
 
   claim if fails { identical(self, old self) }
+  claim if succeeds {
+    @start == old @start and identical(@cycles[..], cycles_after(old @cycles, decision))
+  }
 
   match decision {
     :approve(one) => {
@@ -46,6 +65,15 @@ fn Reference.apply(edit self, decision: Decision) {
 
 // Returns none if there's no such file. `start` is the one that the user asked for, if any.
 pub fn load(path: Path, start: Change?) -> Reference? {
+  claim if succeeds {
+    match result {
+      some(found) => any io.read(from, _) returned saved {
+        from == path and is_read_from(saved, found)
+      }
+      none => io.read failed io.Error { reason: :missing, .. }
+    }
+  }
+
   saved = io.read(path) catch io.Error { reason: :missing, .. } { return none }
   decode(saved, start)
 }
@@ -53,15 +81,50 @@ pub fn load(path: Path, start: Change?) -> Reference? {
 // Applies the decision to what the file holds now, since another monitor may share it, and returns
 // what was saved.
 pub fn save_decision(path: Path, start: Change, decision: Decision) -> Reference {
+  claim if succeeds { io.update returned _ }
+  claim if succeeds {
+    last decided(_, _, decision) returned made and identical(made, result)
+  }
+
+  claim before io.update(to, _, _, _) { to == path }
+  claim never uses files except [io.update]
+
   var updated = Reference.new(start)
   io.update(path, contents => {
-    updated = if contents is some(saved) { decode(saved, start) } else { Reference.new(start) }
-    updated.apply(decision)
-    "{json.encode(updated)}\n".into_bytes()
+    claim if succeeds {
+      follows_from(contents, decision, updated) and result == encode(updated)
+    }
+
+    updated = decided(contents, start, decision)
+    encode(updated)
   })
 
   updated
 }
+
+fn decided(contents: [u8]?, start: Change, decision: Decision) -> Reference {
+  claim if succeeds {
+    result.start == start and follows_from(contents, decision, result)
+  }
+
+  var updated = if contents is some(saved) { decode(saved, start) } else { Reference.new(start) }
+  updated.apply(decision)
+  updated
+}
+
+// `contents` is what the file held, if there was one. Nothing follows from one that can't be read.
+spec fn follows_from(contents: [u8]?, decision: Decision, updated: Reference) -> Bool {
+  saved = contents else return identical(updated.cycles[..], cycles_after([], decision))
+  any had: Reference {
+    is_read_from(saved, had) and identical(updated.cycles[..], cycles_after(had.cycles, decision))
+  }
+}
+
+spec fn is_read_from(saved: [u8], found: Reference) -> Bool {
+  json.decode_saved<Reference>(saved) returns read and identical(read, found)
+}
+
+fn encode(saved: Reference) -> List<u8> { "{json.encode(saved)}\n".into_bytes() }
 
 fn decode(saved: [u8], start: Change?) -> Reference {
   found = json.decode_saved<Reference>(saved)

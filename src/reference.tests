@@ -1,3 +1,4 @@
+import sim
 import system { FakeDisk }
 import tasks
 import ./log { Millis }
@@ -58,4 +59,25 @@ test "whatever the log calls a signal, its cycle reads back" (name: Text) {
 test "monitors that approve at the same time keep each other's cycles" {
   _ = tasks.map([300, 310, 320], at => approve(press_cycle(fed: Millis(at))))
   expect saved_cycles().size == 3
+}
+
+test "a cycle is known by when it began and by its times, so neither is enough" {
+  first = press_cycle()
+  other = each(Cycle { ..press_cycle(), began: "9" }, press_cycle(fed: 501))
+  for one in [first, other] { _ = approve(one) }
+  expect save_decision("normal.json", go, :withdraw(first)).cycles == [other]
+}
+
+test "a withdrawal and approvals at the same time all take effect" {
+  (kept, withdrawn) = (press_cycle(), press_cycle(fed: 300))
+  (second, third) = (press_cycle(fed: 310), press_cycle(fed: 320))
+  for one in [kept, withdrawn] { _ = approve(one) }
+
+  decisions: List<Decision> = [:approve(second), :withdraw(withdrawn), :approve(third)]
+  results = simulate(only: [], () => {
+    tasks.map(decisions, decision => save_decision("normal.json", go, decision))
+  })
+
+  expect results[0].has(second) and not results[1].has(withdrawn) and results[2].has(third)
+  expect saved_cycles() == [kept, second, third] or saved_cycles() == [kept, third, second]
 }
