@@ -19,6 +19,20 @@ import ./view
 claim never uses files except [files.read, reference.save_decision]
 claim before reference.save_decision(_, _, decision) { last view.show returned some(decision) }
 
+// The monitor learns from exactly the cycles that were loaded or have just been saved, and reports
+// a decision only once that's saved.
+claim before Monitor.new(_, cycles) {
+  last open_reference returned opened and identical(cycles, opened.cycles)
+}
+
+claim before Monitor.relearn(_, cycles) {
+  last reference.save_decision returned saved and identical(cycles, saved.cycles)
+}
+
+claim before App.report_saved(_, decision, _) {
+  last reference.save_decision(_, _, decision) returned _
+}
+
 // Follows a machine's LOG, and compares it with the approved cycles that are kept in REFERENCE.
 data Options {
   log: cli.File,
@@ -39,6 +53,13 @@ const time_to_stop = 5s
 type Failure { message: LogLine }
 
 fn open_reference(options: Options) -> Reference {
+  claim if succeeds {
+    last reference.load returned saved and match saved {
+      some(found) => identical(result, found)
+      none => result.cycles.is_empty()
+    }
+  }
+
   saved = reference.load(options.reference.path(), options.start) catch e {
     fail Failure { message: "can't use the reference: {e}" }
   }
@@ -53,6 +74,13 @@ fn open_reference(options: Options) -> Reference {
 
 // The monitor learns only from what has been saved.
 fn carry_out(decision: Decision, options: Options, edit machine: Monitor, edit state: App) {
+  claim reference.save_decision(_, _, decision) called
+  claim every reference.save_decision(_, _, _) returned saved {
+    identical(machine.usual.order.approved, saved.cycles)
+  }
+
+  claim if reference.save_decision failed _ { identical(machine, old machine) }
+
   saved = reference.save_decision(options.reference.path(), machine.seen.start, decision) catch e {
     state.notice = "The reference couldn't be saved: {e}"
     return

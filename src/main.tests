@@ -2,8 +2,8 @@
 import json
 import extra/tui
 import server/scenarios {
-  HostProcess, becomes_true, consistently, read_file, remove_file, set_disk_fault, run_command,
-  start_command, wait, write_file,
+  HostProcess, main_host, power_loss, becomes_true, consistently, read_file, remove_file,
+  set_disk_fault, run_command, start_command, wait, write_file,
 }
 import ./samples { history_of, press_log }
 
@@ -91,6 +91,7 @@ test "it says why it can't start" with scenarios {
 }
 
 const home = "\x1b[H"
+const down = "\x1b[B"
 
 fn teach(log_text: Str) -> HostProcess {
   write_file("m.log", log_text)
@@ -133,5 +134,62 @@ test "an approval that can't be saved isn't learned, and can be tried again" wit
     set_disk_fault(:ok)
     app.type_text("a")
     expect shows(app, "✓ approved")
+  })
+}
+
+// When each cycle in the reference began.
+fn saved_beginnings() -> List<Text> {
+  saved =
+    main_host().run_function(() => reference.load("normal.json", none) catch e { panic("{e}") })
+  (saved else return []).cycles.map(one => copy one.began)
+}
+
+test "whatever fails, a decision is saved whole or not at all, and is saved if it was shown"
+    with scenarios {
+  (keys, after) = each(("a", "0.000 2.000"), ("{home}wy", ""))
+  scenarios.run(main, autostart: false, () => {
+    app = teach("{press_log(0)}{press_log(2)}{press_log(4)}")
+    app.type_text("2{home}a")
+    expect shows(app, "Approved the cycle that began at 0.000.")
+
+    simulate(() => {
+      app.type_text(keys)
+      wait(50ms)
+    })
+
+    was_shown = ["Approved the cycle that began at 2.000.", "Withdrew the cycle"].any(
+      notice => screen(app).contains(notice)
+    )
+    power_loss()
+    saved = saved_beginnings().join(" ")
+    expect saved == after or (saved == "0.000" and not was_shown)
+  })
+}
+
+test "a monitor learns another's approvals and withdrawals when it next saves" with scenarios {
+  scenarios.run(main, autostart: false, () => {
+    cycles = "{press_log(0)}{press_log(2, clamped: 600)}{press_log(4, clamped: 450)}6 go on\n"
+    (first, second) = (teach(cycles), teach(cycles))
+    first.type_text("2{home}a")
+    expect shows(first, "Approved the cycle that began at 0.000.")
+    second.type_text("2{home}{down}a4")
+    expect shows(second, "What held in every approved cycle (2)")
+    expect shows(second, "clamped on comes 300 ms to 500 ms after go off")
+
+    second.type_text("5wy")
+    expect shows(second, "Withdrew the cycle that began at 0.000.")
+    first.type_text("{down}ay4")
+    expect shows(first, "clamped on comes 350 ms to 500 ms after go off")
+    expect saved_beginnings() == ["2.000", "4.000"]
+  })
+}
+
+test "a reference that's damaged while the monitor runs is left alone" with scenarios {
+  scenarios.run(main, autostart: false, () => {
+    app = teach("{press_log(0)}2 go on\n")
+    write_file("normal.json", "notes")
+    app.type_text("2{home}a")
+    expect shows(app, "couldn't be saved") and shows(app, "Nothing is learned yet")
+    expect read_file("normal.json") == "notes"
   })
 }

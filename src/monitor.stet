@@ -17,6 +17,7 @@ pub type Monitor {
   pub readonly trends: List<Trend> = [],
   pub readonly log_problem: Text? = none,
 }
+  claim every method except [relearn] { identical(@usual, old @usual) }
 
 pub type Status =
   | log_lost(problem: Text)
@@ -26,6 +27,8 @@ pub type Status =
   | stalled(overdue: List<Step>)
 
 pub fn Monitor.new(take seen: History, take approved: List<Cycle>) -> Monitor {
+  claim identical(result.usual.order.approved, approved)
+
   var created = Monitor { seen, usual: Normal.learn(approved) }
   created.refresh_latest()
   created.refresh_trends()
@@ -47,6 +50,8 @@ pub fn Monitor.follow(edit self, edit source: Follower, log_delay: Duration) {
 }
 
 pub fn Monitor.relearn(edit self, take approved: List<Cycle>) {
+  claim identical(@usual.order.approved, approved)
+
   @usual = Normal.learn(approved)
   @refresh_trends()
 }
@@ -57,6 +62,9 @@ pub fn Monitor.cycle(self, index: Size) -> Frozen<Cycle> {
 }
 
 pub fn Monitor.is_approved(self, wanted: Cycle) -> Bool {
+  claim result
+    == any one in @usual.order.approved { one.began == wanted.began and one.times == wanted.times }
+
   @usual.order.approved.any(one => one.is_same_as(wanted))
 }
 
