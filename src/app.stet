@@ -1,6 +1,6 @@
 // The state of the interface, and what the user can do to it.
 import ./cycle { Cycle }
-import ./fault { Fault, faults_of }
+import ./fault { faults_of }
 import ./monitor { Monitor }
 import ./normal { Normal }
 import ./reference { Decision }
@@ -13,16 +13,14 @@ pub table Page | key: Char | title: Str {
   approved     | '5'       | "Approved"
 }
 
-// A decision that waits for a yes.
-pub data Question { decision: Decision, faults: List<Fault> = [] }
-
 pub data App {
   page: Page = :cycle,
   // The cycle that the user picked from the history. With none, the pages follow the latest.
   picked: Size? = none,
   fits_whole_cycle: Bool = false,
   approved_row: Size = 0,
-  question: Question? = none,
+  // A decision that waits for a yes.
+  question: Decision? = none,
   notice: Text = "",
 }
 
@@ -45,22 +43,24 @@ pub fn App.ask_to_approve(edit self, one: Cycle, usual: Normal) -> Decision? {
   }
 
   claim if one.progress is :finished and faults_of(one, usual).is_empty() { result is not none }
+  claim if result is none and one.progress is :finished {
+    @question is some(:approve(asked)) and identical(asked, one)
+  } else {
+    identical(@question, old @question)
+  }
 
   if one.progress is not :finished {
     @notice = "That cycle hasn't finished, so it can't be approved."
     return none
   }
 
-  faults = faults_of(one, usual)
-  if faults.is_empty() { return :approve(one) }
-  @question = Question { decision: :approve(one), faults }
+  if faults_of(one, usual).is_empty() { return :approve(one) }
+  @question = :approve(one)
   none
 }
 
 // The cycle may have left the log, and then this can't be undone.
-pub fn App.ask_to_withdraw(edit self, one: Cycle) {
-  @question = Question { decision: :withdraw(one) }
-}
+pub fn App.ask_to_withdraw(edit self, one: Cycle) { @question = :withdraw(one) }
 
 // Moves on after an approval, so that a run of good cycles takes one key each.
 pub fn App.report_saved(edit self, decision: Decision, machine: Monitor) {

@@ -1,10 +1,12 @@
 // What the screen shows, and what each key does.
 import extra/term_ui as ui
 import extra/tui { Run, Style }
-import ./app { App, Page, Question }
+import ./app { App, Page }
 import ./chart_page
+import ./fault { Fault, faults_of }
 import ./lists
 import ./monitor { Monitor }
+import ./normal { Normal }
 import ./reference { Decision }
 import ./status_panel
 import ./styles
@@ -12,12 +14,27 @@ import ./styles
 const notice_time = 6s
 const faults_in_dialog = 5
 
+spec fn was_pressed(letter: Char) -> Bool { ui.is_pressed(key: :char(letter)) returned true }
+
+spec fn needs_no_question(decision: Decision, usual: Normal) -> Bool {
+  decision is :approve(one) and one.progress is :finished and faults_of(one, usual).is_empty()
+}
+
 // Returns what the user has just decided about the reference, for the caller to save.
 pub fn show(edit state: App, machine: Monitor) -> Decision? {
-  claim if result is not none {
-    ui.is_pressed(key: :char('a')) returned true or ui.is_pressed(key: :char('y')) returned true
+  claim if result is some(decision) {
+    (was_pressed('a') and needs_no_question(decision, machine.usual))
+      or (was_pressed('y')
+        and identical(old state.question, result)
+        and any confirm(asked, usual) returned some(true) {
+          identical(asked, decision) and identical(usual, machine.usual)
+        })
   }
 
+  claim if confirm returned some(true) { identical(result, old state.question) }
+
+  // This comes before the pages, so that an answer is never to a question that they've just asked.
+  confirmed = take_answer(edit state, machine.usual)
   page_tabs(edit state, machine)
   status_panel.show(machine)
 
@@ -32,13 +49,14 @@ pub fn show(edit state: App, machine: Monitor) -> Decision? {
 
   if ui.is_pressed(:char('q'), help: "quit") { ui.quit() }
   footer(edit state, machine)
+  confirmed else decision
+}
 
-  if state.question is some(question) and confirm(question) is some(is_yes) {
-    if is_yes { decision = question.decision }
-    state.question = none
-  }
-
-  decision
+// Shows the open question, if there is one, and returns its decision when the answer is yes.
+fn take_answer(edit state: App, usual: Normal) -> Decision? {
+  is_yes = try confirm(try state.question, usual)
+  answered = state.question.take()
+  if is_yes { answered } else { none }
 }
 
 fn page_tabs(edit state: App, machine: Monitor) {
@@ -120,8 +138,13 @@ fn footer(edit state: App, machine: Monitor) {
 }
 
 // Returns the answer, once there is one.
-fn confirm(question: Question) -> Bool? {
-  (title, consequence) = match question.decision {
+fn confirm(question: Decision, usual: Normal) -> Bool? {
+  claim (result == true) == was_pressed('y')
+  claim if result == true and question is :approve(one) {
+    any list_faults(listed) returned _ { listed == faults_of(one, usual) }
+  }
+
+  (title, consequence) = match question {
     :approve(_) => ("Approve a faulty cycle?", "If you do, all of this will count as normal.")
     :withdraw(one) =>
       ("Withdraw this approval?", "The cycle that began at {one.began} won't be learned from.")
@@ -129,19 +152,23 @@ fn confirm(question: Question) -> Bool? {
 
   var answer: Bool? = none
   ui.dialog("confirm", title, width: :fixed(70), () => {
-    for fault in question.faults.first_items(faults_in_dialog) {
-      ui.text("! {fault}", style: styles.warning)
-    }
-
-    if question.faults.size > faults_in_dialog {
-      ui.label("  and {question.faults.size - faults_in_dialog} more", style: styles.warning)
-    }
-
+    if question is :approve(one) { list_faults(faults_of(one, usual)) }
     ui.text(consequence)
-    if ui.is_pressed(:char('y'), help: "yes") { answer = true }
-    if ui.is_pressed(:char('n'), help: "no") or ui.is_pressed(:escape) { answer = false }
+    if ui.is_pressed(:char('y'), help: "yes") {
+      answer = true
+    } else if ui.is_pressed(:char('n'), help: "no") or ui.is_pressed(:escape) {
+      answer = false
+    }
+
     ui.key_help()
   })
 
   answer
+}
+
+fn list_faults(faults: [Fault]) {
+  for fault in faults.first_items(faults_in_dialog) { ui.text("! {fault}", style: styles.warning) }
+  if faults.size > faults_in_dialog {
+    ui.label("  and {faults.size - faults_in_dialog} more", style: styles.warning)
+  }
 }

@@ -105,6 +105,26 @@ test "a faulty cycle is approved only after its faults are shown, and y is press
   expect decisions(machine, "2{up}ay") == [:approve(machine.seen.cycle(3))]
 }
 
+test "y decides nothing unless a question is open, and decides only once" {
+  machine = mixed_history()
+  expect decisions(machine, "{each(Page.all).key}{each("y", "{up}y", "{home}wny")}").is_empty()
+  expect decisions(machine, "2{up}ayy").size == 1
+}
+
+test "while a question is open, other keys don't change what it's about" {
+  machine = mixed_history()
+  other = each("{up}a", "{home}w", "1{left}a", "5w")
+  expect screen(machine, "2{up}a{other}") == screen(machine, "2{up}a")
+  expect decisions(machine, "2{up}a{other}y") == [:approve(machine.seen.cycle(3))]
+}
+
+test "the question lists five faults, and counts the rest" {
+  strays = List.filled_by(7, at => "5.6 stray_{at} on").join(";")
+  asking = screen(press("{press_log(4)}{strays}; 6 go on"), "{left}a")
+  expect asking.contains("! stray_4 on is in no approved cycle") and asking.contains("and 2 more")
+  expect not asking.contains("! stray_5") and asking.contains("y yes")
+}
+
 test "an unfinished cycle is refused" {
   (shown, decided) = typed(mixed_history(), "2ay")
   expect shown.contains("hasn't finished") and decided.is_empty()
