@@ -40,6 +40,7 @@ pub fn Follower.silence(self) -> Duration { Clock.monotonic() - @last_heard }
 // Adds what has been written since the last call.
 pub fn Follower.poll(edit self, edit seen: History) {
   claim never uses files except [files.read]
+  claim seen.is_revision_of(old seen)
 
   // After a rotation, the old file may still have lines for us.
   is_intact = @position.is_in(@file)

@@ -26,6 +26,16 @@ pub type History {
   levels: Map<Text, Level> = Map(),
   cycles: List<PackedCycle> = [],
 }
+  claim every method except [running_cycle] { @is_revision_of(old self) }
+
+// While the revision is the same, so is every cycle.
+pub spec fn History.is_revision_of(self, earlier: History) -> Bool {
+  @start == earlier.start
+    and @revision >= earlier.revision
+    and if @revision == earlier.revision {
+      identical(@cycles, earlier.cycles) and identical(@levels, earlier.levels)
+    }
+}
 
 pub fn History.new(start: Change) -> History { History { start } }
 
@@ -115,21 +125,24 @@ pub fn History.length(self, index: Size) -> Millis { @cycles[index].changes.last
 pub fn History.cycle(self, index: Size) -> Cycle {
   require index < @cycle_count()
 
-  packed = @cycles[index]
+  @cycles[index].unpack(@levels, @start)
+}
+
+fn PackedCycle.unpack(self, levels: Map<Text, Level>, start: Change) -> Cycle {
   var times = Map<Step, Millis>(), counts = Map<(u32, Level), Int>()
-  for PackedChange { signal, level, at } in packed.changes {
+  for PackedChange { signal, level, at } in @changes {
     counts.increment((signal, level))
-    change = Change { signal: @levels.key_at(signal), level }
+    change = Change { signal: levels.key_at(signal), level }
     nth = counts[(signal, level)]
-    is_next_start = nth > 1 and change == @start
+    is_next_start = nth > 1 and change == start
     times[Step { change, nth: if is_next_start { 1 } else { nth }, is_next_start }] = at
   }
 
   Cycle {
-    began: packed.stamp,
+    began: @stamp,
     times,
-    on_at_start: packed.on_at_start.map(signal => copy @levels.key_at(signal)),
-    progress: packed.progress,
-    unreadable_line: packed.unreadable_line,
+    on_at_start: @on_at_start.map(signal => copy levels.key_at(signal)),
+    progress: @progress,
+    unreadable_line: @unreadable_line,
   }
 }

@@ -11,13 +11,22 @@ pub type Monitor {
   pub readonly usual: Normal,
   // The last cycle of `seen`, which is too slow to unpack or copy for each frame if a long stop has
   // filled it with a blinking lamp.
-  pub readonly latest: Frozen<Cycle>? = none,
+  pub readonly latest: Frozen<Cycle>?,
   // How long that cycle has run, unless it has ended.
   pub readonly now: Int? = none,
   pub readonly trends: List<Trend> = [],
   pub readonly log_problem: Text? = none,
 }
+  claim is_last_cycle(@seen, @latest)
   claim every method except [relearn] { identical(@usual, old @usual) }
+
+spec fn is_last_cycle(seen: History, latest: Frozen<Cycle>?) -> Bool {
+  match latest {
+    some(last) =>
+      seen.cycle_count() > 0 and identical(last, Frozen.of(seen.cycle(seen.cycle_count() - 1)))
+    none => seen.cycle_count() == 0
+  }
+}
 
 pub type Status =
   | log_lost(problem: Text)
@@ -29,8 +38,8 @@ pub type Status =
 pub fn Monitor.new(take seen: History, take approved: List<Cycle>) -> Monitor {
   claim identical(result.usual.order.approved, approved)
 
-  var created = Monitor { seen, usual: Normal.learn(approved) }
-  created.refresh_latest()
+  latest = last_cycle(seen)
+  var created = Monitor { seen, usual: Normal.learn(approved), latest }
   created.refresh_trends()
   created.set_silence(0s)
   created
@@ -40,11 +49,18 @@ pub fn Monitor.new(take seen: History, take approved: List<Cycle>) -> Monitor {
 pub fn Monitor.follow(edit self, edit source: Follower, log_delay: Duration) {
   claim identical(@usual, old @usual)
   claim never uses files except [files.read]
+  claim (@log_problem is none) == Follower.poll returned _
+  claim match @seen.running_time() {
+    some(logged) => any Follower.silence(_) returned silence {
+      @now == logged + max(silence - log_delay, 0s).ms()
+    }
+    none => @now is none
+  }
 
   (revision, ended_count) = (@seen.revision, @seen.ended_count())
   @log_problem = none
   source.poll(edit @seen) catch e { @log_problem = "{e}" }
-  if @seen.revision != revision { @refresh_latest() }
+  if @seen.revision != revision { @latest = last_cycle(@seen) }
   if @seen.ended_count() != ended_count { @refresh_trends() }
   @set_silence(max(source.silence() - log_delay, 0s))
 }
@@ -57,6 +73,8 @@ pub fn Monitor.relearn(edit self, take approved: List<Cycle>) {
 }
 
 pub fn Monitor.cycle(self, index: Size) -> Frozen<Cycle> {
+  claim identical(result, Frozen.of(@seen.cycle(index)))
+
   if index == @seen.cycle_count() - 1 and @latest is some(last) { return last }
   Frozen.of(@seen.cycle(index))
 }
@@ -69,14 +87,18 @@ pub fn Monitor.is_approved(self, wanted: Cycle) -> Bool {
 }
 
 pub fn Monitor.set_silence(edit self, silence: Duration) {
+  claim match @seen.running_time() {
+    some(logged) => @now == logged + silence.ms()
+    none => @now is none
+  }
+
   @now = @seen.running_time().map(logged => logged + silence.ms())
 }
 
 fn Monitor.refresh_trends(edit self) { @trends = slowing.trends(@seen, @usual) }
 
-fn Monitor.refresh_latest(edit self) {
-  count = @seen.cycle_count()
-  if count > 0 { @latest = Frozen.of(@seen.cycle(count - 1)) }
+fn last_cycle(seen: History) -> Frozen<Cycle>? {
+  Frozen.of(seen.cycle(try Size.of(seen.cycle_count() - 1)))
 }
 
 spec fn Monitor.is_judging(self) -> Bool {
