@@ -57,3 +57,68 @@ test "in any log, times never fall within a cycle, and only the last can be runn
     expect found.progress is not :running or index == read.cycle_count() - 1
   }
 }
+
+// Cuts a log into cycles in the plainest way, by the rules in NOTES.md.
+fn plain_cycles(entries: [Entry]) -> List<Cycle> {
+  var cycles = List<Cycle>(), levels = Map<Text, Level>(), began = 0
+  for index, entry in entries {
+    is_change = levels.get(entry.change.signal) != entry.change.level
+    is_start = is_change and entry.change == go
+    if edit cycles.last() is some(last) and last.progress is :running {
+      if entry.at < entries[index - 1].at {
+        last.progress = :cut_off
+      } else if is_start {
+        last.times[next_start] = Millis(entry.at - began)
+        last.progress = :finished
+      } else if is_change {
+        nth = last.times.count((earlier, _) => earlier.change == entry.change) + 1
+        last.times[Step { change: entry.change, nth }] = Millis(entry.at - began)
+      }
+    }
+
+    if is_start {
+      began = entry.at
+      cycles.push(Cycle {
+        began: entry.stamp,
+        times: Map.of_pairs([(step("go on"), Millis(0))]),
+        on_at_start: levels.filter((_, level) => level is :on).keys(),
+        progress: :running,
+      })
+    }
+
+    levels[entry.change.signal] = entry.change.level
+  }
+
+  cycles
+}
+
+// Mostly it's the same or goes on, so that cycles get finished.
+table Tick | millis: Int {
+  same     | 0
+  soon     | 1
+  later    | 70
+  long     | 90_000
+  back     | -1
+}
+
+test "any log is cut into the cycles that a plain model finds" (
+  lines: List<(Tick, Switch, Level)>,
+) {
+  var read = History.new(go), entries = List<Entry>(), at = lines.size
+  for index, (tick, switch, level) in lines {
+    at += tick.millis
+    entry = Entry {
+      stamp: "{index}",
+      at: Millis(at),
+      change: Change { signal: switch.name, level },
+    }
+
+    read.add(entry)
+    entries.push(entry)
+  }
+
+  expected = plain_cycles(entries)
+  expect List.filled_by(read.cycle_count(), index => read.cycle(index)) == expected
+  expect read.ended_count() == expected.count(one => one.progress is not :running)
+  for index, one in expected { expect read.length(index) == one.length() }
+}

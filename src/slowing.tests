@@ -77,3 +77,64 @@ test "a movement needs most of the cycles at each place" {
   groups[2].truncate(3)
   expect gradual_rise(groups) is none
 }
+
+// Seven lags at each place, whose spread is `noise` once a jam and a glitch are left out.
+fn is_slowing(medians: [Int], noise: Int = 0) -> Bool {
+  groups = medians.map(middle => {
+    lags: List<Int> = [60_000, middle + noise, middle, middle, middle, middle, -1]
+    lags
+  })
+
+  gradual_rise(groups) is not none
+}
+
+test "each limit on a gradual rise is where NOTES.md puts it" {
+  // It rises by a tenth.
+  expect is_slowing([1000, 1025, 1050, 1075, 1100])
+  expect not is_slowing([1000, 1025, 1050, 1075, 1099])
+
+  // It rises by more than twice the noise.
+  expect is_slowing([100, 125, 150, 175, 200], noise: 49)
+  expect not is_slowing([100, 125, 150, 175, 200], noise: 50)
+
+  // Three gaps each take a tenth of the rise.
+  expect is_slowing([100, 100, 110, 155, 200])
+  expect not is_slowing([100, 100, 109, 155, 200])
+
+  // No gap takes over 60%.
+  expect is_slowing([100, 160, 170, 185, 200])
+  expect not is_slowing([100, 161, 171, 185, 200])
+
+  // No gap falls by more than the noise.
+  expect is_slowing([100, 140, 130, 165, 200], noise: 10)
+  expect not is_slowing([100, 140, 129, 165, 200], noise: 10)
+
+  // A percentage of nothing can't be shown.
+  expect not is_slowing([0, 25, 50, 75, 100])
+}
+
+test "stretches double in length, and the last is the whole log" {
+  expect stretch_lengths(34).is_empty() and stretch_lengths(35) == [35]
+  expect stretch_lengths(140) == [35, 70, 140] and stretch_lengths(141) == [35, 70, 140, 141]
+}
+
+test "a movement's largest rise is kept, even if a longer stretch shows less" {
+  // The first median is 415 ms over the last 70 cycles, and 420 ms over all 71.
+  var strokes = List.filled_by(72, at => 400 + 5 * at)
+  (strokes[0], strokes[7]) = (500, 300)
+  expect trends_for(strokes).map(trend => (trend.cycle_count, trend.lags[0])) == [(70, 415)]
+}
+
+test "the movement that has slowed most is listed first" {
+  (ram_wear, gate_wear, worst, other) =
+    each((5, 9, "gate on", "ram on"), (9, 2, "ram on", "gate on"))
+  cycles = List.filled_by(36, at => {
+    (ram, gate) = (400 + ram_wear * at, 200 + gate_wear * at)
+    "{at * 9} go on; {at * 9} go off; {at * 9}.{ram} ram on; {at * 9 + 1} ram off;"
+      + "{at * 9 + 1}.{gate} gate on; {at * 9 + 2} gate off"
+  })
+
+  seen = samples.history_of(cycles.join(";"))
+  found = trends(seen, Normal.learn([seen.cycle(0)]))
+  expect found.map(trend => copy trend.step) == [step(worst), step(other)]
+}
