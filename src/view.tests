@@ -12,6 +12,8 @@ fn press(lines: Str, silence: Duration = 0s) -> Monitor {
 }
 
 const up = "\x1b[A"
+const down = "\x1b[B"
+const right = "\x1b[C"
 const left = "\x1b[D"
 const home = "\x1b[H"
 
@@ -138,11 +140,31 @@ test "an approval is withdrawn after a question, from either list" {
   expect screen(machine, "2w").contains("That cycle isn't approved.")
 }
 
+test "the approval that's withdrawn is the selected one, which the question names" {
+  machine = mixed_history()
+  keys = each("2{home}{down}w", "5{down}w", "{left.repeat(3)}w")
+  expect screen(machine, keys).contains("The cycle that began at 2.000 won't be learned from.")
+  expect decisions(machine, "{keys}y") == [:withdraw(machine.seen.cycle(1))]
+}
+
+test "with nothing approved, there's nothing to withdraw, and no movement is known" {
+  machine = Monitor.new(history_of("{press_log(0)}2 go on"), [])
+  expect decisions(machine, each("5wy", "2{home}wy")).is_empty()
+  expect screen(machine, "3").contains("No movements are known until a cycle is approved.")
+}
+
+test "a running cycle shows that it's out of order, though the step in between is missing" {
+  shown = screen(press("4 go on; 4.1 punched on; 4.2 go off"))
+  expect shown.contains("Cycle 3 began at 4  ! punched on came before go off")
+}
+
 test "the chart follows the latest cycle, until another is picked" {
   machine = mixed_history()
   expect screen(machine).contains("Cycle 5 began at 8  unfinished")
   expect screen(machine, each(left, "2{up}\r")).contains("Cycle 4 began at 6.000  ! punched on")
   expect screen(machine, left.repeat(9)).contains("Cycle 1 began")
+  expect screen(machine, "{left}{left}{right}").contains("Cycle 4 began")
+  expect screen(machine, "{left}{right}{right}").contains("Cycle 5 began")
   expect screen(machine, "{left}{left}l").contains("Cycle 5 began")
   expect decisions(machine, "{left}{left}a") == [:approve(machine.seen.cycle(2))]
 }
@@ -165,6 +187,18 @@ test "the order page says what each step follows, and by how long" {
   expect shown.contains("go on comes at the start")
   expect shown.contains("clamped on comes 300 ms to 500 ms after go off")
   expect shown.contains("punched on comes 400 ms to 500 ms after clamped on and fed on")
+}
+
+test "a stall names the likely cause, and the order page the direct predecessor" {
+  approved = List.filled_by(10, at => {
+    samples.cycle_of("0 go on; 1 valve on; 2.{at} lamp on; 3 ram on; 4 go off; 5 go on")
+  })
+
+  var machine = Monitor.new(history_of("0 go on; 1 valve on; 2 lamp on"), approved)
+  machine.set_silence(9s)
+  shown = screen(machine, "4")
+  expect shown.contains("ram on usually comes 2.00 s after valve on. It has been 10.00 s.")
+  expect shown.contains("ram on comes 100 ms to 1.00 s after lamp on")
 }
 
 test "the slowing page lists a worn movement, or says why there's none" {
