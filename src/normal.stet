@@ -108,7 +108,4 @@ pub proof fn every_stop_is_noticed(
   claim any step: Step { usual.is_overdue(current, now, step) }
 
   something_is_awaited(usual.order, current, missing)
-  prove every step: Step {
-    if comes_next(usual.order.approved, current, step) { usual.is_overdue(current, now, step) }
-  }
 }
