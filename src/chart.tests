@@ -30,6 +30,13 @@ test "an overdue signal is marked where it was due, and what waits for it isn't"
   expect drawn(stall, "punched", 9000) == "··········▂▂▂▂▂·······"
 }
 
+test "so is a signal that never came in a finished cycle" {
+  abandoned = "0 go on; 0.1 go off; 0.4 clamped on; 2 go on"
+  shown = cycle_of(abandoned)
+  marked = tracks(shown, press(), faults_of(shown, press()), [])
+  expect marked["fed"].marks == [(500, :absent)] and marked["punched"].marks.is_empty()
+}
+
 test "a signal that's stuck on is drawn as on" {
   expect drawn("0 fed on; 0 go on; 0.1 go off", "fed", 9000) == "━━━━━?▅▅▅▅▅▅▅▅▅━━━━━━━"
 }

@@ -77,6 +77,16 @@ test "silence counts from the last line that moved the log's clock" {
   expect follower.silence() == 5s
 }
 
+test "a clock that goes back ends the silence too" {
+  run_as_written()
+  sim.set_max_delay(0ms)
+  var (follower, seen) = follow(two_lines)
+  _ = tasks.sleep(5s)
+  append("m.log", "0 go off\n0 go on\n")
+  follower.poll(edit seen)
+  expect follower.silence() == 0s
+}
+
 test "only an ordinary file is followed" {
   io.make_folders("m.log")
   var seen = History.new(go)

@@ -56,6 +56,20 @@ test "whatever the log calls a signal, its cycle reads back" (name: Text) {
   expect saved_cycles() == [seen.cycle(0)]
 }
 
+test "any finished cycle reads back as the one that's learned from" (
+  changes: List<(u16, Bool, log.Level)>,
+) {
+  var lines = "0 b on; 0 go on; ?", second = 0
+  for (gap, is_a, level) in changes {
+    second += gap
+    lines.add("; {second} {if is_a { "a" } else { "b" }} {level.name}")
+  }
+
+  one = cycle_of("{lines}; {second} go off; {second} go on")
+  expect approve(one).cycles == [one] and saved_cycles() == [one]
+  expect saved_cycles()[0].times.keys() == one.times.keys()
+}
+
 test "monitors that approve at the same time keep each other's cycles" {
   _ = tasks.map([300, 310, 320], at => approve(press_cycle(fed: Millis(at))))
   expect saved_cycles().size == 3

@@ -113,6 +113,11 @@ test "y decides nothing unless a question is open, and decides only once" {
   expect decisions(machine, "2{up}ayy").size == 1
 }
 
+test "n or Escape closes the question" {
+  machine = mixed_history()
+  expect screen(machine, "2{up}a{each("n", "\x1b")}") == screen(machine, "2{up}")
+}
+
 test "while a question is open, other keys don't change what it's about" {
   machine = mixed_history()
   other = each("{up}a", "{home}w", "1{left}a", "5w")
@@ -167,6 +172,23 @@ test "the chart follows the latest cycle, until another is picked" {
   expect screen(machine, "{left}{right}{right}").contains("Cycle 5 began")
   expect screen(machine, "{left}{left}l").contains("Cycle 5 began")
   expect decisions(machine, "{left}{left}a") == [:approve(machine.seen.cycle(2))]
+}
+
+fn track(shown: Str, signal: Str) -> Text {
+  row = shown.lines().first_where(line => line.contains(" {signal} ") and line.contains("··"))
+  row else panic("{signal} has no track")
+}
+
+test "a stall is drawn on the live cycle, and on no earlier one" {
+  stall = "4 go on; 4.1 go off; 4.4 clamped on"
+  live = screen(press(stall, silence: 9s))
+  expect track(live, "fed").contains("?") and track(live, "fed").starts_with("○")
+  expect not track(live, "clamped").contains("?") and track(live, "clamped").starts_with("●")
+
+  for signal in ["go", "clamped", "fed", "punched"] {
+    expect track(screen(press(stall, silence: 9s), left), signal)
+      == track(screen(press(stall), left), signal)
+  }
 }
 
 test "z fits a long cycle on the screen" {
