@@ -25,8 +25,11 @@ The spec is a short brief. These are the decisions that its owner is most likely
 - A change is overdue once it has taken a quarter longer than in any approved cycle, and 250 ms more. That has to be so counting both from its direct predecessors and from the one that it follows most steadily, which is the one that the stall's message names.
 - The next cycle's start is awaited like any other change, so an idle machine shows as stalled on it.
 - A cycle is faulty if a change is missing, late, out of order or in no approved cycle, or if one of its lines is unreadable. Coming quickly, or at the same time as a predecessor, isn't a fault. Verdicts are always by the present reference.
+- A change is out of order once a learned predecessor comes after it, even if the changes between them never come. Until then, only the predecessor can be named, as overdue or missing. If several changes overtake the same one, those that only followed the first aren't named.
+- The question about a faulty cycle lists its first five faults, and counts the rest.
+- Two cycles are the same if they began at the same time and have the same changes and times. Approving one again adds nothing.
 - If the log's time goes back, the running cycle is left unfinished, and the next start begins a new one.
 - While the log can't be read, nothing is blamed. It has to be an ordinary file.
 - A last line with no line break is used as soon as it has all three fields.
 - Slowing is looked for over the last 35, 70, 140 and so on of the log's cycles, and over all of them, approved or not. Each stretch has five medians of seven cycles. They have to rise by a tenth and by twice the noise, over at least three of their four gaps, with no gap taking over 60% of the rise or falling by more than the noise. So a single jam or a sudden change isn't listed.
-- Monitors that share a reference keep each other's approvals. Each sees the others' when it next saves or starts.
+- Monitors that share a reference keep each other's approvals. Each sees the others' when it next saves or starts. If the file has been removed, the next save begins a new one.

@@ -49,9 +49,32 @@ Each line of the log has a time, a signal, and `on`, `off`, `1` or `0`. A time i
 A log of 200 MB opens in about a second, and takes about that much memory. The time to learn grows with the square of a cycle's changes, and is about a second for ten approved cycles of 5,000, so leave encoder pulses out of the log.
 
 ## What's proved
+**What's learned**
 - One change is learned to precede another exactly when it came earlier in every approved cycle.
-- A stall blames only a change that every approved cycle has, that hasn't happened, and whose learned predecessors all have. Each such change is found overdue once its deadline has passed, and there's at least one whenever an expected change is missing.
-- No change in an approved cycle is past its own deadline.
-- The reference holds only finished cycles. It's written only after `a` or `y` is pressed, and `a` approves a cycle without asking only if no fault was found in it. Reading the log writes nothing, and doesn't change what has been learned.
+- The orderings that the Order page is given are just the direct ones, and all the others follow from them. A stall's message is given only learned predecessors.
+- A lag's range is exactly the shortest to the longest in the approved cycles. Its usual time is one of theirs, but that it's the median is only tested.
 
-The rest is only tested: reading the log and cutting it into cycles, keeping time, how long deadlines are, finding a cycle's faults, finding slowing movements, saving and withdrawing, and all that the screen shows.
+**Stalls**
+- While the log can be read and a cycle is running, the monitor says "stalled" exactly when a change is overdue, and it blames all of those and no others. It judges the last cycle that it has read, and never a stale copy.
+- A change is overdue exactly when every approved cycle has it, it hasn't happened, its learned predecessors all have, and the time that NOTES.md allows has passed.
+- If the machine stops with an expected change missing, something is overdue once it has stood for a quarter longer than the longest approved cycle, and 250 ms more.
+- At no moment of an approved cycle is anything overdue, and it has no fault, except for any unreadable line that it was approved with.
+
+**Faults**
+- Every fault that's found is real. A change is late only if all its learned predecessors had happened.
+- None is overlooked. Each late or unknown change is named, and in a finished cycle, each one that should have come next. If any learned ordering is broken, a change is named as out of order, whatever else is missing.
+
+**The reference**
+- It holds only finished cycles, and is written only for a decision that a key has just made. Reading the log writes nothing, and doesn't change what has been learned.
+- `a` approves a cycle without asking only if it has no fault. `y` carries out only the question that was already open, and an approval's question is given that cycle's faults.
+- An approval adds just that cycle to what the file held, and a withdrawal removes just that one. A file that can't be read as a reference isn't replaced.
+- The monitor learns from exactly the cycles that it loaded or last saved. It reports a decision only once the save has succeeded.
+
+**Where the proofs stop.** They begin with the cycles and times that the log was turned into, and end with the values that are handed to the screen and to std's `io.update`. They cover the calls that return, and don't rule out a panic. Indexes, sums and `require` lines are checked at run time where the compiler can't prove them, and so is a reference when it's read.
+
+The rest is only tested:
+- Reading the log, cutting it into cycles, and measuring silence.
+- Which predecessor a change follows most steadily, which is the one that a stall's message names and which can lengthen its deadline.
+- Finding slowing movements.
+- That a decision gets saved, reads back the same, and survives a kill, a power cut or another monitor's save.
+- Which cycle a key acts on, and all the text and drawing on the screen.
