@@ -40,3 +40,15 @@ test "nothing is blamed while the log is gone, and the stall is back when it is"
   machine.follow(edit source, 0s)
   expect machine.status() == :stalled([step("go off")]) and machine.seen.cycle_count() == 1
 }
+
+test "after the machine is restarted in a jam, a signal that has come isn't blamed" {
+  var (machine, source) = watching([history_of("{press_log(0)}2 go on").cycle(0)])
+  io.append_lines("m.log", "60 go on\n60.1 go off\n60.4 clamped on\n")
+  machine.follow(edit source, 0s)
+
+  // The clamp let go while the power was off, and the new log counts from zero.
+  io.save("m.log", "0 go on\n0.1 go off\n0.4 clamped on\n")
+  machine.follow(edit source, 0s)
+  machine.set_silence(9s)
+  expect machine.status() == :stalled([step("fed on")])
+}
