@@ -122,3 +122,32 @@ test "any log is cut into the cycles that a plain model finds" (
   expect read.ended_count() == expected.count(one => one.progress is not :running)
   for index, one in expected { expect read.length(index) == one.length() }
 }
+
+fn History.add_all(edit self, lines: [(u8, Switch, Level)], from: Int) {
+  for (at, switch, level) in lines {
+    change = Change { signal: switch.name, level }
+    @add(Entry { stamp: "{from + at}", at: Millis(from + at), change })
+  }
+}
+
+test "once the clock has gone back, nothing from before changes how the log is read" (
+  before: List<(u8, Switch, Level)>,
+  after: List<(u8, Switch, Level)>,
+) {
+  var (whole, fresh) = (History.new(go), History.new(go))
+  whole.add_all(before, from: 1000)
+  earlier = whole.cycle_count()
+  whole.add_all(after, from: 0)
+  fresh.add_all(after, from: 0)
+
+  expect whole.cycle_count() == earlier + fresh.cycle_count()
+  for index in 0..fresh.cycle_count() {
+    (found, expected) = (whole.cycle(earlier + index), fresh.cycle(index))
+    expect found.times == expected.times and found.progress == expected.progress
+    expect Set.of(found.on_at_start) == Set.of(expected.on_at_start)
+  }
+
+  if not after.is_empty() {
+    for switch in Switch.all { expect whole.level(switch.name) == fresh.level(switch.name) }
+  }
+}
