@@ -23,7 +23,8 @@ pub type History {
   pub readonly last_unreadable_line: Int? = none,
   // Goes up whenever a cycle changes.
   pub readonly revision: Size = 0,
-  levels: Map<Text, Level> = Map(),
+  // A level is none if the signal hasn't been mentioned since the log's clock last went back.
+  levels: Map<Text, Level?> = Map(),
   cycles: List<PackedCycle> = [],
 }
   claim every method except [running_cycle] { @is_revision_of(old self) }
@@ -46,8 +47,8 @@ pub fn History.ended_count(self) -> Size {
   if @running_time() is none { @cycles.size } else { @cycles.size - 1 }
 }
 
-// Returns none for a signal that the log hasn't mentioned.
-pub fn History.level(self, signal: Str) -> Level? { @levels.get(signal) }
+// Returns none if that isn't known.
+pub fn History.level(self, signal: Str) -> Level? { try @levels.get(signal) }
 
 // How long the last cycle has run by the log's clock, unless it has ended.
 pub fn History.running_time(self) -> Millis? {
@@ -72,24 +73,27 @@ pub fn History.add_line(edit self, line: [u8], number: Int) {
 
 // An entry that repeats a signal's level only moves the clock, so adding one twice does no harm.
 pub fn History.add(edit self, entry: Entry) {
-  if entry.at < @clock and edit @running_cycle() is some(running) {
-    running.progress = :cut_off
-    @revision += 1
-  }
-
+  if entry.at < @clock { @restart() }
   @clock = entry.at
 
   change = entry.change
-  if @levels.get(change.signal) == change.level { return }
+  if @level(change.signal) == change.level { return }
   if change == @start { return @begin_cycle(entry) }
   @record(change)
+}
+
+// The machine or its logger has been restarted, so any signal may have moved unseen.
+fn History.restart(edit self) {
+  @revision += 1
+  if edit @running_cycle() is some(running) { running.progress = :cut_off }
+  for _, edit level in @levels { level = none }
 }
 
 // Ends the running cycle, if there is one. The start belongs to both cycles.
 fn History.begin_cycle(edit self, entry: Entry) {
   var on_at_start = List<u32>()
   for signal in 0..@levels.size {
-    if @levels.value_at(signal) is :on { on_at_start.push(u32(signal)) }
+    if @levels.value_at(signal) is some(:on) { on_at_start.push(u32(signal)) }
   }
 
   @record(entry.change)
@@ -128,7 +132,7 @@ pub fn History.cycle(self, index: Size) -> Cycle {
   @cycles[index].unpack(@levels, @start)
 }
 
-fn PackedCycle.unpack(self, levels: Map<Text, Level>, start: Change) -> Cycle {
+fn PackedCycle.unpack(self, levels: Map<Text, Level?>, start: Change) -> Cycle {
   var times = Map<Step, Millis>(), counts = Map<(u32, Level), Int>()
   for PackedChange { signal, level, at } in @changes {
     counts.increment((signal, level))

@@ -62,6 +62,7 @@ test "in any log, times never fall within a cycle, and only the last can be runn
 fn plain_cycles(entries: [Entry]) -> List<Cycle> {
   var cycles = List<Cycle>(), levels = Map<Text, Level>(), began = 0
   for index, entry in entries {
+    if index > 0 and entry.at < entries[index - 1].at { levels.clear() }
     is_change = levels.get(entry.change.signal) != entry.change.level
     is_start = is_change and entry.change == go
     if edit cycles.last() is some(last) and last.progress is :running {
