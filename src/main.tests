@@ -193,3 +193,17 @@ test "a reference that's damaged while the monitor runs is left alone" with scen
     expect read_file("normal.json") == "notes"
   })
 }
+
+test "one withdrawal takes no other approval with it, though the file has been removed"
+    with scenarios {
+  scenarios.run(main, autostart: false, () => {
+    app = teach("{press_log(0)}{press_log(2)}{press_log(4)}6 go on\n")
+    app.type_text("2{home}aaa")
+    expect shows(app, "Approved the cycle that began at 4.000.")
+
+    remove_file("normal.json")
+    app.type_text("5wy")
+    expect shows(app, "Withdrew the cycle that began at 0.000.")
+    expect saved_beginnings() == ["2.000", "4.000"]
+  })
+}
