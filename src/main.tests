@@ -207,3 +207,33 @@ test "one withdrawal takes no other approval with it, though the file has been r
     expect saved_beginnings() == ["2.000", "4.000"]
   })
 }
+
+type Action = switch_first | switch_second | remove_the_file
+
+test "whenever the file is removed, each save holds just the cycles that the keys have approved"
+    with scenarios {
+  actions = [each(Action.all), each(Action.all), each(Action.all)]
+  scenarios.run(main, autostart: false, () => {
+    app = teach("{press_log(0)}{press_log(2)}4 go on\n")
+    var expected = List<Text>()
+    for action in actions {
+      if action is :remove_the_file {
+        if read_file("normal.json") is not none { remove_file("normal.json") }
+        continue
+      }
+
+      (keys, began) = if action is :switch_first { ("", "0.000") } else { (down, "2.000") }
+      if expected.has(began) {
+        app.type_text("2{home}{keys}wy")
+        expect shows(app, "Withdrew the cycle that began at {began}.")
+        expected.retain(other => other != began)
+      } else {
+        app.type_text("2{home}{keys}a")
+        expect shows(app, "Approved the cycle that began at {began}.")
+        expected.push(began)
+      }
+
+      expect saved_beginnings() == expected
+    }
+  })
+}
