@@ -67,7 +67,7 @@ A log of 200 MB opens in about a second, and takes about that much memory. The t
 **The reference**
 - It holds only finished cycles, and is written only for a decision that a key has just made. Reading the log writes nothing, and doesn't change what has been learned.
 - `a` approves a cycle without asking only if it has no fault. `y` carries out only the question that was already open, and an approval's question is given that cycle's faults.
-- An approval adds just that cycle to what the file held, and a withdrawal removes just that one. A file that can't be read as a reference isn't replaced.
+- An approval adds just that cycle to what the file held, and a withdrawal removes just that one. If the file is gone, the monitor's own approvals stand in for it. A file that can't be read as a reference isn't replaced.
 - The monitor learns from exactly the cycles that it loaded or last saved. It reports a decision only once the save has succeeded.
 
 **Where the proofs stop.** They begin with the cycles and times that the log was turned into, and end with the values that are handed to the screen and to std's `io.update`. They cover the calls that return, and don't rule out a panic. Indexes, sums and `require` lines are checked at run time where the compiler can't prove them, and so is a reference when it's read.

@@ -75,13 +75,18 @@ fn open_reference(options: Options) -> Reference {
 // The monitor learns only from what has been saved.
 fn carry_out(decision: Decision, options: Options, edit machine: Monitor, edit state: App) {
   claim reference.save_decision(_, _, decision) called
+  claim before reference.save_decision(_, given, _) {
+    identical(given.cycles, old machine.usual.order.approved)
+  }
+
   claim every reference.save_decision(_, _, _) returned saved {
     identical(machine.usual.order.approved, saved.cycles)
   }
 
   claim if reference.save_decision failed _ { identical(machine, old machine) }
 
-  saved = reference.save_decision(options.reference.path(), machine.seen.start, decision) catch e {
+  known = Reference.new(machine.seen.start, machine.usual.order.approved)
+  saved = reference.save_decision(options.reference.path(), known, decision) catch e {
     state.notice = "The reference couldn't be saved: {e}"
     return
   }

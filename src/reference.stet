@@ -23,7 +23,11 @@ pub Refusal is Shown {
   }
 }
 
-pub fn Reference.new(start: Change) -> Reference { Reference { start } }
+pub fn Reference.new(start: Change, take cycles: List<Cycle> = []) -> Reference {
+  require cycles.all(one => one.progress is :finished)
+
+  Reference { start, cycles }
+}
 
 pub fn Reference.has(self, wanted: Cycle) -> Bool { @cycles.any(one => one.is_same_as(wanted)) }
 
@@ -79,42 +83,47 @@ pub fn load(path: Path, start: Change?) -> Reference? {
 }
 
 // Applies the decision to what the file holds now, since another monitor may share it, and returns
-// what was saved.
-pub fn save_decision(path: Path, start: Change, decision: Decision) -> Reference {
+// what was saved. If there's no file, the decision is applied to what this monitor knows.
+pub fn save_decision(path: Path, known: Reference, decision: Decision) -> Reference {
   claim if succeeds { io.update returned _ }
   claim if succeeds {
-    last decided(_, _, decision) returned made and identical(made, result)
+    last decided(_, known, decision) returned made and identical(made, result)
   }
 
   claim before io.update(to, _, _, _) { to == path }
   claim never uses files except [io.update]
 
-  var updated = Reference.new(start)
+  var updated = Reference.new(known.start)
   io.update(path, contents => {
     claim if succeeds {
-      follows_from(contents, decision, updated) and result == encode(updated)
+      follows_from(contents, known, decision, updated) and result == encode(updated)
     }
 
-    updated = decided(contents, start, decision)
+    updated = decided(contents, known, decision)
     encode(updated)
   })
 
   updated
 }
 
-fn decided(contents: [u8]?, start: Change, decision: Decision) -> Reference {
+fn decided(contents: [u8]?, known: Reference, decision: Decision) -> Reference {
   claim if succeeds {
-    result.start == start and follows_from(contents, decision, result)
+    result.start == known.start and follows_from(contents, known, decision, result)
   }
 
-  var updated = if contents is some(saved) { decode(saved, start) } else { Reference.new(start) }
+  var updated = if contents is some(saved) { decode(saved, known.start) } else { known }
   updated.apply(decision)
   updated
 }
 
 // `contents` is what the file held, if there was one. Nothing follows from one that can't be read.
-spec fn follows_from(contents: [u8]?, decision: Decision, updated: Reference) -> Bool {
-  saved = contents else return identical(updated.cycles[..], cycles_after([], decision))
+spec fn follows_from(
+  contents: [u8]?,
+  known: Reference,
+  decision: Decision,
+  updated: Reference,
+) -> Bool {
+  saved = contents else return identical(updated.cycles[..], cycles_after(known.cycles, decision))
   any had: Reference {
     is_read_from(saved, had) and identical(updated.cycles[..], cycles_after(had.cycles, decision))
   }

@@ -6,7 +6,11 @@ import ./samples { cycle_of, go, press_cycle, so_far }
 
 with Fs, Disk, FileInfo, FileControl = FakeDisk.new()
 
-fn approve(one: Cycle) -> Reference { save_decision("normal.json", go, :approve(one)) }
+fn save(decision: Decision) -> Reference {
+  save_decision("normal.json", Reference.new(go), decision)
+}
+
+fn approve(one: Cycle) -> Reference { save(:approve(one)) }
 
 fn saved_cycles() -> List<Cycle> {
   if load("normal.json", none) is some(found) { found.cycles } else { [] }
@@ -18,7 +22,7 @@ test "approvals are saved once each, and can be withdrawn" {
   for one in [first, second, first] { _ = approve(one) }
   expect saved_cycles() == [first, second]
 
-  expect save_decision("normal.json", go, :withdraw(first)).cycles == [second]
+  expect save(:withdraw(first)).cycles == [second]
   expect saved_cycles() == [second]
 }
 
@@ -43,7 +47,11 @@ test "cycles with different starts aren't mixed" {
   _ = approve(press_cycle())
   other = Change { signal: "go", level: :off }
   expect load("normal.json", other) fails Refusal.other_start(go)
-  expect save_decision("normal.json", other, :approve(press_cycle())) fails Refusal.other_start(go)
+  expect save_decision(
+    "normal.json",
+    Reference.new(other),
+    :approve(press_cycle()),
+  ) fails Refusal.other_start(go)
 }
 
 test "whatever the log calls a signal, its cycle reads back" (name: Text) {
@@ -79,7 +87,7 @@ test "a cycle is known by when it began and by its times, so neither is enough" 
   first = press_cycle()
   other = each(Cycle { ..press_cycle(), began: "9" }, press_cycle(fed: 501))
   for one in [first, other] { _ = approve(one) }
-  expect save_decision("normal.json", go, :withdraw(first)).cycles == [other]
+  expect save(:withdraw(first)).cycles == [other]
 }
 
 test "a withdrawal and approvals at the same time all take effect" {
@@ -88,9 +96,7 @@ test "a withdrawal and approvals at the same time all take effect" {
   for one in [kept, withdrawn] { _ = approve(one) }
 
   decisions: List<Decision> = [:approve(second), :withdraw(withdrawn), :approve(third)]
-  results = simulate(only: [], () => {
-    tasks.map(decisions, decision => save_decision("normal.json", go, decision))
-  })
+  results = simulate(only: [], () => { tasks.map(decisions, decision => save(decision)) })
 
   expect results[0].has(second) and not results[1].has(withdrawn) and results[2].has(third)
   expect saved_cycles() == [kept, second, third] or saved_cycles() == [kept, third, second]
