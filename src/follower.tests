@@ -92,3 +92,20 @@ test "only an ordinary file is followed" {
   var seen = History.new(go)
   expect Follower.open("m.log", edit seen) fails io.Error { reason: :not_file, .. }
 }
+
+test "no line is lost when the log is emptied under a logger that keeps its place" {
+  var (follower, seen) = follow(two_lines)
+  file = io.open_to_write("m.log")
+  file.resize(0)
+  file.write_at(two_lines.size, "2 b on\n")
+  follower.poll(edit seen)
+  expect seen == history_of("{two_lines}2 b on")
+}
+
+test "half a line that's left at the end of a rotated log is unreadable" {
+  var (follower, seen) = follow("{two_lines}2 b o")
+  io.save("m.log", "3 c on\n")
+  follower.poll(edit seen)
+  expect seen.cycle(0).unreadable_line == 3
+  expect seen == history_of("{two_lines}2 b o; 3 c on")
+}
