@@ -109,3 +109,37 @@ test "half a line that's left at the end of a rotated log is unreadable" {
   expect seen.cycle(0).unreadable_line == 3
   expect seen == history_of("{two_lines}2 b o; 3 c on")
 }
+
+// A logger that doesn't append goes on at its old place in an emptied file, after a run of zeros.
+type Restart = rotated | emptied | emptied_in_place
+
+test "however a log begins again, and at whatever byte, a line is only lost with a warning" {
+  text = "0 go on\n10 a on\n# note\n20.5 b on\r\n30 go off\n40 go on\n"
+  (restart, at, polls_between) = (each(Restart.all), each(0..text.size), each(false, true))
+  (before, after) = (text[..at], text[at..])
+  var (follower, seen) = follow(before)
+  match restart {
+    :rotated => io.save("m.log", "")
+    :emptied | :emptied_in_place => io.open_to_write("m.log").resize(0)
+  }
+
+  if polls_between { follower.poll(edit seen) }
+  io.open_to_write("m.log").write_at(if restart is :emptied_in_place { at } else { 0 }, after)
+  follower.poll(edit seen)
+
+  is_whole = seen == history_of(text)
+  if before.is_empty() or before.ends_with("\n") {
+    expect is_whole
+  } else {
+    expect is_whole or seen.unreadable_count > 0
+  }
+}
+
+test "a logger that dies at any byte is read as if its last line had been ended" {
+  text = "0 go on\n10 a on\n# note\n20.5 b on\r\n"
+  (before, after) = (text[..each(0..text.size)], "30 go off\n40 go on\n")
+  var (follower, seen) = follow(before)
+  io.save("m.log", after)
+  follower.poll(edit seen)
+  expect seen == history_of("{before}\n{after}")
+}
