@@ -30,6 +30,7 @@ The spec is a short brief. These are the decisions that its owner is most likely
 - Two cycles are the same if they began at the same time and have the same changes and times. Approving one again adds nothing.
 - If the log's time goes back, the running cycle is left unfinished, and the next start begins a new one. It's taken for a restart, so levels are forgotten, and the next line about each signal counts as a change.
 - While the log can't be read, nothing is blamed. It has to be an ordinary file.
-- A last line with no line break is used as soon as it has all three fields.
+- A last line with no line break is used as soon as it has all three fields. If the log is rotated or emptied before it has, it's unreadable.
+- Zero bytes at the top of the log are skipped, since emptying a log can leave them.
 - Slowing is looked for over the last 35, 70, 140 and so on of the log's cycles, and over all of them, approved or not. Each stretch has five medians of seven cycles. They have to rise by a tenth and by twice the noise, over at least three of their four gaps, with no gap taking over 60% of the rise or falling by more than the noise. So a single jam or a sudden change isn't listed.
 - Monitors that share a reference keep each other's approvals. Each sees the others' when it next saves or starts. If the file has been removed, the next save makes it again from that monitor's approvals. To begin afresh, quit before removing it.

@@ -50,7 +50,7 @@ pub fn Follower.poll(edit self, edit seen: History) {
   latest = open_file(@path)
   if is_intact and latest.size() == 0 { return }
 
-  if not @position.is_in(latest) { @position = Position {} }
+  if not @position.is_in(latest) { @position.begin_again(edit seen) }
   @file = latest
   @read_on(edit seen)
 }
@@ -63,6 +63,12 @@ fn Follower.read_on(edit self, edit seen: History) {
 
 fn Position.is_in(self, file: io.File) -> Bool {
   file.read_exact(@offset - @tail.size, @tail.size) == @tail
+}
+
+// The old file's last line will never be ended, so it's judged as it stands.
+fn Position.begin_again(edit self, edit seen: History) {
+  if not @partial.is_empty() { seen.add_line(@partial, @lines + 1) }
+  self = Position {}
 }
 
 fn Position.read_on(edit self, file: io.File, edit seen: History) {
@@ -81,7 +87,9 @@ fn Position.add(edit self, chunk: [u8], edit seen: History) {
   @offset += chunk.size
   @tail = (@tail + chunk.last_items(tail_size)).last_items(tail_size)
 
-  var rest = chunk
+  // A logger that doesn't append keeps its place in an emptied file, and zeros fill the gap.
+  is_at_top = @lines == 0 and @partial.is_empty()
+  var rest = if is_at_top { chunk[chunk.skip(0, "\0")..] } else { chunk }
   while rest.cut('\n') is (end_of_line, some(after)) {
     @partial.extend(end_of_line)
     @lines += 1
