@@ -143,3 +143,16 @@ test "a logger that dies at any byte is read as if its last line had been ended"
   follower.poll(edit seen)
   expect seen == history_of("{before}\n{after}")
 }
+
+test "the time that the monitor is busy after a poll isn't silence" {
+  run_as_written()
+  sim.set_max_delay(0ms)
+  var (follower, seen) = follow(two_lines)
+  append("m.log", "2 b on\n")
+  follower.poll(edit seen)
+
+  // The machine goes on while the monitor looks for trends.
+  _ = tasks.sleep(1s)
+  append("m.log", "3 c on\n")
+  expect follower.silence() == 0s
+}
