@@ -49,6 +49,9 @@ pub fn Monitor.new(take seen: History, take approved: List<Cycle>) -> Monitor {
 pub fn Monitor.follow(edit self, edit source: Follower, log_delay: Duration) {
   claim identical(@usual, old @usual)
   claim never uses files except [files.read]
+
+  // Time that has passed since the log was read can't be held against the machine.
+  claim never uses Clock except [Follower.poll]
   claim (@log_problem is none) == Follower.poll returned _
   claim match @seen.running_time() {
     some(logged) => any Follower.silence(_) returned silence {
