@@ -21,7 +21,7 @@ The spec is a short brief. These are the decisions that its owner is most likely
 - The first line about a signal counts as a change. Changes before the first start belong to no cycle.
 - Changes with the same time as a start belong to the cycle on their side of its line.
 - A line that repeats a signal's level isn't a change, but it tells the time, so a logger may send one as a heartbeat.
-- The time now is the log's last time plus the silence since. At startup, that silence is the file's age by this computer's clock.
+- The time now is the log's last time plus the silence since, up to when the log was last looked at. At startup, that silence is the file's age by this computer's clock.
 - A change is overdue once it has taken a quarter longer than in any approved cycle, and 250 ms more. That has to be so counting both from its direct predecessors and from the one that it follows most steadily, which is the one that the stall's message names.
 - The next cycle's start is awaited like any other change, so an idle machine shows as stalled on it.
 - A cycle is faulty if a change is missing, late, out of order or in no approved cycle, or if one of its lines is unreadable. Coming quickly, or at the same time as a predecessor, isn't a fault. Verdicts are always by the present reference.

@@ -15,6 +15,8 @@ pub unique type Follower {
   position: Position,
   // When the log's clock last moved.
   last_heard: MonotonicTime,
+  // When the last poll began. What has been written since may not have been read.
+  last_polled: MonotonicTime,
 }
 
 // Reads all that the log has so far. The machine may have stopped long ago, so the file's age
@@ -24,7 +26,8 @@ pub fn Follower.open(path: Path, edit seen: History) -> Follower {
   var position = Position {}
   position.read_on(file, edit seen)
   age = max(Clock.now() - file.stat().modified.moment(), 0s)
-  Follower { path, file, position, last_heard: Clock.monotonic() - age }
+  now = Clock.monotonic()
+  Follower { path, file, position, last_heard: now - age, last_polled: now }
 }
 
 // Opening a named pipe could wait forever, and it can't be read by position.
@@ -35,12 +38,14 @@ fn open_file(path: Path) -> io.File {
 
 // The machine's clock may differ from this computer's, so the time now is taken to be the log's
 // last time and this much more.
-pub fn Follower.silence(self) -> Duration { Clock.monotonic() - @last_heard }
+pub fn Follower.silence(self) -> Duration { max(@last_polled - @last_heard, 0s) }
 
 // Adds what has been written since the last call.
 pub fn Follower.poll(edit self, edit seen: History) {
   claim never uses files except [files.read]
   claim seen.is_revision_of(old seen)
+
+  @last_polled = Clock.monotonic()
 
   // After a rotation, the old file may still have lines for us.
   is_intact = @position.is_in(@file)
