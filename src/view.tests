@@ -132,6 +132,13 @@ test "the question lists five faults, and counts the rest" {
   expect not asking.contains("! stray_5") and asking.contains("y yes")
 }
 
+test "a jam that follows several harmless faults can be read before it's approved" {
+  strays = List.filled_by(6, at => "4.2 stray_{at} on").join(";")
+  jam = "4.4 clamped on; 4.5 fed on; 95 punched on; 95.5 clamped off; 95.5 fed off"
+  machine = press("4 go on; 4.1 go off; {strays}; {jam}; 95.5 punched off; 96 go on")
+  expect screen(machine, "{left}a{down.repeat(6)}").contains("! punched on came 1 min 30 s late")
+}
+
 test "an unfinished cycle is refused" {
   (shown, decided) = typed(mixed_history(), "2ay")
   expect shown.contains("hasn't finished") and decided.is_empty()
