@@ -139,6 +139,27 @@ test "a jam that follows several harmless faults can be read before it's approve
   expect screen(machine, "{left}a{down.repeat(6)}").contains("! punched on came 1 min 30 s late")
 }
 
+test "Down brings every fault into the question, which keeps its warning and keys" {
+  (count, size) = (each(1, 5, 6, 9, 30), each((80, 24), (50, 12)))
+  strays = List.filled_by(count, at => "5.6 stray_{at} on").join(";")
+  machine = press("{press_log(4)}{strays}; 6 go on")
+  var state = App {}, session = ui.Session.new(size), seen = ""
+  session.send_keys("{left}a")
+  for _ in 0..count {
+    frame = session.render((edit provider) => with ui.View = edit provider {
+      expect show(edit state, machine) is none
+    })
+
+    expect frame.text().contains("count as normal") and frame.text().contains("y yes")
+    seen.add(frame.text())
+    session.send_keys(down)
+  }
+
+  for at in 0..count {
+    expect seen.contains("│ ! stray_{at} on is in no approved cycle")
+  }
+}
+
 test "an unfinished cycle is refused" {
   (shown, decided) = typed(mixed_history(), "2ay")
   expect shown.contains("hasn't finished") and decided.is_empty()
