@@ -26,7 +26,7 @@ The spec is a short brief. These are the decisions that its owner is most likely
 - The next cycle's start is awaited like any other change, so an idle machine shows as stalled on it.
 - A cycle is faulty if a change is missing, late, out of order or in no approved cycle, or if one of its lines is unreadable. Coming quickly, or at the same time as a predecessor, isn't a fault. Verdicts are always by the present reference.
 - A change is out of order once a learned predecessor comes after it, even if the changes between them never come. Until then, only the predecessor can be named, as overdue or missing. If several changes overtake the same one, those that only followed the first aren't named.
-- The question about a faulty cycle lists its first five faults, and counts the rest.
+- The question about a faulty cycle counts its faults, and shows five rows of them at a time, which scroll.
 - Two cycles are the same if they began at the same time and have the same changes and times. Approving one again adds nothing.
 - If the log's time goes back, the running cycle is left unfinished, and the next start begins a new one. It's taken for a restart, so levels are forgotten, and the next line about each signal counts as a change.
 - While the log can't be read, nothing is blamed. It has to be an ordinary file.

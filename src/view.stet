@@ -12,7 +12,7 @@ import ./status_panel
 import ./styles
 
 const notice_time = 6s
-const faults_in_dialog = 5
+const fault_rows = 5
 
 spec fn was_pressed(letter: Char) -> Bool { ui.is_pressed(key: :char(letter)) returned true }
 
@@ -167,8 +167,8 @@ fn confirm(question: Decision, usual: Normal) -> Bool? {
 }
 
 fn list_faults(faults: [Fault]) {
-  for fault in faults.first_items(faults_in_dialog) { ui.text("! {fault}", style: styles.warning) }
-  if faults.size > faults_in_dialog {
-    ui.label("  and {faults.size - faults_in_dialog} more", style: styles.warning)
-  }
+  ui.label("It has {faults.size.with_noun("fault", "faults")}:")
+  ui.scroll_list("faults", faults.size, height: :at_most(fault_rows), row => {
+    ui.text("! {faults[row]}", style: styles.warning)
+  })
 }

@@ -125,10 +125,11 @@ test "while a question is open, other keys don't change what it's about" {
   expect decisions(machine, "2{up}a{other}y") == [:approve(machine.seen.cycle(3))]
 }
 
-test "the question lists five faults, and counts the rest" {
+test "the question counts the faults, and begins with the first five" {
   strays = List.filled_by(7, at => "5.6 stray_{at} on").join(";")
   asking = screen(press("{press_log(4)}{strays}; 6 go on"), "{left}a")
-  expect asking.contains("! stray_4 on is in no approved cycle") and asking.contains("and 2 more")
+  expect asking.contains("! stray_4 on is in no approved cycle")
+    and asking.contains("It has 7 faults")
   expect not asking.contains("! stray_5") and asking.contains("y yes")
 }
 
