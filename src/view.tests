@@ -93,6 +93,13 @@ test "the history has a verdict on each cycle" {
   expect rows.has("5 8 0 ms unfinished")
 }
 
+test "both lists show the whole of the time that a cycle began, whatever the latest one's is" {
+  began = each("86400.125", "2027-01-09T08:15:02.123456789+01:00")
+  seen = history_of("{began} go on; 9999999999 go off; 9999999999 go on; 0 go off; 0 go on")
+  machine = Monitor.new(seen, [seen.cycle(0)])
+  expect screen(machine, each("2", "5")).contains("{began} ")
+}
+
 test "a normal cycle is approved by one key" {
   machine = mixed_history()
   expect decisions(machine, "2{up}{up}a") == [:approve(machine.seen.cycle(2))]
