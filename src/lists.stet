@@ -14,7 +14,7 @@ pub fn history(machine: Monitor, selected: Size) -> Size {
   count = machine.seen.cycle_count()
   columns = [
     ui.TableColumn { title: "Cycle", width: :fixed(max("{count}".size, 5)), align: :right },
-    ui.TableColumn { title: "Began", width: :fixed(max(machine.latest?.began.size else 0, 5)) },
+    ui.TableColumn { title: "Began", width: :fit },
     ui.TableColumn { title: "Length", width: :fixed(11), align: :right },
     ui.TableColumn { title: "Verdict" },
   ]
@@ -103,7 +103,7 @@ fn placement(lag: Lag) -> Text {
 pub fn approved(machine: Monitor, selected: Size) -> Size {
   cycles = machine.usual.order.approved
   columns = [
-    ui.TableColumn { title: "Began", width: :fixed(32) },
+    ui.TableColumn { title: "Began", width: :fit },
     ui.TableColumn { title: "Length", width: :fixed(11), align: :right },
     ui.TableColumn { title: "Changes", width: :fixed(7), align: :right },
   ]
