@@ -93,7 +93,8 @@ pub proof fn approved_cycles_never_stall(
 }
 
 // If the machine stops short at `stopped`, and no approved cycle is longer than `length`, something
-// is overdue by the time that a quarter more than that, and 250 ms, have passed.
+// is overdue by the time that a quarter more than that, and 250 ms, have passed. Changes that
+// aren't in every approved cycle, such as an alarm lamp's, may go on.
 pub proof fn every_stop_is_noticed(
   usual: Normal,
   current: Cycle,
@@ -103,9 +104,19 @@ pub proof fn every_stop_is_noticed(
   now: Int,
 ) {
   require always_happens(usual.order.approved, missing), not current.times.has(missing)
-  require current.is_within(stopped), every one in usual.order.approved { one.is_within(length) }
+  require every step, at in current.times {
+    if always_happens(usual.order.approved, step) { at <= stopped }
+  }
+
+  require every one in usual.order.approved { one.is_within(length) }
   require 4 * (now - stopped - 250) > 5 * length
   claim any step: Step { usual.is_overdue(current, now, step) }
 
   something_is_awaited(usual.order, current, missing)
+  if usual.timings.keys().first_where(step => { comes_next(usual.order.approved, current, step) })
+      is some(next) {
+    prove current.last_time_of(usual.timings[next].gate.after) <= stopped
+    prove current.last_time_of(usual.timings[next].cue.after) <= stopped
+    prove usual.is_overdue(current, now, next)
+  }
 }
