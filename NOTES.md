@@ -9,6 +9,8 @@ The spec is a short brief. These are the decisions that its owner is most likely
 - **What about a change that only some approved cycles have,** such as a reject gate's? No ordering with it held in every cycle, so it's allowed, but never awaited or blamed. A machine with several recipes needs a reference for each.
 - **Does a change precede another that has the same time?** No, whichever line is first. If both are missing, both are named.
 
+REVIEWS.md has further cases for the owner to decide.
+
 ## Rules that must always hold
 1. An ordering is learned only if it held in every approved cycle, and every such ordering is learned.
 2. A signal is blamed only when all its learned predecessors have happened, and it hasn't.

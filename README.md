@@ -26,9 +26,9 @@ Press `2` and Home, and approve the first dozen cycles with `a`. Film and produc
     awaits LOG REFERENCE [--start CHANGE] [--log-delay TIME]
 
 - **LOG** is only read. It may grow, be rotated or be emptied.
-- **REFERENCE** keeps the approved cycles, and is made at the first approval. Approve a dozen or more, since with fewer, chance looks like order.
+- **REFERENCE** keeps the approved cycles, and is made at the first approval. Approve a dozen or more, since with fewer, chance looks like order, and a sound movement may be listed as slowing.
 - **--start** is the change that begins each cycle. The reference remembers it.
-- **--log-delay** is for a logger that writes in batches. With `2s`, two seconds of silence aren't held against the machine.
+- **--log-delay** is for a logger that writes in batches. With `2s`, two seconds of silence aren't held against the machine. If the log's times are in whole seconds, add `1s` for that.
 
 Each line of the log has a time, a signal, and `on`, `off`, `1` or `0`. A time is in seconds from any zero, or in RFC 3339, and is read to the millisecond. Times mustn't go back. Fields are separated by spaces, or else by commas, and then a name may have spaces. Blank lines and those that begin with `#` are skipped.
 
@@ -57,8 +57,8 @@ A log of 200 MB opens in about a second, and takes about that much memory. The t
 **Stalls**
 - While the log can be read and a cycle is running, the monitor says "stalled" exactly when a change is overdue, and it blames all of those and no others. It judges the last cycle that it has read, and never a stale copy.
 - A change is overdue exactly when every approved cycle has it, it hasn't happened, its learned predecessors all have, and the time that NOTES.md allows has passed.
-- If the machine stops with an expected change missing, something is overdue once it has stood for a quarter longer than the longest approved cycle, and 250 ms more.
-- At no moment of an approved cycle is anything overdue, and it has no fault, except for any unreadable line that it was approved with.
+- If the machine stops before a change that every approved cycle has, something is overdue once it has stood for a quarter longer than the longest approved cycle, and 250 ms more. An alarm lamp that goes on blinking doesn't put that off, unless it blinks in every approved cycle too.
+- By the log's own times, nothing is overdue at any moment of an approved cycle. It has no fault, except for any unreadable line that it was approved with. A logger that writes late can still raise a false alarm.
 
 **Faults**
 - Every fault that's found is real. A change is late only if all its learned predecessors had happened.
@@ -66,7 +66,8 @@ A log of 200 MB opens in about a second, and takes about that much memory. The t
 
 **The reference**
 - It holds only finished cycles, and is written only for a decision that a key has just made. Reading the log writes nothing, and doesn't change what has been learned.
-- `a` approves a cycle without asking only if it has no fault. `y` carries out only the question that was already open, and an approval's question is given that cycle's faults.
+- `a` approves a cycle without asking only if it has no fault. Until one is approved, only an unreadable line is a fault, so choose the first with care.
+- `y` carries out only the question that was already open, even if it's typed before that could be read. An approval's question is given all that cycle's faults.
 - An approval adds just that cycle to what the file held, and a withdrawal removes just that one. If the file is gone, the monitor's own approvals stand in for it. A file that can't be read as a reference isn't replaced.
 - The monitor learns from exactly the cycles that it loaded or last saved. It reports a decision only once the save has succeeded.
 
