@@ -1,15 +1,7 @@
 # Notes
 
 ## Open questions
-The spec is a short brief. These are the decisions that its owner is most likely to want changed.
-
-- **What does the log look like?** It's taken to be a text file with a time, a signal and on or off on each line. README.md has the format.
-- **Where does a cycle begin?** The user names one change, such as `cycle on`. A cycle runs from that change to the next one like it, and only then is it finished.
-- **May a person approve a faulty cycle?** "Never by themselves" is read as yes, after being shown the faults and confirming. Otherwise a second, harmless order could never be taught. An unfinished cycle can't be approved at all.
-- **What about a change that only some approved cycles have,** such as a reject gate's? No ordering with it held in every cycle, so it's allowed, but never awaited or blamed. A machine with several recipes needs a reference for each.
-- **Does a change precede another that has the same time?** No, whichever line is first. If both are missing, both are named.
-
-REVIEWS.md has further cases for the owner to decide.
+There are none.
 
 ## Rules that must always hold
 1. An ordering is learned only if it held in every approved cycle, and every such ordering is learned.
@@ -20,6 +12,11 @@ REVIEWS.md has further cases for the owner to decide.
 6. An approval that the screen shows has been saved, and a reference that can't be read is never overwritten.
 
 ## Other rules
+- The log is a text file with a time, a signal and on or off on each line. README.md has the format.
+- The user names the change that begins a cycle, such as `cycle on`. A cycle runs from that change to the next one like it, and only then is it finished.
+- A person may approve a faulty cycle, after being shown the faults and confirming. An unfinished cycle can't be approved at all.
+- A change that only some approved cycles have, such as a reject gate's, is allowed, but never awaited or blamed. A machine with several recipes needs a reference for each.
+- A change doesn't precede another that has the same time, whichever line is first. If both are missing, both are named.
 - The first line about a signal counts as a change. Changes before the first start belong to no cycle.
 - Changes with the same time as a start belong to the cycle on their side of its line.
 - A line that repeats a signal's level isn't a change, but it tells the time, so a logger may send one as a heartbeat.
