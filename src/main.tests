@@ -5,7 +5,7 @@ import server/scenarios {
   HostProcess, main_host, power_loss, becomes_true, consistently, read_file, remove_file,
   set_disk_fault, run_command, start_command, wait, write_file,
 }
-import ./samples { history_of, press_log }
+import ./samples { history_of, press_log, stamp }
 
 fn screen(app: HostProcess) -> Text {
   var pane = tui.Pane.new(80, 24, 0)
@@ -235,5 +235,118 @@ test "whenever the file is removed, each save holds just the cycles that the key
 
       expect saved_beginnings() == expected
     }
+  })
+}
+
+// A cutter's cycle, which takes 2 s.
+const cutter: [(Int, Str); 8] = [
+  (0, "cycle on"),
+  (100, "cycle off"),
+  (200, "clamp on"),
+  (500, "feed on"),
+  (800, "feed off"),
+  (1000, "cut on"),
+  (1200, "cut off"),
+  (1500, "clamp off"),
+]
+
+fn cutter_log(second: Int) -> Text {
+  cutter.map(((at, change)) => "{stamp(second * 1000 + at)} {change}\n").join("")
+}
+
+const to_the_clamp = "16.000 cycle on\n16.100 cycle off\n16.200 clamp on\n"
+
+const after_the_clamp =
+  "16.500 feed on\n16.800 feed off\n17.000 cut on\n17.200 cut off\n17.500 clamp off\n"
+
+fn write_cutter_log(lines: Str) {
+  write_file("m.log", "{cutter_log(10)}{cutter_log(12)}{cutter_log(14)}{lines}")
+}
+
+// The log has three of the cutter's cycles, which are approved, and then these lines. By default
+// the log's delay is so long that no silence counts.
+fn watch_cutter(lines: Str, log_delay: Str = "1h") -> HostProcess {
+  write_cutter_log("16.000 cycle on\n")
+  teacher = start_command("m.log normal.json --start 'cycle on'", has_terminal: true)
+  teacher.type_text("2{home}aaaq")
+  expect teacher.wait_for_exit(5s) == 0 and saved_beginnings() == ["10.000", "12.000", "14.000"]
+
+  write_cutter_log(lines)
+  start_command("m.log normal.json --log-delay {log_delay}", has_terminal: true)
+}
+
+fn shows_row(app: HostProcess, row: Str) -> Bool {
+  becomes_true(1s, () => screen(app).lines().any(line => line.words().list().join(" ") == row))
+}
+
+test "a heartbeat whose time is up to a second back doesn't hide a stall" with scenarios {
+  time = each("16.199", "15.200")
+  scenarios.run(main, autostart: false, () => {
+    app = watch_cutter("{to_the_clamp}{time} clamp on\n30.000 clamp on\n")
+    expect shows(app, "STALLED in cycle 4: 1 signal overdue")
+    expect shows(app, "feed on usually comes 300 ms after clamp on. It has been 13.80 s.")
+  })
+}
+
+test "a time that's over a second before the latest is a restart" with scenarios {
+  lines = each("15.199 clamp on\n", "15.600 clamp on\n15.000 clamp on\n")
+  scenarios.run(main, autostart: false, () => {
+    app = watch_cutter("{to_the_clamp}{lines}")
+    app.type_text("2")
+    expect shows_row(app, "4 16.000 200 ms ! the log's clock went back")
+    expect shows(app, "No cycle is running")
+  })
+}
+
+test "a change whose time is a little back counts at the latest time" with scenarios {
+  scenarios.run(main, autostart: false, () => {
+    app = watch_cutter("{to_the_clamp}16.150 feed on\n30.000 clamp on\n")
+    expect shows(app, "STALLED in cycle 4: 1 signal overdue")
+    expect shows(app, "feed off usually comes 300 ms after feed on. It has been 13.80 s.")
+    app.type_text("2")
+    expect shows_row(app, "4 16.000 200 ms unfinished")
+  })
+}
+
+test "a heartbeat that repeats the start a little back begins no cycle" with scenarios {
+  scenarios.run(main, autostart: false, () => {
+    start = "16.000 cycle on\n15.999 cycle on\n16.100 cycle off\n16.200 clamp on\n"
+    app = watch_cutter("{start}{after_the_clamp}18.000 cycle on\n")
+    app.type_text("2")
+    expect shows_row(app, "4 16.000 2.00 s normal") and shows_row(app, "5 18.000 0 ms unfinished")
+    expect shows(app, "Running cycle 5")
+  })
+}
+
+// This looks more often than `consistently` does, so that it sees a flash.
+fn expect_no_stall(app: HostProcess, time: Duration) {
+  for _ in 0..time.ms() / 50 {
+    wait(50ms)
+    expect not screen(app).contains("STALLED")
+  }
+}
+
+test "a machine that keeps its pace while its clock is set back is never stalled" with scenarios {
+  arrivals = [
+    (300ms, "15.600 feed on"),
+    (300ms, "15.900 feed off"),
+    (200ms, "16.100 cut on"),
+    (200ms, "16.300 cut off"),
+    (300ms, "16.600 clamp off"),
+    (500ms, "17.100 cycle on"),
+  ]
+
+  scenarios.run(main, autostart: false, () => {
+    var lines: Text = to_the_clamp
+    app = watch_cutter(lines, log_delay: "0s")
+    app.type_text("2")
+    for (gap, line) in arrivals {
+      expect_no_stall(app, gap)
+      lines.add("{line}\n")
+      write_cutter_log(lines)
+    }
+
+    expect_no_stall(app, 200ms)
+    expect shows_row(app, "4 16.000 1.10 s normal")
   })
 }

@@ -49,6 +49,9 @@ pub fn Sketch.cycle(self) -> Cycle {
   Cycle { began: "0", times, progress: :finished }
 }
 
+// A time as a log writes it.
+pub fn stamp(millis: Int) -> Text { "{millis / 1000}.{(millis % 1000).zero_pad(3)}" }
+
 // The log of a press's cycle that begins at this second. It's as in `press_cycle`, but it also
 // switches everything off, and the next one is due 2 s after it.
 pub fn press_log(second: Int, clamped: Int = 400) -> Text {
@@ -65,7 +68,7 @@ pub fn press_log(second: Int, clamped: Int = 400) -> Text {
 
   lines = changes
     .sorted_by(((at, _)) => at)
-    .map(((at, change)) => { "{second + at / 1000}.{(at % 1000).zero_pad(3)} {change}\n" })
+    .map(((at, change)) => "{stamp(second * 1000 + at)} {change}\n")
 
   lines.join("")
 }
