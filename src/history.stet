@@ -73,6 +73,13 @@ pub fn History.add_line(edit self, line: [u8], number: Int) {
 
 // An entry that repeats a signal's level only moves the clock, so adding one twice does no harm.
 pub fn History.add(edit self, entry: Entry) {
+  // Only a step back of over a second stops a cycle from being watched, or takes time off it.
+  claim if entry.at >= old @clock - 1000 and (old self).running_time() is some(before) {
+    @running_time() is some(after)
+      and (after == before + max(entry.at - old @clock, 0)
+        or (entry.change == @start and @cycle_count() == (old self).cycle_count() + 1))
+  }
+
   if entry.at < @clock { @restart() }
   @clock = entry.at
 

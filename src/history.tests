@@ -25,13 +25,19 @@ test "a line that repeats a level only moves the clock" {
   expect steps(read.cycle(0)) == "go on 0, a on 1000" and read.running_time() == 3000
 }
 
-test "when the clock goes back, the cycle is cut off, and the next start begins a new one" {
+test "when the clock goes far back, the cycle is cut off, and the next start begins a new one" {
   before = "50 go on; 51 go off; 1 a on"
   expect history_of(before).running_time() is none
 
   read = history_of("{before}; 2 go on; 3 a off")
   expect read.cycle(0).progress is :cut_off and steps(read.cycle(0)) == "go on 0, go off 1000"
   expect steps(read.cycle(1)) == "go on 0, a off 1000"
+}
+
+test "a start whose time is a little back counts at the latest time, and is listed as written" {
+  read = history_of("10 go on; 12 go off; 11.5 go on; 12.3 a on")
+  expect steps(read.cycle(0)) == "go on 0, go off 2000, go on (next cycle) 2000"
+  expect read.began(1) == "11.5" and steps(read.cycle(1)) == "go on 0, a on 300"
 }
 
 test "an unreadable line is counted, and marks its cycle" {
@@ -45,8 +51,10 @@ type Switch = go | a
 test "in any log, times never fall within a cycle, and only the last can be running" (
   lines: List<(u8, Switch, Level)>,
 ) {
+  tick_millis = each(1, 100)
   var read = History.new(go)
-  for (at, switch, level) in lines {
+  for (ticks, switch, level) in lines {
+    at = Int(ticks) * tick_millis
     read.add(Entry { stamp: "", at, change: Change { signal: switch.name, level } })
   }
 
@@ -61,24 +69,29 @@ test "in any log, times never fall within a cycle, and only the last can be runn
 // Cuts a log into cycles in the plainest way, by the rules in NOTES.md.
 fn plain_cycles(entries: [Entry]) -> List<Cycle> {
   var cycles = List<Cycle>(), levels = Map<Text, Level>(), began = 0
-  for index, entry in entries {
-    if index > 0 and entry.at < entries[index - 1].at { levels.clear() }
+  var since_restart = List<Int>()
+  for entry in entries {
+    is_restart = since_restart.any(earlier => earlier - entry.at > 1000)
+    if is_restart { (levels, since_restart) = (Map(), []) }
+    since_restart.push(entry.at)
+    at = since_restart.max() else panic("it has this entry's time")
+
     is_change = levels.get(entry.change.signal) != entry.change.level
     is_start = is_change and entry.change == go
     if edit cycles.last() is some(last) and last.progress is :running {
-      if entry.at < entries[index - 1].at {
+      if is_restart {
         last.progress = :cut_off
       } else if is_start {
-        last.times[next_start] = Millis(entry.at - began)
+        last.times[next_start] = Millis(at - began)
         last.progress = :finished
       } else if is_change {
         nth = last.times.count((earlier, _) => earlier.change == entry.change) + 1
-        last.times[Step { change: entry.change, nth }] = Millis(entry.at - began)
+        last.times[Step { change: entry.change, nth }] = Millis(at - began)
       }
     }
 
     if is_start {
-      began = entry.at
+      began = at
       cycles.push(Cycle {
         began: entry.stamp,
         times: Map.of_pairs([(step("go on"), Millis(0))]),
@@ -100,12 +113,14 @@ table Tick | millis: Int {
   later    | 70
   long     | 90_000
   back     | -1
+  set_back | -1000
+  restart  | -1001
 }
 
 test "any log is cut into the cycles that a plain model finds" (
   lines: List<(Tick, Switch, Level)>,
 ) {
-  var read = History.new(go), entries = List<Entry>(), at = lines.size
+  var read = History.new(go), entries = List<Entry>(), at = lines.size * 1001
   for index, (tick, switch, level) in lines {
     at += tick.millis
     entry = Entry {
@@ -125,18 +140,18 @@ test "any log is cut into the cycles that a plain model finds" (
 }
 
 fn History.add_all(edit self, lines: [(u8, Switch, Level)], from: Int) {
-  for (at, switch, level) in lines {
-    change = Change { signal: switch.name, level }
-    @add(Entry { stamp: "{from + at}", at: Millis(from + at), change })
+  for (tenths, switch, level) in lines {
+    (at, change) = (from + Int(tenths) * 100, Change { signal: switch.name, level })
+    @add(Entry { stamp: "{at}", at: Millis(at), change })
   }
 }
 
-test "once the clock has gone back, nothing from before changes how the log is read" (
+test "once the clock has gone back by over a second, nothing from before changes how the log is read" (
   before: List<(u8, Switch, Level)>,
   after: List<(u8, Switch, Level)>,
 ) {
   var (whole, fresh) = (History.new(go), History.new(go))
-  whole.add_all(before, from: 1000)
+  whole.add_all(before, from: 100_000)
   earlier = whole.cycle_count()
   whole.add_all(after, from: 0)
   fresh.add_all(after, from: 0)
