@@ -10,6 +10,7 @@ There are none.
 4. A cycle that I approved never raises an alarm.
 5. Faulty or unfinished cycles never change the reference by themselves. Only my keys change it.
 6. An approval that the screen shows has been saved, and a reference that can't be read is never overwritten.
+7. A step back of up to a second never hides a stall, though it may put one off by that much.
 
 ## Other rules
 - The log is a text file with a time, a signal and on or off on each line. README.md has the format.
@@ -20,14 +21,16 @@ There are none.
 - The first line about a signal counts as a change. Changes before the first start belong to no cycle.
 - Changes with the same time as a start belong to the cycle on their side of its line.
 - A line that repeats a signal's level isn't a change, but it tells the time, so a logger may send one as a heartbeat.
-- The time now is the log's last time plus the silence since, up to when the log was last looked at. At startup, that silence is the file's age by this computer's clock.
+- The time now is the log's latest time plus the silence since, up to when the log was last looked at. A line ends the silence if it moves that time or is a change. At startup, that silence is the file's age by this computer's clock.
 - A change is overdue once it has taken a quarter longer than in any approved cycle, and 250 ms more. That has to be so counting both from its direct predecessors and from the one that it follows most steadily, which is the one that the stall's message names.
 - The next cycle's start is awaited like any other change, so an idle machine shows as stalled on it.
 - A cycle is faulty if a change is missing, late, out of order or in no approved cycle, or if one of its lines is unreadable. Coming quickly, or at the same time as a predecessor, isn't a fault. Verdicts are always by the present reference.
 - A change is out of order once a learned predecessor comes after it, even if the changes between them never come. Until then, only the predecessor can be named, as overdue or missing. If several changes overtake the same one, those that only followed the first aren't named.
 - The question about a faulty cycle counts its faults, and shows five rows of them at a time, which scroll.
 - Two cycles are the same if they began at the same time and have the same changes and times. Approving one again adds nothing.
-- If the log's time goes back, the running cycle is left unfinished, and the next start begins a new one. It's taken for a restart, so levels are forgotten, and the next line about each signal counts as a change.
+- A line whose time is at most 1 s before the latest since the last restart counts as if it had that latest time, and keeps its place among the lines. The cycle goes on, levels are kept, and it isn't a fault. Lists show a start's time as it was written.
+- If the log's clock stands still, a change that comes again with the very same time on its line ends the silence only once. Otherwise a blinking lamp would hide a stall, against rule 3.
+- If the log's time goes back by more than 1 s, the running cycle is left unfinished, and the next start begins a new one. It's taken for a restart, so levels are forgotten, and the next line about each signal counts as a change.
 - While the log can't be read, nothing is blamed. It has to be an ordinary file.
 - A last line with no line break is used as soon as it has all three fields. If the log is rotated or emptied before it has, it's unreadable.
 - Zero bytes at the top of the log are skipped, since emptying a log can leave them.

@@ -30,10 +30,12 @@ Press `2` and Home, and approve the first dozen cycles with `a`. Film and produc
 - **--start** is the change that begins each cycle. The reference remembers it.
 - **--log-delay** is for a logger that writes in batches. With `2s`, two seconds of silence aren't held against the machine. If the log's times are in whole seconds, add `1s` for that.
 
-Each line of the log has a time, a signal, and `on`, `off`, `1` or `0`. A time is in seconds from any zero, or in RFC 3339, and is read to the millisecond. Times mustn't go back. Fields are separated by spaces, or else by commas, and then a name may have spaces. Blank lines and those that begin with `#` are skipped.
+Each line of the log has a time, a signal, and `on`, `off`, `1` or `0`. A time is in seconds from any zero, or in RFC 3339, and is read to the millisecond. Fields are separated by spaces, or else by commas, and then a name may have spaces. Blank lines and those that begin with `#` are skipped.
 
     12.480 jaws_valve on
     2027-01-09T08:15:02.250Z,jaws closed,1
+
+A time may be up to 1 s before the latest one, as when a clock is corrected or two lines cross, and then counts as that latest time. So times near such a step are inexact: the cycle looks shorter, changes may seem to come together, and a stall may be named up to a second later. Choose other cycles to approve. A step back of more than 1 s is taken for a restart, and nothing is named until the next cycle starts.
 
 | Key | Shows or does |
 |-|-|
@@ -67,6 +69,7 @@ A log of 200 MB opens in about a second, and takes about that much memory. The t
 - While the log can be read and a cycle is running, the monitor says "stalled" exactly when a change is overdue, and it blames all of those and no others. It judges the last cycle that it has read, and never a stale copy.
 - A change is overdue exactly when every approved cycle has it, it hasn't happened, its learned predecessors all have, and the time that NOTES.md allows has passed.
 - If the machine stops before a change that every approved cycle has, something is overdue once it has stood for a quarter longer than the longest approved cycle, and 250 ms more. An alarm lamp that goes on blinking doesn't put that off, unless it blinks in every approved cycle too.
+- A line whose time is at most 1 s back never stops a cycle from being watched, or turns its time back. That it puts off a stall by no more than its step, and raises no false alarm, is only tested.
 - By the log's own times, nothing is overdue at any moment of an approved cycle. It has no fault, except for any unreadable line that it was approved with. A logger that writes late can still raise a false alarm.
 
 **Faults**
@@ -80,7 +83,7 @@ A log of 200 MB opens in about a second, and takes about that much memory. The t
 - An approval adds just that cycle to what the file held, and a withdrawal removes just that one. If the file is gone, the monitor's own approvals stand in for it. A file that can't be read as a reference isn't replaced.
 - The monitor learns from exactly the cycles that it loaded or last saved. It reports a decision only once the save has succeeded.
 
-**Where the proofs stop.** They begin with the cycles and times that the log was turned into, and end with the values that are handed to the screen and to std's `io.update`. They cover the calls that return, and don't rule out a panic. Indexes, sums and `require` lines are checked at run time where the compiler can't prove them, and so is a reference when it's read.
+**Where the proofs stop.** Apart from the rule on a step back, they begin with the cycles and times that the log was turned into, and end with the values that are handed to the screen and to std's `io.update`. They cover the calls that return, and don't rule out a panic. Indexes, sums and `require` lines are checked at run time where the compiler can't prove them, and so is a reference when it's read.
 
 The rest is only tested:
 - Reading the log, cutting it into cycles, and measuring silence.

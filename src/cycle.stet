@@ -16,7 +16,7 @@ pub Step is Shown {
   }
 }
 
-// A cycle is finished when the next one starts, and is cut off if the log's clock goes back first.
+// A cycle is finished when the next one starts, and is cut off if the log's clock restarts first.
 pub type Progress = running | finished | cut_off
 
 pub data Cycle {

@@ -13,7 +13,7 @@ pub unique type Follower {
   path: Path,
   file: io.File,
   position: Position,
-  // When the log's clock last moved.
+  // When a line last ended the silence.
   last_heard: MonotonicTime,
   // When the last poll began. What has been written since may not have been read.
   last_polled: MonotonicTime,
@@ -37,7 +37,7 @@ fn open_file(path: Path) -> io.File {
 }
 
 // The machine's clock may differ from this computer's, so the time now is taken to be the log's
-// last time and this much more.
+// latest time and this much more.
 pub fn Follower.silence(self) -> Duration { max(@last_polled - @last_heard, 0s) }
 
 // Adds what has been written since the last call.
@@ -61,9 +61,9 @@ pub fn Follower.poll(edit self, edit seen: History) {
 }
 
 fn Follower.read_on(edit self, edit seen: History) {
-  before = seen.clock
+  before = seen.heard_count
   @position.read_on(@file, edit seen)
-  if seen.clock != before { @last_heard = Clock.monotonic() }
+  if seen.heard_count != before { @last_heard = Clock.monotonic() }
 }
 
 fn Position.is_in(self, file: io.File) -> Bool {

@@ -80,11 +80,26 @@ test "silence counts from the last line that moved the log's clock" {
 test "a clock that goes back ends the silence too" {
   run_as_written()
   sim.set_max_delay(0ms)
-  var (follower, seen) = follow(two_lines)
+  var (follower, seen) = follow("{two_lines}{each("", "9 a on\n")}")
   _ = tasks.sleep(5s)
   append("m.log", "0 go off\n0 go on\n")
   follower.poll(edit seen)
   expect follower.silence() == 0s
+}
+
+test "of the lines that don't move the clock, only a change ends the silence" {
+  run_as_written()
+  sim.set_max_delay(0ms)
+  (rest, silence) = each(("b on\n", 1s), ("b on", 1s), ("a on\n", 6s), ("?\n", 6s))
+  var (follower, seen) = follow(two_lines)
+  append("m.log", "2 a on\n")
+  follower.poll(edit seen)
+  _ = tasks.sleep(5s)
+  append("m.log", "{each("1", "1.999", "2")} {rest}")
+  follower.poll(edit seen)
+  _ = tasks.sleep(1s)
+  follower.poll(edit seen)
+  expect follower.silence() == silence
 }
 
 test "only an ordinary file is followed" {

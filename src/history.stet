@@ -2,6 +2,9 @@
 import ./cycle { Cycle, Progress, Step }
 import ./log { Change, Entry, Level, Millis }
 
+// A time that's further back than this, in milliseconds, is taken for a restart.
+const max_step_back = 1000
+
 // A log may have millions of changes, so each holds its signal's position in `levels`, and not its
 // name.
 type PackedChange { signal: u32, level: Level, at: Millis }
@@ -17,14 +20,18 @@ type PackedCycle {
 
 pub type History {
   pub readonly start: Change,
-  // The time on the last line that was read.
+  // The latest time since the last restart.
   pub readonly clock: Millis = 0,
+  // Goes up whenever a line ends the silence, by moving the clock or by being a change.
+  pub readonly heard_count: Size = 0,
   pub readonly unreadable_count: Size = 0,
   pub readonly last_unreadable_line: Int? = none,
   // Goes up whenever a cycle changes.
   pub readonly revision: Size = 0,
-  // A level is none if the signal hasn't been mentioned since the log's clock last went back.
+  // A level is none if the signal hasn't been mentioned since the last restart.
   levels: Map<Text, Level?> = Map(),
+  // The changes that have come since the clock last moved, each with the time on its line.
+  since_clock_moved: Set<(Millis, Change)> = Set(),
   cycles: List<PackedCycle> = [],
 }
   claim every method except [running_cycle] { @is_revision_of(old self) }
@@ -73,20 +80,32 @@ pub fn History.add_line(edit self, line: [u8], number: Int) {
 
 // An entry that repeats a signal's level only moves the clock, so adding one twice does no harm.
 pub fn History.add(edit self, entry: Entry) {
-  // Only a step back of over a second stops a cycle from being watched, or takes time off it.
+  // Only a step back of over a second stops a cycle from being watched, or turns its time back.
   claim if entry.at >= old @clock - 1000 and (old self).running_time() is some(before) {
     @running_time() is some(after)
       and (after == before + max(entry.at - old @clock, 0)
         or (entry.change == @start and @cycle_count() == (old self).cycle_count() + 1))
   }
 
-  if entry.at < @clock { @restart() }
-  @clock = entry.at
+  is_restart = entry.at < @clock - max_step_back
+  moves_clock = is_restart or entry.at > @clock
+  if is_restart { @restart() }
+  if moves_clock { @move_clock(entry.at) }
 
   change = entry.change
   if @level(change.signal) == change.level { return }
+
+  // A change only comes twice at one time if the log's clock stands still. That mustn't end the
+  // silence, or a blinking lamp would hide a stall.
+  if not moves_clock and @since_clock_moved.add((entry.at, change)) { @heard_count += 1 }
   if change == @start { return @begin_cycle(entry) }
   @record(change)
+}
+
+fn History.move_clock(edit self, to: Millis) {
+  @clock = to
+  @heard_count += 1
+  @since_clock_moved.clear()
 }
 
 // The machine or its logger has been restarted, so any signal may have moved unseen.
@@ -109,7 +128,7 @@ fn History.begin_cycle(edit self, entry: Entry) {
     running.changes.shrink_to_fit()
   }
 
-  @cycles.push(PackedCycle { stamp: entry.stamp, began: entry.at, on_at_start })
+  @cycles.push(PackedCycle { stamp: entry.stamp, began: @clock, on_at_start })
   @record(entry.change)
 }
 
