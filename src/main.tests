@@ -91,6 +91,7 @@ test "it says why it can't start" with scenarios {
 }
 
 const home = "\x1b[H"
+const up = "\x1b[A"
 const down = "\x1b[B"
 
 fn teach(log_text: Str) -> HostProcess {
@@ -348,5 +349,55 @@ test "a machine that keeps its pace while its clock is set back is never stalled
 
     expect_no_stall(app, 200ms)
     expect shows_row(app, "4 16.000 1.10 s normal")
+  })
+}
+
+const abandoned = "{to_the_clamp}17.500 clamp off\n18.000 cycle on\n"
+const skipped = ["feed on", "feed off", "cut on", "cut off"]
+
+test "the question about an abandoned cycle lists what would no longer be awaited" with scenarios {
+  scenarios.run(main, autostart: false, () => {
+    app = watch_cutter(abandoned)
+    app.type_text("2{up}a")
+    expect shows(app, "It has 1 fault, and 4 changes would no longer be awaited:")
+    expect shows(app, "! feed on never came")
+    expect shows(app, "could no longer be named in a stall")
+    expect shows(app, "Only a capital Y approves")
+    expect screen(app).lines().filter_map(line => line.cut_text("│ - ").1?.cut_text(" would").0)
+      == skipped
+  })
+}
+
+test "only a capital Y approves an abandoned cycle, even if a small one is typed ahead"
+    with scenarios {
+  (is_typed_ahead, answer) = (each(false, true), each("Y", "n"))
+  scenarios.run(main, autostart: false, () => {
+    app = watch_cutter(abandoned)
+    saved = read_file("normal.json")
+    app.type_text("2{up}a")
+    if not is_typed_ahead { expect shows(app, "Approve a faulty cycle?") }
+    app.type_text("y")
+    wait(1s)
+    expect read_file("normal.json") == saved and shows(app, "Approve a faulty cycle?")
+
+    app.type_text("{answer}4")
+    is_approved = answer == "Y"
+    expect shows(app, "What held in every approved cycle ({if is_approved { 4 } else { 3 }})")
+    expect saved_beginnings().has("16.000") == is_approved
+    expect (read_file("normal.json") == saved) != is_approved
+    for (_, change) in cutter {
+      expect screen(app).contains("{change} comes") != (is_approved and skipped.has(change))
+    }
+  })
+}
+
+test "a small y approves a faulty cycle that lacks nothing" with scenarios {
+  scenarios.run(main, autostart: false, () => {
+    app = watch_cutter("{to_the_clamp}16.300 lamp on\n{after_the_clamp}18.000 cycle on\n")
+    app.type_text("2{up}a")
+    expect shows(app, "It has 1 fault:") and shows(app, "! lamp on is in no approved cycle")
+    expect not screen(app).contains("no longer")
+    app.type_text("y")
+    expect shows(app, "Approved the cycle that began at 16.000.")
   })
 }
