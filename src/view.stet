@@ -3,10 +3,12 @@ import extra/term_ui as ui
 import extra/tui { Run, Style }
 import ./app { App, Page }
 import ./chart_page
+import ./cycle { Step }
 import ./fault { Fault, faults_of }
 import ./lists
 import ./monitor { Monitor }
 import ./normal { Normal }
+import ./order { always_happens }
 import ./reference { Decision }
 import ./status_panel
 import ./styles
@@ -32,6 +34,15 @@ pub fn show(edit state: App, machine: Monitor) -> Decision? {
   }
 
   claim if confirm returned some(true) { identical(result, old state.question) }
+
+  // Whatever was awaited before an approval still is afterward, unless Y was pressed.
+  claim if result is some(:approve(one)) and not was_pressed('Y') {
+    every step: Step {
+      if always_happens(machine.usual.order.approved, step) {
+        always_happens(machine.usual.order.approved + [one], step)
+      }
+    }
+  }
 
   // This comes before the pages, so that an answer is never to a question that they've just asked.
   confirmed = take_answer(edit state, machine.usual)

@@ -168,6 +168,55 @@ test "Down brings every fault into the question, which keeps its warning and key
   }
 }
 
+fn listed_as_lost(shown: Str) -> List<Text> {
+  shown.lines().filter_map(line => {
+    (_, row) = line.cut_text("│ - ")
+    copy (try row).cut_text(" would no longer be awaited").0
+  })
+}
+
+// A cycle pulses each of two signals up to twice, and may be slow about it.
+type Pulses = Int where 0 <= it <= 2
+data Pulsing { a: Pulses, b: Pulses, is_slow: Bool }
+
+fn pulsing_log(cycles: [Pulsing]) -> Text {
+  var lines = "", second = 0
+  for one in cycles {
+    changes = ["go on", "go off"]
+      + List.filled_by(2 * one.b, at => "b {1 - at % 2}")
+      + List.filled_by(2 * one.a, at => "a {1 - at % 2}")
+    for change in changes {
+      lines.add("{second} {change}\n")
+      second += if one.is_slow { 2 } else { 1 }
+    }
+  }
+
+  "{lines}{second} go on"
+}
+
+test "whichever cycles are approved in turn, just the listed changes stop being awaited, by Y" (
+  cycles: [Pulsing; 4],
+) {
+  var machine = Monitor.new(history_of(pulsing_log(cycles)), [])
+  for index in 0..cycles.size {
+    (one, asking) = (machine.seen.cycle(index), "2{home}{down.repeat(index)}a")
+    (shown, unasked) = typed(machine, asking)
+    (by_small, by_capital) = (decisions(machine, "{asking}y"), decisions(machine, "{asking}Y"))
+
+    before = machine.usual.schedule().map(((_, step)) => copy step)
+    machine.relearn(machine.usual.order.approved + [one])
+    lost = before.filter(step => not machine.usual.timings.has(step)).map(step => "{step}")
+
+    if lost.is_empty() {
+      expect by_small == [:approve(one)] and by_capital == unasked
+    } else {
+      expect by_small.is_empty() and by_capital == [:approve(one)]
+    }
+
+    expect listed_as_lost(shown) == lost
+  }
+}
+
 test "an unfinished cycle is refused" {
   (shown, decided) = typed(mixed_history(), "2ay")
   expect shown.contains("hasn't finished") and decided.is_empty()
