@@ -11,6 +11,7 @@ There are none.
 5. Faulty or unfinished cycles never change the reference by themselves. Only my keys change it.
 6. An approval that the screen shows has been saved, and a reference that can't be read is never overwritten.
 7. A step back of up to a second never hides a stall, though it may put one off by that much.
+8. No approval stops a change from being awaited unless the question listed it and I pressed `Y`. Other monitors' approvals are outside this rule.
 
 ## Other rules
 - The log is a text file with a time, a signal and on or off on each line. README.md has the format.
@@ -27,6 +28,7 @@ There are none.
 - A cycle is faulty if a change is missing, late, out of order or in no approved cycle, or if one of its lines is unreadable. Coming quickly, or at the same time as a predecessor, isn't a fault. Verdicts are always by the present reference.
 - A change is out of order once a learned predecessor comes after it, even if the changes between them never come. Until then, only the predecessor can be named, as overdue or missing. If several changes overtake the same one, those that only followed the first aren't named.
 - The question about a faulty cycle counts its faults, and shows five rows of them at a time, which scroll.
+- If the cycle lacks changes that every approved cycle has, the question also counts them, lists them after the faults in the Order page's order, and says that they could no longer be named in a stall. It then shows twelve rows at a time. Only `Y` approves it, and `y` leaves it open. Any other question takes only `y`.
 - Two cycles are the same if they began at the same time and have the same changes and times. Approving one again adds nothing.
 - A line whose time is at most 1 s before the latest since the last restart counts as if it had that latest time, and keeps its place among the lines. The cycle goes on, levels are kept, and it isn't a fault. Lists show a start's time as it was written.
 - If the log's clock stands still, a change that comes again with the very same time on its line ends the silence only once. Otherwise a blinking lamp would hide a stall, against rule 3.
@@ -35,4 +37,4 @@ There are none.
 - A last line with no line break is used as soon as it has all three fields. If the log is rotated or emptied before it has, it's unreadable.
 - Zero bytes at the top of the log are skipped, since emptying a log can leave them.
 - Slowing is looked for over the last 35, 70, 140 and so on of the log's cycles, and over all of them, approved or not. Each stretch has five medians of seven cycles. They have to rise by a tenth and by twice the noise, over at least three of their four gaps, with no gap taking over 60% of the rise or falling by more than the noise. So a single jam or a sudden change isn't listed.
-- Monitors that share a reference keep each other's approvals. Each sees the others' when it next saves or starts. If the file has been removed, the next save makes it again from that monitor's approvals. To begin afresh, quit before removing it.
+- Monitors that share a reference keep each other's approvals. Each sees the others' when it next saves or starts, and until then its questions go by what it has learned. If the file has been removed, the next save makes it again from that monitor's approvals. To begin afresh, quit before removing it.

@@ -45,6 +45,7 @@ A time may be up to 1 s before the latest one, as when a clock is corrected or t
 | `4` | The learned order and times |
 | `5` | The approved cycles, including those from older logs |
 | `a`, `w` | Approves a cycle, or withdraws an approval |
+| `y`, `n` | Answers a question. If an approval would stop changes from being awaited, the question lists them, and only a capital `Y` approves |
 | Up, Down, Home, End, Page Up, Page Down | Scrolls |
 | `q` | Quits |
 
@@ -79,7 +80,8 @@ A log of 200 MB opens in about a second, and takes about that much memory. The t
 **The reference**
 - It holds only finished cycles, and is written only for a decision that a key has just made. Reading the log writes nothing, and doesn't change what has been learned.
 - `a` approves a cycle without asking only if it has no fault. Until one is approved, only an unreadable line is a fault, so choose the first with care.
-- `y` carries out only the question that was already open, even if it's typed before that could be read. An approval's question is given all that cycle's faults.
+- `y` or `Y` carries out only the question that was already open, even if it's typed before that could be read. An approval's question is given all that cycle's faults, and exactly the changes that would no longer be awaited. Their order is only tested.
+- No approval stops a change from being awaited unless `Y` was pressed. That goes by the cycles that this monitor has learned from, and leaves out what another has saved since.
 - An approval adds just that cycle to what the file held, and a withdrawal removes just that one. If the file is gone, the monitor's own approvals stand in for it. A file that can't be read as a reference isn't replaced.
 - The monitor learns from exactly the cycles that it loaded or last saved. It reports a decision only once the save has succeeded.
 

@@ -1,8 +1,9 @@
 // The state of the interface, and what the user can do to it.
-import ./cycle { Cycle }
+import ./cycle { Cycle, Step }
 import ./fault { faults_of }
 import ./monitor { Monitor }
 import ./normal { Normal }
+import ./order { always_happens, something_is_awaited }
 import ./reference { Decision }
 
 pub table Page | key: Char | title: Str {
@@ -40,6 +41,13 @@ pub fn App.ask_to_approve(edit self, one: Cycle, usual: Normal) -> Decision? {
       and identical(approved, one)
       and one.progress is :finished
       and faults_of(one, usual).is_empty()
+  }
+
+  claim every step: Step {
+    if result is not none and always_happens(usual.order.approved, step) { one.times.has(step) }
+  } by {
+    // If any step were missing, one would be awaited, and that's a fault.
+    if not one.times.has(step) { something_is_awaited(usual.order, one, step) }
   }
 
   claim if one.progress is :finished and faults_of(one, usual).is_empty() { result is not none }

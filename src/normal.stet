@@ -41,6 +41,15 @@ pub fn Normal.schedule(self) -> List<(Int, Step)> {
     .sorted_by(((at, _)) => at)
 }
 
+// The steps that would no longer be awaited if this cycle were approved, in the schedule's order.
+pub fn Normal.lost_by(self, one: Cycle) -> List<Step> {
+  claim every step: Step {
+    result.has(step) == (always_happens(@order.approved, step) and not one.times.has(step))
+  }
+
+  @schedule().map(((_, step)) => copy step).filter(step => not one.times.has(step))
+}
+
 pub spec fn Normal.is_overdue(self, current: Cycle, now: Int, step: Step) -> Bool {
   comes_next(@order.approved, current, step) and @is_past_deadline(current, now, step)
 }

@@ -15,6 +15,7 @@ import ./styles
 
 const notice_time = 6s
 const fault_rows = 5
+const fault_and_loss_rows = 12
 
 spec fn was_pressed(letter: Char) -> Bool { ui.is_pressed(key: :char(letter)) returned true }
 
@@ -26,7 +27,7 @@ spec fn needs_no_question(decision: Decision, usual: Normal) -> Bool {
 pub fn show(edit state: App, machine: Monitor) -> Decision? {
   claim if result is some(decision) {
     (was_pressed('a') and needs_no_question(decision, machine.usual))
-      or (was_pressed('y')
+      or ((was_pressed('y') or was_pressed('Y'))
         and identical(old state.question, result)
         and any confirm(asked, usual) returned some(true) {
           identical(asked, decision) and identical(usual, machine.usual)
@@ -148,11 +149,20 @@ fn footer(edit state: App, machine: Monitor) {
   ui.key_help()
 }
 
+spec fn loses_a_step(question: Decision, usual: Normal) -> Bool {
+  question is :approve(one) and any step: Step {
+    always_happens(usual.order.approved, step) and not one.times.has(step)
+  }
+}
+
 // Returns the answer, once there is one.
 fn confirm(question: Decision, usual: Normal) -> Bool? {
-  claim (result == true) == was_pressed('y')
+  claim (result == true)
+    == if loses_a_step(question, usual) { was_pressed('Y') } else { was_pressed('y') }
   claim if result == true and question is :approve(one) {
-    any list_faults(listed) returned _ { listed == faults_of(one, usual) }
+    any list_findings(faults, steps) returned _ {
+      faults == faults_of(one, usual) and steps == usual.lost_by(one)
+    }
   }
 
   (title, consequence) = match question {
@@ -161,11 +171,17 @@ fn confirm(question: Decision, usual: Normal) -> Bool? {
       ("Withdraw this approval?", "The cycle that began at {one.began} won't be learned from.")
   }
 
+  lost = if question is :approve(one) { usual.lost_by(one) } else { [] }
   var answer: Bool? = none
   ui.dialog("confirm", title, width: :fixed(70), () => {
-    if question is :approve(one) { list_faults(faults_of(one, usual)) }
+    if question is :approve(one) { list_findings(faults_of(one, usual), lost) }
     ui.text(consequence)
-    if ui.is_pressed(:char('y'), help: "yes") {
+    if not lost.is_empty() {
+      ui.text("Those changes could no longer be named in a stall.", style: styles.alarm)
+      ui.text("Only a capital Y approves.", style: styles.alarm)
+    }
+
+    if ui.is_pressed(:char(if lost.is_empty() { 'y' } else { 'Y' }), help: "yes") {
       answer = true
     } else if ui.is_pressed(:char('n'), help: "no") or ui.is_pressed(:escape) {
       answer = false
@@ -177,9 +193,20 @@ fn confirm(question: Decision, usual: Normal) -> Bool? {
   answer
 }
 
-fn list_faults(faults: [Fault]) {
-  ui.label("It has {faults.size.with_noun("fault", "faults")}:")
-  ui.scroll_list("faults", faults.size, height: :at_most(fault_rows), row => {
-    ui.text("! {faults[row]}", style: styles.warning)
+// The lost steps share the faults' list, so that the same keys scroll through both.
+fn list_findings(faults: [Fault], lost: [Step]) {
+  var counts = faults.size.with_noun("fault", "faults"), rows = fault_rows
+  if not lost.is_empty() {
+    counts.add(", and {lost.size.with_noun("change", "changes")} would no longer be awaited")
+    rows = fault_and_loss_rows
+  }
+
+  ui.text("It has {counts}:")
+  ui.scroll_list("findings", faults.size + lost.size, height: :at_most(rows), row => {
+    if row < faults.size {
+      ui.text("! {faults[row]}", style: styles.warning)
+    } else {
+      ui.text("- {lost[row - faults.size]} would no longer be awaited", style: styles.alarm)
+    }
   })
 }

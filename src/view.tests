@@ -175,6 +175,32 @@ fn listed_as_lost(shown: Str) -> List<Text> {
   })
 }
 
+test "Down brings every fault and lost change into the question, which keeps its warning and keys" {
+  (strays, skipped, size) = (each(0, 30), each(1, 11, 12, 40), each((80, 24), (50, 14)))
+  padding = each("", "x".repeat(100))
+  pressed = List.filled_by(skipped, at => "{at + 1} {padding}cup_{at} on;").join("")
+  strayed = List.filled_by(strays, at => "99 stray_{at} on;").join("")
+  seen = history_of("0 go on; {pressed} 50 go off; 51 go on; {strayed} 101 go off; 102 go on")
+  machine = Monitor.new(seen, [seen.cycle(0)])
+
+  var state = App {}, session = ui.Session.new(size), read = ""
+  session.send_keys("2{up}a")
+  for _ in 0..strays + skipped * (if padding.is_empty() { 1 } else { 4 }) + 4 {
+    frame = session.render((edit provider) => with ui.View = edit provider {
+      expect show(edit state, machine) is none
+    })
+
+    shown = frame.text()
+    expect shown.contains("and {skipped} change") and shown.contains("could no longer be named")
+    expect shown.contains("Only a capital Y approves.") and shown.contains("shift+y yes")
+    read.add(shown)
+    session.send_keys(down)
+  }
+
+  for at in 0..strays { expect read.contains("│ ! stray_{at} on") }
+  for at in 0..skipped { expect read.contains("cup_{at} on would") }
+}
+
 // A cycle pulses each of two signals up to twice, and may be slow about it.
 type Pulses = Int where 0 <= it <= 2
 data Pulsing { a: Pulses, b: Pulses, is_slow: Bool }
@@ -332,7 +358,7 @@ fn odd_line(at: log.Millis, name: Odd, level: log.Level) -> Text {
   "{at / 1000}.{(at % 1000).zero_pad(3)} {signal} {level.name}"
 }
 
-test "any log, keys and size can be drawn, and only a or y decides anything" (
+test "any log, keys and size can be drawn, and only a, y or Y decides anything" (
   lines: List<(log.Millis, Odd, log.Level)>,
   is_sorted: Bool,
   choices: List<u8>,
@@ -341,7 +367,7 @@ test "any log, keys and size can be drawn, and only a or y decides anything" (
   ordered = if is_sorted { lines.sorted_by(line => line.0) } else { lines }
   var machine = press(ordered.map(((at, name, level)) => odd_line(at, name, level)).join("\n"), 9s)
   var state = App {}, session = ui.Session.new((Int(size.0), Int(size.1) % 40))
-  keys = ["1", "2", "3", "4", "5", "a", "y", "n", "w", "l", "z", "\r", up, left, home]
+  keys = ["1", "2", "3", "4", "5", "a", "y", "Y", "n", "w", "l", "z", "\r", up, left, home]
   for choice in choices.first_items(20) {
     key = keys[Int(choice) % keys.size]
     session.send_keys(key)
@@ -352,7 +378,7 @@ test "any log, keys and size can be drawn, and only a or y decides anything" (
 
     expect not frame.text().contains("\x1b")
     decision = decided else continue
-    expect key == "y" or key == "a"
+    expect key == "y" or key == "Y" or key == "a"
     approved = machine.usual.order.approved
     machine.relearn(match decision {
       :approve(one) => approved + [one]
