@@ -1,5 +1,6 @@
 // Types into the built monitor, PROGRAM, on a terminal of its own, and checks what it draws.
 import exec
+import file_details
 import io
 import settings
 import tasks
@@ -100,7 +101,28 @@ fn follow_a_large_log() {
   monitor.quit()
 }
 
+// Nothing writes to the pipe, so a read of it would never end.
+fn refuse_a_pipe() {
+  program = settings.text("PROGRAM") else panic("PROGRAM isn't set")
+  io.save("m.log", "")
+  file_details.make_pipe("pipe", 0o600)
+  file_details.make_symlink("pipe", "link_to_pipe")
+  for reference in ["pipe", "link_to_pipe", "/dev/null"] {
+    outcome = exec.run(
+      "{program} m.log {exec.any_argument(reference)} --start {exec.any_argument("cycle on")}",
+      timeout: 10s,
+    )
+
+    if outcome.status is not :exited(1)
+        or not outcome.error.contains("can't use the reference")
+        or not outcome.error.contains("a pipe, a socket or a device") {
+      panic("{reference} wasn't refused for what it is")
+    }
+  }
+}
+
 fn main() {
+  refuse_a_pipe()
   find_the_jam()
   follow_a_large_log()
 }
