@@ -19,6 +19,15 @@ import ./view
 claim never uses files except [files.read, reference.save_decision]
 claim before reference.save_decision(_, _, decision) { last view.show returned some(decision) }
 
+// A pipe or a device could keep the monitor waiting forever, so nothing is read or opened until
+// it's known not to be one. `io.update` refuses them itself.
+claim before io.read(path, _) { last io.stat(path) returned found and cannot_block(found) }
+claim before io.open(path) { last io.stat(path) returned found and cannot_block(found) }
+
+spec fn cannot_block(found: io.Stat?) -> Bool {
+  found is none or (found is some(stat) and stat.kind is :file | :folder)
+}
+
 // The monitor learns from exactly the cycles that were loaded or have just been saved, and reports
 // a decision only once that's saved.
 claim before Monitor.new(_, cycles) {
