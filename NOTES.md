@@ -1,7 +1,7 @@
 # Notes
 
 ## Open questions
-There are none.
+- **Is a link to nothing a REFERENCE that exists?** It's taken not to be, so it's a new reference, and the first approval makes the file that it leads to.
 
 ## Rules that must always hold
 1. An ordering is learned only if it held in every approved cycle, and every such ordering is learned.
@@ -37,4 +37,5 @@ There are none.
 - A last line with no line break is used as soon as it has all three fields. If the log is rotated or emptied before it has, it's unreadable.
 - Zero bytes at the top of the log are skipped, since emptying a log can leave them.
 - Slowing is looked for over the last 35, 70, 140 and so on of the log's cycles, and over all of them, approved or not. Each stretch has five medians of seven cycles. They have to rise by a tenth and by twice the noise, over at least three of their four gaps, with no gap taking over 60% of the rise or falling by more than the noise. So a single jam or a sudden change isn't listed.
+- A REFERENCE that exists and is neither an ordinary file nor a link to one is refused at startup, with the reason on standard error and exit code 1.
 - Monitors that share a reference keep each other's approvals. Each sees the others' when it next saves or starts, and until then its questions go by what it has learned. If the file has been removed, the next save makes it again from that monitor's approvals. To begin afresh, quit before removing it.

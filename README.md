@@ -26,7 +26,7 @@ Press `2` and Home, and approve the first dozen cycles with `a`. Film and produc
     awaits LOG REFERENCE [--start CHANGE] [--log-delay TIME]
 
 - **LOG** is only read. It may grow, be rotated or be emptied.
-- **REFERENCE** keeps the approved cycles, and is made at the first approval. Approve a dozen or more, since with fewer, chance looks like order, and a sound movement may be listed as slowing.
+- **REFERENCE** keeps the approved cycles, and is made at the first approval. If it exists, it has to be an ordinary file or a link to one. Approve a dozen or more, since with fewer, chance looks like order, and a sound movement may be listed as slowing.
 - **--start** is the change that begins each cycle. The reference remembers it.
 - **--log-delay** is for a logger that writes in batches. With `2s`, two seconds of silence aren't held against the machine. If the log's times are in whole seconds, add `1s` for that.
 
@@ -83,6 +83,7 @@ A log of 200 MB opens in about a second, and takes about that much memory. The t
 - `y` or `Y` carries out only the question that was already open, even if it's typed before that could be read. An approval's question is given all that cycle's faults, and exactly the changes that would no longer be awaited. Their order is only tested.
 - No approval stops a change from being awaited unless `Y` was pressed. That goes by the cycles that this monitor has learned from, and leaves out what another has saved since.
 - An approval adds just that cycle to what the file held, and a withdrawal removes just that one. If the file is gone, the monitor's own approvals stand in for it. A file that can't be read as a reference isn't replaced.
+- It isn't read, and the log isn't opened, if it has just been found to be a pipe, a socket or a device. The refusal's message and exit code are only tested.
 - The monitor learns from exactly the cycles that it loaded or last saved. It reports a decision only once the save has succeeded.
 
 **Where the proofs stop.** Apart from the rule on a step back, they begin with the cycles and times that the log was turned into, and end with the values that are handed to the screen and to std's `io.update`. They cover the calls that return, and don't rule out a panic. Indexes, sums and `require` lines are checked at run time where the compiler can't prove them, and so is a reference when it's read.

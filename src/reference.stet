@@ -78,6 +78,11 @@ pub fn load(path: Path, start: Change?) -> Reference? {
     }
   }
 
+  // Reading a named pipe could wait forever. A folder is refused by the read, in better words.
+  if io.stat(path) is some(found) and found.kind is not :file | :folder {
+    fail io.error(path, :not_file)
+  }
+
   saved = io.read(path) catch io.Error { reason: :missing, .. } { return none }
   decode(saved, start)
 }

@@ -1,3 +1,4 @@
+import file_details
 import sim
 import system { FakeDisk }
 import tasks
@@ -41,6 +42,25 @@ test "a file that isn't a reference, or has an unfinished cycle, is refused and 
   expect load("normal.json", go) fails json.Error { .. }
   expect approve(press_cycle(fed: 300)) fails json.Error { .. }
   expect io.read_text("normal.json") == bad
+}
+
+test "a folder is refused, and so is a pipe, a device or a link to one" {
+  io.make_folders("folder")
+  file_details.make_pipe("pipe", 0o600)
+  expect load("folder", go) fails io.Error { reason: :is_folder, .. }
+
+  paths: List<Path> = ["pipe", "/dev/null"]
+  path = each(paths)
+  file_details.make_symlink(path, "link")
+  expect load(path, go) fails io.Error { reason: :not_file, .. }
+  expect load("link", go) fails io.Error { reason: :not_file, .. }
+}
+
+test "a link to an ordinary file is followed, even before that file is made" {
+  file_details.make_symlink("kept.json", "normal.json")
+  expect load("normal.json", go) is none
+  _ = approve(press_cycle())
+  expect saved_cycles() == [press_cycle()] and io.exists("kept.json")
 }
 
 test "cycles with different starts aren't mixed" {
