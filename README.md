@@ -54,7 +54,7 @@ A log of 200 MB opens in about a second, and takes about that much memory. The t
 ## Limits
 - **A restart that the log's clock doesn't show** goes unnoticed, so a switch that moved while the power was off can be blamed as stuck. Have the logger write every level when it starts.
 - **A change that only some approved cycles have,** such as a reject gate's, is never blamed, and the next regular signal is named in its place. If that one looks sound, check such parts too, and keep a reference for each recipe.
-- **A monitor that's started after a rotation** hasn't seen the running cycle's start, so it names nothing until the next. Leave it running through rotations, or give it a file with the old log and the new one joined.
+- **A monitor that's started after a rotation** hasn't seen the running cycle's start, so it names nothing until the next. Leave it running through rotations, and to look into a stall in that cycle, open a file with both logs joined.
 - **Approving only a huge cycle freezes the monitor,** then and at each start: one with eight hours of a blinking lamp takes over half a minute to learn. Approve an ordinary cycle first, and leave such lamps out of the log, since a huge cycle is also slow to draw.
 - **A log that's copied over in place** looks emptied if it's caught half written, and its cycles are then listed twice. Copy it under another name, and rename it.
 - **Time that the monitor is suspended for** isn't counted if the log grew meanwhile, so a stall can seem shorter than it is. Quit and start it again, which counts the file's age, or have the logger send heartbeats.

@@ -4,7 +4,7 @@
 I read the code and the claims against SPEC.md, and ran the built monitor in a terminal. I tried logs that were rotated, emptied, cut in a line, copied over and reached through links that changed, and a reference that was linked or removed. I also tried restarts, a suspended monitor, control characters, small screens, 10,000 cycles with a 60-hour stop, and two minutes of generated and damaged input. None of it caused a panic.
 
 ### Left for the owner
-I saw each of these, and left it as it is. The worst come first. The owner has since decided that 3 and 4 are to be mended, and that the rest stay, as limits in README.md.
+I saw each of these, and left it as it is. The worst come first. Cases 3 and 4 have since been mended. The owner has accepted the rest, which README.md gives as limits.
 
 1. **A restart that the log's clock doesn't show.** If the clamp lets go while the power is off and nothing logs that, its next `on` is a repeat. It's blamed, and "may be stuck". A logger that writes every level when it starts avoids this. The alternative is a line that marks a restart.
 2. **A change that only some approved cycles have is never blamed.** When a reject gate stuck, the next regular signal was named in its place. The alternative is to learn "whenever this comes, that follows", which SPEC.md's rule on orderings doesn't allow.
