@@ -28,7 +28,7 @@
 - A cycle is faulty if a change is missing, late, out of order or in no approved cycle, or if one of its lines is unreadable. Coming quickly, or at the same time as a predecessor, isn't a fault. Verdicts are always by the present reference.
 - A change is out of order once a learned predecessor comes after it, even if the changes between them never come. Until then, only the predecessor can be named, as overdue or missing. If several changes overtake the same one, those that only followed the first aren't named.
 - The question about a faulty cycle counts its faults, and shows five rows of them at a time, which scroll.
-- If the cycle lacks changes that every approved cycle has, the question also counts them, lists them after the faults in the Order page's order, and says that they could no longer be named in a stall. It then shows twelve rows at a time. Only `Y` approves it, and `y` leaves it open. Any other question takes only `y`.
+- If the cycle lacks changes that every approved cycle has, the question also counts them, lists them after the faults in the Order page's order, and says that they could no longer be named in a stall. It then shows twelve rows at a time. Only `Y` approves it, and `y` leaves it open. In any other question, `y` agrees and `Y` does nothing.
 - Two cycles are the same if they began at the same time and have the same changes and times. Approving one again adds nothing.
 - A line whose time is at most 1 s before the latest since the last restart counts as if it had that latest time, and keeps its place among the lines. The cycle goes on, levels are kept, and it isn't a fault. Lists show a start's time as it was written.
 - If the log's clock stands still, a change that comes again with the very same time on its line ends the silence only once. Otherwise a blinking lamp would hide a stall, against rule 3.
