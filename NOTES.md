@@ -1,17 +1,18 @@
 # Notes
 
 ## Open questions
-- **Is a link to nothing a REFERENCE that exists?** It's taken not to be, so it's a new reference, and the first approval makes the file that it leads to.
+None.
 
 ## Rules that must always hold
-1. An ordering is learned only if it held in every approved cycle, and every such ordering is learned.
+1. An ordering is learned only if it held in every approved cycle, and every such ordering is learned, unless it's between two stations. Those are ordered exactly when the same shared change came between them in every approved cycle.
 2. A signal is blamed only when all its learned predecessors have happened, and it hasn't.
-3. When the machine stops in the middle of a learned cycle, a signal is named.
-4. A cycle that I approved never raises an alarm.
+3. With any stations, when the machine stops in the middle of a learned cycle, a signal is named.
+4. With any stations, a cycle that I approved never raises an alarm.
 5. Faulty or unfinished cycles never change the reference by themselves. Only my keys change it.
 6. An approval that the screen shows has been saved, and a reference that can't be read is never overwritten.
 7. A step back of up to a second never hides a stall, though it may put one off by that much.
 8. No approval stops a change from being awaited unless the question listed it and I pressed `Y`. Other monitors' approvals are outside this rule.
+9. The stations never change the reference. The same one serves with any stations, or none.
 
 ## Other rules
 - The log is a text file with a time, a signal and on or off on each line. README.md has the format.
@@ -37,5 +38,13 @@
 - A last line with no line break is used as soon as it has all three fields. If the log is rotated or emptied before it has, it's unreadable.
 - Zero bytes at the top of the log are skipped, since emptying a log can leave them.
 - Slowing is looked for over the last 35, 70, 140 and so on of the log's cycles, and over all of them, approved or not. Each stretch has five medians of seven cycles. They have to rise by a tenth and by twice the noise, over at least three of their four gaps, with no gap taking over 60% of the rise or falling by more than the noise. So a single jam or a sudden change isn't listed.
-- A REFERENCE that exists and is neither an ordinary file nor a link to one is refused at startup, with the reason on standard error and exit code 1.
+- A REFERENCE that exists and is neither an ordinary file nor a link to one is refused at startup, with the reason on standard error and exit code 1. A link to nothing is a new reference, and the first approval makes the file that it leads to.
 - Monitors that share a reference keep each other's approvals. Each sees the others' when it next saves or starts, and until then its questions go by what it has learned. If the file has been removed, the next save makes it again from that monitor's approvals. To begin afresh, quit before removing it.
+- A change belongs where its signal does, but a cycle's start and the next cycle's start are always shared. The start's signal is still counted and drawn with its station.
+- A station's change is timed only from its own station's changes or shared ones, in its deadline, in a stall's message and on the Slowing page. A shared change may be timed from any.
+- A stations file is refused if it can't be read or isn't an ordinary one, or has a line with no colon, an empty name or pattern, a `*` before a pattern's end, or a repeated name or pattern. Standard error says "can't use the stations", with the reason and any line's number, and the exit code is 1. A second `shared` line is a repeated name, and a line that isn't UTF-8 can't be read.
+- In the stations file, capitals matter, a comment may be indented, and a byte-order mark is skipped. A file with no stations is allowed, and leaves every signal shared.
+- In the stall's box, a station's name comes before its overdue change, as in `[capper] cap_done on`. A shared change has none, and nor has the change that it's timed from.
+- The Stations page has a row for each station in the file's order, and then `shared`. Each counts its signals, of all that the log or an approved cycle mentions, even one that's only on throughout. The page then lists each pattern that matches none of those, but not one that only loses to another.
+- A row has the first of these that fits the running cycle, whichever cycle is picked: "overdue" with its overdue changes, "awaiting" with those that could come next, "done" if it has had all that every approved cycle has, or "waiting". So a station with no changes is done. That's blank while the log can't be read, no cycle is running or none is approved.
+- On the Cycle page, `s` steps through the stations, and then back to all. The chart names that station, and draws only its signals and the shared ones, whichever cycle is picked. The verdict and the stall's box still cover the whole machine.
