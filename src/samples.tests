@@ -2,6 +2,7 @@
 import ./cycle { Cycle, Step }
 import ./history { History }
 import ./log { Change, Millis }
+import ./stations { Stations }
 
 pub const go = Change { signal: "go", level: :on }
 pub const next_start = Step { change: go, is_next_start: true }
@@ -18,6 +19,11 @@ pub fn history_of(lines: Str) -> History {
 }
 
 pub fn cycle_of(lines: Str) -> Cycle { history_of(lines).cycle(0) }
+
+// Here too, lines may be separated by semicolons.
+pub fn stations_of(lines: Str) -> Stations {
+  stations.parse(lines.replace(";", "\n"), go) catch e { panic("{e}") }
+}
 
 // A press clamps a part while it feeds a strip, and punches once both are done. The times are in
 // milliseconds, and a step whose time is none doesn't happen.
