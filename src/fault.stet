@@ -2,7 +2,7 @@
 import ./cycle { Cycle, Step }
 import ./log { Millis }
 import ./normal { Normal }
-import ./order { always_happens, always_precedes, comes_next }
+import ./order { Order, comes_next, is_ordered }
 import ./words
 
 part proofs/fault
@@ -36,8 +36,8 @@ spec fn came_after(judged: Cycle, step: Step, at: Int) -> Bool {
   judged.times.get(step) is some(time) and time > at
 }
 
-spec fn is_out_of_order(judged: Cycle, approved: [Cycle], step: Step, predecessor: Step) -> Bool {
-  always_precedes(approved, predecessor, step)
+spec fn is_out_of_order(judged: Cycle, known: Order, step: Step, predecessor: Step) -> Bool {
+  is_ordered(known, predecessor, step)
     and judged.times.get(step) is some(at)
     and came_after(judged, predecessor, at)
 }
@@ -46,21 +46,21 @@ spec fn is_unexpected(judged: Cycle, approved: [Cycle], step: Step) -> Bool {
   judged.times.has(step) and approved.size > 0 and every one in approved { not one.times.has(step) }
 }
 
-spec fn was_ready_at(judged: Cycle, approved: [Cycle], step: Step, at: Int) -> Bool {
+spec fn was_ready_at(judged: Cycle, known: Order, step: Step, at: Int) -> Bool {
   every earlier: Step {
-    if always_precedes(approved, earlier, step) { came_by(judged, earlier, at) }
+    if is_ordered(known, earlier, step) { came_by(judged, earlier, at) }
   }
 }
 
 spec fn is_late(judged: Cycle, usual: Normal, step: Step) -> Bool {
   judged.times.get(step) is some(at)
-    and was_ready_at(judged, usual.order.approved, step, at)
+    and was_ready_at(judged, usual.order, step, at)
     and usual.is_past_deadline(judged, at, step)
 }
 
-spec fn names_early_step(faults: [Fault], approved: [Cycle], step: Step) -> Bool {
+spec fn names_early_step(faults: [Fault], known: Order, step: Step) -> Bool {
   any fault in faults {
-    fault is :early(named, _) and (named == step or always_precedes(approved, named, step))
+    fault is :early(named, _) and (named == step or is_ordered(known, named, step))
   }
 }
 
@@ -68,9 +68,8 @@ pub spec fn Fault.is_true_of(self, judged: Cycle, usual: Normal) -> Bool {
   match self {
     :unreadable(line) => judged.unreadable_line == line
     :cut_off => judged.progress is :cut_off
-    :missing(step) =>
-      judged.progress is :finished and comes_next(usual.order.approved, judged, step)
-    :early(step, predecessor) => is_out_of_order(judged, usual.order.approved, step, predecessor)
+    :missing(step) => judged.progress is :finished and comes_next(usual.order, judged, step)
+    :early(step, predecessor) => is_out_of_order(judged, usual.order, step, predecessor)
     :late(step, excess) => is_late(judged, usual, step) and excess > 0
     :unexpected(step) => is_unexpected(judged, usual.order.approved, step)
   }
@@ -85,7 +84,7 @@ pub fn faults_of(judged: Cycle, usual: Normal) -> List<Fault> {
   claim if judged.unreadable_line is some(line) { result.has(:unreadable(line)) }
   claim if judged.progress is :cut_off { result.has(:cut_off) }
   claim every step: Step {
-    if judged.progress is :finished and comes_next(usual.order.approved, judged, step) {
+    if judged.progress is :finished and comes_next(usual.order, judged, step) {
       result.has(:missing(step))
     }
   }
@@ -102,8 +101,8 @@ pub fn faults_of(judged: Cycle, usual: Normal) -> List<Fault> {
 
   // If a step overtook a predecessor, it's named, or else an earlier step that was out of order.
   claim every step: Step, predecessor: Step {
-    if is_out_of_order(judged, usual.order.approved, step, predecessor) {
-      names_early_step(result, usual.order.approved, step)
+    if is_out_of_order(judged, usual.order, step, predecessor) {
+      names_early_step(result, usual.order, step)
     }
   }
 
@@ -120,8 +119,8 @@ pub fn faults_of(judged: Cycle, usual: Normal) -> List<Fault> {
   }
 
   prove every step: Step, predecessor: Step {
-    if is_out_of_order(judged, usual.order.approved, step, predecessor) {
-      names_early_step(faults, usual.order.approved, step)
+    if is_out_of_order(judged, usual.order, step, predecessor) {
+      names_early_step(faults, usual.order, step)
     }
   } by {
     broken_ordering_is_named(judged, usual, faults, step, predecessor)
@@ -137,7 +136,7 @@ fn step_fault(judged: Cycle, usual: Normal, step: Step, at: Millis) -> Fault? {
   claim if is_unexpected(judged, usual.order.approved, step) { result == :unexpected(step) }
   claim if is_late(judged, usual, step) { result is some(:late(named, _)) and named == step }
   claim (result is some(:early(named, _)) and named == step)
-    or is_answered_for(judged, usual.order.approved, step, at)
+    or is_answered_for(judged, usual.order, step, at)
 
   if usual.order.approved.is_empty() { return none }
   if not usual.allowed.has(step) { return :unexpected(step) }
@@ -157,16 +156,16 @@ fn step_fault(judged: Cycle, usual: Normal, step: Step, at: Millis) -> Fault? {
 fn later_predecessor(judged: Cycle, usual: Normal, step: Step, at: Millis) -> Step? {
   proved require usual.timings.has(step)
   claim if result is some(found) {
-    always_precedes(usual.order.approved, found, step) and came_after(judged, found, at)
+    is_ordered(usual.order, found, step) and came_after(judged, found, at)
   } else {
-    is_answered_for(judged, usual.order.approved, step, at)
+    is_answered_for(judged, usual.order, step, at)
   }
 
   var gaps = Set<Step>(), searched = 0
   direct = usual.timings[step].gate.after
   if first_later(judged, direct, at, edit gaps) is some(found) { return found }
   while searched < gaps.size {
-    invariant every gap in gaps { always_precedes(usual.order.approved, gap, step) }
+    invariant every gap in gaps { is_ordered(usual.order, gap, step) }
     invariant is_searched(judged, direct, at, gaps)
     invariant every index in 0..searched {
       is_searched(judged, usual.timings[gaps.key_at(index)].gate.after, at, gaps)
@@ -178,8 +177,8 @@ fn later_predecessor(judged: Cycle, usual: Normal, step: Step, at: Millis) -> St
   }
 
   prove every earlier: Step {
-    if always_precedes(usual.order.approved, earlier, step) and came_after(judged, earlier, at) {
-      has_timely_step_between(judged, usual.order.approved, earlier, step, at)
+    if is_ordered(usual.order, earlier, step) and came_after(judged, earlier, at) {
+      has_timely_step_between(judged, usual.order, earlier, step, at)
     }
   } by {
     search_is_complete(judged, usual, earlier, step, at, gaps)
@@ -213,7 +212,7 @@ fn first_later(judged: Cycle, steps: [Step], at: Millis, edit gaps: Set<Step>) -
 }
 
 fn was_ready(judged: Cycle, usual: Normal, step: Step, at: Millis) -> Bool {
-  claim result == was_ready_at(judged, usual.order.approved, step, at)
+  claim result == was_ready_at(judged, usual.order, step, at)
 
   usual.timings.all((other, _) => {
     (judged.times.get(other) is some(time) and time <= at) or not usual.order.precedes(other, step)

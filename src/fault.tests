@@ -1,5 +1,5 @@
 import ./cycle { Progress }
-import ./samples { Sketch, cycle_of, press_cycle, so_far, step }
+import ./samples { Layout, Sketch, cycle_of, press_cycle, so_far, step }
 
 fn described(judged: Cycle) -> List<Text> {
   usual = Normal.learn([press_cycle(), press_cycle(clamped: 600, punched: 1100)])
@@ -54,9 +54,13 @@ test "with nothing approved, only the log can be at fault" {
   expect faults_of(cycle_of("5 go on; ?; 1 a on"), nothing) == [:unreadable(2), :cut_off]
 }
 
-test "an approved cycle has no faults, at any moment" (one: Sketch, others: List<Sketch>) {
+test "an approved cycle has no faults, at any moment" (
+  one: Sketch,
+  others: List<Sketch>,
+  layout: Layout,
+) {
   whole = one.cycle()
-  usual = Normal.learn(others.map(other => other.cycle()) + [whole])
+  usual = Normal.learn(others.map(other => other.cycle()) + [whole], each(none, layout.stations()))
   expect faults_of(whole, usual).is_empty()
   for _, at in whole.times { expect faults_of(so_far(whole, at), usual).is_empty() }
 }
@@ -78,8 +82,11 @@ fn broken_orderings(judged: Cycle, approved: [Cycle]) -> List<(Step, Step)> {
 }
 
 fn expect_order_is_judged(judged: Cycle, approved: [Cycle]) {
-  broken = broken_orderings(judged, approved)
-  named = faults_of(judged, Normal.learn(approved)).filter_map(fault => {
+  expect_named(faults_of(judged, Normal.learn(approved)), broken_orderings(judged, approved))
+}
+
+fn expect_named(faults: [Fault], broken: [(Step, Step)]) {
+  named = faults.filter_map(fault => {
     if fault is :early(second, first) { (copy first, copy second) } else { none }
   })
 
@@ -113,4 +120,16 @@ test "that's so for every way that four steps can come, tie or be left out" {
     judged = lettered([way % 5, way / 5 % 5, way / 25 % 5, way / 125], progress)
     expect_order_is_judged(judged, [in_turn, other])
   }
+}
+
+test "with any stations, a step is out of order just when one of their orderings is broken" (
+  judged: Sketch,
+  one: Sketch,
+  other: Sketch,
+  layout: Layout,
+) {
+  approved = [one.cycle(), each(one, other).cycle()]
+  broken = broken_orderings(judged.cycle(), approved)
+    .filter(((first, second)) => layout.precedes(approved, first, second))
+  expect_named(faults_of(judged.cycle(), Normal.learn(approved, layout.stations())), broken)
 }

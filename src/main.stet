@@ -1,4 +1,4 @@
-// awaits LOG REFERENCE [--start CHANGE]
+// awaits LOG REFERENCE [--start CHANGE] [--stations FILE]
 //
 // Learns the usual order of an automatic machine's switches and, when it stops, names the signal
 // that should have come next.
@@ -13,6 +13,7 @@ import ./history { History }
 import ./log { Change }
 import ./monitor { Monitor }
 import ./reference { Decision, Reference }
+import ./stations { Stations }
 import ./view
 
 // The only thing that's ever written is a decision that the view has just returned.
@@ -30,7 +31,7 @@ spec fn cannot_block(found: io.Stat?) -> Bool {
 
 // The monitor learns from exactly the cycles that were loaded or have just been saved, and reports
 // a decision only once that's saved.
-claim before Monitor.new(_, cycles) {
+claim before Monitor.new(_, cycles, _) {
   last open_reference returned opened and identical(cycles, opened.cycles)
 }
 
@@ -48,10 +49,11 @@ data Options {
   reference: cli.File,
   start: Change?,  // the change that begins each cycle, such as "cycle on", for a new REFERENCE
   log_delay: Duration = 0s,  // how long the logger may take to write a line, such as 2s
+  stations: cli.File?,  // which signals belong to which station, in lines such as "capper: cap_*"
 }
 
 Options is cli.Cli {
-  log as "LOG", reference as "REFERENCE", start as "--start CHANGE"
+  log as "LOG", reference as "REFERENCE", start as "--start CHANGE", stations as "--stations FILE"
 }
 
 const poll_interval = 100ms
@@ -81,6 +83,13 @@ fn open_reference(options: Options) -> Reference {
   Reference.new(start)
 }
 
+fn open_stations(options: Options, start: Change) -> Stations? {
+  file = try options.stations
+  stations.load(file.path(), start) catch e {
+    fail Failure { message: "can't use the stations: {e}" }
+  }
+}
+
 // The monitor learns only from what has been saved.
 fn carry_out(decision: Decision, options: Options, edit machine: Monitor, edit state: App) {
   claim reference.save_decision(_, _, decision) called
@@ -106,12 +115,13 @@ fn carry_out(decision: Decision, options: Options, edit machine: Monitor, edit s
 
 fn watch(options: Options) -> ui.Ending {
   approved = open_reference(options)
+  given = open_stations(options, approved.start)
   var seen = History.new(approved.start)
   var source = Follower.open(options.log.path(), edit seen) catch e {
     fail Failure { message: "can't read the log: {e}" }
   }
 
-  var machine = Monitor.new(seen, approved.cycles), state = App {}
+  var machine = Monitor.new(seen, approved.cycles, given), state = App {}
   machine.follow(edit source, options.log_delay)
 
   (ending, received) = terminal.full_screen(time_to_stop, screen => with ScreenIo = screen.io() {

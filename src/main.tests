@@ -401,3 +401,119 @@ test "a small y approves a faulty cycle that lacks nothing" with scenarios {
     expect shows(app, "Approved the cycle that began at 16.000.")
   })
 }
+
+// A bottler's cycle, which takes 2 s. It fills one bottle while it caps another.
+const bottler: [(Int, Str); 12] = [
+  (0, "cycle on"),
+  (50, "cycle off"),
+  (100, "fill_valve on"),
+  (150, "cap_valve on"),
+  (400, "fill_done on"),
+  (600, "cap_done on"),
+  (800, "index on"),
+  (900, "fill_valve off"),
+  (950, "cap_valve off"),
+  (1000, "fill_done off"),
+  (1100, "cap_done off"),
+  (1500, "index off"),
+]
+
+const two_stations = "filler: fill_*\ncapper: cap_*\n"
+
+fn bottler_log(second: Int, changes: [(Int, Str)]) -> Text {
+  changes.map(((at, change)) => "{stamp(second * 1000 + at)} {change}\n").join("")
+}
+
+// The rest of cycle 4, which is as usual but for one change.
+fn bottler_with(moved: Str, to: Int) -> Text {
+  changes = bottler[4..].map(((at, change)) => (if change == moved { to } else { at }, change))
+  "{bottler_log(16, changes.sorted_by(((at, _)) => at))}18.000 cycle on\n"
+}
+
+// The log has three approved cycles, a fourth as far as `cap_valve on`, and then these lines.
+fn write_bottler_log(lines: Str) {
+  approved = [10, 12, 14].map(second => bottler_log(second, bottler)).join("")
+  write_file("m.log", "{approved}{bottler_log(16, bottler[..4])}{lines}")
+}
+
+fn teach_bottler(lines: Str) {
+  write_bottler_log("")
+  teacher = start_command("m.log normal.json --start 'cycle on'", has_terminal: true)
+  teacher.type_text("2{home}aaaq")
+  expect teacher.wait_for_exit(5s) == 0 and saved_beginnings() == ["10.000", "12.000", "14.000"]
+  write_bottler_log(lines)
+}
+
+// `file` is what the stations file holds, or none to leave the option out. No silence counts.
+fn watch_bottler(file: Str? = two_stations) -> HostProcess {
+  text = file else return start_command("m.log normal.json --log-delay 1h", has_terminal: true)
+  write_file("stations", text)
+  start_command("m.log normal.json --log-delay 1h --stations stations", has_terminal: true)
+}
+
+test "the order page goes by the stations, and the same reference serves without them"
+    with scenarios {
+  scenarios.run(main, autostart: false, () => {
+    teach_bottler("")
+    saved = read_file("normal.json")
+    (app, plain) = (watch_bottler(), watch_bottler(none))
+    app.type_text("4")
+    expect shows_row(app, "cap_valve on comes 100 ms after cycle off")
+    expect shows_row(app, "fill_done on comes 300 ms after fill_valve on")
+    expect shows_row(app, "cap_done on comes 450 ms after cap_valve on")
+    expect shows_row(app, "index on comes 200 ms after fill_done on and cap_done on")
+
+    plain.type_text("4")
+    expect shows_row(plain, "cap_done on comes 200 ms after fill_done on")
+    expect read_file("normal.json") == saved
+  })
+}
+
+test "one station may overtake another, and that's approved with no question" with scenarios {
+  scenarios.run(main, autostart: false, () => {
+    teach_bottler(bottler_with("cap_done on", 380))
+    taught = read_file("normal.json") else panic("it was saved")
+    (app, plain) = (watch_bottler(), watch_bottler(none))
+    plain.type_text("2{up}")
+    expect shows_row(plain, "4 16.000 2.00 s ! cap_done on came before fill_done on")
+
+    app.type_text("2{up}")
+    expect shows_row(app, "4 16.000 2.00 s normal")
+    app.type_text("a4")
+    expect shows(app, "Approved the cycle that began at 16.000.")
+    expect shows_row(app, "cap_valve on comes 100 ms after cycle off")
+
+    // The same approval without the stations saves the very same file.
+    saved = read_file("normal.json")
+    write_file("normal.json", taught)
+    plain.type_text("ay")
+    expect shows(plain, "Approved the cycle that began at 16.000.")
+    expect read_file("normal.json") == saved
+  })
+}
+
+test "a shared change that overtakes a station's is a fault, with stations or without"
+    with scenarios {
+  has_stations = each(true, false)
+  scenarios.run(main, autostart: false, () => {
+    teach_bottler(bottler_with("index on", 500))
+    app = if has_stations { watch_bottler() } else { watch_bottler(none) }
+    app.type_text("2")
+    expect shows(app, "2.00 s ! index on came before cap_done on")
+  })
+}
+
+test "a stations file that can't be used is refused at once" with scenarios {
+  second =
+    each("capper cap_*", "capper: cap_*,", "capper: *_done", "capper: fill_*", "filler: cap_*")
+  scenarios.run(main, autostart: false, () => {
+    teach_bottler("")
+    saved = read_file("normal.json")
+    arguments = "m.log normal.json --stations stations"
+    expect refusal(arguments).contains(`can't use the stations: "stations": no such file`)
+
+    write_file("stations", "filler: fill_*\n{second}\n")
+    expect refusal(arguments).contains("can't use the stations: line 2: ")
+    expect read_file("normal.json") == saved
+  })
+}

@@ -5,6 +5,7 @@ import ./history { History }
 import ./normal { Normal }
 import ./order { comes_next }
 import ./slowing { Trend }
+import ./stations { Stations }
 
 pub type Monitor {
   pub readonly seen: History,
@@ -19,6 +20,7 @@ pub type Monitor {
 }
   claim is_last_cycle(@seen, @latest)
   claim every method except [relearn] { identical(@usual, old @usual) }
+  claim every method { identical(@usual.order.stations, old @usual.order.stations) }
 
 spec fn is_last_cycle(seen: History, latest: Frozen<Cycle>?) -> Bool {
   match latest {
@@ -35,11 +37,16 @@ pub type Status =
   | running(awaited: List<Step>)
   | stalled(overdue: List<Step>)
 
-pub fn Monitor.new(take seen: History, take approved: List<Cycle>) -> Monitor {
+pub fn Monitor.new(
+  take seen: History,
+  take approved: List<Cycle>,
+  take stations: Stations? = none,
+) -> Monitor {
   claim identical(result.usual.order.approved, approved)
+  claim identical(result.usual.order.stations, stations)
 
   latest = last_cycle(seen)
-  var created = Monitor { seen, usual: Normal.learn(approved), latest }
+  var created = Monitor { seen, usual: Normal.learn(approved, stations), latest }
   created.refresh_trends()
   created.set_silence(0s)
   created
@@ -71,7 +78,7 @@ pub fn Monitor.follow(edit self, edit source: Follower, log_delay: Duration) {
 pub fn Monitor.relearn(edit self, take approved: List<Cycle>) {
   claim identical(@usual.order.approved, approved)
 
-  @usual = Normal.learn(approved)
+  @usual = Normal.learn(approved, @usual.order.stations)
   @refresh_trends()
 }
 
@@ -112,7 +119,7 @@ spec fn Monitor.is_judging(self) -> Bool {
 }
 
 spec fn Monitor.comes_next(self, step: Step) -> Bool {
-  @latest is some(current) and comes_next(@usual.order.approved, current, step)
+  @latest is some(current) and comes_next(@usual.order, current, step)
 }
 
 spec fn Monitor.is_overdue(self, step: Step) -> Bool {
@@ -121,8 +128,7 @@ spec fn Monitor.is_overdue(self, step: Step) -> Bool {
 
 pub fn Monitor.status(self) -> Status {
   claim if result is :stalled(blamed) {
-    @latest is some(current)
-      and every step in blamed { comes_next(@usual.order.approved, current, step) }
+    @latest is some(current) and every step in blamed { comes_next(@usual.order, current, step) }
   }
 
   claim match result {

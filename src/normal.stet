@@ -1,6 +1,7 @@
 // The normal cycle, which is all that's learned from the approved ones, and what it makes overdue.
 import ./cycle { Cycle, Step }
 import ./order { Order, always_happens, comes_next, something_is_awaited }
+import ./stations { Stations }
 import ./timing { Timing, deadline_is_as_stated }
 
 pub type Normal {
@@ -16,12 +17,12 @@ pub type Normal {
   claim every step: Step {
     @allowed.has(step) == any one in @order.approved { one.times.has(step) }
   }
-  claim every step, learned in @timings { learned.follows_order(@order.approved, step) }
+  claim every step, learned in @timings { learned.follows_order(@order, step) }
 
-pub fn Normal.learn(take approved: List<Cycle>) -> Normal {
-  claim identical(result.order.approved, approved)
+pub fn Normal.learn(take approved: List<Cycle>, take stations: Stations? = none) -> Normal {
+  claim identical(result.order.approved, approved) and identical(result.order.stations, stations)
 
-  known = Order.learn(approved)
+  known = Order.learn(approved, stations)
   var timings = Map<Step, Timing>()
   for step, _ in known.times { timings[step] = Timing.learn(known, step) }
 
@@ -51,7 +52,7 @@ pub fn Normal.lost_by(self, one: Cycle) -> List<Step> {
 }
 
 pub spec fn Normal.is_overdue(self, current: Cycle, now: Int, step: Step) -> Bool {
-  comes_next(@order.approved, current, step) and @is_past_deadline(current, now, step)
+  comes_next(@order, current, step) and @is_past_deadline(current, now, step)
 }
 
 pub spec fn Normal.is_past_deadline(self, current: Cycle, now: Int, step: Step) -> Bool {
@@ -62,21 +63,20 @@ pub spec fn Normal.is_past_deadline(self, current: Cycle, now: Int, step: Step) 
 
 // The steps to blame when the current cycle has run for `now` milliseconds.
 pub fn Normal.overdue(self, current: Cycle, now: Int) -> List<Step> {
-  claim every step in result { comes_next(@order.approved, current, step) }
+  claim every step in result { comes_next(@order, current, step) }
   claim every step, learned in @timings {
-    result.has(step)
-      == (comes_next(@order.approved, current, step) and now > learned.deadline(current))
+    result.has(step) == (comes_next(@order, current, step) and now > learned.deadline(current))
   }
 
   claim every step: Step { result.has(step) == @is_overdue(current, now, step) }
 
   // This ties the deadline that the code works out to the rule in `is_overdue`.
   prove every step, learned in @timings {
-    if comes_next(@order.approved, current, step) {
+    if comes_next(@order, current, step) {
       (now > learned.deadline(current)) == @is_overdue(current, now, step)
     }
   } by {
-    deadline_is_as_stated(learned, @order.approved, step, current, now)
+    deadline_is_as_stated(learned, @order, step, current, now)
   }
 
   @order.awaited(current).filter(step => now > @timings[step].deadline(current))
@@ -122,7 +122,7 @@ pub proof fn every_stop_is_noticed(
   claim any step: Step { usual.is_overdue(current, now, step) }
 
   something_is_awaited(usual.order, current, missing)
-  if usual.timings.keys().first_where(step => { comes_next(usual.order.approved, current, step) })
+  if usual.timings.keys().first_where(step => { comes_next(usual.order, current, step) })
       is some(next) {
     prove current.last_time_of(usual.timings[next].gate.after) <= stopped
     prove current.last_time_of(usual.timings[next].cue.after) <= stopped

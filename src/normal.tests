@@ -1,4 +1,4 @@
-import ./samples { Sketch, cycle_of, next_start, press_cycle, so_far, step }
+import ./samples { Layout, Sketch, cycle_of, next_start, press_cycle, so_far, step }
 import ./timing { Lag }
 
 fn press() -> Normal {
@@ -46,9 +46,13 @@ test "the cue is the likely cause, and not a bystander or an output that switche
   expect usual.overdue(early_lamp, 3000).is_empty()
 }
 
-test "nothing is overdue at any moment of an approved cycle" (one: Sketch, others: List<Sketch>) {
+test "nothing is overdue at any moment of an approved cycle" (
+  one: Sketch,
+  others: List<Sketch>,
+  layout: Layout,
+) {
   whole = one.cycle()
-  usual = Normal.learn(others.map(other => other.cycle()) + [whole])
+  usual = Normal.learn(others.map(other => other.cycle()) + [whole], each(none, layout.stations()))
   for _, at in whole.times { expect usual.overdue(so_far(whole, at - 1), at).is_empty() }
 }
 
@@ -57,8 +61,10 @@ test "wherever a cycle stops, something is blamed in the end" (
   at: u16,
   one: Sketch,
   others: List<Sketch>,
+  layout: Layout,
 ) {
-  usual = Normal.learn(others.map(other => other.cycle()) + [one.cycle()])
+  usual =
+    Normal.learn(others.map(other => other.cycle()) + [one.cycle()], each(none, layout.stations()))
   current = so_far(stopped.cycle(), at)
   is_whole = usual.timings.all((expected, _) => current.times.has(expected))
   expect usual.overdue(current, 200_000).is_empty() == is_whole

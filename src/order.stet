@@ -1,6 +1,7 @@
 // Learns which steps always precede which, and says what a cycle is waiting for.
 import ./cycle { Cycle, Step }
 import ./log { Millis }
+import ./stations { Station, Stations }
 
 // The rules, as the spec words them. The claims below hold the code to these.
 
@@ -14,35 +15,108 @@ pub spec fn always_precedes(approved: [Cycle], first: Step, second: Step) -> Boo
   }
 }
 
-pub spec fn comes_next(approved: [Cycle], current: Cycle, step: Step) -> Bool {
-  always_happens(approved, step) and not current.times.has(step) and every earlier: Step {
-    if always_precedes(approved, earlier, step) { current.times.has(earlier) }
+// Without stations, every step is shared.
+pub spec fn station_of(stations: Stations?, step: Step) -> Station? {
+  if stations is some(given) { given.of_step(step) } else { none }
+}
+
+pub spec fn are_in_different_stations(stations: Stations?, first: Step, second: Step) -> Bool {
+  station_of(stations, first) is some(one)
+    and station_of(stations, second) is some(other)
+    and one != other
+}
+
+pub spec fn is_shared_between(known: Order, first: Step, between: Step, second: Step) -> Bool {
+  station_of(known.stations, between) is none
+    and always_precedes(known.approved, first, between)
+    and always_precedes(known.approved, between, second)
+}
+
+// This is the learned order. Stations run independently, so that one's step always came before
+// another's is taken for chance, unless a shared step came between them.
+pub spec fn is_ordered(known: Order, first: Step, second: Step) -> Bool {
+  always_precedes(known.approved, first, second)
+    and if are_in_different_stations(known.stations, first, second) {
+      any between: Step { is_shared_between(known, first, between, second) }
+    }
+}
+
+pub spec fn comes_next(known: Order, current: Cycle, step: Step) -> Bool {
+  always_happens(known.approved, step) and not current.times.has(step) and every earlier: Step {
+    if is_ordered(known, earlier, step) { current.times.has(earlier) }
   }
 }
 
 // A list that stands for all of a step's predecessors: each one is in it or precedes one that is,
 // and none is both.
-pub spec fn are_direct_predecessors(approved: [Cycle], direct: [Step], step: Step) -> Bool {
-  (every listed in direct { always_precedes(approved, listed, step) })
+pub spec fn are_direct_predecessors(known: Order, direct: [Step], step: Step) -> Bool {
+  (every listed in direct { is_ordered(known, listed, step) })
     and (every earlier: Step {
-      if always_precedes(approved, earlier, step) {
-        direct.has(earlier) != any listed in direct { always_precedes(approved, earlier, listed) }
+      if is_ordered(known, earlier, step) {
+        direct.has(earlier) != any listed in direct { is_ordered(known, earlier, listed) }
       }
     })
 }
 
 // There may be an ordering for each pair of steps, so they aren't listed. `times` has a row for
 // each step that always happens, with its time in each approved cycle, and two rows are compared.
-pub type Order { pub readonly approved: List<Cycle>, pub readonly times: Map<Step, List<Millis>> }
+pub type Order {
+  pub readonly approved: List<Cycle>,
+  pub readonly stations: Stations?,
+  pub readonly times: Map<Step, List<Millis>>,
+  // These have an item for each row: its step's station, and for a station's step, the rows of the
+  // first shared steps after it. Only those need be tried between it and another station's step.
+  homes: List<Station?>,
+  handovers: List<List<Int>>,
+}
   claim every step: Step { @times.has(step) == always_happens(@approved, step) }
   claim every step, row in @times { is_row_of(@approved, step, row) }
+  claim @homes.size == @times.size
+    and every at in 0..@times.size { @homes[at] == station_of(@stations, @times.key_at(at)) }
+  claim @handovers.size == @times.size and every at in 0..@times.size {
+    if @homes.get(at) is some(some(_)) { leads_to_all_shared(@times, @homes, at, @handovers[at]) }
+  }
 
 spec fn is_row_of(approved: [Cycle], step: Step, row: [Millis]) -> Bool {
   row.size == approved.size and every at in 0..row.size { approved[at].times.get(step) == row[at] }
 }
 
-pub fn Order.learn(take approved: List<Cycle>) -> Order {
-  claim identical(result.approved, approved)
+spec fn is_earlier_row(times: Map<Step, List<Millis>>, first: Int, second: Int) -> Bool {
+  0 <= first < times.size
+    and 0 <= second < times.size
+    and times.value_at(first).size == times.value_at(second).size
+    and every at in 0..times.value_at(first).size {
+      times.value_at(first)[at] < times.value_at(second)[at]
+    }
+}
+
+spec fn is_shared_after(
+  times: Map<Step, List<Millis>>,
+  homes: [Station?],
+  from: Int,
+  row: Int,
+) -> Bool {
+  homes.get(row) is some(none) and is_earlier_row(times, from, row)
+}
+
+// `listed` has shared rows that come after `from`, and every other such row comes after one of
+// them.
+spec fn leads_to_all_shared(
+  times: Map<Step, List<Millis>>,
+  homes: [Station?],
+  from: Int,
+  listed: [Int],
+) -> Bool {
+  (every row in listed { is_shared_after(times, homes, from, row) })
+    and every row in 0..times.size {
+      if is_shared_after(times, homes, from, row) {
+        any kept in listed { kept == row or is_earlier_row(times, kept, row) }
+      }
+    }
+}
+
+pub fn Order.learn(take approved: List<Cycle>, take stations: Stations? = none) -> Order {
+  claim identical(result.approved, approved) and identical(result.stations, stations)
 
   var times = Map<Step, List<Millis>>()
   if approved.size > 0 {
@@ -51,7 +125,29 @@ pub fn Order.learn(take approved: List<Cycle>) -> Order {
     }
   }
 
-  Order { approved, times }
+  homes = times.keys().map(step => (try stations).of_step(step))
+  handovers = List.filled_by(times.size, at => {
+    if homes[at] is none { List<Int>() } else { first_shared_after(times, homes, at) }
+  })
+
+  Order { approved, stations, times, homes, handovers }
+}
+
+// The rows are in the order of the first approved cycle, so few are kept.
+fn first_shared_after(times: Map<Step, List<Millis>>, homes: [Station?], from: Int) -> List<Int> {
+  require homes.size == times.size
+  claim leads_to_all_shared(times, homes, from, result)
+
+  var first = List<Int>()
+  for row, home in homes {
+    if home is none
+        and is_always_earlier(times.value_at(from), times.value_at(row))
+        and not first.any(kept => is_always_earlier(times.value_at(kept), times.value_at(row))) {
+      first.push(row)
+    }
+  }
+
+  first
 }
 
 fn row_of(approved: [Cycle], step: Step) -> List<Millis>? {
@@ -76,24 +172,36 @@ fn is_always_earlier(first: [Millis], second: [Millis]) -> Bool {
 }
 
 pub fn Order.precedes(self, first: Step, second: Step) -> Bool {
-  claim result == always_precedes(@approved, first, second)
+  claim result == is_ordered(self, first, second)
 
-  first_row = @times.get(first) else return false
-  second_row = @times.get(second) else return false
-  is_always_earlier(first_row, second_row)
+  first_row = @times.position(first) else return false
+  second_row = @times.position(second) else return false
+  @precedes_at(first_row, second_row)
 }
 
 // The same by positions in `times`, which saves looking the steps up.
 pub fn Order.precedes_at(self, first: Int, second: Int) -> Bool {
   require 0 <= first < @times.size, 0 <= second < @times.size
-  claim result == always_precedes(@approved, @times.key_at(first), @times.key_at(second))
+  claim result == is_ordered(self, @times.key_at(first), @times.key_at(second))
 
-  is_always_earlier(@times.value_at(first), @times.value_at(second))
+  later = @times.value_at(second)
+  if @are_apart_at(first, second) {
+    @handovers[first].any(between => is_always_earlier(@times.value_at(between), later))
+  } else {
+    is_always_earlier(@times.value_at(first), later)
+  }
+}
+
+pub fn Order.are_apart_at(self, first: Int, second: Int) -> Bool {
+  require 0 <= first < @times.size, 0 <= second < @times.size
+  claim result == are_in_different_stations(@stations, @times.key_at(first), @times.key_at(second))
+
+  @homes[first] is some(one) and @homes[second] is some(other) and one != other
 }
 
 // The steps that could happen next.
 pub fn Order.awaited(self, current: Cycle) -> List<Step> {
-  claim every step: Step { result.has(step) == comes_next(@approved, current, step) }
+  claim every step: Step { result.has(step) == comes_next(self, current, step) }
 
   missing = @missing(current)
   missing.filter(step => not @waits_for_any(step, missing))
@@ -108,7 +216,7 @@ fn Order.missing(self, current: Cycle) -> List<Step> {
 }
 
 fn Order.waits_for_any(self, step: Step, others: [Step]) -> Bool {
-  claim result == any other in others { always_precedes(@approved, other, step) }
+  claim result == any other in others { is_ordered(self, other, step) }
 
   others.any(other => @precedes(other, step))
 }
@@ -116,23 +224,23 @@ fn Order.waits_for_any(self, step: Step, others: [Step]) -> Bool {
 // The orderings never form a circle in which each missing step is excused by another.
 pub proof fn something_is_awaited(order: Order, current: Cycle, missing: Step) {
   require always_happens(order.approved, missing), not current.times.has(missing)
-  claim any step: Step { comes_next(order.approved, current, step) }
+  claim any step: Step { comes_next(order, current, step) }
   decreases order.approved[0].times[missing]
 
   if order.times.keys().first_where(step => {
-    always_precedes(order.approved, step, missing) and not current.times.has(step)
+    is_ordered(order, step, missing) and not current.times.has(step)
   }) is some(earlier) {
     something_is_awaited(order, current, earlier)
   } else {
     // Going back through missing predecessors ends at a step that has none.
-    prove comes_next(order.approved, current, missing)
+    prove comes_next(order, current, missing)
   }
 }
 
-pub proof fn precedence_is_transitive(approved: [Cycle], first: Step, second: Step, third: Step) {
-  about always_precedes(approved, first, second), always_precedes(approved, second, third)
+pub proof fn precedence_is_transitive(known: Order, first: Step, second: Step, third: Step) {
+  about is_ordered(known, first, second), is_ordered(known, second, third)
 
-  require always_precedes(approved, first, second), always_precedes(approved, second, third)
+  require is_ordered(known, first, second), is_ordered(known, second, third)
 
-  claim always_precedes(approved, first, third)
+  claim is_ordered(known, first, third)
 }

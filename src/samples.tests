@@ -55,6 +55,47 @@ pub fn Sketch.cycle(self) -> Cycle {
   Cycle { began: "0", times, progress: :finished }
 }
 
+// The station of each of a sketch's signals, or none if it's shared.
+type Home = Int where 0 <= it <= 2
+pub data Layout { go: Home?, a: Home?, b: Home?, c: Home?, d: Home? }
+
+fn Layout.homes(self) -> Map<Text, Home?> {
+  Map.of_pairs([("go", @go), ("a", @a), ("b", @b), ("c", @c), ("d", @d)])
+}
+
+pub fn Layout.stations(self) -> Stations {
+  lines = List.filled_by(3, station => {
+    signals = @homes().filter((_, home) => home == station).keys()
+    "s{station}: {(signals + ["unused_{station}"]).join(", ")}"
+  })
+
+  stations_of(lines.join(";"))
+}
+
+fn Layout.home(self, of: Step) -> Home? {
+  if of == step("go on") or of.is_next_start { none } else { @homes()[of.change.signal] }
+}
+
+pub fn Layout.separates(self, first: Step, second: Step) -> Bool {
+  @home(first) is not none and @home(second) is not none and @home(first) != @home(second)
+}
+
+// A slow model of the learned order, in the words of the spec.
+pub fn Layout.precedes(self, approved: [Cycle], first: Step, second: Step) -> Bool {
+  if not @separates(first, second) { return always_held(approved, first, second) }
+  approved[0].times.keys().any(between => {
+    @home(between) is none
+      and always_held(approved, first, between)
+      and always_held(approved, between, second)
+  })
+}
+
+fn always_held(approved: [Cycle], first: Step, second: Step) -> Bool {
+  approved.all(one => {
+    one.times.has(first) and one.times.has(second) and one.times[first] < one.times[second]
+  })
+}
+
 // A time as a log writes it.
 pub fn stamp(millis: Int) -> Text { "{millis / 1000}.{(millis % 1000).zero_pad(3)}" }
 

@@ -1,6 +1,6 @@
 // Learns how long each step follows its predecessors by.
 import ./cycle { Cycle, Step }
-import ./order { Order, always_precedes, are_direct_predecessors }
+import ./order { Order, are_direct_predecessors, is_ordered }
 
 // A step may take a quarter longer than it ever has, and this many milliseconds more.
 const margin = 250
@@ -17,7 +17,7 @@ pub data Timing { gate: Lag, cue: Lag }
 
 pub fn Timing.learn(known: Order, step: Step) -> Timing {
   require known.times.has(step)
-  claim result.follows_order(known.approved, step)
+  claim result.follows_order(known, step)
   claim result.gate.is_measured_in(known.approved, step)
   claim result.cue.is_measured_in(known.approved, step)
 
@@ -38,9 +38,9 @@ pub fn Timing.deadline(self, current: Cycle) -> Int {
   max(@gate.deadline(current), @cue.deadline(current))
 }
 
-pub spec fn Timing.follows_order(self, approved: [Cycle], step: Step) -> Bool {
-  are_direct_predecessors(approved, @gate.after, step)
-    and (every earlier in @cue.after { always_precedes(approved, earlier, step) })
+pub spec fn Timing.follows_order(self, known: Order, step: Step) -> Bool {
+  are_direct_predecessors(known, @gate.after, step)
+    and (every earlier in @cue.after { is_ordered(known, earlier, step) })
     and @cue.after.is_empty() == @gate.after.is_empty()
 }
 
@@ -66,16 +66,17 @@ pub spec fn Lag.is_exceeded(self, approved: [Cycle], step: Step, current: Cycle,
 
 pub proof fn deadline_is_as_stated(
   learned: Timing,
-  approved: [Cycle],
+  known: Order,
   step: Step,
   current: Cycle,
   now: Int,
 ) {
-  require learned.follows_order(approved, step)
-  require learned.gate.is_measured_in(approved, step), learned.cue.is_measured_in(approved, step)
+  require learned.follows_order(known, step)
+  require learned.gate.is_measured_in(known.approved, step)
+  require learned.cue.is_measured_in(known.approved, step)
   claim (now > learned.deadline(current))
-    == (learned.gate.is_exceeded(approved, step, current, now)
-      and learned.cue.is_exceeded(approved, step, current, now))
+    == (learned.gate.is_exceeded(known.approved, step, current, now)
+      and learned.cue.is_exceeded(known.approved, step, current, now))
 }
 
 fn Lag.deadline(self, current: Cycle) -> Int {
@@ -108,8 +109,7 @@ fn predecessors(known: Order, step: Step) -> List<Int> {
 }
 
 spec fn is_before(known: Order, position: Int, step: Step) -> Bool {
-  0 <= position < known.times.size
-    and always_precedes(known.approved, known.times.key_at(position), step)
+  0 <= position < known.times.size and is_ordered(known, known.times.key_at(position), step)
 }
 
 spec fn leads_to(known: Order, first: Int, second: Int) -> Bool {
@@ -150,7 +150,7 @@ fn last_of(known: Order, positions: [Int]) -> List<Int> {
 fn direct_predecessors(known: Order, step: Step, earlier: [Int]) -> List<Step> {
   proved require every position: Int { earlier.has(position) == is_before(known, position, step) }
 
-  claim are_direct_predecessors(known.approved, result, step)
+  claim are_direct_predecessors(known, result, step)
 
   last_of(known, earlier).reversed().map(position => copy known.times.key_at(position))
 }

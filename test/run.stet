@@ -107,16 +107,18 @@ fn refuse_a_pipe() {
   io.save("m.log", "")
   file_details.make_pipe("pipe", 0o600)
   file_details.make_symlink("pipe", "link_to_pipe")
-  for reference in ["pipe", "link_to_pipe", "/dev/null"] {
-    outcome = exec.run(
-      "{program} m.log {exec.any_argument(reference)} --start {exec.any_argument("cycle on")}",
-      timeout: 10s,
-    )
+  for name in ["pipe", "link_to_pipe", "/dev/null"] {
+    (file, first) = (exec.any_argument(name), exec.any_argument("cycle on"))
+    as_reference = exec.run("{program} m.log {file} --start {first}", timeout: 10s)
+    as_stations =
+      exec.run("{program} m.log normal.json --start {first} --stations {file}", timeout: 10s)
 
-    if outcome.status is not :exited(1)
-        or not outcome.error.contains("can't use the reference")
-        or not outcome.error.contains("a pipe, a socket or a device") {
-      panic("{reference} wasn't refused for what it is")
+    for (role, outcome) in [("reference", as_reference), ("stations", as_stations)] {
+      if outcome.status is not :exited(1)
+          or not outcome.error.contains("can't use the {role}")
+          or not outcome.error.contains("a pipe, a socket or a device") {
+        panic("{name} wasn't refused as the {role} for what it is")
+      }
     }
   }
 }

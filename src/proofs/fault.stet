@@ -10,34 +10,32 @@ spec fn is_searched(judged: Cycle, steps: [Step], at: Int, gaps: Set<Step>) -> B
 
 spec fn is_timely_between(
   judged: Cycle,
-  approved: [Cycle],
+  known: Order,
   first: Step,
   between: Step,
   last: Step,
   at: Int,
 ) -> Bool {
-  always_precedes(approved, first, between)
-    and always_precedes(approved, between, last)
+  is_ordered(known, first, between)
+    and is_ordered(known, between, last)
     and came_by(judged, between, at)
 }
 
 spec fn has_timely_step_between(
   judged: Cycle,
-  approved: [Cycle],
+  known: Order,
   first: Step,
   last: Step,
   at: Int,
 ) -> Bool {
-  any between in judged.times.keys() {
-    is_timely_between(judged, approved, first, between, last, at)
-  }
+  any between in judged.times.keys() { is_timely_between(judged, known, first, between, last, at) }
 }
 
 // If the step overtook a predecessor, then so did another step between the two.
-spec fn is_answered_for(judged: Cycle, approved: [Cycle], step: Step, at: Int) -> Bool {
+spec fn is_answered_for(judged: Cycle, known: Order, step: Step, at: Int) -> Bool {
   every earlier: Step {
-    if always_precedes(approved, earlier, step) and came_after(judged, earlier, at) {
-      has_timely_step_between(judged, approved, earlier, step, at)
+    if is_ordered(known, earlier, step) and came_after(judged, earlier, at) {
+      has_timely_step_between(judged, known, earlier, step, at)
     }
   }
 }
@@ -50,20 +48,20 @@ proof fn search_is_complete(
   at: Int,
   gaps: Set<Step>,
 ) {
-  require always_precedes(usual.order.approved, earlier, step), came_after(judged, earlier, at)
+  require is_ordered(usual.order, earlier, step), came_after(judged, earlier, at)
   require is_searched(judged, usual.timings[step].gate.after, at, gaps)
   require every gap in gaps {
     usual.timings.has(gap) and is_searched(judged, usual.timings[gap].gate.after, at, gaps)
   }
 
-  claim has_timely_step_between(judged, usual.order.approved, earlier, step, at)
+  claim has_timely_step_between(judged, usual.order, earlier, step, at)
   decreases usual.order.approved[0].times[step]
 
   if usual.timings[step].gate.after.first_where(direct => {
-    always_precedes(usual.order.approved, earlier, direct)
+    is_ordered(usual.order, earlier, direct)
   }) is some(direct) {
     if judged.times.has(direct) {
-      prove is_timely_between(judged, usual.order.approved, earlier, direct, step, at)
+      prove is_timely_between(judged, usual.order, earlier, direct, step, at)
     } else {
       search_is_complete(judged, usual, earlier, direct, at, gaps)
     }
@@ -77,17 +75,17 @@ proof fn broken_ordering_is_named(
   step: Step,
   predecessor: Step,
 ) {
-  require is_out_of_order(judged, usual.order.approved, step, predecessor)
+  require is_out_of_order(judged, usual.order, step, predecessor)
   require every other, at in judged.times {
     (any fault in faults { fault is :early(named, _) and named == other })
-      or is_answered_for(judged, usual.order.approved, other, at)
+      or is_answered_for(judged, usual.order, other, at)
   }
 
-  claim names_early_step(faults, usual.order.approved, step)
+  claim names_early_step(faults, usual.order, step)
   decreases usual.order.approved[0].times[step]
 
   if judged.times.keys().first_where(between => {
-    is_timely_between(judged, usual.order.approved, predecessor, between, step, judged.times[step])
+    is_timely_between(judged, usual.order, predecessor, between, step, judged.times[step])
   }) is some(between) {
     broken_ordering_is_named(judged, usual, faults, between, predecessor)
   }
