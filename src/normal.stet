@@ -18,6 +18,7 @@ pub type Normal {
     @allowed.has(step) == any one in @order.approved { one.times.has(step) }
   }
   claim every step, learned in @timings { learned.follows_order(@order, step) }
+  claim every step, learned in @timings { learned.keeps_to_station(@order, step) }
 
 pub fn Normal.learn(take approved: List<Cycle>, take stations: Stations? = none) -> Normal {
   claim identical(result.order.approved, approved) and identical(result.order.stations, stations)

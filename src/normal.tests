@@ -1,4 +1,4 @@
-import ./samples { Layout, Sketch, cycle_of, next_start, press_cycle, so_far, step }
+import ./samples { Layout, Sketch, cycle_of, next_start, press_cycle, so_far, stations_of, step }
 import ./timing { Lag }
 
 fn press() -> Normal {
@@ -68,4 +68,27 @@ test "wherever a cycle stops, something is blamed in the end" (
   current = so_far(stopped.cycle(), at)
   is_whole = usual.timings.all((expected, _) => current.times.has(expected))
   expect usual.overdue(current, 200_000).is_empty() == is_whole
+}
+
+test "a station's step isn't timed from another station's, however steadily it follows it" {
+  approved = List.filled_by(10, at => {
+    cycle_of("0 go on; 1 fill_done on; 1.{at + 10} index on; 2.{at} cap_valve on; 3 cap_done on")
+  })
+
+  (filled, capped) = (step("fill_done on"), step("cap_done on"))
+  usual = Normal.learn(approved, stations_of("filler: fill_*; capper: cap_*; press: go"))
+  expect Normal.learn(approved).timings[capped].cue.after == [filled]
+  expect usual.order.precedes(filled, capped)
+  expect usual.timings[capped].cue.after == [step("go on")]
+}
+
+test "with any stations, no step is timed from another station's" (
+  one: Sketch,
+  other: Sketch,
+  layout: Layout,
+) {
+  usual = Normal.learn([one.cycle(), each(one, other).cycle()], layout.stations())
+  for timed, learned in usual.timings {
+    expect not (learned.gate.after + learned.cue.after).any(from => layout.separates(from, timed))
+  }
 }

@@ -22,6 +22,10 @@ pub fn Trend.percent(self) -> Int { (@lags[places - 1] - @lags[0]) * 100 / @lags
 // several lengths, and keeps each movement's largest rise. Late cycles count too, since a worn part
 // makes its cycles late.
 pub fn trends(seen: History, usual: Normal) -> List<Trend> {
+  claim every trend in result {
+    usual.timings.get(trend.step) is some(learned) and trend.after == learned.cue.after
+  }
+
   var found = Map<Step, Trend>()
   for cycle_count in stretch_lengths(seen.ended_count()) {
     samples = sample(seen, cycle_count)

@@ -138,3 +138,21 @@ test "the movement that has slowed most is listed first" {
   found = trends(seen, Normal.learn([seen.cycle(0)]))
   expect found.map(trend => copy trend.step) == [step(worst), step(other)]
 }
+
+test "a station's movement isn't listed because another station's has been speeding up" {
+  // The filler's switch and the capper's keep step in the ten approved cycles, and then part.
+  cycles = List.filled_by(46, at => {
+    (sway, gain) = (at % 2 * 10, 10 * max(at - 10, 0))
+    "{at * 9} go on; {at * 9} go off; {at * 9}.{800 + sway - gain} fill on; {at * 9 + 1} index on;"
+      + "{at * 9 + 1}.{500 + sway} cap on; {at * 9 + 2} fill off; {at * 9 + 2} cap off;"
+      + "{at * 9 + 2} index off"
+  })
+
+  seen = samples.history_of(cycles.join(";"))
+  approved = List.filled_by(10, index => seen.cycle(index))
+  blames_cap = [none, samples.stations_of("filler: fill; capper: cap")].map(given => {
+    trends(seen, Normal.learn(approved, given)).any(trend => trend.step == step("cap on"))
+  })
+
+  expect blames_cap == [true, false]
+}

@@ -1,6 +1,6 @@
 // Learns how long each step follows its predecessors by.
 import ./cycle { Cycle, Step }
-import ./order { Order, are_direct_predecessors, is_ordered }
+import ./order { Order, are_direct_predecessors, are_in_different_stations, is_ordered }
 
 // A step may take a quarter longer than it ever has, and this many milliseconds more.
 const margin = 250
@@ -12,12 +12,12 @@ pub data Lag { after: List<Step>, shortest: Int, usual: Int, longest: Int }
 // `gate` is counted from the step's direct predecessors, which have no step between them and it.
 // But one of those may belong to another part of the machine, and only happen to come first. So
 // `cue` is counted from what the step follows most steadily, which is the likely cause: for a
-// cylinder's end switch, its valve.
+// cylinder's end switch, its valve. Neither is ever counted from another station's step.
 pub data Timing { gate: Lag, cue: Lag }
 
 pub fn Timing.learn(known: Order, step: Step) -> Timing {
   require known.times.has(step)
-  claim result.follows_order(known, step)
+  claim result.follows_order(known, step) and result.keeps_to_station(known, step)
   claim result.gate.is_measured_in(known.approved, step)
   claim result.cue.is_measured_in(known.approved, step)
 
@@ -42,6 +42,12 @@ pub spec fn Timing.follows_order(self, known: Order, step: Step) -> Bool {
   are_direct_predecessors(known, @gate.after, step)
     and (every earlier in @cue.after { is_ordered(known, earlier, step) })
     and @cue.after.is_empty() == @gate.after.is_empty()
+}
+
+pub spec fn Timing.keeps_to_station(self, known: Order, step: Step) -> Bool {
+  every earlier in @gate.after + @cue.after {
+    not are_in_different_stations(known.stations, earlier, step)
+  }
 }
 
 // How long the step came after the last of `after`, in this cycle.
@@ -91,21 +97,31 @@ fn Lag.measure(approved: [Cycle], step: Step, take after: List<Step>) -> Lag {
   Lag { after, shortest: lags[0], usual: lags[lags.size / 2], longest: lags[lags.size - 1] }
 }
 
-// Returns positions in `known.times`, the latest first.
+// Returns positions in `known.times`, the latest first. Another station's steps are left out, since
+// each of those that precedes this one does so through a shared step, which stands for it.
 fn predecessors(known: Order, step: Step) -> List<Int> {
-  claim every position: Int { result.has(position) == is_before(known, position, step) }
+  claim every position: Int {
+    result.has(position) == is_near_before(known, position, step)
+  }
 
   own = known.times.position(step) else panic("the step is learned")
   var positions = List<Int>()
   for position in reverse 0..known.times.size {
     invariant every other: Int {
-      positions.has(other) == (other >= position and is_before(known, other, step))
+      positions.has(other) == (other >= position and is_near_before(known, other, step))
     }
 
-    if known.precedes_at(position, own) { positions.push(position) }
+    if not known.are_apart_at(position, own) and known.precedes_at(position, own) {
+      positions.push(position)
+    }
   }
 
   positions
+}
+
+spec fn is_near_before(known: Order, position: Int, step: Step) -> Bool {
+  is_before(known, position, step)
+    and not are_in_different_stations(known.stations, known.times.key_at(position), step)
 }
 
 spec fn is_before(known: Order, position: Int, step: Step) -> Bool {
@@ -148,9 +164,12 @@ fn last_of(known: Order, positions: [Int]) -> List<Int> {
 }
 
 fn direct_predecessors(known: Order, step: Step, earlier: [Int]) -> List<Step> {
-  proved require every position: Int { earlier.has(position) == is_before(known, position, step) }
+  proved require every position: Int {
+    earlier.has(position) == is_near_before(known, position, step)
+  }
 
   claim are_direct_predecessors(known, result, step)
+  claim every listed in result { not are_in_different_stations(known.stations, listed, step) }
 
   last_of(known, earlier).reversed().map(position => copy known.times.key_at(position))
 }
