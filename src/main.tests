@@ -517,3 +517,45 @@ test "a stations file that can't be used is refused at once" with scenarios {
     expect read_file("normal.json") == saved
   })
 }
+
+const heartbeat = "30.000 cycle off\n"
+
+// What the box at the top says, on one line.
+fn box(app: HostProcess) -> Text {
+  expect shows(app, "╰")
+  inside = screen(app).lines().filter(line => line.starts_with("│"))
+  inside.join(" ").replace("│", " ").words().list().join(" ")
+}
+
+test "in a stall, each station's overdue change is named, and timed from its own" with scenarios {
+  scenarios.run(main, autostart: false, () => {
+    teach_bottler(heartbeat)
+    (app, plain) = (watch_bottler(), watch_bottler(none))
+    expect shows(app, "STALLED in cycle 4: 2 signals overdue")
+    expect box(app)
+      == "[filler] fill_done on usually comes 300 ms after fill_valve on. It has been 13.90 s. "
+        + "[capper] cap_done on usually comes 450 ms after cap_valve on. It has been 13.85 s."
+    expect box(plain).starts_with("fill_done on usually") and shows(plain, "1 signal overdue")
+  })
+}
+
+const only_the_cap =
+  "[capper] cap_done on usually comes 450 ms after cap_valve on. It has been 13.85 s."
+
+test "a change isn't named while it waits for another station, though the shared one has come"
+    with scenarios {
+  scenarios.run(main, autostart: false, () => {
+    teach_bottler("16.400 fill_done on\n16.800 index on\n{heartbeat}")
+    expect box(watch_bottler()) == only_the_cap
+  })
+}
+
+const nothing_shared = "filler: fill_*, cycle\ncapper: cap_*, index\n"
+const filler_ends = "16.400 fill_done on\n16.900 fill_valve off\n17.000 fill_done off\n"
+
+test "the next start waits for every station, though its signal belongs to one" with scenarios {
+  scenarios.run(main, autostart: false, () => {
+    teach_bottler("{filler_ends}{heartbeat}")
+    expect box(watch_bottler(nothing_shared)) == only_the_cap
+  })
+}

@@ -37,17 +37,28 @@ fn show_overdue(machine: Monitor, overdue: [Step]) {
 
   // When there are many, their names matter more than the details.
   if overdue.size > 3 {
-    ui.text(overdue.map(step => "{step}").join(", "), style: styles.alarm)
+    ui.text(overdue.map(step => with_station(machine, step)).join(", "), style: styles.alarm)
   } else {
     for step in overdue {
       details = explanation(machine, current, now, step)
-      ui.styled_text([Run { text: "{step}", style: styles.alarm }, Run { text: " {details}" }])
+      ui.styled_text([
+        Run { text: with_station(machine, step), style: styles.alarm },
+        Run { text: " {details}" },
+      ])
     }
   }
 
   if current.unreadable_line is some(line) {
     ui.text("Line {line} of the log is unreadable, and may be the signal.", style: styles.warning)
   }
+}
+
+fn with_station(machine: Monitor, step: Step) -> Text {
+  if machine.usual.order.stations is some(given) and given.of_step(step) is some(station) {
+    return "[{given.names[station]}] {step}"
+  }
+
+  "{step}"
 }
 
 fn explanation(machine: Monitor, current: Cycle, now: Int, step: Step) -> Text {

@@ -1,12 +1,13 @@
 // A Session runs the view with no terminal.
 import ./log
-import ./samples { history_of, press_log }
+import ./samples { history_of, press_log, stations_of }
 
 // Two cycles with their movements in either order, which are approved, and then these lines.
-fn press(lines: Str, silence: Duration = 0s) -> Monitor {
+fn press(lines: Str, silence: Duration = 0s, stations: Str? = none) -> Monitor {
   both = "{press_log(0)}{press_log(2, clamped: 600)}"
   taught = history_of("{both}4 go on")
-  var machine = Monitor.new(history_of("{both}{lines}"), [taught.cycle(0), taught.cycle(1)])
+  given = stations.map(file => stations_of(file))
+  var machine = Monitor.new(history_of("{both}{lines}"), [taught.cycle(0), taught.cycle(1)], given)
   machine.set_silence(silence)
   machine
 }
@@ -59,6 +60,14 @@ test "every overdue signal is named, with its details if there are few" {
     expect shown.contains("{name} on")
     expect shown.contains("{name} on usually comes 1.00 s after go on.") == (count <= 3)
   }
+}
+
+test "a station's name comes before its overdue change, and a shared change has none" {
+  approved = samples.cycle_of("0 go on; 1 a on; 1 b on; 1 c on; 1 d on; 2 go off; 3 go on")
+  var machine = Monitor.new(history_of("0 go on"), [approved], stations_of("left: a, b; right: d"))
+  machine.set_silence(9s)
+  expect screen(machine).contains("│ [left] a on, [left] b on, c on, [right] d on ")
+  expect screen(press("", 9s, "press: *")).contains("│ go on (next cycle) usually comes")
 }
 
 test "a lamp that goes on blinking doesn't hide a stall" {
