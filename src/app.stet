@@ -12,6 +12,7 @@ pub table Page | key: Char | title: Str {
   slowing      | '3'       | "Slowing"
   order        | '4'       | "Order"
   approved     | '5'       | "Approved"
+  stations     | '6'       | "Stations"
 }
 
 pub data App {

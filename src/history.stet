@@ -57,6 +57,9 @@ pub fn History.ended_count(self) -> Size {
 // Returns none if that isn't known.
 pub fn History.level(self, signal: Str) -> Level? { try @levels.get(signal) }
 
+// Every signal that the log has mentioned.
+pub fn History.signals(self) -> List<Text> { @levels.keys() }
+
 // How long the last cycle has run by the log's clock, unless it has ended.
 pub fn History.running_time(self) -> Millis? {
   last = try @cycles.last()

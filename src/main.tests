@@ -559,3 +559,48 @@ test "the next start waits for every station, though its signal belongs to one" 
     expect box(watch_bottler(nothing_shared)) == only_the_cap
   })
 }
+
+test "the stations page says what each is doing" with scenarios {
+  scenarios.run(main, autostart: false, () => {
+    teach_bottler("16.400 fill_done on\n")
+    app = watch_bottler()
+    app.type_text("6")
+    expect shows_row(app, "filler 2 signals waiting")
+    expect shows_row(app, "capper 2 signals awaiting cap_done on")
+    expect shows_row(app, "shared 2 signals waiting")
+
+    write_bottler_log("16.400 fill_done on\n{heartbeat}")
+    expect shows_row(app, "capper 2 signals overdue cap_done on") and box(app) == only_the_cap
+    expect shows_row(app, "filler 2 signals waiting")
+
+    remove_file("m.log")
+    expect shows_row(app, "capper 2 signals") and shows_row(app, "shared 2 signals")
+  })
+}
+
+test "a station that has had all its changes is done, and the next start is shared" with scenarios {
+  scenarios.run(main, autostart: false, () => {
+    teach_bottler("{filler_ends}{heartbeat}")
+    app = watch_bottler(nothing_shared)
+    app.type_text("6")
+    expect shows_row(app, "filler 3 signals done") and shows_row(app, "shared 0 signals waiting")
+  })
+}
+
+test "the stations page counts each signal for its winner, and lists patterns that match none"
+    with scenarios {
+  scenarios.run(main, autostart: false, () => {
+    teach_bottler("")
+    app = watch_bottler("rest: *\ncapper: cap_*, cpa_*, I:1/0\nshared: cycle, index, cap_done\n")
+    app.type_text("6")
+    expect shows(app, "matches no signal")
+    expect screen(app).lines()[4..10].map(line => line.trim()) == [
+      "rest    2 signals  awaiting fill_done on",
+      "capper  1 signal   waiting",
+      "shared  3 signals  waiting",
+      "cpa_* matches no signal.",
+      "I:1/0 matches no signal.",
+      "",
+    ]
+  })
+}

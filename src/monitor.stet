@@ -3,9 +3,9 @@ import ./cycle { Cycle, Step }
 import ./follower { Follower }
 import ./history { History }
 import ./normal { Normal }
-import ./order { comes_next }
+import ./order { always_happens, comes_next, station_of }
 import ./slowing { Trend }
-import ./stations { Stations }
+import ./stations { Station, Stations }
 
 pub type Monitor {
   pub readonly seen: History,
@@ -36,6 +36,9 @@ pub type Status =
   | nothing_approved
   | running(awaited: List<Step>)
   | stalled(overdue: List<Step>)
+
+// What a station is doing in the running cycle. It's the first of these that fits.
+pub type Activity = overdue(List<Step>) | awaiting(List<Step>) | done | waiting
 
 pub fn Monitor.new(
   take seen: History,
@@ -96,6 +99,14 @@ pub fn Monitor.is_approved(self, wanted: Cycle) -> Bool {
   @usual.order.approved.any(one => one.is_same_as(wanted))
 }
 
+// The signals of the log and of the approved cycles.
+pub fn Monitor.signals(self) -> List<Text> {
+  var signals = Set.of(@seen.signals())
+  for step in @usual.allowed { signals.add(step.change.signal) }
+  for one in @usual.order.approved { signals.extend(one.on_at_start) }
+  signals.keys()
+}
+
 pub fn Monitor.set_silence(edit self, silence: Duration) {
   claim match @seen.running_time() {
     some(logged) => @now == logged + silence.ms()
@@ -151,4 +162,69 @@ pub fn Monitor.status(self) -> Status {
 
   overdue = @usual.overdue(current, now)
   if overdue.is_empty() { :running(@usual.order.awaited(current)) } else { :stalled(overdue) }
+}
+
+spec fn Monitor.is_in(self, station: Station?, step: Step) -> Bool {
+  station_of(@usual.order.stations, step) == station
+}
+
+spec fn Monitor.lacks(self, step: Step) -> Bool {
+  @latest is some(current)
+    and always_happens(@usual.order.approved, step)
+    and not current.times.has(step)
+}
+
+spec fn Monitor.is_doing(self, station: Station?, activity: Activity) -> Bool {
+  match activity {
+    :overdue(steps) => not steps.is_empty() and every step: Step {
+      steps.has(step) == (@is_in(station, step) and @is_overdue(step))
+    }
+    :awaiting(steps) => not steps.is_empty() and every step: Step {
+      steps.has(step) == (@is_in(station, step) and @comes_next(step))
+        and not (@is_in(station, step) and @is_overdue(step))
+    }
+    :done => every step: Step { not (@is_in(station, step) and @lacks(step)) }
+    :waiting => (any step: Step { @is_in(station, step) and @lacks(step) })
+      and every step: Step { not (@is_in(station, step) and @comes_next(step)) }
+  }
+}
+
+// What each of these stations is doing, or none while no cycle is being judged.
+pub fn Monitor.activities(self, stations: [Station?]) -> List<Activity>? {
+  claim (result is not none) == @is_judging()
+  claim if result is some(found) {
+    found.size == stations.size and every at in 0..found.size { @is_doing(stations[at], found[at]) }
+  }
+
+  overdue = match @status() {
+    :log_lost(_) | :between_cycles | :nothing_approved => return none
+    :running(_) => List<Step>()
+    :stalled(steps) => steps
+  }
+
+  current = @latest else panic("a cycle is being judged")
+  (awaited, missing) = (@usual.order.awaited(current), @usual.order.missing(current))
+  stations.map(station => @activity(station, overdue, awaited, missing))
+}
+
+fn Monitor.activity(
+  self,
+  station: Station?,
+  overdue: [Step],
+  awaited: [Step],
+  missing: [Step],
+) -> Activity {
+  proved require every step: Step {
+    overdue.has(step) == @is_overdue(step)
+      and awaited.has(step) == @comes_next(step)
+      and missing.has(step) == @lacks(step)
+  }
+
+  claim @is_doing(station, result)
+
+  own_overdue = @usual.order.steps_in(station, overdue)
+  if not own_overdue.is_empty() { return :overdue(own_overdue) }
+  own_awaited = @usual.order.steps_in(station, awaited)
+  if not own_awaited.is_empty() { return :awaiting(own_awaited) }
+  if @usual.order.steps_in(station, missing).is_empty() { :done } else { :waiting }
 }

@@ -207,12 +207,24 @@ pub fn Order.awaited(self, current: Cycle) -> List<Step> {
   missing.filter(step => not @waits_for_any(step, missing))
 }
 
-fn Order.missing(self, current: Cycle) -> List<Step> {
+pub fn Order.missing(self, current: Cycle) -> List<Step> {
   claim every step: Step {
     result.has(step) == (always_happens(@approved, step) and not current.times.has(step))
   }
 
   @times.keys().filter(step => not current.times.has(step))
+}
+
+// Keeps the learned steps that belong to this station, or with none, those that are shared.
+pub fn Order.steps_in(self, station: Station?, steps: [Step]) -> List<Step> {
+  claim every step: Step {
+    result.has(step)
+      == (steps.has(step)
+        and always_happens(@approved, step)
+        and station_of(@stations, step) == station)
+  }
+
+  steps.filter(step => @times.position(step) is some(row) and @homes[row] == station)
 }
 
 fn Order.waits_for_any(self, step: Step, others: [Step]) -> Bool {

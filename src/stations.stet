@@ -4,7 +4,7 @@ import io
 import ./cycle { Step }
 import ./log { Change }
 
-pub const shared_name = "shared"
+const shared_name = "shared"
 
 // A position in `Stations.names`. What's shared has none.
 pub type Station = Size
@@ -27,6 +27,10 @@ pub type Stations {
   pub readonly start: Change,
   pub readonly names: List<Text> = [],
   pub readonly patterns: List<Pattern> = [],
+}
+
+pub fn Stations.name(self, station: Station?) -> Str {
+  if station is some(position) { @names[position] } else { shared_name }
 }
 
 spec fn Pattern.beats(self, other: Pattern) -> Bool {

@@ -6,7 +6,7 @@ with Fs, Disk, FileInfo, FileControl = FakeDisk.new()
 
 fn owner(lines: Str, signal: Str) -> Text {
   read = stations_of(lines)
-  if read.of_signal(signal) is some(station) { read.names[station] } else { shared_name }
+  read.name(read.of_signal(signal))
 }
 
 test "an exact name wins, and then the longest pattern, whichever line is first" {

@@ -19,7 +19,7 @@ pub fn show(machine: Monitor) {
       ui.label("Press 2 to list the cycles, and approve some that went well.")
     })
     :running(awaited) => framed("Running cycle {number}", styles.good, () => {
-      ui.label("Awaiting {awaited.map(step => "{step}").join(", ")}")
+      ui.label("Awaiting {words.listed(awaited)}")
     })
     :stalled(overdue) => {
       title = "STALLED in cycle {number}: {overdue.size.with_noun("signal", "signals")} overdue"

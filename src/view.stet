@@ -10,6 +10,7 @@ import ./monitor { Monitor }
 import ./normal { Normal }
 import ./order { always_happens }
 import ./reference { Decision }
+import ./stations_page
 import ./status_panel
 import ./styles
 
@@ -57,6 +58,7 @@ pub fn show(edit state: App, machine: Monitor) -> Decision? {
     :slowing => lists.slowing_movements(machine)
     :order => lists.learned_order(machine.usual)
     :approved => approved_page(edit state, machine)
+    :stations => stations_page.show(machine)
   }
 
   if ui.is_pressed(:char('q'), help: "quit") { ui.quit() }

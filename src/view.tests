@@ -96,7 +96,7 @@ fn mixed_history() -> Monitor {
 }
 
 test "the history has a verdict on each cycle" {
-  rows = screen(mixed_history(), "2").lines().map(line => line.words().list().join(" "))
+  rows = rows_of(screen(mixed_history(), "2"))
   expect rows.has("2 2.000 2.00 s ✓ approved") and rows.has("3 4.000 2.00 s normal")
   expect rows.has("4 6.000 2.00 s ! punched on came before clamped on, and 1 more")
   expect rows.has("5 8 0 ms unfinished")
@@ -353,6 +353,70 @@ test "the slowing page lists a worn movement, or says why there's none" {
   expect screen(press(""), "3").contains("It takes 35 cycles to see a trend, and the log has 1.")
 }
 
+fn rows_of(shown: Str) -> List<Text> { shown.lines().map(line => line.words().list().join(" ")) }
+
+test "without stations, their page says how to give them" {
+  expect screen(press(""), "6").contains("start with --stations FILE")
+  expect rows_of(screen(press("4 go on", stations: ""), "6"))
+    .has("shared 4 signals awaiting go off")
+}
+
+test "in a stall, a station that's still in time is awaiting, whichever cycle is picked" {
+  machine = press("4 go on; 4.1 go off", 800ms, "clamp: clamped; feed: fed; spare: none")
+  rows = rows_of(screen(machine, each("6", "{left}6")))
+  expect rows.has("clamp 1 signal awaiting clamped on") and rows.has("feed 1 signal overdue fed on")
+  expect rows.has("spare 0 signals done") and rows.has("shared 2 signals waiting")
+}
+
+test "a station's state is blank without a running cycle or an approved one" {
+  machine = each(
+    press("4 go on; 1 go off", 9s, "feed: fed"),
+    Monitor.new(history_of("0 go on; 1 fed on"), [], stations_of("feed: fed")),
+  )
+
+  expect rows_of(screen(machine, "6")).has("feed 1 signal")
+}
+
+test "signals count from the log and the approved cycles, and a pattern that loses isn't listed" {
+  old_log = history_of("0 a_held on; 0 go on; 1 a_old on; 1 a_both on; 2 go off; 3 go on")
+  given = stations_of("a: a_*, a_held, a_old; loser: a*; shared: b")
+  machine = Monitor.new(history_of("0 a_new off; 0 a_both off"), [old_log.cycle(0)], given)
+  rows = rows_of(screen(machine, "6"))
+  expect rows.has("a 4 signals") and rows.has("loser 0 signals") and rows.has("shared 1 signal")
+  expect rows.filter(row => row.contains("matches")) == ["b matches no signal."]
+}
+
+test "Down brings all of the stations page into sight at 80 by 24, under a full stall's box" {
+  long = "a_very_long_name_for_the_station_that_caps"
+  cups = List.filled_by(90, at => "1 suction_cup_{at}_is_down on").join(";")
+  approved = samples.cycle_of("0 go on; {cups}; 2 go off; 3 go on")
+  others = List.filled_by(20, at => "station_{at}: {"x".repeat(90)}_{at}").join(";")
+  var machine =
+    Monitor.new(history_of("0 go on; ?"), [approved], stations_of("{long}: s*; {others}"))
+  machine.set_silence(9s)
+
+  var state = App {}, session = ui.Session.new((80, 24)), read = List<Text>()
+  session.send_keys("6")
+  for _ in 0..90 + 21 + 2 * 20 {
+    frame = session.render((edit provider) => with ui.View = edit provider {
+      expect show(edit state, machine) is none
+    })
+
+    expect frame.text().contains("6 Stations")
+    read.append(
+      frame.text().lines().filter(line => not line.starts_with("│")).map(line => copy line)
+    )
+    session.send_keys(down)
+  }
+
+  page = read.join("\n")
+  expect not page.contains("…") and page.contains(long[..24]) and page.contains(long[24..])
+  for at in 0..90 { expect page.contains("suction_cup_{at}_is_down") }
+  for at in 0..20 {
+    expect page.contains("station_{at} ") and page.contains("x_{at} match")
+  }
+}
+
 // The lines of a log that makes little sense, with names that are wide, long or unsafe to print.
 type Odd = go | fed | wide | long | escape
 
@@ -372,11 +436,14 @@ test "any log, keys and size can be drawn, and only a, y or Y decides anything" 
   is_sorted: Bool,
   choices: List<u8>,
   size: (u8, u8),
+  has_stations: Bool,
 ) {
   ordered = if is_sorted { lines.sorted_by(line => line.0) } else { lines }
-  var machine = press(ordered.map(((at, name, level)) => odd_line(at, name, level)).join("\n"), 9s)
+  odd_log = ordered.map(((at, name, level)) => odd_line(at, name, level)).join("\n")
+  odd_stations = "\x1b[2J: fed, \x1b*; 送り: go, 送*; {"y".repeat(300)}: x*, clamped"
+  var machine = press(odd_log, 9s, if has_stations { odd_stations[..] } else { none })
   var state = App {}, session = ui.Session.new((Int(size.0), Int(size.1) % 40))
-  keys = ["1", "2", "3", "4", "5", "a", "y", "Y", "n", "w", "l", "z", "\r", up, left, home]
+  keys = ["1", "2", "3", "4", "5", "6", "a", "y", "Y", "n", "w", "l", "z", "\r", up, left, home]
   for choice in choices.first_items(20) {
     key = keys[Int(choice) % keys.size]
     session.send_keys(key)

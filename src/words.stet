@@ -15,6 +15,8 @@ pub fn duration(millis: Int) -> Text {
 
 pub fn seconds(millis: Int) -> Text { "{F64(millis) / 1000.0} s" }
 
+pub fn listed(steps: [Step]) -> Text { steps.map(step => "{step}").join(", ") }
+
 // Names what a lag is counted from.
 pub fn origin(steps: [Step]) -> Text {
   if steps.is_empty() { "the start" } else { steps.map(step => "{step}").join(" and ") }
