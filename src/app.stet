@@ -5,6 +5,7 @@ import ./monitor { Monitor }
 import ./normal { Normal }
 import ./order { always_happens, something_is_awaited }
 import ./reference { Decision }
+import ./stations { Station, Stations }
 
 pub table Page | key: Char | title: Str {
   cycle        | '1'       | "Cycle"
@@ -20,6 +21,8 @@ pub data App {
   // The cycle that the user picked from the history. With none, the pages follow the latest.
   picked: Size? = none,
   fits_whole_cycle: Bool = false,
+  // The station that the chart is narrowed to. With none, it draws every signal.
+  station: Station? = none,
   approved_row: Size = 0,
   // A decision that waits for a yes.
   question: Decision? = none,
@@ -33,6 +36,12 @@ pub fn App.cycle_index(self, machine: Monitor) -> Size? {
 
 pub fn App.pick(edit self, index: Size, machine: Monitor) {
   @picked = if index + 1 < machine.seen.cycle_count() { index } else { none }
+}
+
+// After the last station, it goes back to all.
+pub fn App.next_station(edit self, given: Stations) {
+  next = if @station is some(station) { station + 1 } else { 0 }
+  @station = if next < given.names.size { next } else { none }
 }
 
 // Returns the decision if it can be saved without asking.

@@ -6,6 +6,7 @@ import ./fault { faults_of }
 import ./lists
 import ./log { Level }
 import ./monitor { Monitor }
+import ./stations { Station }
 import ./styles
 import ./words
 
@@ -30,13 +31,13 @@ table style_of(kind: Cell) -> Style {
 }
 
 // The scale is the normal cycle's, so that a long stop doesn't squash it, unless `fits_whole`.
-pub fn show(machine: Monitor, index: Size, fits_whole: Bool) {
+pub fn show(machine: Monitor, index: Size, fits_whole: Bool, station: Station?) {
   shown = machine.cycle(index)
   is_latest = index == machine.seen.cycle_count() - 1
   now = if is_latest and machine.now is some(running) { running } else { shown.length() }
   overdue = if is_latest and machine.status() is :stalled(steps) { steps } else { [] }
   faults = faults_of(shown, machine.usual)
-  tracks = chart.tracks(shown, machine.usual, faults, overdue)
+  var tracks = chart.tracks(shown, machine.usual, faults, overdue)
 
   normal_end = machine.usual.schedule().last()?.0 else 0
   span = if fits_whole or normal_end == 0 { max(now, normal_end) } else { normal_end * 9 / 8 }
@@ -44,6 +45,11 @@ pub fn show(machine: Monitor, index: Size, fits_whole: Bool) {
   (verdict, style) = lists.verdict(shown, faults, machine)
   heading = Run { text: "Cycle {index + 1} began at {shown.began}  ", style: Style { bold: true } }
   ui.styled_text([heading, Run { text: verdict, style }], wraps: false)
+
+  if station is not none and machine.usual.order.stations is some(given) {
+    ui.text("Station {given.name(station)}, with the shared signals", style: Style { bold: true })
+    tracks.retain((signal, _) => (given.of_signal(signal) else station) == station)
+  }
 
   ui.with_size((width, _) => {
     name_width = min(tracks.keys().map(name => tui.display_width(name)).max() else 0, width / 3)
@@ -62,10 +68,10 @@ pub fn show(machine: Monitor, index: Size, fits_whole: Bool) {
     })
 
     // Among a hundred signals, the overdue one is probably out of sight.
-    is_new = ui.has_changed("overdue", "{index} {overdue}") or ui.after("opened", 0s)
+    is_new =
+      ui.has_changed("overdue", "{index} {station else -1} {overdue}") or ui.after("opened", 0s)
     if is_new
-        and overdue.first() is some(step)
-        and tracks.position(step.change.signal) is some(row) {
+        and overdue.filter_map(step => tracks.position(step.change.signal)).first() is some(row) {
       ui.scroll_to("tracks", row)
     }
   })

@@ -604,3 +604,27 @@ test "the stations page counts each signal for its winner, and lists patterns th
     ]
   })
 }
+
+fn draws(app: HostProcess, signals: Str) -> Bool {
+  becomes_true(1s, () => {
+    rows = screen(app).lines().filter(line => line.starts_with("○") or line.starts_with("●"))
+    rows.filter_map(row => row.words().get(1)).join(" ") == signals
+  })
+}
+
+test "s steps the chart through the stations, and the box still covers them all" with scenarios {
+  scenarios.run(main, autostart: false, () => {
+    teach_bottler("16.400 fill_done on\n{heartbeat}")
+    app = watch_bottler()
+    app.type_text("s")
+    expect draws(app, "cycle fill_valve fill_done index") and shows(app, "Station filler")
+    expect box(app) == only_the_cap and shows(app, "s filter") and shows(app, "q quit")
+
+    app.type_text("s")
+    expect draws(app, "cycle cap_valve cap_done index") and shows(app, "Station capper")
+
+    app.type_text("s")
+    expect draws(app, "cycle fill_valve cap_valve fill_done cap_done index")
+    expect not screen(app).contains("Station ")
+  })
+}

@@ -98,11 +98,15 @@ fn cycle_page(edit state: App, machine: Monitor) -> Decision? {
     return none
   }
 
-  chart_page.show(machine, index, state.fits_whole_cycle)
+  chart_page.show(machine, index, state.fits_whole_cycle, state.station)
   if ui.is_pressed(:left, help: "older") and index > 0 { state.pick(index - 1, machine) }
   if ui.is_pressed(:right, help: "newer") { state.pick(index + 1, machine) }
   if ui.is_pressed(:char('l'), help: "live") { state.picked = none }
   if ui.is_pressed(:char('z'), help: "zoom") { state.fits_whole_cycle = not state.fits_whole_cycle }
+  if machine.usual.order.stations is some(given) and ui.is_pressed(:char('s'), help: "filter") {
+    state.next_station(given)
+  }
+
   approval_keys(edit state, machine, index)
 }
 

@@ -324,6 +324,29 @@ test "among a hundred signals, the chart scrolls to the overdue one" {
   expect screen(machine).lines().any(line => line.contains("lamp_80") and line.contains("?"))
 }
 
+test "the chart scrolls to the overdue signal of the station that it draws" {
+  lamps = List.filled_by(100, at => "{at + 1} lamp_{at + 1} on")
+  approved = samples.cycle_of("0 go on; 0.5 ram on; {lamps.join(";")}; 101 go off; 102 go on")
+  seen = history_of("0 go on; {lamps[..79].join(";")}")
+  var machine = Monitor.new(seen, [approved], stations_of("press: ram; panel: lamp_*"))
+  machine.set_silence(9s)
+  (keys, signal) = each(("s", "ram"), ("ss", "lamp_80"), ("sss", "ram"))
+  expect screen(machine, keys).lines().any(line => line.contains(signal) and line.contains("?"))
+}
+
+test "the verdict covers the whole machine, whichever station is drawn" {
+  machine = press("{press_log(4, clamped: 1200)}6 go on", stations: "feed: fed; clamp: clamped, go")
+  shown = screen(machine, "s{left}")
+  expect shown.contains("! punched on came before clamped on") and shown.contains("Station feed")
+  expect track(shown, "punched").contains("!")
+  expect not shown.contains(" clamped  ") and not shown.contains(" go  ")
+}
+
+test "without stations, s does nothing and isn't offered" {
+  expect screen(mixed_history(), "s") == screen(mixed_history())
+  expect not screen(mixed_history()).contains("s filter")
+}
+
 test "the order page says what each step follows, and by how long" {
   shown = screen(press(""), "4")
   expect shown.contains("go on comes at the start")
@@ -443,7 +466,26 @@ test "any log, keys and size can be drawn, and only a, y or Y decides anything" 
   odd_stations = "\x1b[2J: fed, \x1b*; 送り: go, 送*; {"y".repeat(300)}: x*, clamped"
   var machine = press(odd_log, 9s, if has_stations { odd_stations[..] } else { none })
   var state = App {}, session = ui.Session.new((Int(size.0), Int(size.1) % 40))
-  keys = ["1", "2", "3", "4", "5", "6", "a", "y", "Y", "n", "w", "l", "z", "\r", up, left, home]
+  keys = [
+    "1",
+    "2",
+    "3",
+    "4",
+    "5",
+    "6",
+    "a",
+    "y",
+    "Y",
+    "n",
+    "w",
+    "l",
+    "z",
+    "s",
+    "\r",
+    up,
+    left,
+    home,
+  ]
   for choice in choices.first_items(20) {
     key = keys[Int(choice) % keys.size]
     session.send_keys(key)
