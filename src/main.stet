@@ -35,6 +35,10 @@ claim before Monitor.new(_, cycles, _) {
   last open_reference returned opened and identical(cycles, opened.cycles)
 }
 
+claim before Monitor.new(_, _, given) {
+  last open_stations returned opened and identical(given, opened)
+}
+
 claim before Monitor.relearn(_, cycles) {
   last reference.save_decision returned saved and identical(cycles, saved.cycles)
 }
@@ -84,6 +88,13 @@ fn open_reference(options: Options) -> Reference {
 }
 
 fn open_stations(options: Options, start: Change) -> Stations? {
+  claim if succeeds {
+    match result {
+      some(given) => last stations.load(_, start) returned loaded and identical(given, loaded)
+      none => options.stations is none
+    }
+  }
+
   file = try options.stations
   stations.load(file.path(), start) catch e {
     fail Failure { message: "can't use the stations: {e}" }

@@ -256,3 +256,15 @@ pub proof fn precedence_is_transitive(known: Order, first: Step, second: Step, t
 
   claim is_ordered(known, first, third)
 }
+
+// However the signals are divided, nothing is learned that an approved cycle goes against. Without
+// stations, nothing that always held is left out.
+pub proof fn stations_only_drop_orderings(known: Order, first: Step, second: Step) {
+  claim if known.precedes(first, second) {
+    every one in known.approved { one.times[first] < one.times[second] }
+  }
+
+  claim if known.stations is none {
+    known.precedes(first, second) == always_precedes(known.approved, first, second)
+  }
+}

@@ -18,18 +18,24 @@ pub data Trend { step: Step, after: List<Step>, lags: List<Int>, cycle_count: Si
 
 pub fn Trend.percent(self) -> Int { (@lags[places - 1] - @lags[0]) * 100 / @lags[0] }
 
+spec fn Trend.is_timed_from_cue(self, usual: Normal) -> Bool {
+  usual.timings.get(@step) is some(learned) and @after == learned.cue.after
+}
+
 // The worst comes first. Wear may show over minutes or over weeks, so this tries stretches of
 // several lengths, and keeps each movement's largest rise. Late cycles count too, since a worn part
 // makes its cycles late.
 pub fn trends(seen: History, usual: Normal) -> List<Trend> {
-  claim every trend in result {
-    usual.timings.get(trend.step) is some(learned) and trend.after == learned.cue.after
-  }
+  claim every trend in result { trend.is_timed_from_cue(usual) }
 
   var found = Map<Step, Trend>()
   for cycle_count in stretch_lengths(seen.ended_count()) {
+    invariant every _, kept in found { kept.is_timed_from_cue(usual) }
+
     samples = sample(seen, cycle_count)
     for step, learned in usual.timings {
+      invariant every _, kept in found { kept.is_timed_from_cue(usual) }
+
       after = learned.cue.after
       groups = samples.map(cycles => cycles.filter_map(one => lag(one, step, after)))
       lags = gradual_rise(groups) else continue

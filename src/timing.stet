@@ -171,7 +171,28 @@ fn direct_predecessors(known: Order, step: Step, earlier: [Int]) -> List<Step> {
   claim are_direct_predecessors(known, result, step)
   claim every listed in result { not are_in_different_stations(known.stations, listed, step) }
 
-  last_of(known, earlier).reversed().map(position => copy known.times.key_at(position))
+  last = last_of(known, earlier)
+  direct = last.reversed().map(position => copy known.times.key_at(position))
+
+  prove every first: Step {
+    if is_ordered(known, first, step) {
+      any listed in direct { listed == first or is_ordered(known, first, listed) }
+    }
+  } by {
+    is_reached_through_near(known, first, step)
+  }
+
+  direct
+}
+
+// A predecessor in another station comes before a shared one.
+proof fn is_reached_through_near(known: Order, first: Step, step: Step) {
+  require is_ordered(known, first, step)
+  claim any position in 0..known.times.size {
+    is_near_before(known, position, step)
+      and (known.times.key_at(position) == first
+        or is_ordered(known, first, known.times.key_at(position)))
+  }
 }
 
 // Outputs that switch together can't be told apart by their times, so the names decide a tie.
