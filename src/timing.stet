@@ -151,6 +151,7 @@ fn last_of(known: Order, positions: [Int]) -> List<Int> {
       every other in last { not leads_to(known, kept, other) }
     }
 
+    // A position is only dropped for a later one, which then stands for it.
     invariant every done in positions[..index] {
       any kept in last { kept == done or leads_to(known, done, kept) }
     }
