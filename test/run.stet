@@ -2,6 +2,7 @@
 import exec
 import file_details
 import io
+import random
 import settings
 import tasks
 import extra/tui
@@ -11,7 +12,7 @@ const home = "\x1b[H"
 
 unique type Running { child: exec.Child, screen: tui.Pane }
 
-fn start() -> Running {
+fn start(has_stations: Bool = false) -> Running {
   program = settings.text("PROGRAM") else panic("PROGRAM isn't set")
   options = exec.Start {
     input: :terminal,
@@ -21,10 +22,14 @@ fn start() -> Running {
     input_permit: exec.any_input(),
   }
 
-  :started(child) = exec.start(
-    "{program} m.log normal.json --start {exec.any_argument("cycle on")}",
-    options,
-  ) else panic("it didn't start")
+  first = exec.any_argument("cycle on")
+  started = if has_stations {
+    exec.start("{program} m.log normal.json --start {first} --stations stations", options)
+  } else {
+    exec.start("{program} m.log normal.json --start {first}", options)
+  }
+
+  :started(child) = take started else panic("it didn't start")
   Running { child, screen: tui.Pane.new(80, 24, 0) }
 }
 
@@ -101,6 +106,61 @@ fn follow_a_large_log() {
   monitor.quit()
 }
 
+// Eight stations of twelve switches each go at their own pace, between four shared signals. In a
+// jam, station 5 stops before its seventh switch, and the others finish their strokes.
+fn parallel_cycle(began: Int, is_jammed: Bool, edit rng: random.Rng) -> List<bagger.Event> {
+  var changes: List<(Int, Text)> = [(0, "cycle on"), (20, "cycle off")]
+  for (from, level) in [(50, "on"), (1050, "off")] {
+    for station in 0..8 {
+      var at = from
+      for switch in 0..12 {
+        if is_jammed and station == 5 and switch == 6 { break }
+        at += 30 + (station * 7 + switch * 13) % 40 + rng.between(0, 8)
+        changes.push((at, "st{station}_switch_{switch} {level}"))
+      }
+    }
+
+    if is_jammed { break }
+    for index in 0..3 {
+      changes.push((from + 950 + 10 * index, "index_{index} {level}"))
+    }
+  }
+
+  changes
+    .sorted_by(((at, _)) => at)
+    .map(((at, change)) => bagger.Event { millis: began + at, change })
+}
+
+// No cycle is taken for faulty, or a question would stop the run of approvals.
+fn watch_eight_stations() {
+  io.remove("normal.json")
+  io.save("stations", List.filled_by(8, station => "station {station}: st{station}_*\n").join(""))
+  var rng = random.new(1), lines = ""
+  for cycle in 0..=200 {
+    for event in parallel_cycle(cycle * 3000, cycle == 200, edit rng) {
+      lines.add("{event.line()}\n")
+    }
+  }
+
+  io.save("m.log", "{lines}660 cycle off\n")
+  var teacher = start(has_stations: true)
+  teacher.press("", "Nothing is learned yet")
+  teacher.press("2{home}{"a".repeat(200)}", "Approved the cycle that began at 597.000")
+  teacher.quit()
+
+  began = Clock.monotonic()
+  var monitor = start(has_stations: true)
+  monitor.press("", "STALLED in cycle 201: 1 signal overdue")
+  taken = Clock.monotonic() - began
+  if taken >= 1s { panic("it took {taken} to open") }
+
+  monitor.press("", "[station 5] st5_switch_6 on usually comes")
+  monitor.press("", "ms after st5_switch_5 on.")
+  monitor.press("6", "station 5  12 signals   overdue st5_switch_6 on")
+  monitor.press("", "station 7  12 signals   waiting")
+  monitor.quit()
+}
+
 // Nothing writes to the pipe, so a read of it would never end.
 fn refuse_a_pipe() {
   program = settings.text("PROGRAM") else panic("PROGRAM isn't set")
@@ -127,4 +187,5 @@ fn main() {
   refuse_a_pipe()
   find_the_jam()
   follow_a_large_log()
+  watch_eight_stations()
 }
