@@ -53,7 +53,7 @@ fn explain_the_option() {
   ui.scroll("stations_help", () => {
     ui.text("If parts of the machine run independently, start with --stations FILE.")
     ui.text("Each line of the file names a station, and then its signals:")
-    ui.text("\n    filler: fill_*\n    capper: cap_*, torque_ok\n")
-    ui.text("A * at the end matches any ending. All other signals are shared.")
+    ui.text("\n    filler: fill_*\n    capper: cap_*, torque_ok")
+    ui.text("\nA * at the end matches any ending. All other signals are shared.")
   })
 }
