@@ -23,12 +23,13 @@ A terminal monitor that follows an automatic machine's log of on and off changes
 Press `2` and Home, and approve the first dozen cycles with `a`. Film and product arrive in either order, so the first cycles that differ look faulty. Answer `y` to teach it that they aren't. Then press `1` and `l` to watch, and `3` to see what's wearing out.
 
 ## Use it
-    awaits LOG REFERENCE [--start CHANGE] [--log-delay TIME]
+    awaits LOG REFERENCE [--start CHANGE] [--log-delay TIME] [--stations FILE]
 
 - **LOG** is only read. It may grow, be rotated or be emptied.
 - **REFERENCE** keeps the approved cycles, and is made at the first approval. If it exists, it has to be an ordinary file or a link to one. Approve a dozen or more, since with fewer, chance looks like order, and a sound movement may be listed as slowing.
 - **--start** is the change that begins each cycle. The reference remembers it.
 - **--log-delay** is for a logger that writes in batches. With `2s`, two seconds of silence aren't held against the machine. If the log's times are in whole seconds, add `1s` for that.
+- **--stations** says which parts of the machine run independently. See [Stations](#stations).
 
 Each line of the log has a time, a signal, and `on`, `off`, `1` or `0`. A time is in seconds from any zero, or in RFC 3339, and is read to the millisecond. Fields are separated by spaces, or else by commas, and then a name may have spaces. Blank lines and those that begin with `#` are skipped.
 
@@ -39,17 +40,38 @@ A time may be up to 1 s before the latest one, as when a clock is corrected or t
 
 | Key | Shows or does |
 |-|-|
-| `1` | A cycle over the normal one. Left and Right choose the cycle, `l` follows the live one, and `z` fits a long one on the screen |
+| `1` | A cycle over the normal one. Left and Right choose the cycle, `l` follows the live one, `z` fits a long one on the screen, and `s` steps through any stations |
 | `2` | Every cycle in the log, with its faults. Enter draws one |
 | `3` | Movements that have been gradually slowing |
 | `4` | The learned order and times |
 | `5` | The approved cycles, including those from older logs |
+| `6` | What each station is doing, and any pattern that matches no signal |
 | `a`, `w` | Approves a cycle, or withdraws an approval |
 | `y`, `n` | Answers a question. If an approval would stop changes from being awaited, the question lists them, and only a capital `Y` approves |
 | Up, Down, Home, End, Page Up, Page Down | Scrolls |
 | `q` | Quits |
 
 A log of 200 MB opens in about a second, and takes about that much memory. The time to learn grows with the square of a cycle's changes, and is about a second for ten approved cycles of 5,000, so leave encoder pulses out of the log.
+
+## Stations
+Where stations work side by side, one's switch often comes before another's just by chance. That's learned as order, so sound cycles look faulty, and a jam is timed from the wrong switch. To prevent it, name the stations in a file, which is read at startup:
+
+    # A bottler. The index table moves once both stations are done.
+    filler: fill_*
+    capper: cap_*, torque_ok
+    shared: cap_chute_full
+
+    awaits bottler.log normal.json --stations bottler.stations
+
+Each line has a station's name, up to the first colon, and then patterns, separated by commas. Spaces around these are dropped, and blank lines and those that begin with `#` are skipped. A pattern is a signal's exact name, or ends in `*` and matches every name that begins with the rest. An exact name wins, and then the longest pattern. A signal is shared if nothing matches it, like `index` here, or if the line named `shared` wins it. The change that starts a cycle is always shared.
+
+A change then precedes one in another station only if the same shared change came between them in every approved cycle, and it's timed only from its own station's changes or shared ones. A stall names the station:
+
+    [capper] cap_done on usually comes 450 ms after cap_valve on. It has been 13.85 s.
+
+**If one station waits for another, the signal between them has to be shared, or both may be blamed.** A mistyped pattern can leave its signals shared, so press `6` to check the counts.
+
+The stations aren't kept in the reference, so the same one serves with any stations, or none. A machine of 100 signals and eight stations, with 200 approvals, opens in about a tenth of a second.
 
 ## Limits
 - **A restart that the log's clock doesn't show** goes unnoticed, so a switch that moved while the power was off can be blamed as stuck. Have the logger write every level when it starts.
@@ -62,7 +84,9 @@ A log of 200 MB opens in about a second, and takes about that much memory. The t
 
 ## What's proved
 **What's learned**
-- One change is learned to precede another exactly when it came earlier in every approved cycle.
+- One change is learned to precede another exactly when it came earlier in every approved cycle and, if they're in different stations, the same shared change came between them in each. This and all the rules below hold with any stations, or none.
+- Of the patterns that match a signal, an exact name wins, and then the longest. If none does, it's shared. The monitor is given the stations that were read, and keeps them when it learns again.
+- A station's change is never timed from another station's, in its deadline or in what a stall's message and the Slowing page are given.
 - The orderings that the Order page is given are just the direct ones, and all the others follow from them. A stall's message is given only learned predecessors.
 - A lag's range is exactly the shortest to the longest in the approved cycles. Its usual time is one of theirs, but that it's the median is only tested.
 
@@ -71,6 +95,7 @@ A log of 200 MB opens in about a second, and takes about that much memory. The t
 - A change is overdue exactly when every approved cycle has it, it hasn't happened, its learned predecessors all have, and the time that NOTES.md allows has passed.
 - If the machine stops before a change that every approved cycle has, something is overdue once it has stood for a quarter longer than the longest approved cycle, and 250 ms more. An alarm lamp that goes on blinking doesn't put that off, unless it blinks in every approved cycle too.
 - A line whose time is at most 1 s back never stops a cycle from being watched, or turns its time back. That it puts off a stall by no more than its step, and raises no false alarm, is only tested.
+- The Stations page is given each station's state just as NOTES.md defines it, with exactly its overdue or awaited changes, and no state while no cycle is being judged.
 - By the log's own times, nothing is overdue at any moment of an approved cycle. It has no fault, except for any unreadable line that it was approved with. A logger that writes late can still raise a false alarm.
 
 **Faults**
@@ -83,13 +108,15 @@ A log of 200 MB opens in about a second, and takes about that much memory. The t
 - `y` or `Y` carries out only the question that was already open, even if it's typed before that could be read. An approval's question is given all that cycle's faults, and exactly the changes that would no longer be awaited. Their order is only tested.
 - No approval stops a change from being awaited unless `Y` was pressed. That goes by the cycles that this monitor has learned from, and leaves out what another has saved since.
 - An approval adds just that cycle to what the file held, and a withdrawal removes just that one. If the file is gone, the monitor's own approvals stand in for it. A file that can't be read as a reference isn't replaced.
-- It isn't read, and the log isn't opened, if it has just been found to be a pipe, a socket or a device. The refusal's message and exit code are only tested.
+- It isn't read, and nor is the log or the stations file, if that file has just been found to be a pipe, a socket or a device. The refusal's message and exit code are only tested.
 - The monitor learns from exactly the cycles that it loaded or last saved. It reports a decision only once the save has succeeded.
 
 **Where the proofs stop.** Apart from the rule on a step back, they begin with the cycles and times that the log was turned into, and end with the values that are handed to the screen and to std's `io.update`. They cover the calls that return, and don't rule out a panic. Indexes, sums and `require` lines are checked at run time where the compiler can't prove them, and so is a reference when it's read.
 
 The rest is only tested:
 - Reading the log, cutting it into cycles, and measuring silence.
+- Reading the stations file, which names a pattern matches, that a cycle's start is shared, and the Stations page's counts and unmatched patterns.
+- That an approval saves the same file with stations or without.
 - Which predecessor a change follows most steadily, which is the one that a stall's message names and which can lengthen its deadline.
 - Finding slowing movements.
 - That a decision gets saved, reads back the same, and survives a kill, a power cut or another monitor's save.
