@@ -80,7 +80,7 @@ The stations aren't kept in the reference, so the same one serves with any stati
 - **Approving only a huge cycle freezes the monitor,** then and at each start: one with eight hours of a blinking lamp takes over half a minute to learn. Approve an ordinary cycle first, and leave such lamps out of the log, since a huge cycle is also slow to draw.
 - **A log that's copied over in place** looks emptied if it's caught half written, and its cycles are then listed twice. Copy it under another name, and rename it.
 - **Time that the monitor is suspended for** isn't counted if the log grew meanwhile, so a stall can seem shorter than it is. Quit and start it again, which counts the file's age, or have the logger send heartbeats.
-- **The stall's box has eight rows,** so it may not name every overdue signal. Its title counts them all: widen the terminal, or press `1` and `l`, and scroll the chart, which marks each with `?`.
+- **The stall's box has eight rows,** so it may not name every overdue signal. Its title counts them all: widen the terminal, or press `1` and `l`, and scroll the chart, which marks each with `?`. With stations, `6` lists them all.
 
 ## What's proved
 **What's learned**
