@@ -1,10 +1,10 @@
 # Notes
 
 ## Open questions
-None.
+- **Should `a` ask about a cycle that lacks only ignored changes?** It does, if every approved cycle has them, and only `Y` approves. `--ignore` holds for one run, but an approval lasts, so a run without the option would no longer await them, against rule 8. The cost is a question whenever a lamp blinks fewer times than in any approved cycle. To be rid of it, rule 8 would have to leave out ignored signals.
 
 ## Rules that must always hold
-1. An ordering is learned only if it held in every approved cycle, and every such ordering is learned, unless it's between two stations. Those are ordered exactly when the same shared change came between them in every approved cycle.
+1. An ordering is learned only if it held in every approved cycle, and every such ordering is learned, unless it's of an ignored signal or between two stations. Two stations' changes are ordered exactly when the same shared change came between them in every approved cycle.
 2. A signal is blamed only when all its learned predecessors have happened, and it hasn't.
 3. With any stations, when the machine stops in the middle of a learned cycle, a signal is named.
 4. With any stations, a cycle that I approved never raises an alarm.
@@ -13,6 +13,9 @@ None.
 7. A step back of up to a second never hides a stall, though it may put one off by that much.
 8. No approval stops a change from being awaited unless the question listed it and I pressed `Y`. Other monitors' approvals are outside this rule.
 9. The stations never change the reference. The same one serves with any stations, or none.
+10. An ignored signal is never blamed, and never makes a cycle faulty.
+11. However an ignored signal blinks, a stop in mid-cycle is still named.
+12. `--ignore` holds for that run alone. An approval saves the same file with it or without, so rules 4 and 8 hold in later runs too.
 
 ## Other rules
 - The log is a text file with a time, a signal and on or off on each line. README.md has the format.
@@ -23,13 +26,13 @@ None.
 - The first line about a signal counts as a change. Changes before the first start belong to no cycle.
 - Changes with the same time as a start belong to the cycle on their side of its line.
 - A line that repeats a signal's level isn't a change, but it tells the time, so a logger may send one as a heartbeat.
-- The time now is the log's latest time plus the silence since, up to when the log was last looked at. A line ends the silence if it moves that time or is a change. At startup, that silence is the file's age by this computer's clock.
+- The time now is the log's latest time plus the silence since, up to when the log was last looked at. A line ends the silence if it moves that time, or is a change of a signal that isn't ignored. At startup, that silence is the file's age by this computer's clock.
 - A change is overdue once it has taken a quarter longer than in any approved cycle, and 250 ms more. That has to be so counting both from its direct predecessors and from the one that it follows most steadily, which is the one that the stall's message names.
 - The next cycle's start is awaited like any other change, so an idle machine shows as stalled on it.
 - A cycle is faulty if a change is missing, late, out of order or in no approved cycle, or if one of its lines is unreadable. Coming quickly, or at the same time as a predecessor, isn't a fault. Verdicts are always by the present reference.
 - A change is out of order once a learned predecessor comes after it, even if the changes between them never come. Until then, only the predecessor can be named, as overdue or missing. If several changes overtake the same one, those that only followed the first aren't named.
 - The question about a faulty cycle counts its faults, and shows five rows of them at a time, which scroll.
-- If the cycle lacks changes that every approved cycle has, the question also counts them, lists them after the faults in the Order page's order, and says that they could no longer be named in a stall. It then shows twelve rows at a time. Only `Y` approves it, and `y` leaves it open. In any other question, `y` agrees and `Y` does nothing.
+- If the cycle lacks changes that every approved cycle has, the question also counts them, lists them after the faults in the Order page's order, with any ignored ones last, and says that they could no longer be named in a stall. It then shows twelve rows at a time. Only `Y` approves it, and `y` leaves it open. In any other question, `y` agrees and `Y` does nothing.
 - Two cycles are the same if they began at the same time and have the same changes and times. Approving one again adds nothing.
 - A line whose time is at most 1 s before the latest since the last restart counts as if it had that latest time, and keeps its place among the lines. The cycle goes on, levels are kept, and it isn't a fault. Lists show a start's time as it was written.
 - If the log's clock stands still, a change that comes again with the very same time on its line ends the silence only once. Otherwise a blinking lamp would hide a stall, against rule 3.
@@ -45,6 +48,11 @@ None.
 - A stations file is refused if it can't be read or isn't an ordinary one, or has a line with no colon, an empty name or pattern, a `*` before a pattern's end, or a repeated name or pattern. Standard error says "can't use the stations", with the reason and any line's number, and the exit code is 1. A second `shared` line is a repeated name, and a line that isn't UTF-8 can't be read.
 - In the stations file, capitals matter, a comment may be indented, and a byte-order mark is skipped. A file with no stations is allowed, and leaves every signal shared.
 - In the stall's box, a station's name comes before its overdue change, as in `[capper] cap_done on`. A shared change has none, and nor has the change that it's timed from.
-- The Stations page has a row for each station in the file's order, and then `shared`. Each counts its signals, of all that the log or an approved cycle mentions, even one that's only on throughout. The page then lists each pattern that matches none of those, but not one that only loses to another.
+- The Stations page has a row for each station in the file's order, and then `shared`. Each counts its signals, of all that the log or an approved cycle mentions and that aren't ignored, even one that's only on throughout. The page then lists each pattern that matches none of those, but not one that only loses to another.
 - A row has the first of these that fits the running cycle, whichever cycle is picked: "overdue" with its overdue changes, "awaiting" with those that could come next, "done" if it has had all that every approved cycle has, or "waiting". So a station with no changes is done. That's blank while the log can't be read, no cycle is running or none is approved.
 - On the Cycle page, `s` steps through the stations, and then back to all. The chart names that station, and draws only its signals and the shared ones, whichever cycle is picked. The verdict and the stall's box still cover the whole machine.
+- An ignored signal is left out of the approved cycles too, whenever they were approved. It isn't awaited, drawn, listed or timed from, and doesn't count toward a cycle's length or its number of changes.
+- An ignored signal's line tells the time as a heartbeat does, so one that's over 1 s back is a restart. A line that can't be read is unreadable, whichever signal it names.
+- A cycle is shown as approved if it differs from an approved one only in ignored signals. `w` withdraws the very same cycle if that's approved, and otherwise the first such one.
+- The Cycle page lists the ignored patterns as they were given, even one that's repeated, and even before the first cycle.
+- `--ignore` is refused if a pattern is empty, has a `*` before its end, or matches the signal whose change starts a cycle. Standard error says "can't ignore", with the reason, and the exit code is 1.
