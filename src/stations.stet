@@ -116,7 +116,7 @@ fn Stations.add_line(edit self, line: [u8], edit given: Given) {
   }
 }
 
-fn parse_pattern(text: Str, station: Station?) -> Pattern {
+pub fn parse_pattern(text: Str, station: Station? = none) -> Pattern {
   if text.is_empty() { fail Mistake.empty_pattern }
   stem = text.trim_suffix("*")
   if stem.has('*') { fail Mistake.inner_star }
