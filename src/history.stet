@@ -1,5 +1,6 @@
 // Cuts the log into cycles, and remembers all of them.
 import ./cycle { Cycle, Progress, Step }
+import ./ignored { Ignored }
 import ./log { Change, Entry, Level, Millis }
 
 // A time that's further back than this, in milliseconds, is taken for a restart.
@@ -20,9 +21,13 @@ type PackedCycle {
 
 pub type History {
   pub readonly start: Change,
+  // These signals' changes are recorded, so that an approval can save them, but only `whole_cycle`
+  // gives them out.
+  pub readonly ignored: Ignored,
   // The latest time since the last restart.
   pub readonly clock: Millis = 0,
-  // Goes up whenever a line ends the silence, by moving the clock or by being a change.
+  // Goes up whenever a line ends the silence, by moving the clock or by being a change that isn't
+  // ignored.
   pub readonly heard_count: Size = 0,
   pub readonly unreadable_count: Size = 0,
   pub readonly last_unreadable_line: Int? = none,
@@ -39,13 +44,18 @@ pub type History {
 // While the revision is the same, so is every cycle.
 pub spec fn History.is_revision_of(self, earlier: History) -> Bool {
   @start == earlier.start
+    and identical(@ignored, earlier.ignored)
     and @revision >= earlier.revision
     and if @revision == earlier.revision {
       identical(@cycles, earlier.cycles) and identical(@levels, earlier.levels)
     }
 }
 
-pub fn History.new(start: Change) -> History { History { start } }
+pub fn History.new(start: Change, take ignored: Ignored = Ignored {}) -> History {
+  require not ignored.has(start.signal)
+
+  History { start, ignored }
+}
 
 pub fn History.cycle_count(self) -> Size { @cycles.size }
 
@@ -57,8 +67,10 @@ pub fn History.ended_count(self) -> Size {
 // Returns none if that isn't known.
 pub fn History.level(self, signal: Str) -> Level? { try @levels.get(signal) }
 
-// Every signal that the log has mentioned.
-pub fn History.signals(self) -> List<Text> { @levels.keys() }
+// Every signal that the log has mentioned, and that isn't ignored.
+pub fn History.signals(self) -> List<Text> {
+  @levels.keys().filter(signal => not @ignored.has(signal))
+}
 
 // How long the last cycle has run by the log's clock, unless it has ended.
 pub fn History.running_time(self) -> Millis? {
@@ -90,6 +102,11 @@ pub fn History.add(edit self, entry: Entry) {
         or (entry.change == @start and @cycle_count() == (old self).cycle_count() + 1))
   }
 
+  // As with a heartbeat, an ignored signal's line only ends the silence by moving the clock.
+  claim if @ignored.has(entry.change.signal) and @clock == old @clock {
+    @heard_count == old @heard_count
+  }
+
   is_restart = entry.at < @clock - max_step_back
   moves_clock = is_restart or entry.at > @clock
   if is_restart { @restart() }
@@ -97,6 +114,7 @@ pub fn History.add(edit self, entry: Entry) {
 
   change = entry.change
   if @level(change.signal) == change.level { return }
+  if @ignored.has(change.signal) { return @record(change) }
 
   // A change only comes twice at one time if the log's clock stands still. That mustn't end the
   // silence, or a blinking lamp would hide a stall.
@@ -152,18 +170,29 @@ fn History.running_cycle(self) -> edit PackedCycle? {
 
 pub fn History.began(self, index: Size) -> Str { @cycles[index].stamp }
 
-pub fn History.length(self, index: Size) -> Millis { @cycles[index].changes.last()?.at else 0 }
+pub fn History.length(self, index: Size) -> Millis {
+  changes = @cycles[index].changes
+  changes.last_where(change => not @ignored.has(@levels.key_at(change.signal)))?.at else 0
+}
 
 // The oldest cycle is at 0.
 pub fn History.cycle(self, index: Size) -> Cycle {
   require index < @cycle_count()
 
-  @cycles[index].unpack(@levels, @start)
+  @cycles[index].unpack(@levels, @start, @ignored)
 }
 
-fn PackedCycle.unpack(self, levels: Map<Text, Level?>, start: Change) -> Cycle {
+// The same with the ignored signals, which may have far more changes than the rest.
+pub fn History.whole_cycle(self, index: Size) -> Cycle {
+  require index < @cycle_count()
+
+  @cycles[index].unpack(@levels, @start, Ignored {})
+}
+
+fn PackedCycle.unpack(self, levels: Map<Text, Level?>, start: Change, left_out: Ignored) -> Cycle {
   var times = Map<Step, Millis>(), counts = Map<(u32, Level), Int>()
   for PackedChange { signal, level, at } in @changes {
+    if left_out.has(levels.key_at(signal)) { continue }
     counts.increment((signal, level))
     change = Change { signal: levels.key_at(signal), level }
     nth = counts[(signal, level)]
@@ -174,7 +203,9 @@ fn PackedCycle.unpack(self, levels: Map<Text, Level?>, start: Change) -> Cycle {
   Cycle {
     began: @stamp,
     times,
-    on_at_start: @on_at_start.map(signal => copy levels.key_at(signal)),
+    on_at_start: @on_at_start
+      .map(signal => copy levels.key_at(signal))
+      .filter(signal => not left_out.has(signal)),
     progress: @progress,
     unreadable_line: @unreadable_line,
   }

@@ -1,4 +1,4 @@
-import ./samples { cycle_of, go, history_of, next_start, step }
+import ./samples { cycle_of, go, history_of, ignored_by, next_start, step }
 
 fn steps(of: Cycle) -> Text {
   of.times.map((each_step, at) => "{each_step} {at}").join(", ")
@@ -166,4 +166,50 @@ test "once the clock has gone back by over a second, nothing from before changes
   if not after.is_empty() {
     for switch in Switch.all { expect whole.level(switch.name) == fresh.level(switch.name) }
   }
+}
+
+test "an ignored signal tells the time, but is only in the whole cycle" {
+  read = history_of("0 lamp on; 0 go on; 1 a on; 2 lamp off; 3 lamp on", ignoring: "lamp")
+  expect steps(read.cycle(0)) == "go on 0, a on 1000" and read.cycle(0).on_at_start.is_empty()
+  expect read.length(0) == 1000 and read.running_time() == 3000 and read.signals() == ["go", "a"]
+  expect steps(read.whole_cycle(0)) == "go on 0, a on 1000, lamp off 2000, lamp on 3000"
+}
+
+test "a line that can't be read is unreadable, though it names an ignored signal" {
+  read = history_of("0 go on; 1 lamp of", ignoring: "lamp")
+  expect read.unreadable_count == 1 and read.cycle(0).unreadable_line == 2
+}
+
+test "in any log, an ignored signal's lines count as heartbeats, and the whole cycles keep them" (
+  lines: List<(Tick, Switch?, Level)>,
+) {
+  var ignoring = History.new(go, ignored_by("lamp")), plain = History.new(go)
+  var beating = History.new(go), at = lines.size * 1001
+  for index, (tick, switch, level) in lines {
+    at += tick.millis
+    change = Change { signal: switch?.name else "lamp", level }
+    entry = Entry { stamp: "{index}", at: Millis(at), change }
+    ignoring.add(entry)
+    plain.add(entry)
+
+    if switch is none { beating.add_heartbeat(entry.at) } else { beating.add(entry) }
+    expect ignoring.heard_count == beating.heard_count
+    expect ignoring.running_time() == beating.running_time()
+  }
+
+  expect ignoring.signals() == beating.signals()
+  expect ignoring.cycle_count() == beating.cycle_count()
+  for index in 0..ignoring.cycle_count() {
+    expect ignoring.cycle(index) == beating.cycle(index)
+    expect ignoring.length(index) == beating.length(index)
+    expect ignoring.whole_cycle(index) == plain.cycle(index)
+    expect ignoring.ignored.strip(plain.cycle(index)) == ignoring.cycle(index)
+  }
+}
+
+// A line that tells the time, and says nothing of any signal.
+fn History.add_heartbeat(edit self, at: Millis) {
+  is_restart = @clock - at > 1000
+  if is_restart { @restart() }
+  if is_restart or at > @clock { @move_clock(at) }
 }

@@ -1,6 +1,7 @@
 // Ways for tests to write logs and cycles. Every cycle here starts with `go on`.
 import ./cycle { Cycle, Step }
 import ./history { History }
+import ./ignored { Ignored }
 import ./log { Change, Millis }
 import ./stations { Stations }
 
@@ -12,10 +13,14 @@ pub fn step(change: Str, nth: Size = 1) -> Step {
 }
 
 // Lines may be separated by semicolons.
-pub fn history_of(lines: Str) -> History {
-  var read = History.new(go)
+pub fn history_of(lines: Str, ignoring: Str? = none) -> History {
+  var read = History.new(go, ignored_by(ignoring))
   for index, line in lines.replace(";", "\n").lines() { read.add_line(line, index + 1) }
   read
+}
+
+pub fn ignored_by(patterns: Str?) -> Ignored {
+  ignored.parse(patterns else return Ignored {}, go) catch e { panic("{e}") }
 }
 
 pub fn cycle_of(lines: Str) -> Cycle { history_of(lines).cycle(0) }
