@@ -1,8 +1,6 @@
 // The state of the interface, and what the user can do to it.
 import ./cycle { Cycle, Step }
-import ./fault { faults_of }
 import ./monitor { Monitor }
-import ./normal { Normal }
 import ./order { always_happens, something_is_awaited }
 import ./reference { Decision }
 import ./stations { Station, Stations }
@@ -44,23 +42,25 @@ pub fn App.next_station(edit self, given: Stations) {
   @station = if next < given.names.size { next } else { none }
 }
 
-// Returns the decision if it can be saved without asking.
-pub fn App.ask_to_approve(edit self, one: Cycle, usual: Normal) -> Decision? {
+// Takes the whole cycle, and returns the decision if it can be saved without asking.
+pub fn App.ask_to_approve(edit self, one: Cycle, machine: Monitor) -> Decision? {
   claim if result is some(decision) {
     decision is :approve(approved)
       and identical(approved, one)
       and one.progress is :finished
-      and faults_of(one, usual).is_empty()
+      and machine.faults_of(one).is_empty()
   }
 
   claim every step: Step {
-    if result is not none and always_happens(usual.order.approved, step) { one.times.has(step) }
+    if result is not none and always_happens(machine.usual.order.approved, step) {
+      one.times.has(step)
+    }
   } by {
     // If any step were missing, one would be awaited, and that's a fault.
-    if not one.times.has(step) { something_is_awaited(usual.order, one, step) }
+    if not one.times.has(step) { something_is_awaited(machine.usual.order, one, step) }
   }
 
-  claim if one.progress is :finished and faults_of(one, usual).is_empty() { result is not none }
+  claim if one.progress is :finished and machine.faults_of(one).is_empty() { result is not none }
   claim if result is none and one.progress is :finished {
     @question is some(:approve(asked)) and identical(asked, one)
   } else {
@@ -72,7 +72,7 @@ pub fn App.ask_to_approve(edit self, one: Cycle, usual: Normal) -> Decision? {
     return none
   }
 
-  if faults_of(one, usual).is_empty() { return :approve(one) }
+  if machine.faults_of(one).is_empty() { return :approve(one) }
   @question = :approve(one)
   none
 }

@@ -105,16 +105,16 @@ fn open_stations(options: Options, start: Change) -> Stations? {
 fn carry_out(decision: Decision, options: Options, edit machine: Monitor, edit state: App) {
   claim reference.save_decision(_, _, decision) called
   claim before reference.save_decision(_, given, _) {
-    identical(given.cycles, old machine.usual.order.approved)
+    identical(given.cycles, old machine.approved)
   }
 
   claim every reference.save_decision(_, _, _) returned saved {
-    identical(machine.usual.order.approved, saved.cycles)
+    identical(machine.approved, saved.cycles)
   }
 
   claim if reference.save_decision failed _ { identical(machine, old machine) }
 
-  known = Reference.new(machine.seen.start, machine.usual.order.approved)
+  known = Reference.new(machine.seen.start, machine.approved)
   saved = reference.save_decision(options.reference.path(), known, decision) catch e {
     state.notice = "The reference couldn't be saved: {e}"
     return

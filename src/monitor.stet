@@ -1,7 +1,9 @@
 // All that's known about the machine: what its log says, and what's normal for it.
 import ./cycle { Cycle, Step }
+import ./fault { Fault, faults_of }
 import ./follower { Follower }
 import ./history { History }
+import ./ignored { Ignored }
 import ./normal { Normal }
 import ./order { always_happens, comes_next, station_of }
 import ./slowing { Trend }
@@ -9,6 +11,8 @@ import ./stations { Station, Stations }
 
 pub type Monitor {
   pub readonly seen: History,
+  // The cycles as the reference has them. `usual` is learned from them without the ignored signals.
+  pub readonly approved: List<Cycle>,
   pub readonly usual: Normal,
   // The last cycle of `seen`, which is too slow to unpack or copy for each frame if a long stop has
   // filled it with a blinking lamp.
@@ -19,7 +23,11 @@ pub type Monitor {
   pub readonly log_problem: Text? = none,
 }
   claim is_last_cycle(@seen, @latest)
-  claim every method except [relearn] { identical(@usual, old @usual) }
+  claim is_learned_from(@usual, @approved, @seen.ignored)
+  claim every method except [relearn] {
+    identical(@usual, old @usual) and identical(@approved, old @approved)
+  }
+  claim every method { identical(@seen.ignored, old @seen.ignored) }
   claim every method { identical(@usual.order.stations, old @usual.order.stations) }
 
 spec fn is_last_cycle(seen: History, latest: Frozen<Cycle>?) -> Bool {
@@ -27,6 +35,12 @@ spec fn is_last_cycle(seen: History, latest: Frozen<Cycle>?) -> Bool {
     some(last) =>
       seen.cycle_count() > 0 and identical(last, Frozen.of(seen.cycle(seen.cycle_count() - 1)))
     none => seen.cycle_count() == 0
+  }
+}
+
+spec fn is_learned_from(usual: Normal, approved: [Cycle], left_out: Ignored) -> Bool {
+  usual.order.approved.size == approved.size and every at in 0..approved.size {
+    identical(usual.order.approved[at], left_out.strip(approved[at]))
   }
 }
 
@@ -45,11 +59,12 @@ pub fn Monitor.new(
   take approved: List<Cycle>,
   take stations: Stations? = none,
 ) -> Monitor {
-  claim identical(result.usual.order.approved, approved)
+  claim identical(result.approved, approved) and identical(result.seen.ignored, seen.ignored)
   claim identical(result.usual.order.stations, stations)
 
   latest = last_cycle(seen)
-  var created = Monitor { seen, usual: Normal.learn(approved, stations), latest }
+  usual = Normal.learn(approved.map(one => seen.ignored.strip(one)), stations)
+  var created = Monitor { seen, approved, usual, latest }
   created.refresh_trends()
   created.set_silence(0s)
   created
@@ -79,9 +94,10 @@ pub fn Monitor.follow(edit self, edit source: Follower, log_delay: Duration) {
 }
 
 pub fn Monitor.relearn(edit self, take approved: List<Cycle>) {
-  claim identical(@usual.order.approved, approved)
+  claim identical(@approved, approved)
 
-  @usual = Normal.learn(approved, @usual.order.stations)
+  @usual = Normal.learn(approved.map(one => @seen.ignored.strip(one)), @usual.order.stations)
+  @approved = approved
   @refresh_trends()
 }
 
@@ -99,7 +115,22 @@ pub fn Monitor.is_approved(self, wanted: Cycle) -> Bool {
   @usual.order.approved.any(one => one.is_same_as(wanted))
 }
 
-// The signals of the log and of the approved cycles.
+// The reference's own copy of a cycle that `is_approved`. If another log had that cycle too, their
+// ignored signals may differ.
+pub fn Monitor.approval_of(self, index: Size) -> Cycle? {
+  (whole, judged) = (@seen.whole_cycle(index), @cycle(index))
+  at = @approved.find_where(one => one.is_same_as(whole))
+    else @usual.order.approved.find_where(one => one.is_same_as(judged))
+
+  @approved[try at]
+}
+
+// The faults of a cycle that still has its ignored signals.
+pub fn Monitor.faults_of(self, whole: Cycle) -> List<Fault> {
+  faults_of(@seen.ignored.strip(whole), @usual)
+}
+
+// The signals of the log and of the approved cycles, except those that are ignored.
 pub fn Monitor.signals(self) -> List<Text> {
   var signals = Set.of(@seen.signals())
   for step in @usual.allowed { signals.add(step.change.signal) }

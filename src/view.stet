@@ -4,10 +4,9 @@ import extra/tui { Run, Style }
 import ./app { App, Page }
 import ./chart_page
 import ./cycle { Step }
-import ./fault { Fault, faults_of }
+import ./fault { Fault }
 import ./lists
 import ./monitor { Monitor }
-import ./normal { Normal }
 import ./order { always_happens }
 import ./reference { Decision }
 import ./stations_page
@@ -20,18 +19,18 @@ const fault_and_loss_rows = 12
 
 spec fn was_pressed(letter: Char) -> Bool { ui.is_pressed(key: :char(letter)) returned true }
 
-spec fn needs_no_question(decision: Decision, usual: Normal) -> Bool {
-  decision is :approve(one) and one.progress is :finished and faults_of(one, usual).is_empty()
+spec fn needs_no_question(decision: Decision, machine: Monitor) -> Bool {
+  decision is :approve(one) and one.progress is :finished and machine.faults_of(one).is_empty()
 }
 
 // Returns what the user has just decided about the reference, for the caller to save.
 pub fn show(edit state: App, machine: Monitor) -> Decision? {
   claim if result is some(decision) {
-    (was_pressed('a') and needs_no_question(decision, machine.usual))
+    (was_pressed('a') and needs_no_question(decision, machine))
       or ((was_pressed('y') or was_pressed('Y'))
         and identical(old state.question, result)
-        and any confirm(asked, usual) returned some(true) {
-          identical(asked, decision) and identical(usual, machine.usual)
+        and any confirm(asked, given) returned some(true) {
+          identical(asked, decision) and identical(given, machine)
         })
   }
 
@@ -47,7 +46,7 @@ pub fn show(edit state: App, machine: Monitor) -> Decision? {
   }
 
   // This comes before the pages, so that an answer is never to a question that they've just asked.
-  confirmed = take_answer(edit state, machine.usual)
+  confirmed = take_answer(edit state, machine)
   page_tabs(edit state, machine)
   status_panel.show(machine)
 
@@ -67,8 +66,8 @@ pub fn show(edit state: App, machine: Monitor) -> Decision? {
 }
 
 // Shows the open question, if there is one, and returns its decision when the answer is yes.
-fn take_answer(edit state: App, usual: Normal) -> Decision? {
-  is_yes = try confirm(try state.question, usual)
+fn take_answer(edit state: App, machine: Monitor) -> Decision? {
+  is_yes = try confirm(try state.question, machine)
   answered = state.question.take()
   if is_yes { answered } else { none }
 }
@@ -118,12 +117,11 @@ fn history_page(edit state: App, machine: Monitor) -> Decision? {
 
 fn approval_keys(edit state: App, machine: Monitor, index: Size) -> Decision? {
   if ui.is_pressed(:char('a'), help: "approve") {
-    return state.ask_to_approve(machine.seen.cycle(index), machine.usual)
+    return state.ask_to_approve(machine.seen.whole_cycle(index), machine)
   }
 
   if ui.is_pressed(:char('w'), help: "withdraw") {
-    one = machine.seen.cycle(index)
-    if machine.is_approved(one) {
+    if machine.approval_of(index) is some(one) {
       state.ask_to_withdraw(one)
     } else {
       state.notice = "That cycle isn't approved."
@@ -135,7 +133,7 @@ fn approval_keys(edit state: App, machine: Monitor, index: Size) -> Decision? {
 
 fn approved_page(edit state: App, machine: Monitor) {
   state.approved_row = lists.approved(machine, state.approved_row)
-  one = machine.usual.order.approved.get(state.approved_row) else return
+  one = machine.approved.get(state.approved_row) else return
   if ui.is_pressed(:char('w'), help: "withdraw") { state.ask_to_withdraw(one) }
 }
 
@@ -155,19 +153,19 @@ fn footer(edit state: App, machine: Monitor) {
   ui.key_help()
 }
 
-spec fn loses_a_step(question: Decision, usual: Normal) -> Bool {
+spec fn loses_a_step(question: Decision, machine: Monitor) -> Bool {
   question is :approve(one) and any step: Step {
-    always_happens(usual.order.approved, step) and not one.times.has(step)
+    always_happens(machine.usual.order.approved, step) and not one.times.has(step)
   }
 }
 
 // Returns the answer, once there is one.
-fn confirm(question: Decision, usual: Normal) -> Bool? {
+fn confirm(question: Decision, machine: Monitor) -> Bool? {
   claim (result == true)
-    == if loses_a_step(question, usual) { was_pressed('Y') } else { was_pressed('y') }
+    == if loses_a_step(question, machine) { was_pressed('Y') } else { was_pressed('y') }
   claim if result == true and question is :approve(one) {
     any list_findings(faults, steps) returned _ {
-      faults == faults_of(one, usual) and steps == usual.lost_by(one)
+      faults == machine.faults_of(one) and steps == machine.usual.lost_by(one)
     }
   }
 
@@ -177,10 +175,10 @@ fn confirm(question: Decision, usual: Normal) -> Bool? {
       ("Withdraw this approval?", "The cycle that began at {one.began} won't be learned from.")
   }
 
-  lost = if question is :approve(one) { usual.lost_by(one) } else { [] }
+  lost = if question is :approve(one) { machine.usual.lost_by(one) } else { [] }
   var answer: Bool? = none
   ui.dialog("confirm", title, width: :fixed(70), () => {
-    if question is :approve(one) { list_findings(faults_of(one, usual), lost) }
+    if question is :approve(one) { list_findings(machine.faults_of(one), lost) }
     ui.text(consequence)
     if not lost.is_empty() {
       ui.text("Those changes could no longer be named in a stall.", style: styles.alarm)
