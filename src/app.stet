@@ -52,15 +52,20 @@ pub fn App.ask_to_approve(edit self, one: Cycle, machine: Monitor) -> Decision? 
   }
 
   claim every step: Step {
-    if result is not none and always_happens(machine.usual.order.approved, step) {
-      one.times.has(step)
-    }
-  } by {
-    // If any step were missing, one would be awaited, and that's a fault.
-    if not one.times.has(step) { something_is_awaited(machine.usual.order, one, step) }
+    if result is not none and always_happens(machine.approved, step) { one.times.has(step) }
   }
 
-  claim if one.progress is :finished and machine.faults_of(one).is_empty() { result is not none }
+  // A cycle with no fault is only asked about if it lacks an ignored step.
+  claim if one.progress is :finished and machine.faults_of(one).is_empty() and result is none {
+    any step in machine.lost_by(one) { machine.seen.ignored.has(step.change.signal) }
+  } by {
+    // If any other step were missing, one would be awaited, and that's a fault.
+    if machine.lost_by(one).first() is some(step)
+        and not machine.seen.ignored.has(step.change.signal) {
+      something_is_awaited(machine.usual.order, machine.seen.ignored.strip(one), step)
+    }
+  }
+
   claim if result is none and one.progress is :finished {
     @question is some(:approve(asked)) and identical(asked, one)
   } else {
@@ -72,7 +77,7 @@ pub fn App.ask_to_approve(edit self, one: Cycle, machine: Monitor) -> Decision? 
     return none
   }
 
-  if machine.faults_of(one).is_empty() { return :approve(one) }
+  if machine.faults_of(one).is_empty() and machine.lost_by(one).is_empty() { return :approve(one) }
   @question = :approve(one)
   none
 }

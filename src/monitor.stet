@@ -130,6 +130,21 @@ pub fn Monitor.faults_of(self, whole: Cycle) -> List<Fault> {
   faults_of(@seen.ignored.strip(whole), @usual)
 }
 
+// The steps that would no longer be awaited if this cycle were approved. An approval outlasts this
+// run, so ignored steps count too, and come last.
+pub fn Monitor.lost_by(self, whole: Cycle) -> List<Step> {
+  claim every step: Step {
+    result.has(step) == (always_happens(@approved, step) and not whole.times.has(step))
+  }
+
+  first = @approved.first() else return []
+  @usual.lost_by(whole) + first.times.keys().filter(step => {
+    @seen.ignored.has(step.change.signal)
+      and not whole.times.has(step)
+      and @approved.all(one => one.times.has(step))
+  })
+}
+
 // The signals of the log and of the approved cycles, except those that are ignored.
 pub fn Monitor.signals(self) -> List<Text> {
   var signals = Set.of(@seen.signals())

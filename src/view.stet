@@ -36,12 +36,11 @@ pub fn show(edit state: App, machine: Monitor) -> Decision? {
 
   claim if confirm returned some(true) { identical(result, old state.question) }
 
-  // Whatever was awaited before an approval still is afterward, unless Y was pressed.
+  // Whatever was awaited before an approval still is afterward, unless Y was pressed. That goes for
+  // a run that ignores nothing too.
   claim if result is some(:approve(one)) and not was_pressed('Y') {
     every step: Step {
-      if always_happens(machine.usual.order.approved, step) {
-        always_happens(machine.usual.order.approved + [one], step)
-      }
+      if always_happens(machine.approved, step) { always_happens(machine.approved + [one], step) }
     }
   }
 
@@ -155,7 +154,7 @@ fn footer(edit state: App, machine: Monitor) {
 
 spec fn loses_a_step(question: Decision, machine: Monitor) -> Bool {
   question is :approve(one) and any step: Step {
-    always_happens(machine.usual.order.approved, step) and not one.times.has(step)
+    always_happens(machine.approved, step) and not one.times.has(step)
   }
 }
 
@@ -164,21 +163,24 @@ fn confirm(question: Decision, machine: Monitor) -> Bool? {
   claim (result == true)
     == if loses_a_step(question, machine) { was_pressed('Y') } else { was_pressed('y') }
   claim if result == true and question is :approve(one) {
-    any list_findings(faults, steps) returned _ {
-      faults == machine.faults_of(one) and steps == machine.usual.lost_by(one)
+    any list_findings(listed, steps) returned _ {
+      listed == machine.faults_of(one) and steps == machine.lost_by(one)
     }
   }
 
+  faults = if question is :approve(one) { machine.faults_of(one) } else { [] }
+  lost = if question is :approve(one) { machine.lost_by(one) } else { [] }
   (title, consequence) = match question {
+    :approve(_) if faults.is_empty() =>
+      ("Approve this cycle?", "It lacks ignored changes, which a run without --ignore awaits.")
     :approve(_) => ("Approve a faulty cycle?", "If you do, all of this will count as normal.")
     :withdraw(one) =>
       ("Withdraw this approval?", "The cycle that began at {one.began} won't be learned from.")
   }
 
-  lost = if question is :approve(one) { machine.usual.lost_by(one) } else { [] }
   var answer: Bool? = none
   ui.dialog("confirm", title, width: :fixed(70), () => {
-    if question is :approve(one) { list_findings(machine.faults_of(one), lost) }
+    if question is :approve(_) { list_findings(faults, lost) }
     ui.text(consequence)
     if not lost.is_empty() {
       ui.text("Those changes could no longer be named in a stall.", style: styles.alarm)

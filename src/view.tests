@@ -231,16 +231,20 @@ fn pulsing_log(cycles: [Pulsing]) -> Text {
 
 test "whichever cycles are approved in turn, just the listed changes stop being awaited, by Y" (
   cycles: [Pulsing; 4],
+  ignores_a: Bool,
 ) {
-  var machine = Monitor.new(history_of(pulsing_log(cycles)), [])
+  // `plain` is a run that ignores nothing, with the same reference.
+  var plain = Monitor.new(history_of(pulsing_log(cycles)), [])
+  var machine = Monitor.new(history_of(pulsing_log(cycles), if ignores_a { "a" } else { none }), [])
   for index in 0..cycles.size {
-    (one, asking) = (machine.seen.cycle(index), "2{home}{down.repeat(index)}a")
+    (one, asking) = (plain.seen.cycle(index), "2{home}{down.repeat(index)}a")
     (shown, unasked) = typed(machine, asking)
     (by_small, by_capital) = (decisions(machine, "{asking}y"), decisions(machine, "{asking}Y"))
 
-    before = machine.usual.schedule().map(((_, step)) => copy step)
-    machine.relearn(machine.usual.order.approved + [one])
-    lost = before.filter(step => not machine.usual.timings.has(step)).map(step => "{step}")
+    before = plain.usual.schedule().map(((_, step)) => copy step)
+    plain.relearn(plain.approved + [one])
+    machine.relearn(plain.approved)
+    lost = before.filter(step => not plain.usual.timings.has(step)).map(step => "{step}")
 
     if lost.is_empty() {
       expect by_small == [:approve(one)] and by_capital == unasked
@@ -535,6 +539,25 @@ test "an ignored signal that's late or out of order is no fault, and is saved wi
   expect rows_of(screen(machine, "2")).has("3 4.000 2.00 s normal")
   expect decisions(machine, "{left}a") == [:approve(machine.seen.whole_cycle(2))]
   expect machine.seen.whole_cycle(2).times.has(samples.step("lamp on"))
+}
+
+test "a cycle that lacks only ignored changes is normal, but only Y approves it" {
+  machine = lit_press("{press_log(4)}6 go on")
+  expect screen(machine, left).contains("Cycle 3 began at 4.000  normal")
+
+  asking = screen(machine, "{left}a")
+  expect asking.contains("Approve this cycle?")
+    and asking.contains("It has 0 faults, and 2 changes")
+  expect listed_as_lost(asking) == ["lamp on", "lamp off"] and asking.contains("without --ignore")
+  expect decisions(machine, "{left}a{each("", "y", "nY")}").is_empty()
+  expect decisions(machine, "{left}aY") == [:approve(machine.seen.whole_cycle(2))]
+}
+
+test "the question about a faulty cycle lists the ignored changes that it lacks last" {
+  unpunched = press_log(4).lines().filter(line => not line.contains("punched")).join(";")
+  asking = screen(lit_press("{unpunched}; 6 go on"), "{left}a")
+  expect asking.contains("Approve a faulty cycle?") and asking.contains("It has 1 fault, and 4")
+  expect listed_as_lost(asking) == ["punched on", "punched off", "lamp on", "lamp off"]
 }
 
 test "a withdrawal is of the reference's whole cycle, from either list" {
