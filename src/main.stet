@@ -1,4 +1,4 @@
-// awaits LOG REFERENCE [--start CHANGE] [--stations FILE]
+// awaits LOG REFERENCE [--start CHANGE] [--stations FILE] [--ignore PATTERNS]
 //
 // Learns the usual order of an automatic machine's switches and, when it stops, names the signal
 // that should have come next.
@@ -10,6 +10,7 @@ import extra/term_ui as ui
 import ./app { App }
 import ./follower { Follower }
 import ./history { History }
+import ./ignored { Ignored }
 import ./log { Change }
 import ./monitor { Monitor }
 import ./reference { Decision, Reference }
@@ -39,6 +40,10 @@ claim before Monitor.new(_, _, given) {
   last open_stations returned opened and identical(given, opened)
 }
 
+claim before History.new(_, left_out) {
+  last read_ignored returned asked and identical(left_out, asked)
+}
+
 claim before Monitor.relearn(_, cycles) {
   last reference.save_decision returned saved and identical(cycles, saved.cycles)
 }
@@ -54,10 +59,15 @@ data Options {
   start: Change?,  // the change that begins each cycle, such as "cycle on", for a new REFERENCE
   log_delay: Duration = 0s,  // how long the logger may take to write a line, such as 2s
   stations: cli.File?,  // which signals belong to which station, in lines such as "capper: cap_*"
+  ignore: Text?,  // the signals to judge the machine without, such as "lamp*, horn"
 }
 
 Options is cli.Cli {
-  log as "LOG", reference as "REFERENCE", start as "--start CHANGE", stations as "--stations FILE"
+  log as "LOG",
+  reference as "REFERENCE",
+  start as "--start CHANGE",
+  stations as "--stations FILE",
+  ignore as "--ignore PATTERNS"
 }
 
 const poll_interval = 100ms
@@ -101,6 +111,13 @@ fn open_stations(options: Options, start: Change) -> Stations? {
   }
 }
 
+fn read_ignored(options: Options, start: Change) -> Ignored {
+  patterns = options.ignore else return Ignored {}
+  ignored.parse(patterns, start) catch e {
+    fail Failure { message: "can't ignore {patterns}: {e}" }
+  }
+}
+
 // The monitor learns only from what has been saved.
 fn carry_out(decision: Decision, options: Options, edit machine: Monitor, edit state: App) {
   claim reference.save_decision(_, _, decision) called
@@ -127,7 +144,7 @@ fn carry_out(decision: Decision, options: Options, edit machine: Monitor, edit s
 fn watch(options: Options) -> ui.Ending {
   approved = open_reference(options)
   given = open_stations(options, approved.start)
-  var seen = History.new(approved.start)
+  var seen = History.new(approved.start, read_ignored(options, approved.start))
   var source = Follower.open(options.log.path(), edit seen) catch e {
     fail Failure { message: "can't read the log: {e}" }
   }

@@ -3,14 +3,14 @@ import sim
 import system { FakeDisk }
 import tasks
 import ./log
-import ./samples { go, history_of, press_log, stamp, step }
+import ./samples { go, history_of, ignored_by, press_log, stamp, step }
 
 with Fs, Disk, FileInfo, FileControl = FakeDisk.new()
 
 // Has approved these cycles, and follows a log that's empty so far.
-fn watching(approved: [Cycle]) -> (Monitor, Follower) {
+fn watching(approved: [Cycle], ignoring: Str? = none) -> (Monitor, Follower) {
   io.save("m.log", "")
-  var seen = History.new(go)
+  var seen = History.new(go, ignored_by(ignoring))
   source = Follower.open("m.log", edit seen)
   (Monitor.new(seen, approved), source)
 }
@@ -127,4 +127,22 @@ test "a lamp that blinks while the log's clock stands still doesn't hide a stall
   stands_at = 10_400 - each(0, 1, 1000)
   blamed = blamed_live(5, :lamp, now => if now > 10_400 { stands_at } else { now })
   for steps in blamed[20..] { expect steps == [step("fed on")] }
+}
+
+test "however an ignored lamp blinks, a stop is named, though the lamp is in every approved cycle" (
+  steps_back: [StepBack; 30],
+) {
+  run_as_written()
+  sim.set_max_delay(0ms)
+  lit = history_of("0 go on; 0.1 lamp on; 0.2 lamp off; 0.3 fed on; 0.4 go off; 1 go on").cycle(0)
+  var (machine, source) = watching([lit], ignoring: "lamp")
+  io.append_lines("m.log", "10 go on\n")
+
+  // The log's clock never moves, and the times on the lamp's lines differ.
+  for tenth, step_back in steps_back {
+    io.append_lines("m.log", "{stamp(10_000 - step_back)} lamp {tenth % 2}\n")
+    machine.follow(edit source, 0s)
+    expect (machine.status() == :stalled([step("fed on")])) == (tenth * 100 > 300 + 75 + 250)
+    _ = tasks.sleep(100ms)
+  }
 }

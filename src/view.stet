@@ -91,6 +91,10 @@ fn page_tabs(edit state: App, machine: Monitor) {
 }
 
 fn cycle_page(edit state: App, machine: Monitor) -> Decision? {
+  if not machine.seen.ignored.patterns.is_empty() {
+    ui.text("Ignoring {machine.seen.ignored}", style: styles.warning)
+  }
+
   index = state.cycle_index(machine) else {
     ui.spacer()
     return none

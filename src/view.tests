@@ -525,7 +525,7 @@ fn lit_press(lines: Str, stations: Str? = none) -> Monitor {
 test "an ignored signal isn't awaited or timed from, though every approved cycle has it" {
   var machine = lit_press("4 go on; 4.1 go off; 4.4 clamped on; 4.5 fed on")
   machine.set_silence(9s)
-  shown = screen(machine, "{each(Page.all).key}")
+  shown = screen(machine, "{each(Page.all).key}").replace("\nIgnoring lamp\n", "\n")
   expect shown.contains("punched on usually comes 500 ms after fed on. It has been 9.00 s.")
   expect shown.contains("1 signal overdue") and not shown.words().has("lamp")
 }
@@ -586,4 +586,13 @@ test "an ignored signal isn't counted for a station, even one that's only on thr
 test "an ignored signal that's shared doesn't order two stations" {
   machine = lit_press("4 go on", stations: "feed: fed; punch: punched")
   expect screen(machine, "4").contains("punched on comes 600 ms after clamped on")
+}
+
+test "an ignored signal isn't listed as slowing" {
+  wearing = List.filled_by(40, at => press_log(2 * at, clamped: 400 + 5 * at)).join("")
+  approved = [0, 39].map(index => history_of("{wearing}80 go on").cycle(index))
+  (ignoring, is_listed) = each(("lamp", true), ("clamped", false))
+  shown = screen(Monitor.new(history_of("{wearing}80 go on", ignoring), approved), "3")
+  expect shown.contains("clamped on takes") == is_listed
+  expect shown.contains("No movement has been gradually slowing.") != is_listed
 }
