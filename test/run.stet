@@ -9,10 +9,11 @@ import extra/tui
 import /src/bagger/machine as bagger
 
 const home = "\x1b[H"
+const up = "\x1b[A"
 
 unique type Running { child: exec.Child, screen: tui.Pane }
 
-fn start(has_stations: Bool = false) -> Running {
+fn start(has_stations: Bool = false, ignores_lamp: Bool = false) -> Running {
   program = settings.text("PROGRAM") else panic("PROGRAM isn't set")
   options = exec.Start {
     input: :terminal,
@@ -25,6 +26,8 @@ fn start(has_stations: Bool = false) -> Running {
   first = exec.any_argument("cycle on")
   started = if has_stations {
     exec.start("{program} m.log normal.json --start {first} --stations stations", options)
+  } else if ignores_lamp {
+    exec.start("{program} m.log normal.json --start {first} --ignore lamp", options)
   } else {
     exec.start("{program} m.log normal.json --start {first}", options)
   }
@@ -45,6 +48,13 @@ fn Running.press(edit self, keys: Str, text: Str) {
 
   shown = @screen.frame(0).text()
   if not shown.contains(text) { panic("it didn't show {text}, but {shown}") }
+}
+
+fn Running.press_within(edit self, limit: Duration, keys: Str, text: Str) {
+  began = Clock.monotonic()
+  @press(keys, text)
+  taken = Clock.monotonic() - began
+  if taken >= limit { panic("it took {taken} to show {text}") }
 }
 
 fn Running.quit(edit self) {
@@ -161,6 +171,49 @@ fn watch_eight_stations() {
   monitor.quit()
 }
 
+fn bottler_cycle(second: Int) -> Text {
+  changes: List<(Int, Text)> = [
+    (0, "cycle on"),
+    (50, "cycle off"),
+    (100, "fill_valve on"),
+    (150, "cap_valve on"),
+    (400, "fill_done on"),
+    (600, "cap_done on"),
+    (800, "index on"),
+    (900, "fill_valve off"),
+    (950, "cap_valve off"),
+    (1000, "fill_done off"),
+    (1100, "cap_done off"),
+    (1500, "index off"),
+  ]
+
+  events = changes.map(((at, change)) => bagger.Event { millis: second * 1000 + at, change })
+  events.map(event => "{event.line()}\n").join("")
+}
+
+// The first cycle to be approved has eight hours of a lamp that changes every 500 ms.
+fn ignore_a_lamp() {
+  io.remove("normal.json")
+  var lines = bottler_cycle(10)
+  end = 12 + 8 * 3600
+  for second in 12..end { lines.add("{second} lamp on\n{second}.5 lamp off\n") }
+  io.save("m.log", "{lines}{bottler_cycle(end)}{end + 2} cycle on\n")
+
+  var teacher = start(ignores_lamp: true)
+  teacher.press("", "Ignoring lamp")
+  teacher.press_within(2s, "2{home}a", "Approved the cycle that began at 10")
+  teacher.press("4", "cycle on (next cycle) comes 8 h 0 min after index off")
+  shown = teacher.screen.frame(0).text()
+  if shown.count(" comes ") != 13 or shown.contains("lamp") { panic("the order is {shown}") }
+  teacher.quit()
+
+  var monitor = start(ignores_lamp: true)
+  monitor.press_within(2s, "", "Ignoring lamp")
+  monitor.press_within(2s, "2{up}a", "changes would no longer be awaited")
+  monitor.press("Y", "Approved the cycle that began at {end}")
+  monitor.quit()
+}
+
 // Nothing writes to the pipe, so a read of it would never end.
 fn refuse_a_pipe() {
   program = settings.text("PROGRAM") else panic("PROGRAM isn't set")
@@ -188,4 +241,5 @@ fn main() {
   find_the_jam()
   follow_a_large_log()
   watch_eight_stations()
+  ignore_a_lamp()
 }
