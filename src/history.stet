@@ -39,6 +39,7 @@ pub type History {
   since_clock_moved: Set<(Millis, Change)> = Set(),
   cycles: List<PackedCycle> = [],
 }
+  claim not @ignored.has(@start.signal)
   claim every method except [running_cycle] { @is_revision_of(old self) }
 
 // While the revision is the same, so is every cycle.
@@ -178,6 +179,7 @@ pub fn History.length(self, index: Size) -> Millis {
 // The oldest cycle is at 0.
 pub fn History.cycle(self, index: Size) -> Cycle {
   require index < @cycle_count()
+  claim every step, _ in result.times { not @ignored.has(step.change.signal) }
 
   @cycles[index].unpack(@levels, @start, @ignored)
 }

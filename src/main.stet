@@ -40,8 +40,8 @@ claim before Monitor.new(_, _, given) {
   last open_stations returned opened and identical(given, opened)
 }
 
-claim before History.new(_, left_out) {
-  last read_ignored returned asked and identical(left_out, asked)
+claim before Monitor.new(seen, _, _) {
+  last read_ignored returned asked and identical(seen.ignored, asked)
 }
 
 claim before Monitor.relearn(_, cycles) {
@@ -112,6 +112,13 @@ fn open_stations(options: Options, start: Change) -> Stations? {
 }
 
 fn read_ignored(options: Options, start: Change) -> Ignored {
+  claim if succeeds {
+    match options.ignore {
+      some(text) => last ignored.parse(text, start) returned parsed and identical(result, parsed)
+      none => result.patterns.is_empty()
+    }
+  }
+
   patterns = options.ignore else return Ignored {}
   ignored.parse(patterns, start) catch e {
     fail Failure { message: "can't ignore {patterns}: {e}" }

@@ -4,8 +4,8 @@ import ./fault { Fault, faults_of }
 import ./follower { Follower }
 import ./history { History }
 import ./ignored { Ignored }
-import ./normal { Normal }
-import ./order { always_happens, comes_next, station_of }
+import ./normal { Normal, every_stop_is_noticed }
+import ./order { always_happens, comes_next, is_ordered, station_of }
 import ./slowing { Trend }
 import ./stations { Station, Stations }
 
@@ -137,8 +137,24 @@ pub fn Monitor.lost_by(self, whole: Cycle) -> List<Step> {
     result.has(step) == (always_happens(@approved, step) and not whole.times.has(step))
   }
 
+  prove every step: Step {
+    always_happens(@usual.order.approved, step)
+      == (always_happens(@approved, step) and not @ignores(step))
+  } by {
+    only_ignored_steps_are_dropped(self, step)
+  }
+
+  @usual.lost_by(whole) + @ignored_lost_by(whole)
+}
+
+fn Monitor.ignored_lost_by(self, whole: Cycle) -> List<Step> {
+  claim every step: Step {
+    result.has(step)
+      == (@ignores(step) and always_happens(@approved, step) and not whole.times.has(step))
+  }
+
   first = @approved.first() else return []
-  @usual.lost_by(whole) + first.times.keys().filter(step => {
+  first.times.keys().filter(step => {
     @seen.ignored.has(step.change.signal)
       and not whole.times.has(step)
       and @approved.all(one => one.times.has(step))
@@ -168,6 +184,8 @@ fn last_cycle(seen: History) -> Frozen<Cycle>? {
   Frozen.of(seen.cycle(try Size.of(seen.cycle_count() - 1)))
 }
 
+spec fn Monitor.ignores(self, step: Step) -> Bool { @seen.ignored.has(step.change.signal) }
+
 spec fn Monitor.is_judging(self) -> Bool {
   @log_problem is none
     and @latest is not none
@@ -186,6 +204,10 @@ spec fn Monitor.is_overdue(self, step: Step) -> Bool {
 pub fn Monitor.status(self) -> Status {
   claim if result is :stalled(blamed) {
     @latest is some(current) and every step in blamed { comes_next(@usual.order, current, step) }
+  }
+
+  claim if result is :stalled(named) | :running(named) {
+    every step in named { not @ignores(step) }
   }
 
   claim match result {
@@ -273,4 +295,63 @@ fn Monitor.activity(
   own_awaited = @usual.order.steps_in(station, awaited)
   if not own_awaited.is_empty() { return :awaiting(own_awaited) }
   if @usual.order.steps_in(station, missing).is_empty() { :done } else { :waiting }
+}
+
+// Ignoring a signal takes its steps out of what's learned, and no others.
+pub proof fn only_ignored_steps_are_dropped(machine: Monitor, step: Step) {
+  claim always_happens(machine.usual.order.approved, step)
+    == (always_happens(machine.approved, step) and not machine.ignores(step))
+}
+
+pub proof fn nothing_is_timed_from_an_ignored_step(machine: Monitor, step: Step, other: Step) {
+  require machine.ignores(step)
+  claim not machine.usual.timings.has(step)
+  claim not is_ordered(machine.usual.order, step, other)
+  claim if machine.usual.timings.get(other) is some(learned) {
+    not learned.gate.after.has(step) and not learned.cue.after.has(step)
+  }
+
+  only_ignored_steps_are_dropped(machine, step)
+}
+
+pub proof fn no_fault_names_an_ignored_step(machine: Monitor, index: Size, fault: Fault) {
+  require index < machine.seen.cycle_count()
+  require fault.is_true_of(machine.seen.cycle(index), machine.usual)
+  claim match fault {
+    :missing(step) | :late(step, _) | :unexpected(step) => not machine.ignores(step)
+    :early(step, predecessor) => not machine.ignores(step) and not machine.ignores(predecessor)
+    :unreadable(_) | :cut_off => true
+  }
+
+  if fault is :missing(step) { only_ignored_steps_are_dropped(machine, step) }
+}
+
+// As in `every_stop_is_noticed`, but nothing is asked of the ignored signals, which may be in every
+// approved cycle and go on changing.
+pub proof fn no_ignored_signal_hides_a_stop(
+  machine: Monitor,
+  current: Cycle,
+  missing: Step,
+  stopped: Size,
+  length: Size,
+  now: Int,
+) {
+  require always_happens(machine.approved, missing), not machine.ignores(missing)
+  require not current.times.has(missing)
+  require every step, at in current.times {
+    if always_happens(machine.approved, step) and not machine.ignores(step) { at <= stopped }
+  }
+
+  require every one in machine.approved { one.is_within(length) }
+  require 4 * (now - stopped - 250) > 5 * length
+  claim any step: Step { machine.usual.is_overdue(current, now, step) }
+
+  prove every step: Step {
+    always_happens(machine.usual.order.approved, step)
+      == (always_happens(machine.approved, step) and not machine.ignores(step))
+  } by {
+    only_ignored_steps_are_dropped(machine, step)
+  }
+
+  every_stop_is_noticed(machine.usual, current, missing, stopped, length, now)
 }
