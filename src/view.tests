@@ -3,11 +3,17 @@ import ./log
 import ./samples { history_of, press_log, stations_of }
 
 // Two cycles with their movements in either order, which are approved, and then these lines.
-fn press(lines: Str, silence: Duration = 0s, stations: Str? = none) -> Monitor {
+fn press(
+  lines: Str,
+  silence: Duration = 0s,
+  stations: Str? = none,
+  ignoring: Str? = none,
+) -> Monitor {
   both = "{press_log(0)}{press_log(2, clamped: 600)}"
   taught = history_of("{both}4 go on")
   given = stations.map(file => stations_of(file))
-  var machine = Monitor.new(history_of("{both}{lines}"), [taught.cycle(0), taught.cycle(1)], given)
+  var machine =
+    Monitor.new(history_of("{both}{lines}", ignoring), [taught.cycle(0), taught.cycle(1)], given)
   machine.set_silence(silence)
   machine
 }
@@ -464,11 +470,18 @@ test "any log, keys and size can be drawn, and only a, y or Y decides anything" 
   choices: List<u8>,
   size: (u8, u8),
   has_stations: Bool,
+  has_ignored: Bool,
 ) {
   ordered = if is_sorted { lines.sorted_by(line => line.0) } else { lines }
   odd_log = ordered.map(((at, name, level)) => odd_line(at, name, level)).join("\n")
   odd_stations = "\x1b[2J: fed, \x1b*; 送り: go, 送*; {"y".repeat(300)}: x*, clamped"
-  var machine = press(odd_log, 9s, if has_stations { odd_stations[..] } else { none })
+  odd_ignored = "fed, \x1b*, 送*, {"y".repeat(300)}"
+  var machine = press(
+    odd_log,
+    9s,
+    if has_stations { odd_stations[..] } else { none },
+    if has_ignored { odd_ignored[..] } else { none },
+  )
   var state = App {}, session = ui.Session.new((Int(size.0), Int(size.1) % 40))
   keys = [
     "1",
