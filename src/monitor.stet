@@ -140,8 +140,6 @@ pub fn Monitor.lost_by(self, whole: Cycle) -> List<Step> {
   prove every step: Step {
     always_happens(@usual.order.approved, step)
       == (always_happens(@approved, step) and not @ignores(step))
-  } by {
-    only_ignored_steps_are_dropped(self, step)
   }
 
   @usual.lost_by(whole) + @ignored_lost_by(whole)
@@ -310,8 +308,6 @@ pub proof fn nothing_is_timed_from_an_ignored_step(machine: Monitor, step: Step,
   claim if machine.usual.timings.get(other) is some(learned) {
     not learned.gate.after.has(step) and not learned.cue.after.has(step)
   }
-
-  only_ignored_steps_are_dropped(machine, step)
 }
 
 pub proof fn no_fault_names_an_ignored_step(machine: Monitor, index: Size, fault: Fault) {
