@@ -54,5 +54,5 @@
 - An ignored signal is left out of the approved cycles too, whenever they were approved. It isn't awaited, drawn, listed or timed from, and doesn't count toward a cycle's length or its number of changes.
 - An ignored signal's line tells the time as a heartbeat does, so one that's over 1 s back is a restart. A line that can't be read is unreadable, whichever signal it names.
 - A cycle is shown as approved if it differs from an approved one only in ignored signals. `w` withdraws the very same cycle if that's approved, and otherwise the first such one.
-- The Cycle page lists the ignored patterns as they were given, even one that's repeated, and even before the first cycle.
+- The Cycle page lists the ignored patterns as they were given, even one that's repeated, and even before the first cycle. If `--ignore` is given twice, the last one holds.
 - `--ignore` is refused if a pattern is empty, has a `*` before its end, or matches the signal whose change starts a cycle. Standard error says "can't ignore", with the reason, and the exit code is 1.

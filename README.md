@@ -23,13 +23,14 @@ A terminal monitor that follows an automatic machine's log of on and off changes
 Press `2` and Home, and approve the first dozen cycles with `a`. Film and product arrive in either order, so the first cycles that differ look faulty. Answer `y` to teach it that they aren't. Then press `1` and `l` to watch, and `3` to see what's wearing out.
 
 ## Use it
-    awaits LOG REFERENCE [--start CHANGE] [--log-delay TIME] [--stations FILE]
+    awaits LOG REFERENCE [--start CHANGE] [--log-delay TIME] [--stations FILE] [--ignore PATTERNS]
 
 - **LOG** is only read. It may grow, be rotated or be emptied.
 - **REFERENCE** keeps the approved cycles, and is made at the first approval. If it exists, it has to be an ordinary file or a link to one. Approve a dozen or more, since with fewer, chance looks like order, and a sound movement may be listed as slowing.
 - **--start** is the change that begins each cycle. The reference remembers it.
 - **--log-delay** is for a logger that writes in batches. With `2s`, two seconds of silence aren't held against the machine. If the log's times are in whole seconds, add `1s` for that.
 - **--stations** says which parts of the machine run independently. See [Stations](#stations).
+- **--ignore** judges the machine without some signals, such as a blinking lamp. See [Ignoring signals](#ignoring-signals).
 
 Each line of the log has a time, a signal, and `on`, `off`, `1` or `0`. A time is in seconds from any zero, or in RFC 3339, and is read to the millisecond. Fields are separated by spaces, or else by commas, and then a name may have spaces. Blank lines and those that begin with `#` are skipped.
 
@@ -51,7 +52,7 @@ A time may be up to 1 s before the latest one, as when a clock is corrected or t
 | Up, Down, Home, End, Page Up, Page Down | Scrolls |
 | `q` | Quits |
 
-A log of 200 MB opens in about a second, and takes about that much memory. The time to learn grows with the square of a cycle's changes, and is about a second for ten approved cycles of 5,000, so leave encoder pulses out of the log.
+A log of 200 MB opens in about a second, and takes about that much memory. The time to learn grows with the square of a cycle's changes, and is about a second for ten approved cycles of 5,000, so use `--ignore` for encoder pulses.
 
 ## Stations
 Where stations work side by side, one's switch often comes before another's just by chance. That's learned as order, so sound cycles look faulty, and a jam is timed from the wrong switch. To prevent it, name the stations in a file, which is read at startup:
@@ -73,16 +74,29 @@ A change then precedes one in another station only if the same shared change cam
 
 The stations aren't kept in the reference, so the same one serves with any stations, or none. A machine of 100 signals and eight stations, with 200 approvals, opens in about a tenth of a second.
 
+## Ignoring signals
+A lamp that blinks at its own pace makes sound cycles look faulty. To judge the machine as though it had no such signal, give patterns like the stations file's, separated by commas:
+
+    awaits bottler.log normal.json --ignore 'lamp*, horn'
+
+An ignored signal is never awaited, blamed or a fault, and nothing is timed from it. It isn't drawn, listed on the Order or Slowing page, or counted for a station, even if it's in the approved cycles. Its lines still tell the time, as a heartbeat does, and one that can't be read is still unreadable. The Cycle page says "Ignoring lamp*, horn". The signal whose change starts a cycle can't be ignored.
+
+**If an ignored signal is what sticks, a later one is named in its place.** So ignore only what the machine doesn't wait for.
+
+The option holds for that run alone, so give it each time. An approval saves the whole cycle, with its ignored signals, at about 60 bytes a change. If the cycle lacks an ignored change that every approved cycle has, as when a lamp blinked fewer times than ever, a run without the option would no longer await that change. The cycle is still normal, but `a` lists those changes, and only `Y` approves it.
+
 ## Limits
 - **A restart that the log's clock doesn't show** goes unnoticed, so a switch that moved while the power was off can be blamed as stuck. Have the logger write every level when it starts.
 - **A change that only some approved cycles have,** such as a reject gate's, is never blamed, and the next regular signal is named in its place. If that one looks sound, check such parts too, and keep a reference for each recipe.
 - **A monitor that's started after a rotation** hasn't seen the running cycle's start, so it names nothing until the next. Leave it running through rotations, and to look into a stall in that cycle, open a file with both logs joined.
-- **Approving only a huge cycle freezes the monitor,** then and at each start: one with eight hours of a blinking lamp takes over half a minute to learn. Approve an ordinary cycle first, and leave such lamps out of the log, since a huge cycle is also slow to draw.
+- **Approving only a huge cycle freezes the monitor,** then and at each start: one with eight hours of a blinking lamp takes over half a minute to learn. A huge cycle is also slow to draw. Use `--ignore` for such lamps, and it takes well under a second. Without the option, approve an ordinary cycle first.
 - **A log that's copied over in place** looks emptied if it's caught half written, and its cycles are then listed twice. Copy it under another name, and rename it.
 - **Time that the monitor is suspended for** isn't counted if the log grew meanwhile, so a stall can seem shorter than it is. Quit and start it again, which counts the file's age, or have the logger send heartbeats.
 - **The stall's box has eight rows,** so it may not name every overdue signal. Its title counts them all: widen the terminal, or press `1` and `l`, and scroll the chart, which marks each with `?`. With stations, `6` lists them all.
 
 ## What's proved
+Where these rules speak of learning and judging, the cycles are without their ignored signals.
+
 **What's learned**
 - One change is learned to precede another exactly when it came earlier in every approved cycle and, if they're in different stations, the same shared change came between them in each. This and all the rules below hold with any stations, or none.
 - Of the patterns that match a signal, an exact name wins, and then the longest. If none does, it's shared. The monitor is given the stations that were read, and keeps them when it learns again.
@@ -102,21 +116,27 @@ The stations aren't kept in the reference, so the same one serves with any stati
 - Every fault that's found is real. A change is late only if all its learned predecessors had happened.
 - None is overlooked. Each late or unknown change is named, and in a finished cycle, each one that should have come next. If any learned ordering is broken, a change is named as out of order, whatever else is missing.
 
+**Ignored signals**
+- The monitor learns from the approved cycles with just the ignored signals' changes taken out. The start's signal is never ignored, and without the option nothing is.
+- An ignored signal is never awaited or blamed, no fault names it, and nothing is timed from it.
+- Whatever an ignored signal does, a stop before another signal's change is overdue within the time given under Stalls. Its line ends the silence only by moving the log's clock.
+
 **The reference**
 - It holds only finished cycles, and is written only for a decision that a key has just made. Reading the log writes nothing, and doesn't change what has been learned.
 - `a` approves a cycle without asking only if it has no fault. Until one is approved, only an unreadable line is a fault, so choose the first with care.
 - `y` or `Y` carries out only the question that was already open, even if it's typed before that could be read. An approval's question is given all that cycle's faults, and exactly the changes that would no longer be awaited. Their order is only tested.
-- No approval stops a change from being awaited unless `Y` was pressed. That goes by the cycles that this monitor has learned from, and leaves out what another has saved since.
+- No approval stops a change from being awaited unless `Y` was pressed, even a change that's ignored in this run. That goes by the cycles that this monitor has learned from, and leaves out what another has saved since.
 - An approval adds just that cycle to what the file held, and a withdrawal removes just that one. If the file is gone, the monitor's own approvals stand in for it. A file that can't be read as a reference isn't replaced.
 - It isn't read, and nor is the log or the stations file, if that file has just been found to be a pipe, a socket or a device. The refusal's message and exit code are only tested.
 - The monitor learns from exactly the cycles that it loaded or last saved. It reports a decision only once the save has succeeded.
 
-**Where the proofs stop.** Apart from the rule on a step back, they begin with the cycles and times that the log was turned into, and end with the values that are handed to the screen and to std's `io.update`. They cover the calls that return, and don't rule out a panic. Indexes, sums and `require` lines are checked at run time where the compiler can't prove them, and so is a reference when it's read.
+**Where the proofs stop.** Apart from the rules on a step back and on an ignored signal's line, they begin with the cycles and times that the log was turned into, and end with the values that are handed to the screen and to std's `io.update`. They cover the calls that return, and don't rule out a panic. Indexes, sums and `require` lines are checked at run time where the compiler can't prove them, and so is a reference when it's read.
 
 The rest is only tested:
 - Reading the log, cutting it into cycles, and measuring silence.
 - Reading the stations file, which names a pattern matches, that a cycle's start is shared, and the Stations page's counts and unmatched patterns.
-- That an approval saves the same file with stations or without.
+- Reading `--ignore`'s patterns, that the rest of a cycle is as if the ignored lines were heartbeats, and that those signals aren't drawn or counted.
+- That an approval saves the same file with stations or `--ignore` as without.
 - Which predecessor a change follows most steadily, which is the one that a stall's message names and which can lengthen its deadline.
 - Finding slowing movements.
 - That a decision gets saved, reads back the same, and survives a kill, a power cut or another monitor's save.
