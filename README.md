@@ -119,7 +119,7 @@ Where these rules speak of learning and judging, the cycles are without their ig
 **Ignored signals**
 - The monitor learns from the approved cycles with just the ignored signals' changes taken out. The start's signal is never ignored, and without the option nothing is.
 - An ignored signal is never awaited or blamed, no fault names it, and nothing is timed from it.
-- Whatever an ignored signal does, a stop before another signal's change is overdue within the time given under Stalls. Its line ends the silence only by moving the log's clock.
+- However an ignored signal blinks, if the running cycle stops before another signal's change that every approved cycle has, something is overdue within the time given under Stalls. An ignored line ends the silence only by moving the log's clock. Like a heartbeat, it's taken for a restart if it's over 1 s back.
 
 **The reference**
 - It holds only finished cycles, and is written only for a decision that a key has just made. Reading the log writes nothing, and doesn't change what has been learned.
