@@ -28,3 +28,27 @@ The worst come first. The commits have each one's cause and tests.
 | Good cycles after a 60-hour stop with a blinking lamp, in a log of 10,000 | No alarm | Flashed STALLED in six cycles in a row |
 | Press `a` on a cycle with six stray changes and then a jam of 90 s | Let the jam be read before it's approved | Hid it in "and 2 more" |
 | A cycle that began at 86400.000, and then one at 0 | List both times | Listed "8640…" |
+
+## 2027-01-09: second review, after stations and `--ignore`
+I read the code and the claims, and ran the built monitor in a terminal. On 60 random machines with ties, repeated changes and ignored lamps, with stations and without, the blamed signals and the out-of-order verdicts agreed with a separate model. I also tried odd patterns and options, leap seconds, CRLF, wide characters, a rotation with a line in two halves, two monitors with different options, a reference that was cut short and put back, and steady, recent and sudden wear on eight stations. The largest inputs were a 160 MB log with an ignored encoder and 200 approvals, which opened in a second, and a stop with 8 million ignored changes. Nothing panicked, and no approval was lost. I changed no code.
+
+Below, "the bottler" is TICKET.md's usual cycle, approved at 10.000, 12.000 and 14.000, with cycle 4 beginning at 16.000.
+
+### Bug, not yet fixed
+**The chart draws a signal that's normally on throughout as normally off.**
+- **Input:** The bottler, with `9.000 air_ok on` as the log's first line. Cycle 4 is as usual, but also has `16.500 air_ok off` and `17.200 air_ok on`. Then comes `18.000 cycle on`. Draw cycle 4.
+- **Right answer:** `air_ok` was on for the whole of every approved cycle, and the reference records that. SPEC.md draws the cycle over the normal one, so by the legend its track is `▅` (both), with `▂` (normally on) where the air dropped out.
+- **What it did:** It drew the opposite, so the healthy stretches look abnormal, and the dropout looks normal. Any guard or pressure switch that's usually on is drawn so when it trips. The verdict and the `!` marks are right.
+
+      air_ok     ━━━━━━━━━━━━━━!···················!━━━━━━━━━━━━━━━━━━━━━━━
+      ▂ normally on  ━ on in this cycle  ▅ both  ? overdue  ! fault
+
+### Left for the owner
+I saw each of these. They follow from a rule or a limit that's written down, but could hurt a user. The worst come first.
+
+1. **An ignored signal's times can still hide a stall, or make a cycle faulty.** With `--ignore lamp`, the bottler stops after `16.400 fill_done on`, and the next line is `15.300 lamp on`. That's taken for a restart, so the screen says "No cycle is running", and nothing is named. And `17.000 lamp on`, written just after `16.150 cap_valve on` in a sound cycle, gives "fill_done on came 600 ms late". The ticket asks that these lines tell the time, but also that they never do either of these things (NOTES.md's rules 10 and 11). It matters if the lamp is stamped by another clock.
+2. **A signal's first line counts as a change, even if it's a heartbeat.** Take a bottler whose `cycle` stays on until 1600 ms, and which has stopped before `cap_done on`. A monitor that's started after a rotation sees only the heartbeats `20.000 cycle on` and `25.000 cycle on`, and blames `fill_valve on`. README.md's limit says that it names nothing. Likewise, if the only approved cycle has the first of the `alive on` heartbeats, the later ones say "alive on never came".
+3. **Emptying the log loses any line that was written since the last look,** which is every 100 ms, with no warning. I wrote `16.400 fill_done on`, emptied the log at once, and wrote `16.600 cap_done on`. It blamed `fill_done on`, and not `index on`. README.md says just that the log may be emptied. Rotating by renaming is safe.
+4. **An approval under `--ignore` can unlearn an ignored signal's order, with no question.** With `--ignore cap_done`, `a` approved a cycle whose `cap_done on` came at 1050 ms. In later runs without the option, "index on came before cap_done on" was no longer a fault. Rule 8 only covers changes that are missing.
+5. **A movement that ends just before or just after the next start is never blamed.** With `eject off` 20 ms to either side of `cycle on`, some approved cycles lack it, so it left the Order page, though it comes once for every cycle. This is the accepted limit on changes that only some cycles have, but README.md's example of a reject gate doesn't suggest it.
+6. **Long lists crowd out what matters at 80 by 24.** When two overdue changes each waited for 32 nozzles, the stall's box listed nozzles, and cut off how long it had been. With 100 ignored names, the "Ignoring" line left no room for the chart.
