@@ -95,47 +95,52 @@ The option holds for that run alone, so give it each time. An approval saves the
 - **The stall's box has eight rows,** so it may not name every overdue signal. Its title counts them all: widen the terminal, or press `1` and `l`, and scroll the chart, which marks each with `?`. With stations, `6` lists them all.
 
 ## What's proved
-Where these rules speak of learning and judging, the cycles are without their ignored signals.
+These rules hold with any stations, or none. Learning and judging leave out the ignored signals. A change's *predecessors* are those that it's learned to come after, and it's *awaited* if every approved cycle has it, so that a stall can name it.
 
 **What's learned**
-- One change is learned to precede another exactly when it came earlier in every approved cycle and, if they're in different stations, the same shared change came between them in each. This and all the rules below hold with any stations, or none.
-- Of the patterns that match a signal, an exact name wins, and then the longest. If none does, it's shared. The monitor is given the stations that were read, and keeps them when it learns again.
-- A station's change is never timed from another station's, in its deadline or in what a stall's message and the Slowing page are given.
-- The orderings that the Order page is given are just the direct ones, and all the others follow from them. A stall's message is given only learned predecessors.
-- A lag's range is exactly the shortest to the longest in the approved cycles. Its usual time is one of theirs, but that it's the median is only tested.
+- One change is learned to precede another exactly when it came earlier in every approved cycle and, if they're in different stations, the same shared change came between them in each.
+- Of the stations' patterns that match a signal, an exact name wins, and then the longest. If none does, it's shared. The monitor is given the stations that were read, and keeps them when it learns again.
+- A station's change is never timed from another station's, for its deadline, a stall's message or the Slowing page.
+- The Order page has just the direct orderings, and all the others follow from them. A stall's message times a change only from its predecessors, or from the start if it has none.
+- The range of times that's learned for a change is exactly the shortest to the longest in the approved cycles. Its usual time is one of theirs, but that it's the median is only tested.
 
 **Stalls**
 - While the log can be read and a cycle is running, the monitor says "stalled" exactly when a change is overdue, and it blames all of those and no others. It judges the last cycle that it has read, and never a stale copy.
-- A change is overdue exactly when every approved cycle has it, it hasn't happened, its learned predecessors all have, and the time that NOTES.md allows has passed.
+- A change is overdue exactly when every approved cycle has it, it hasn't happened, its predecessors all have, and it has taken a quarter longer than in any approved cycle, and 250 ms more. NOTES.md says what that's counted from.
 - If the machine stops before a change that every approved cycle has, something is overdue once it has stood for a quarter longer than the longest approved cycle, and 250 ms more. An alarm lamp that goes on blinking doesn't put that off, unless it blinks in every approved cycle too.
-- A line whose time is at most 1 s back never stops a cycle from being watched, or turns its time back. That it puts off a stall by no more than its step, and raises no false alarm, is only tested.
-- The Stations page is given each station's state just as NOTES.md defines it, with exactly its overdue or awaited changes, and no state while no cycle is being judged.
+- A line whose time is at most 1 s back never stops a cycle from being watched, or turns the log's clock back. That it puts off a stall by no more than it went back, and raises no false alarm, is only tested.
+- The Stations page has each station's state just as NOTES.md defines it, with exactly the changes that are overdue or could come next. It has no state while no cycle is being judged.
 - By the log's own times, nothing is overdue at any moment of an approved cycle. It has no fault, except for any unreadable line that it was approved with. A logger that writes late can still raise a false alarm.
 
 **Faults**
-- Every fault that's found is real. A change is late only if all its learned predecessors had happened.
+- Every fault that's found is real. A change is late only if all its predecessors had happened.
 - None is overlooked. Each late or unknown change is named, and in a finished cycle, each one that should have come next. If any learned ordering is broken, a change is named as out of order, whatever else is missing.
 
 **Ignored signals**
 - The monitor learns from the approved cycles with just the ignored signals' changes taken out. The start's signal is never ignored, and without the option nothing is.
 - An ignored signal is never awaited or blamed, no fault names it, and nothing is timed from it.
-- However an ignored signal blinks, if the running cycle stops before another signal's change that every approved cycle has, something is overdue within the time given under Stalls. An ignored line ends the silence only by moving the log's clock. Like a heartbeat, it's taken for a restart if it's over 1 s back.
+- However an ignored signal blinks, if the machine stops before an awaited change, something is overdue within the time given under Stalls.
+- An ignored line puts off an alarm only if it moves the log's clock.
+
+These rules trust the times on an ignored signal's lines. **One that's over 1 s back is taken for a restart, and no stall is named until the next cycle.** One that's ahead of the lines after it can make them late, and their cycle faulty.
 
 **The reference**
 - It holds only finished cycles, and is written only for a decision that a key has just made. Reading the log writes nothing, and doesn't change what has been learned.
-- `a` approves a cycle without asking only if it has no fault. Until one is approved, only an unreadable line is a fault, so choose the first with care.
-- `y` or `Y` carries out only the question that was already open, even if it's typed before that could be read. An approval's question is given all that cycle's faults, and exactly the changes that would no longer be awaited. Their order is only tested.
-- No approval stops a change from being awaited unless `Y` was pressed, even a change that's ignored in this run. That goes by the cycles that this monitor has learned from, and leaves out what another has saved since.
+- `a` approves a cycle without asking only if it finds no fault. Until one is approved, only an unreadable line is a fault, so choose the first with care.
+- `y` or `Y` carries out only the question that was already open, even if it's typed before that could be read. An approval's question has all the faults that `a` found, and exactly the changes that would no longer be awaited. Their order is only tested.
+- No approval stops a change from being awaited unless `Y` was pressed, even a change that's ignored in this run. This doesn't cover what another monitor has saved meanwhile. An approval can still loosen the learned order and times, and doesn't ask if an ignored signal was late or out of order.
 - An approval adds just that cycle to what the file held, and a withdrawal removes just that one. If the file is gone, the monitor's own approvals stand in for it. A file that can't be read as a reference isn't replaced.
-- It isn't read, and nor is the log or the stations file, if that file has just been found to be a pipe, a socket or a device. The refusal's message and exit code are only tested.
+- The reference, the log and the stations file are checked just before they're opened, and a pipe, a socket or a device isn't read. The refusal's message and exit code are only tested.
 - The monitor learns from exactly the cycles that it loaded or last saved. It reports a decision only once the save has succeeded.
 
-**Where the proofs stop.** Apart from the rules on a step back and on an ignored signal's line, they begin with the cycles and times that the log was turned into, and end with the values that are handed to the screen and to std's `io.update`. They cover the calls that return, and don't rule out a panic. Indexes, sums and `require` lines are checked at run time where the compiler can't prove them, and so is a reference when it's read.
+**Where the proofs stop.** Except for the rules about a single line, they begin once the log has been turned into cycles and times. They end with the values that are handed over to be drawn or saved. They cover the calls that return, and don't rule out a panic. Indexes, sums and `require` lines are checked at run time where the compiler can't prove them, and so is a reference when it's read.
 
 The rest is only tested:
-- Reading the log, cutting it into cycles, and measuring silence.
-- Reading the stations file, which names a pattern matches, that a cycle's start is shared, and the Stations page's counts and unmatched patterns.
-- Reading `--ignore`'s patterns, that the rest of a cycle is as if the ignored lines were heartbeats, and that those signals aren't drawn or counted.
+- Reading the log, cutting it into cycles, noticing a restart, and measuring silence.
+- Reading the stations file and `--ignore`, and which signals their patterns match.
+- That a cycle's start is shared, and the Stations page's counts and unmatched patterns.
+- That the rest of a cycle is as if the ignored lines were heartbeats, and that those signals aren't drawn or counted.
+- That `a` finds all the faults that are described under Faults.
 - That an approval saves the same file with stations or `--ignore` as without.
 - Which predecessor a change follows most steadily, which is the one that a stall's message names and which can lengthen its deadline.
 - Finding slowing movements.
