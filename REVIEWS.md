@@ -52,3 +52,41 @@ I saw each of these. They follow from a rule or a limit that's written down, but
 4. **An approval under `--ignore` can unlearn an ignored signal's order, with no question.** With `--ignore cap_done`, `a` approved a cycle whose `cap_done on` came at 1050 ms. In later runs without the option, "index on came before cap_done on" was no longer a fault. Rule 8 only covers changes that are missing.
 5. **A movement that ends just before or just after the next start is never blamed.** With `eject off` 20 ms to either side of `cycle on`, some approved cycles lack it, so it left the Order page, though it comes once for every cycle. This is the accepted limit on changes that only some cycles have, but README.md's example of a reject gate doesn't suggest it.
 6. **Long lists crowd out what matters at 80 by 24.** When two overdue changes each waited for 32 nozzles, the stall's box listed nozzles, and cut off how long it had been. With 100 ignored names, the "Ignoring" line left no room for the chart.
+
+## 2027-01-09: third review, mostly of the Slowing page
+I read the code and the claims, and ran the built monitor in a terminal, on what the second review didn't try. That was wear where two movements join, before repeated jams, in a part that moves every other cycle and in whole seconds, and also flickering switches, a trimmed log and long names. I changed no code, so the chart's bug above is still there.
+
+These held: README.md's demo, keys sent in bursts, pasted text, withdrawing every approval, closing the terminal, a log of 700,000 cycles, a stall in a cycle of 5,000 changes with stations, and approving and withdrawing a cycle with 7 million ignored changes. Six sound machines of 100 signals, with 3,000 noisy cycles each, had nothing listed as slowing. Nothing panicked, and no approval was lost.
+
+"The bottler" is as in the second review. Times within a cycle are in ms, and `n` is a cycle's number less 12, or 0 for the first 12.
+
+### Bugs, not yet fixed
+The worst comes first.
+
+**1. A sound movement is listed as slowing because it waits for a worn one, and can head the list.**
+- **Input:** README.md's bottler, whose "index table moves once both stations are done", with the stations `filler: fill_*` and `capper: cap_*`. The log has 100 cycles of the bottler, of which the first 12 are approved. The filler wears, so `fill_done on` comes at 400 + 5`n`. `cap_done on` stays at 600. `index on` comes 200 ms after the later of the two, and the rest of the cycle, with the next start, keeps its distance from `index on`. Press `3`.
+- **Right answer:** Only `fill_done on` is listed. The index has never slowed. The Order page says "index on comes 200 ms after fill_done on and cap_done on", and that's exactly so in all 100 cycles. SPEC.md allows independent movements in either order, and lists those that have been slowing.
+- **What it did:** It listed `index on` too, with the stations or without. When the index followed in 20 ms, and times had up to 15 ms of noise, it was first in five runs of five, which sends the technician to the wrong part:
+
+      index on takes 1205% longer after cap_done on
+      ▁▁▃▅▇ 19 ms → 20 ms → 88 ms → 171 ms → 248 ms, over 70 cycles
+      fill_done on takes 137% longer after fill_valve on
+
+**2. A worn movement leaves the Slowing page once it has failed four times running.**
+- **Input:** 100 cycles of the bottler, 3 s apart, of which the first 12 are approved. `cap_done on` and the cycle's later changes come 5`n` late. Then the capper fails, and the operator tries again, so four cycles have no `cap_done` or `index` lines, and a fifth starts. Press `3`.
+- **Right answer:** `cap_done on` is still listed. It slowed steadily to three times its usual time, and hasn't been quick since. This is when the technician comes to look. NOTES.md's rule on slowing doesn't say that cycles which lack a movement cancel its trend.
+- **What it did:** After three failed cycles, it said "cap_done on takes 217% longer after fill_done on". After the fourth, it said "No movement has been gradually slowing.", and so did a monitor that was started afresh.
+
+### Left for the owner
+I saw each of these. They follow from a rule or a limit that's written down, but could hurt a user. The worst come first.
+
+1. **One flicker of a failing switch moves the blame to a sound part.** The bottler has `16.200 cap_done on` and `16.203 cap_done off`, and stops after `16.400 fill_done on`. The box says "index on usually comes 200 ms after cap_done on", though `cap_done` is off, and is what the machine awaits. Only the cycle's verdict and the chart's `!` point to it.
+2. **"No movement has been gradually slowing" is also said of these:**
+   - The capper of bug 2, if its last four cycles are jams of 20 s that were freed by hand. They count as a sudden change.
+   - A part that moves in every other cycle, and went from 100 ms to over 800 ms. Its cycles were still "normal". README.md's limit says only that it's never blamed.
+   - A ram that went steadily from 2 s to 4 s over 300 cycles, in a log of whole seconds, which README.md allows. With milliseconds, it's listed.
+3. **Writing every level at startup, as README.md advises, can spoil the reference.** With `--start 'index off'`, the logger's first `index off` begins a cycle, and the levels after it count as changes. I approved from the top, and answered `Y` when the second cycle looked faulty. A jam at `cap_done on` then named five changes, with that one last. This extends the second review's case 2.
+4. **A signal that's normally on, and went off in an earlier cycle, isn't shown at all.** With `air_ok` on throughout the approved cycles, `17.800 air_ok off`, and a stall in cycle 5, that cycle's chart has no row for the air, and its verdict has no fault.
+5. **Half a line at the log's end gives no warning.** With `16.600 cap_done o` left there, as by a logger that has died or not flushed, `cap_done on` is blamed. A log whose lines end in CR alone is all one such line, and just says "No cycle is running".
+6. **Trimming the log counts as a restart,** even by renaming, as in `tail -n 50 log > new && mv new log`. The kept cycles are listed twice. When only heartbeats were kept, a stall gave way to "No cycle is running".
+7. **Long names are cut at the end, where they differ.** At 80 columns, with names like `Line1.Bottler.Inputs.Main_cap_done`, every row of the chart read `Line1.Bottler.Inputs.Main…`. The stall's box has the whole name.
