@@ -775,3 +775,34 @@ test "monitors that ignore different signals, and approve at once, keep each oth
     expect shows_row(plain, "10.000 2.00 s 12") and shows_row(plain, "12.000 2.00 s 12")
   })
 }
+
+const index_is_overdue = "index on usually comes 200 ms after cap_done on. It has been 13.40 s."
+
+test "a switch that flickered is pointed out, unless it held for half its time or is on again"
+    with scenarios {
+  (lines, warning) = each(
+    ("16.603 cap_done off\n", " cap_done was on for only 3 ms, and is off again."),
+    ("16.849 cap_done off\n", " cap_done was on for only 249 ms, and is off again."),
+    ("16.850 cap_done off\n", ""),
+    ("16.603 cap_done off\n16.606 cap_done on\n", ""),
+  )
+
+  scenarios.run(main, autostart: false, () => {
+    teach_bottler("16.400 fill_done on\n16.600 cap_done on\n{lines}{heartbeat}")
+    app = watch_bottler(none)
+    expect shows(app, "STALLED in cycle 4: 1 signal overdue")
+    expect box(app) == "{index_is_overdue}{warning}"
+  })
+}
+
+test "so is one that the overdue change isn't timed from, unless it's ignored" with scenarios {
+  scenarios.run(main, autostart: false, () => {
+    teach_bottler("16.400 fill_done on\n16.403 fill_done off\n16.600 cap_done on\n{heartbeat}")
+    for app in [watch_bottler(), watch_bottler(none)] {
+      expect shows(app, "STALLED in cycle 4: 1 signal overdue")
+      expect box(app) == "{index_is_overdue} fill_done was on for only 3 ms, and is off again."
+    }
+
+    expect box(watch_ignoring("fill_done")) == index_is_overdue
+  })
+}
