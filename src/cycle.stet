@@ -21,7 +21,7 @@ pub type Progress = running | finished | cut_off
 
 pub data Cycle {
   began: Text,               // as the log wrote it
-  times: Map<Step, Millis>,  // counted from the start
+  times: Map<Step, Millis>,  // counted from the start, in the log's order
   on_at_start: List<Text> = [],
   progress: Progress,
   unreadable_line: Int? = none,  // the first in this cycle
@@ -39,6 +39,34 @@ pub fn Cycle.last_time_of(self, steps: [Step]) -> Millis {
   claim result == 0 or any step in steps { @times.get(step) == result }
 
   steps.filter_map(step => @times.get(step)).max() else 0
+}
+
+// How long it was from a step to its signal's next change, or none if the cycle has no such change.
+pub fn Cycle.time_to_undo(self, step: Step) -> Int? {
+  claim if result is some(lasted) {
+    @times.has(step) and any later, at in @times {
+      later.change.signal == step.change.signal
+        and later.change.level != step.change.level
+        and lasted == at - @times[step]
+    }
+  }
+
+  // A signal's changes alternate, so only two steps can be the next. A search would be slow in a
+  // cycle that a blinking lamp has filled.
+  own = try @times.position(step)
+  change = Change { signal: step.change.signal, level: step.change.level.other() }
+  for nth in step.nth..=step.nth + 1 {
+    if @times.position(Step { change, nth }) is some(next) and next > own {
+      return @times.value_at(next) - @times.value_at(own)
+    }
+  }
+
+  none
+}
+
+// A step lasts until its signal's next change, or else until the cycle ends.
+pub fn Cycle.time_held(self, step: Step) -> Int {
+  @time_to_undo(step) else (@length() - @times[step])
 }
 
 // This is what `whole` was when it had run for `now`. What's due at that instant may be still to

@@ -9,6 +9,11 @@ pub type Millis = Int where 0 <= it <= max_millis
 
 pub type Level = off | on
 
+pub table Level.other(self) -> Level {
+  :off => :on
+  :on  => :off
+}
+
 pub data Change { signal: Text, level: Level }
 
 // `stamp` is the time as the log wrote it.

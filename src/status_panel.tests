@@ -1,12 +1,18 @@
+import ./app { App, Page }
 import ./log { Change, Level }
 import ./samples { history_of, stamp, stations_of }
+import ./view
 
 // The rows inside the box, on a screen that has nothing else.
 fn box(machine: Monitor, size: (Int, Int) = (120, 24)) -> List<Text> {
   var session = ui.Session.new(size)
   frame = session.render((edit provider) => with ui.View = edit provider { show(machine) })
-  inside = frame.text().lines().filter(line => line.starts_with("│"))
-  inside.map(line => copy line.replace("│", "").trim())
+  inside(frame)
+}
+
+fn inside(frame: tui.Frame) -> List<Text> {
+  rows = frame.text().lines().filter(line => line.starts_with("│"))
+  rows.map(line => copy line.replace("│", "").trim())
 }
 
 type Switch = a | b | c
@@ -88,4 +94,105 @@ test "wherever a machine stops, and whatever moves then, the box points out just
   machine.set_silence(9s)
   expect box(machine).filter(row => row.contains("for only")).sorted()
     == Switch.all.filter_map(switch => flicker_of(switch, approved, lines, machine))
+}
+
+fn stalled(approved: Str, lines: Str, stations: Str? = none) -> Monitor {
+  given = stations.map(file => stations_of(file))
+  var machine = Monitor.new(history_of(lines), [samples.cycle_of(approved)], given)
+  machine.set_silence(9s)
+  machine
+}
+
+test "a signal is warned of once, though two overdue changes each follow a flicker of it" {
+  // b follows the first pulse, through the shared signal, and c follows the second.
+  machine = stalled(
+    "0 go on; 1 a on; 1.2 s on; 2 a off; 3 a on; 4 b on; 4 c on; 5 go off; 6 go on",
+    "0 go on; 1 a on; 1.001 a off; 1.2 s on; 3 a on; 3.002 a off",
+    "one: a, c; other: b",
+  )
+
+  expect machine.status() == :stalled([samples.step("b on"), samples.step("c on")])
+  expect box(machine)[2..] == ["a was on for only 2 ms, and is off again."]
+}
+
+// Some cups are overdue, and some other switches come on before them. Those flicker or hold.
+fn cups_after_switches(cups: Size, switches: [Text], flicker: Bool, extra: Str = "") -> Monitor {
+  lines = switches.map(name => "1,{name},on;").join("")
+  awaited = List.filled_by(cups, at => "2 suction_cup_{at} on;").join("")
+  undone = if flicker { switches.map(name => "1.003,{name},off;").join("") } else { "" }
+  stalled("0 go on; {lines}{awaited} 3 go off; 4 go on", "0 go on; {extra};{lines}{undone} 2 go on")
+}
+
+fn switch_names(count: Size) -> List<Text> { List.filled_by(count, at => "switch_{at}") }
+
+test "the last spare row counts the warnings that don't fit" {
+  (count, last) = each(
+    (7, "switch_6 was on for only 3 ms, and is off again."),
+    (8, "2 more warnings don't fit."),
+    (100, "94 more warnings don't fit."),
+  )
+
+  rows = box(cups_after_switches(1, switch_names(count), true))
+  expect rows.size == 8 and rows[0].starts_with("suction_cup_0 on usually") and rows[7] == last
+  expect rows[6] == "switch_5 was on for only 3 ms, and is off again."
+}
+
+// Whether `rows` says all that `plain` does. A row that was cut short may have been given more
+// room, or have an ellipsis for its full stop.
+fn has_all_of(rows: [Text], plain: [Text]) -> Bool {
+  var at = 0
+  for row in plain {
+    text = row.trim_suffix("…").trim()
+    found =
+      rows[at..].find_where(other => other.starts_with(text.trim_suffix("."))) else return false
+    at += found + 1
+  }
+
+  true
+}
+
+type Columns = Int where 34 <= it <= 130
+type Rows = Int where 3 <= it <= 12
+type Count = Int where 1 <= it <= 40
+
+test "at any size, warnings only take spare rows, and each is either whole or counted" (
+  size: (Columns, Rows),
+  cups: Count,
+  count: Count,
+  is_damaged: Bool,
+) {
+  ending = each("", "送り", "\x1b", " long name")
+  names = switch_names(count % 9 + 1).map(name => "{name}{ending}")
+  extra = if is_damaged { "?" } else { "" }
+  plain = box(cups_after_switches(cups, names, false, extra), size)
+  rows = box(cups_after_switches(cups, names, true, extra), size)
+  expect has_all_of(rows, plain)
+  if plain.size == min(size.1 - 2, 8) { return }
+
+  expect rows[..plain.size] == plain
+  said = rows[plain.size..].join("").replace(" ", "")
+  sentences =
+    names.map(name => "{name.replace("\x1b", "?")} was on for only 3 ms, and is off again.")
+  shown = said.count("again.")
+  var expected = sentences[..shown].join("")
+  if shown < names.size {
+    expected.add(
+      (names.size - shown).with_noun("more warning doesn't fit.", "more warnings don't fit.")
+    )
+  }
+
+  expect said == expected.replace(" ", "")
+}
+
+test "on a short terminal, no page shows less of the overdue changes because of the warnings" {
+  (page, rows, cups) = (each(Page.all), each(5..=16), each(3, 40))
+  boxes = [false, true].map(flicker => {
+    machine = cups_after_switches(cups, switch_names(9), flicker)
+    var state = App { page }, session = ui.Session.new((60, rows))
+    inside(session.render((edit provider) => with ui.View = edit provider {
+      _ = view.show(edit state, machine)
+    }))
+  })
+
+  expect has_all_of(boxes[1], boxes[0])
 }
