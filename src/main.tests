@@ -806,3 +806,63 @@ test "so is one that the overdue change isn't timed from, unless it's ignored" w
     expect box(watch_ignoring("fill_done")) == index_is_overdue
   })
 }
+
+// How much a part has worn by a cycle, counting from 0. The first 12 are the approved ones.
+fn wear(index: Int) -> Int { max(index - 11, 0) }
+
+// Approves the first 12 cycles of a log that has this text, and opens the Slowing page afresh.
+fn watch_wear(log_text: Str, file: Str?) -> HostProcess {
+  write_file("m.log", log_text)
+  teacher = start_command("m.log normal.json --start 'cycle on'", has_terminal: true)
+  teacher.type_text("2{home}{"ay".repeat(12)}q")
+  expect teacher.wait_for_exit(5s) == 0 and saved_beginnings().size == 12
+
+  app = watch_bottler(file)
+  app.type_text("3")
+  app
+}
+
+// Each movement on the Slowing page, with the last of its five times.
+fn slowing_rows(app: HostProcess) -> List<Text> {
+  expect becomes_true(1s, () => screen(app).contains(" → ") or screen(app).contains("No movement"))
+  rows = screen(app).lines()
+  names = rows.filter(row => row.contains(" takes ")).map(row => row.cut_text(" takes ").0)
+  times = rows.filter(row => row.contains(" → ")).filter_map(row => row.split_text(" → ").last())
+  List.filled_by(names.size, at => "{names[at]} {times[at].cut(',').0}")
+}
+
+// The capper wears for 100 cycles, fails for some, and is then as good as new for some.
+fn failing_capper_log(failed: Size, repaired: Size) -> Text {
+  cycles = List.filled_by(100 + failed + repaired, index => {
+    changes = if index < 100 {
+      bottler.map(((at, change)) => (if at >= 600 { at + 5 * wear(index) } else { at }, change))
+    } else if index < 100 + failed {
+      bottler.filter(
+        ((_, change)) => not change.contains("cap_done") and not change.contains("index")
+      )
+    } else {
+      copy bottler[..]
+    }
+
+    bottler_log(3 * index, changes)
+  })
+
+  "{cycles.join("")}{stamp(3000 * cycles.size)} cycle on\n"
+}
+
+test "a worn movement stays on the Slowing page while it fails, and leaves once it's repaired"
+    with scenarios {
+  (failed, repaired) = each((4, 0), (40, 0), (4, 10))
+  scenarios.run(main, autostart: false, () => {
+    running = watch_wear(failing_capper_log(0, 0), none)
+    expect slowing_rows(running) == ["cap_done on 625 ms"]
+
+    write_file("m.log", failing_capper_log(failed, repaired))
+    fresh = watch_bottler(none)
+    fresh.type_text("3")
+    for app in [running, fresh] {
+      expect shows(app, "Running cycle {101 + failed + repaired}")
+      expect slowing_rows(app) == if repaired == 0 { ["cap_done on 625 ms"] } else { [] }
+    }
+  })
+}
