@@ -156,3 +156,49 @@ test "a station's movement isn't listed because another station's has been speed
 
   expect blames_cap == [true, false]
 }
+
+// How a cycle can lack the ram's stroke.
+type Failure = no_ram | no_valve | restart
+
+fn ram_cycle(second: Int, stroke: Int, failure: Failure? = none) -> Text {
+  opened = if failure is some(:no_valve) { "" } else { "{second}.1 valve on;" }
+  rest = match failure {
+    some(:no_ram) => ""
+    some(:restart) => "{second - 2} go off;"
+    else => "{samples.stamp(second * 1000 + 100 + stroke)} ram on; {second + 2} ram off;"
+  }
+
+  "{second} go on; {second} go off; {opened}{rest}{second + 2} valve off;"
+}
+
+// The first cycle is approved, and each run of failures comes after the cycle that it names.
+fn ram_trends(strokes: [Int], failures: [(u8, Failure, Size)]) -> List<Trend> {
+  var cycles = List<Text>()
+  for index, stroke in strokes {
+    cycles.push(ram_cycle(10 + 3 * cycles.size, stroke))
+    for (after, failure, count) in failures {
+      if min(Int(after), strokes.size - 1) != index { continue }
+      for _ in 0..count { cycles.push(ram_cycle(10 + 3 * cycles.size, 400, failure)) }
+    }
+  }
+
+  seen = samples.history_of("9 valve off; {cycles.join("")}{10 + 3 * cycles.size} go on")
+  trends(seen, Normal.learn([seen.cycle(0)])).filter(trend => trend.step == step("ram on"))
+}
+
+type RunLength = Size where it <= 50
+
+test "cycles that lack a movement make no difference to its trend, wherever they come" (
+  failures: [(u8, Failure, RunLength); 3],
+  seed: u64,
+) {
+  (strokes, is_worn) = each(
+    (noisy(seed, 80, at => 400 + 10 * at), true),
+    (noisy(seed, 80, at => if at < 70 { 400 + 10 * at } else { 400 }), false),
+  )
+
+  unbroken = ram_trends(strokes, [])
+  expect unbroken.is_empty() != is_worn
+  expect ram_trends(strokes, failures.map(((after, how, count)) => (after, how, Size(count))))
+    == unbroken
+}
