@@ -2,6 +2,7 @@
 import ./cycle { Cycle, Progress, Step }
 import ./ignored { Ignored }
 import ./log { Change, Entry, Level, Millis }
+import ./tally { Selection, Tally }
 
 // A time that's further back than this, in milliseconds, is taken for a restart.
 const max_step_back = 1000
@@ -9,6 +10,9 @@ const max_step_back = 1000
 // A log may have millions of changes, so each holds its signal's position in `levels`, and not its
 // name.
 type PackedChange { signal: u32, level: Level, at: Millis }
+
+// Numbers the changes that the log's signals can have.
+fn kind_of(signal: u32, level: Level) -> Size { 2 * Int(signal) + Int(level) }
 
 type PackedCycle {
   stamp: Text,
@@ -38,6 +42,7 @@ pub type History {
   // The changes that have come since the clock last moved, each with the time on its line.
   since_clock_moved: Set<(Millis, Change)> = Set(),
   cycles: List<PackedCycle> = [],
+  tallies: List<Tally> = [],  // for each kind of change
 }
   claim not @ignored.has(@start.signal)
   claim every method except [running_cycle] { @is_revision_of(old self) }
@@ -158,8 +163,10 @@ fn History.record(edit self, change: Change) {
   @revision += 1
   position = @levels.position_or_insert(change.signal, change.level)
   @levels.value_at(position) = change.level
+  while @tallies.size < 2 * @levels.size { @tallies.push(Tally()) }
 
   at = @running_time() else return
+  @tallies[kind_of(u32(position), change.level)].add(@cycles.size - 1)
   edit running = @running_cycle() else return
   running.changes.push(PackedChange { signal: u32(position), level: change.level, at })
 }
@@ -197,9 +204,7 @@ fn PackedCycle.unpack(self, levels: Map<Text, Level?>, start: Change, left_out: 
     if left_out.has(levels.key_at(signal)) { continue }
     counts.increment((signal, level))
     change = Change { signal: levels.key_at(signal), level }
-    nth = counts[(signal, level)]
-    is_next_start = nth > 1 and change == start
-    times[Step { change, nth: if is_next_start { 1 } else { nth }, is_next_start }] = at
+    times[step_of(change, counts[(signal, level)], start)] = at
   }
 
   Cycle {
@@ -211,4 +216,53 @@ fn PackedCycle.unpack(self, levels: Map<Text, Level?>, start: Change, left_out: 
     progress: @progress,
     unreadable_line: @unreadable_line,
   }
+}
+
+// The step at which a cycle has had this change `count` times.
+fn step_of(take change: Change, count: Size, start: Change) -> Step {
+  is_next_start = count > 1 and change == start
+  Step { change, nth: if is_next_start { 1 } else { count }, is_next_start }
+}
+
+// A step's kind of change and its count, or none if no cycle of this log can have it.
+fn History.pack(self, step: Step) -> (Size, Size)? {
+  signal = try @levels.position(step.change.signal)
+  count = if step.is_next_start { 2 } else { step.nth }
+  if count == 0 or step != step_of(step.change, count, @start) { return none }
+  (kind_of(u32(signal), step.change.level), count)
+}
+
+// The cycles that have ended, and have all of these steps.
+pub fn History.cycles_with(self, steps: [Step]) -> Selection {
+  var found = Selection.first(@ended_count())
+  for step in steps {
+    (kind, count) = @pack(step) else return Selection.first(0)
+    found = @tallies[kind].narrow(found, count)
+  }
+
+  found
+}
+
+// Some steps, made ready for `times_of`.
+pub type PackedSteps { size: Size, positions: Map<(Size, Size), Size> }
+
+pub fn History.pack_all(self, steps: [Step]) -> PackedSteps {
+  var positions = Map<(Size, Size), Size>()
+  for position, step in steps {
+    if @pack(step) is some(packed) { positions[packed] = position }
+  }
+
+  PackedSteps { size: steps.size, positions }
+}
+
+// The time of each of the steps in one cycle. This is much quicker than unpacking the cycle.
+pub fn History.times_of(self, steps: PackedSteps, index: Size) -> List<Millis?> {
+  var times = List<Millis?>.filled(steps.size, none), counts = List<Size>.filled(@tallies.size, 0)
+  for PackedChange { signal, level, at } in @cycles[index].changes {
+    kind = kind_of(signal, level)
+    counts[kind] += 1
+    if steps.positions.get((kind, counts[kind])) is some(position) { times[position] = at }
+  }
+
+  times
 }
