@@ -17,6 +17,7 @@
 11. However an ignored signal blinks, a stop in mid-cycle is still named.
 12. `--ignore` holds for that run alone. An approval saves the same file with it or without, so rules 4 and 8 hold in later runs too.
 13. Whatever the stall's box says of a signal is true of the log, and no overdue change is left out to say it.
+14. Failing altogether doesn't take a worn movement off the Slowing page.
 
 ## Other rules
 - The log is a text file with a time, a signal and on or off on each line. README.md has the format.
@@ -43,7 +44,7 @@
 - While the log can't be read, nothing is blamed. It has to be an ordinary file.
 - A last line with no line break is used as soon as it has all three fields. If the log is rotated or emptied before it has, it's unreadable.
 - Zero bytes at the top of the log are skipped, since emptying a log can leave them.
-- Slowing is looked for over the last 35, 70, 140 and so on of the log's cycles, and over all of them, approved or not. Each stretch has five medians of seven cycles. They have to rise by a tenth and by twice the noise, over at least three of their four gaps, with no gap taking over 60% of the rise or falling by more than the noise. So a single jam or a sudden change isn't listed.
+- Once the log has 35 ended cycles, slowing is looked for over the last 35, 70, 140 and so on of those that have the movement and what it's timed from, and over all of them, approved or not. The others aren't counted, wherever they come. A movement needs 20 such cycles. Each stretch has five medians of seven cycles, which overlap if it has under 35. They have to rise by a tenth and by twice the noise, over at least three of their four gaps, with no gap taking over 60% of the rise or falling by more than the noise. So a single jam or a sudden change isn't listed.
 - A REFERENCE that exists and is neither an ordinary file nor a link to one is refused at startup, with the reason on standard error and exit code 1. A link to nothing is a new reference, and the first approval makes the file that it leads to.
 - Monitors that share a reference keep each other's approvals. Each sees the others' when it next saves or starts, and until then its questions go by what it has learned. If the file has been removed, the next save makes it again from that monitor's approvals. To begin afresh, quit before removing it.
 - A change belongs where its signal does, but a cycle's start and the next cycle's start are always shared. The start's signal is still counted and drawn with its station.

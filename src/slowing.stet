@@ -1,18 +1,26 @@
 // Finds movements that have been gradually slowing.
 //
-// A stretch of the history is sampled at five evenly spaced places. The median of a few cycles at
-// each place ignores a jam, and the way that the five medians climb tells wear from a sudden
-// change.
-import ./cycle { Cycle, Step }
-import ./history { History }
+// A stretch of the cycles that have a movement is sampled at five evenly spaced places. The median
+// of a few cycles at each place ignores a jam, and the way that the five medians climb tells wear
+// from a sudden change.
+import ./cycle { Step }
+import ./history { History, PackedSteps }
+import ./log { Millis }
 import ./normal { Normal }
+import ./order { Order }
+import ./tally { Selection }
+import ./timing { Lag }
 
 const places = 5
 const cycles_per_place = 7
 
 pub const cycles_needed = places * cycles_per_place
 
-// `lags` has the median at each place, the oldest first. They cover the last `cycle_count` cycles.
+// If some of those lack a movement, its places overlap. Most of each has to be cycles of its own.
+const shortest_stretch = places * (cycles_per_place / 2 + 1)
+
+// `lags` has the median at each place, the oldest first. They cover the last `cycle_count` cycles
+// that have the movement.
 pub data Trend { step: Step, after: List<Step>, lags: List<Int>, cycle_count: Size }
   where lags.size == places and lags[0] > 0
 
@@ -28,24 +36,38 @@ spec fn Trend.is_timed_from_cue(self, usual: Normal) -> Bool {
 pub fn trends(seen: History, usual: Normal) -> List<Trend> {
   claim every trend in result { trend.is_timed_from_cue(usual) }
 
-  var found = Map<Step, Trend>()
-  for cycle_count in stretch_lengths(seen.ended_count()) {
-    invariant every _, kept in found { kept.is_timed_from_cue(usual) }
-
-    samples = sample(seen, cycle_count)
-    for step, learned in usual.timings {
-      invariant every _, kept in found { kept.is_timed_from_cue(usual) }
-
-      after = learned.cue.after
-      groups = samples.map(cycles => cycles.filter_map(one => lag(one, step, after)))
-      lags = gradual_rise(groups) else continue
-      trend = Trend { step, after, lags, cycle_count }
-      if found.get(step) is some(best) and best.percent() >= trend.percent() { continue }
-      found[step] = trend
+  if seen.ended_count() < cycles_needed { return [] }
+  var samples = Samples { steps: seen.pack_all(usual.order.times.keys()) }, found = List<Trend>()
+  for step, learned in usual.timings {
+    if largest_rise(seen, usual.order, step, learned.cue, edit samples) is some(trend) {
+      found.push(trend)
     }
   }
 
-  found.values().sorted_by(trend => -trend.percent())
+  found.sorted_by(trend => -trend.percent())
+}
+
+fn largest_rise(
+  seen: History,
+  known: Order,
+  step: Step,
+  cue: Lag,
+  edit samples: Samples,
+) -> Trend? {
+  claim if result is some(trend) { trend.step == step and trend.after == cue.after }
+
+  movement = Movement { row: row_of(known, step), cue: cue.after.map(one => row_of(known, one)) }
+  own_cycles = seen.cycles_with(cue.after + [step])
+  var best: Trend? = none
+  for cycle_count in stretch_lengths(own_cycles.size) {
+    groups = samples.measure(seen, own_cycles, cycle_count, times => movement.lag(times))
+    lags = gradual_rise(groups) else continue
+    trend = Trend { step, after: cue.after, lags, cycle_count }
+    if best is some(kept) and kept.percent() >= trend.percent() { continue }
+    best = trend
+  }
+
+  best
 }
 
 fn stretch_lengths(available: Size) -> List<Size> {
@@ -55,27 +77,54 @@ fn stretch_lengths(available: Size) -> List<Size> {
     length *= 2
   }
 
-  if available >= cycles_needed { lengths.push(available) }
+  if available >= shortest_stretch { lengths.push(available) }
   lengths
 }
 
-// Returns the cycles at each place in the last `cycle_count`.
-fn sample(seen: History, cycle_count: Size) -> List<List<Cycle>> {
-  oldest = seen.ended_count() - cycle_count
+// A cycle's time for each row of the learned order.
+type Times = List<Millis?>
+
+fn row_of(known: Order, step: Step) -> Size {
+  known.times.position(step) else panic("the step is learned")
+}
+
+// Most movements are sampled in the same cycles, so each cycle is read once.
+type Samples { steps: PackedSteps, by_index: Map<Size, Times> = Map() }
+
+// Measures the cycles at each place in the last `cycle_count` of `among`.
+fn Samples.measure(
+  edit self,
+  seen: History,
+  among: Selection,
+  cycle_count: Size,
+  lag: fn(Times) -> Int,
+) -> List<List<Int>> {
+  oldest = among.size - cycle_count
   List.filled_by(places, place => {
     first = oldest + (cycle_count - cycles_per_place) * place / (places - 1)
-    List.filled_by(cycles_per_place, offset => seen.cycle(first + offset))
+    List.filled_by(cycles_per_place, offset => {
+      index = among.at(first + offset)
+      if not @by_index.has(index) { @by_index[index] = seen.times_of(@steps, index) }
+      lag(@by_index[index])
+    })
   })
 }
 
-fn lag(one: Cycle, step: Step, after: [Step]) -> Int? {
-  if not after.all(earlier => one.times.has(earlier)) { return none }
-  (try one.times.get(step)) - one.last_time_of(after)
+// The rows of a step, and of those that it's timed from.
+type Movement { row: Size, cue: List<Size> }
+
+fn Movement.began(self, times: Times) -> Int {
+  @cue.map(row => times[row] else panic("the cycle has the movement")).max() else 0
 }
+
+fn Movement.ended(self, times: Times) -> Int {
+  times[@row] else panic("the cycle has the movement")
+}
+
+fn Movement.lag(self, times: Times) -> Int { @ended(times) - @began(times) }
 
 // Takes a movement's lags at each place, and returns their medians if those show it slowing.
 fn gradual_rise(groups: [List<Int>]) -> List<Int>? {
-  if groups.any(group => group.size <= cycles_per_place / 2) { return none }
   medians = groups.map(group => median(group))
   noise = median(groups.map(group => spread(group)))
 

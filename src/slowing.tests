@@ -71,13 +71,6 @@ test "a rise of under a tenth isn't listed" {
   expect slowing_steps(List.filled_by(100, at => 1000 + at)).is_empty()
 }
 
-test "a movement needs most of the cycles at each place" {
-  var groups = List.filled_by(places, place => List.filled(4, 100 + 10 * place))
-  expect gradual_rise(groups) == [100, 110, 120, 130, 140]
-  groups[2].truncate(3)
-  expect gradual_rise(groups) is none
-}
-
 // Seven lags at each place, whose spread is `noise` once a jam and a glitch are left out.
 fn is_slowing(medians: [Int], noise: Int = 0) -> Bool {
   groups = medians.map(middle => {
@@ -114,7 +107,8 @@ test "each limit on a gradual rise is where NOTES.md puts it" {
 }
 
 test "stretches double in length, and the last is the whole log" {
-  expect stretch_lengths(34).is_empty() and stretch_lengths(35) == [35]
+  expect stretch_lengths(19).is_empty() and stretch_lengths(20) == [20]
+  expect stretch_lengths(34) == [34] and stretch_lengths(35) == [35]
   expect stretch_lengths(140) == [35, 70, 140] and stretch_lengths(141) == [35, 70, 140, 141]
 }
 
@@ -184,6 +178,12 @@ fn ram_trends(strokes: [Int], failures: [(u8, Failure, Size)]) -> List<Trend> {
 
   seen = samples.history_of("9 valve off; {cycles.join("")}{10 + 3 * cycles.size} go on")
   trends(seen, Normal.learn([seen.cycle(0)])).filter(trend => trend.step == step("ram on"))
+}
+
+test "a movement needs 20 cycles of its own, in a log of 35" {
+  (own, failed, is_listed) = each((20, 15, true), (20, 14, false), (19, 50, false), (34, 1, true))
+  found = ram_trends(List.filled_by(own, at => 400 + 10 * at), [(9, :no_ram, failed)])
+  expect found.map(trend => trend.cycle_count) == if is_listed { [own] } else { [] }
 }
 
 type RunLength = Size where it <= 50
