@@ -1,5 +1,6 @@
 // These tests run the real main on a simulated machine, where waiting takes no time.
 import json
+import random
 import extra/tui
 import server/scenarios {
   HostProcess, main_host, power_loss, becomes_true, consistently, read_file, remove_file,
@@ -864,5 +865,43 @@ test "a worn movement stays on the Slowing page while it fails, and leaves once 
       expect shows(app, "Running cycle {101 + failed + repaired}")
       expect slowing_rows(app) == if repaired == 0 { ["cap_done on 625 ms"] } else { [] }
     }
+  })
+}
+
+// The filler wears for 100 cycles. The index follows the later of it and the capper, and the rest
+// of the cycle keeps its distance from the index.
+fn worn_filler_log(follows_in: Int, index_wear: Int, noise: Size, seed: u64) -> Text {
+  var rng = random.new(seed), lines = "", began = 0
+  for index in 0..100 {
+    filled = 400 + 5 * wear(index) + rng.between(0, noise)
+    capped = 600 + rng.between(0, noise)
+    indexed = max(filled, capped) + follows_in + index_wear * wear(index) + rng.between(0, noise)
+    changes = bottler.map(((at, change)) => match change {
+      "fill_done on" => (began + filled, change)
+      "cap_done on" => (began + capped, change)
+      else => (began + if at < 800 { at } else { indexed + at - 800 }, change)
+    })
+
+    lines.add(bottler_log(0, changes.sorted_by(((at, _)) => at)))
+    began += indexed + 1200
+  }
+
+  "{lines}{stamp(began)} cycle on\n"
+}
+
+test "a sound movement isn't listed because it waits for a worn one" with scenarios {
+  has_stations = each(true, false)
+  (follows_in, noise, seed) = each((200, 0, 0), (20, 15, 1), (20, 15, 2), (20, 15, 3))
+  scenarios.run(main, autostart: false, () => {
+    text = worn_filler_log(follows_in, 0, noise, u64(seed))
+    app = if has_stations { watch_wear(text, two_stations) } else { watch_wear(text, none) }
+    expect slowing_rows(app).map(row => copy row.cut_text(" on ").0) == ["fill_done"]
+  })
+}
+
+test "one that also slows by itself is listed, with its own times" with scenarios {
+  scenarios.run(main, autostart: false, () => {
+    app = watch_wear(worn_filler_log(200, 2, 0, 0), two_stations)
+    expect slowing_rows(app) == ["fill_done on 725 ms", "index on 370 ms"]
   })
 }
