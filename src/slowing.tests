@@ -202,3 +202,55 @@ test "cycles that lack a movement make no difference to its trend, wherever they
   expect ram_trends(strokes, failures.map(((after, how, count)) => (after, how, Size(count))))
     == unbroken
 }
+
+type Part = a | b | c
+type Tenths = Int where 3 <= it <= 6
+
+// A part finishes at about this time, and the index may move 20 ms later, or 170 ms if the part has
+// to settle.
+data Feed { tenths: Tenths, settles: Bool }
+
+// An index waits for three parts, one of which wears. A lamp, which nothing waits for, comes on at
+// about the same time.
+data Join { feeds: [Feed; 3], worn: Part, lamp_tenths: Tenths, seed: u64 }
+
+fn Join.history(self, index_wear: Int) -> History {
+  var rng = random.new(@seed), seen = History.new(go)
+  for number in 0..=100 {
+    wear = max(number - 11, 0)
+    var changes: List<(Int, Text)> = [(0, "go on"), (10, "go off")], ready = 0
+    for part in Part.all {
+      feed = @feeds[Int(part)]
+      done = 100 * feed.tenths + rng.between(0, 8) + if part == @worn { 7 * wear } else { 0 }
+      changes.append([(done, "{part.name} on"), (2000, "{part.name} off")])
+      ready = max(ready, done + if feed.settles { 170 } else { 20 })
+    }
+
+    changes.append([(100 * @lamp_tenths + rng.between(0, 90), "lamp on"), (2000, "lamp off")])
+    changes.append([(ready + index_wear * wear, "index on"), (2000, "index off")])
+    for (at, change) in changes.sorted_by(((at, _)) => at) {
+      seen.add(Entry { stamp: "", at: Millis(3000 * number + at), change: step(change).change })
+    }
+  }
+
+  seen
+}
+
+test "whichever part an index waits for wears, the index is listed only if it slows by itself" (
+  join: Join,
+) {
+  index_wear = each(0, 3)
+  seen = join.history(index_wear)
+  stations = each(none, samples.stations_of("a: a; b: b; c: c; panel: lamp"))
+
+  // A worn cycle may have been approved too.
+  approved = List.filled_by(12, index => seen.cycle(index)) + [seen.cycle(each(0, 40))]
+  listed = trends(seen, Normal.learn(approved, stations)).map(trend => copy trend.step)
+  expect listed.has(step("{join.worn.name} on"))
+  if index_wear == 0 { expect not listed.has(step("index on")) }
+
+  // If the parts need different pauses, the time since the last of them can fall as the index wears.
+  if index_wear > 0 and join.feeds.all(feed => feed.settles == join.feeds[0].settles) {
+    expect listed.has(step("index on"))
+  }
+}
