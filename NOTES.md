@@ -18,6 +18,7 @@
 12. `--ignore` holds for that run alone. An approval saves the same file with it or without, so rules 4 and 8 hold in later runs too.
 13. Whatever the stall's box says of a signal is true of the log, and no overdue change is left out to say it.
 14. Failing altogether doesn't take a worn movement off the Slowing page.
+15. A movement isn't listed as slowing just because it waits longer for a learned predecessor.
 
 ## Other rules
 - The log is a text file with a time, a signal and on or off on each line. README.md has the format.
@@ -45,6 +46,8 @@
 - A last line with no line break is used as soon as it has all three fields. If the log is rotated or emptied before it has, it's unreadable.
 - Zero bytes at the top of the log are skipped, since emptying a log can leave them.
 - Once the log has 35 ended cycles, slowing is looked for over the last 35, 70, 140 and so on of those that have the movement and what it's timed from, and over all of them, approved or not. The others aren't counted, wherever they come. A movement needs 20 such cycles. Each stretch has five medians of seven cycles, which overlap if it has under 35. They have to rise by a tenth and by twice the noise, over at least three of their four gaps, with no gap taking over 60% of the rise or falling by more than the noise. So a single jam or a sudden change isn't listed.
+- A movement is timed from the change that a stall's message would name, less any wait for a predecessor that comes after that one. If a predecessor did so in the approved cycles too, only its further delay is a wait. Where waits alter the five times, the page says "not counting waits". With the waits left in, the times still have to rise by a tenth and by twice the noise.
+- A movement isn't listed for a stretch in which it's held back by a predecessor, in any station. That's when it follows that one more closely than in any approved cycle at the last three of the five places, and at the same distance, to within a tenth of its rise.
 - A REFERENCE that exists and is neither an ordinary file nor a link to one is refused at startup, with the reason on standard error and exit code 1. A link to nothing is a new reference, and the first approval makes the file that it leads to.
 - Monitors that share a reference keep each other's approvals. Each sees the others' when it next saves or starts, and until then its questions go by what it has learned. If the file has been removed, the next save makes it again from that monitor's approvals. To begin afresh, quit before removing it.
 - A change belongs where its signal does, but a cycle's start and the next cycle's start are always shared. The start's signal is still counted and drawn with its station.

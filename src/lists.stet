@@ -51,9 +51,10 @@ pub fn slowing_movements(machine: Monitor) {
 
   ui.scroll_list("slowing", machine.trends.size, row => {
     trend = machine.trends[row]
+    waits = if trend.has_waits { ", not counting waits" } else { "" }
     ui.styled_text([
       Run { text: "{trend.step}", style: Style { ..styles.warning, bold: true } },
-      Run { text: " takes {trend.percent()}% longer after {words.origin(trend.after)}" },
+      Run { text: " takes {trend.percent()}% longer after {words.origin(trend.after)}{waits}" },
     ])
 
     lags = trend.lags.map(words.duration).join(" → ")

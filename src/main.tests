@@ -903,5 +903,6 @@ test "one that also slows by itself is listed, with its own times" with scenario
   scenarios.run(main, autostart: false, () => {
     app = watch_wear(worn_filler_log(200, 2, 0, 0), two_stations)
     expect slowing_rows(app) == ["fill_done on 725 ms", "index on 370 ms"]
+    expect shows_row(app, "index on takes 85% longer after cap_done on, not counting waits")
   })
 }

@@ -5,7 +5,7 @@
 // from a sudden change.
 import ./cycle { Step }
 import ./history { History, PackedSteps }
-import ./log { Millis }
+import ./movement { Movement, Predecessor, Times }
 import ./normal { Normal }
 import ./order { Order }
 import ./tally { Selection }
@@ -20,9 +20,14 @@ pub const cycles_needed = places * cycles_per_place
 const shortest_stretch = places * (cycles_per_place / 2 + 1)
 
 // `lags` has the median at each place, the oldest first. They cover the last `cycle_count` cycles
-// that have the movement.
-pub data Trend { step: Step, after: List<Step>, lags: List<Int>, cycle_count: Size }
-  where lags.size == places and lags[0] > 0
+// that have the movement. `has_waits` is whether they'd differ if its waits were counted.
+pub data Trend {
+  step: Step,
+  after: List<Step>,
+  lags: List<Int>,
+  cycle_count: Size,
+  has_waits: Bool = false,
+} where lags.size == places and lags[0] > 0
 
 pub fn Trend.percent(self) -> Int { (@lags[places - 1] - @lags[0]) * 100 / @lags[0] }
 
@@ -56,18 +61,46 @@ fn largest_rise(
 ) -> Trend? {
   claim if result is some(trend) { trend.step == step and trend.after == cue.after }
 
-  movement = Movement { row: row_of(known, step), cue: cue.after.map(one => row_of(known, one)) }
+  timed = Movement(known, step, cue)
   own_cycles = seen.cycles_with(cue.after + [step])
+
+  // It has to rise with its waits too, or a shrinking wait would make a steady movement look worn.
+  rising = stretch_lengths(own_cycles.size)
+    .map(cycle_count => samples.stretch(seen, own_cycles, cycle_count))
+    .filter(stretch => is_large_rise(stretch.measure(times => timed.lag(times))))
+  if rising.is_empty() { return none }
+
+  predecessors = timed.predecessors(known)
   var best: Trend? = none
-  for cycle_count in stretch_lengths(own_cycles.size) {
-    groups = samples.measure(seen, own_cycles, cycle_count, times => movement.lag(times))
-    lags = gradual_rise(groups) else continue
-    trend = Trend { step, after: cue.after, lags, cycle_count }
+  for stretch in rising {
+    lags = gradual_rise(stretch.measure(times => timed.own_lag(predecessors, times))) else continue
+    if predecessors.any(earlier => is_held_back(timed, earlier, stretch, rise_of(lags))) {
+      continue
+    }
+
+    has_waits = lags != stretch.measure(times => timed.lag(times)).map(median)
+    trend = Trend { step, after: cue.after, lags, cycle_count: stretch.cycle_count, has_waits }
     if best is some(kept) and kept.percent() >= trend.percent() { continue }
     best = trend
   }
 
   best
+}
+
+// A movement may need a pause after a predecessor, as when a filled bottle has to settle, and then
+// a worn one holds it back without coming last. It shows by closing in, and then keeping its
+// distance over the later places.
+fn is_held_back(timed: Movement, earlier: Predecessor, stretch: Stretch, rise: Int) -> Bool {
+  var (nearest, farthest) = (Int.max_value(), 0)
+  for group in stretch.groups[places / 2..] {
+    distances = group.filter_map(times => timed.lag_from(earlier, times).map(lag => Int(lag)))
+    if distances.size <= cycles_per_place / 2 { return false }
+    distance = median(distances)
+    if distance >= earlier.closest { return false }
+    (nearest, farthest) = (min(nearest, distance), max(farthest, distance))
+  }
+
+  (farthest - nearest) * 10 < rise
 }
 
 fn stretch_lengths(available: Size) -> List<Size> {
@@ -81,62 +114,51 @@ fn stretch_lengths(available: Size) -> List<Size> {
   lengths
 }
 
-// A cycle's time for each row of the learned order.
-type Times = List<Millis?>
+// `groups` has the cycles at each place.
+type Stretch { cycle_count: Size, groups: List<List<Frozen<Times>>> }
 
-fn row_of(known: Order, step: Step) -> Size {
-  known.times.position(step) else panic("the step is learned")
+fn Stretch.measure(self, lag: fn(Times) -> Int) -> List<List<Int>> {
+  @groups.map(group => group.map(times => lag(times)))
 }
 
 // Most movements are sampled in the same cycles, so each cycle is read once.
-type Samples { steps: PackedSteps, by_index: Map<Size, Times> = Map() }
+type Samples { steps: PackedSteps, by_index: Map<Size, Frozen<Times>> = Map() }
 
-// Measures the cycles at each place in the last `cycle_count` of `among`.
-fn Samples.measure(
-  edit self,
-  seen: History,
-  among: Selection,
-  cycle_count: Size,
-  lag: fn(Times) -> Int,
-) -> List<List<Int>> {
+// Samples the last `cycle_count` cycles of `among`.
+fn Samples.stretch(edit self, seen: History, among: Selection, cycle_count: Size) -> Stretch {
   oldest = among.size - cycle_count
-  List.filled_by(places, place => {
+  groups = List.filled_by(places, place => {
     first = oldest + (cycle_count - cycles_per_place) * place / (places - 1)
     List.filled_by(cycles_per_place, offset => {
       index = among.at(first + offset)
-      if not @by_index.has(index) { @by_index[index] = seen.times_of(@steps, index) }
-      lag(@by_index[index])
+      if not @by_index.has(index) { @by_index[index] = Frozen.of(seen.times_of(@steps, index)) }
+      copy @by_index[index]
     })
   })
+
+  Stretch { cycle_count, groups }
 }
-
-// The rows of a step, and of those that it's timed from.
-type Movement { row: Size, cue: List<Size> }
-
-fn Movement.began(self, times: Times) -> Int {
-  @cue.map(row => times[row] else panic("the cycle has the movement")).max() else 0
-}
-
-fn Movement.ended(self, times: Times) -> Int {
-  times[@row] else panic("the cycle has the movement")
-}
-
-fn Movement.lag(self, times: Times) -> Int { @ended(times) - @began(times) }
 
 // Takes a movement's lags at each place, and returns their medians if those show it slowing.
 fn gradual_rise(groups: [List<Int>]) -> List<Int>? {
-  medians = groups.map(group => median(group))
-  noise = median(groups.map(group => spread(group)))
-
-  rise = medians[places - 1] - medians[0]
-  is_large = medians[0] > 0 and rise * 10 >= medians[0] and rise > 2 * noise
-
+  medians = groups.map(median)
+  (rise, noise) = (rise_of(medians), noise_of(groups))
   gains = List.filled_by(places - 1, place => medians[place + 1] - medians[place])
   is_gradual = gains.count(gain => gain * 10 >= rise) >= 3
     and gains.all(gain => gain >= -noise and gain * 10 <= rise * 6)
 
-  if is_large and is_gradual { medians } else { none }
+  if is_large_rise(groups) and is_gradual { medians } else { none }
 }
+
+fn is_large_rise(groups: [List<Int>]) -> Bool {
+  medians = groups.map(median)
+  rise = rise_of(medians)
+  medians[0] > 0 and rise * 10 >= medians[0] and rise > 2 * noise_of(groups)
+}
+
+fn rise_of(medians: [Int]) -> Int { medians[places - 1] - medians[0] }
+
+fn noise_of(groups: [List<Int>]) -> Int { median(groups.map(spread)) }
 
 fn median(values: [Int]) -> Int { values.sorted()[values.size / 2] }
 

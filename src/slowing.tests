@@ -135,9 +135,11 @@ test "the movement that has slowed most is listed first" {
 
 test "a station's movement isn't listed because another station's has been speeding up" {
   // The filler's switch and the capper's keep step in the ten approved cycles, and then part.
+  // The index follows the filler, but unsteadily.
   cycles = List.filled_by(46, at => {
     (sway, gain) = (at % 2 * 10, 10 * max(at - 10, 0))
-    "{at * 9} go on; {at * 9} go off; {at * 9}.{800 + sway - gain} fill on; {at * 9 + 1} index on;"
+    "{at * 9} go on; {at * 9} go off; {at * 9}.{800 + sway - gain} fill on;"
+      + "{at * 9}.{900 + at % 3 * 20 - gain} index on;"
       + "{at * 9 + 1}.{500 + sway} cap on; {at * 9 + 2} fill off; {at * 9 + 2} cap off;"
       + "{at * 9 + 2} index off"
   })
@@ -249,8 +251,67 @@ test "whichever part an index waits for wears, the index is listed only if it sl
   expect listed.has(step("{join.worn.name} on"))
   if index_wear == 0 { expect not listed.has(step("index on")) }
 
-  // If the parts need different pauses, the time since the last of them can fall as the index wears.
+  // If the parts need different pauses, the time since the last of them can fall as the index
+  // wears.
   if index_wear > 0 and join.feeds.all(feed => feed.settles == join.feeds[0].settles) {
     expect listed.has(step("index on"))
   }
+}
+
+// Runs 100 cycles, which have these changes before everything is switched off, and approves twelve.
+fn trends_of(
+  first_approved: Size = 0,
+  stations: Str? = none,
+  changes_in: fn(Int) -> List<(Int, Text)>,
+) -> List<Trend> {
+  var seen = History.new(go)
+  for number in 0..=100 {
+    changes = [(0, "go on")] + changes_in(number).sorted_by(((at, _)) => at)
+    resets = changes.map(((_, change)) => (2000, change.replace(" on", " off")))
+    for (at, change) in changes + resets {
+      seen.add(Entry { stamp: "", at: Millis(3000 * number + at), change: step(change).change })
+    }
+  }
+
+  approved = List.filled_by(12, at => seen.cycle(first_approved + at))
+  trends(seen, Normal.learn(approved, stations.map(file => samples.stations_of(file))))
+}
+
+test "a bystander that comes during a worn movement doesn't change its times" {
+  alone = trends_of(at => [(100, "valve on"), (600 + 3 * max(at - 11, 0), "ram on")])
+  lit = trends_of(at => [
+    (100, "valve on"),
+    (300 + at % 3 * 100, "lamp on"),
+    (600 + 3 * max(at - 11, 0), "ram on"),
+  ])
+
+  expect lit == alone and lit.map(trend => (trend.lags[0], trend.has_waits)) == [(500, false)]
+}
+
+test "a steady movement isn't listed because a bystander has been speeding up" {
+  found = trends_of(88, none, at => [
+    (100, "valve on"),
+    (590 - 4 * min(at, 88) - at % 3 * 10, "lamp on"),
+    (600, "ram on"),
+  ])
+
+  expect found.is_empty()
+}
+
+test "a movement isn't listed because it waits for a predecessor in another station" {
+  found = trends_of(0, "filler: fill; capper: cap", at => {
+    filled = 300 + 7 * max(at - 11, 0)
+    [(filled, "fill on"), (400, "lamp on"), (max(filled, 400) + 100, "cap on")]
+  })
+
+  expect found.map(trend => copy trend.step) == [step("fill on")]
+}
+
+test "two movements that wear at the same pace are both listed, if neither closes in on the other" {
+  found = trends_of(at => {
+    wear = 2 * max(at - 11, 0)
+    [(400 + wear, "fill on"), (600, "cap on"), (800 + wear, "index on")]
+  })
+
+  expect found.map(trend => copy trend.step) == [step("index on"), step("fill on")]
 }

@@ -1,0 +1,65 @@
+// Measures how long a movement took in one cycle, with or without its waits.
+import ./cycle { Step }
+import ./log { Millis }
+import ./order { Order }
+import ./timing { Lag }
+
+// A cycle's time for each row of the learned order.
+pub type Times = List<Millis?>
+
+// The rows of a step and of its cue, and its shortest lag from that cue in an approved cycle.
+pub type Movement { row: Size, cue: List<Size>, shortest: Int }
+
+// `closest` is the shortest time from it to the movement in an approved cycle.
+pub data Predecessor { row: Size, closest: Int, is_in_other_station: Bool }
+
+pub fn Movement.new(known: Order, step: Step, cue: Lag) -> Movement {
+  Movement {
+    row: row_of(known, step),
+    cue: cue.after.map(earlier => row_of(known, earlier)),
+    shortest: cue.shortest,
+  }
+}
+
+fn row_of(known: Order, step: Step) -> Size {
+  known.times.position(step) else panic("the step is learned")
+}
+
+// All of them, since a worn one can overtake those that used to come after it.
+pub fn Movement.predecessors(self, known: Order) -> List<Predecessor> {
+  var found = List<Predecessor>()
+  own = known.times.value_at(@row)
+  for row in 0..known.times.size {
+    if not known.precedes_at(row, @row) { continue }
+    var closest = Int.max_value()
+    for at, time in known.times.value_at(row) { closest = min(closest, own[at] - time) }
+    found.push(Predecessor { row, closest, is_in_other_station: known.are_apart_at(row, @row) })
+  }
+
+  found
+}
+
+// Counts from the cue.
+pub fn Movement.lag(self, times: Times) -> Int {
+  time_of(times, @row) - (@cue.map(row => time_of(times, row)).max() else 0)
+}
+
+fn time_of(times: Times, row: Size) -> Int { times[row] else panic("the cycle has the movement") }
+
+// Returns none if the movement went ahead without that predecessor.
+pub fn Movement.lag_from(self, earlier: Predecessor, times: Times) -> Size? {
+  Size.of(time_of(times, @row) - try times[earlier.row])
+}
+
+// The lag without any wait for a predecessor that came after the cue. One that does so in approved
+// cycles too may be a bystander, so only its further delay counts as a wait.
+pub fn Movement.own_lag(self, predecessors: [Predecessor], times: Times) -> Int {
+  var own = @lag(times)
+  for earlier in predecessors {
+    if not earlier.is_in_other_station and @lag_from(earlier, times) is some(lag) {
+      own = min(own, lag + max(@shortest - earlier.closest, 0))
+    }
+  }
+
+  own
+}
