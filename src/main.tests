@@ -906,3 +906,35 @@ test "one that also slows by itself is listed, with its own times" with scenario
     expect shows_row(app, "index on takes 85% longer after cap_done on, not counting waits")
   })
 }
+
+// The air is on before the first cycle, and these lines come after the start of the fourth.
+fn teach_bottler_with_air(lines: Str) {
+  approved = [10, 12, 14].map(second => bottler_log(second, bottler)).join("")
+  write_file("m.log", "9.000 air_ok on\n{approved}{bottler_log(16, bottler[..4])}{lines}")
+  teacher = start_command("m.log normal.json --start 'cycle on'", has_terminal: true)
+  teacher.type_text("2{home}aaaq")
+  expect teacher.wait_for_exit(5s) == 0 and saved_beginnings().size == 3
+}
+
+// The air's track in the chart, with each run of a glyph cut to one.
+fn air_track(app: HostProcess) -> Text? {
+  rows =
+    screen(app).lines().filter(line => not line.starts_with("│") and not line.contains("began"))
+  row = try rows.first_where(line => line.contains(" air_ok "))
+  var glyphs = (try row.words().last()).char_list()
+  glyphs.dedup()
+  glyphs.map(glyph => "{glyph}").join("")
+}
+
+test "a signal that was on throughout every approved cycle is drawn as normally on" with scenarios {
+  scenarios.run(main, autostart: false, () => {
+    teach_bottler_with_air(bottler_and([(500, "air_ok off"), (1200, "air_ok on")]))
+    app = watch_bottler(none)
+    app.type_text(left)
+    expect shows_row(
+      app,
+      "Cycle 4 began at 16.000 ! air_ok off is in no approved cycle, and 1 more",
+    )
+    expect air_track(app) == "▅!▂!▅"
+  })
+}
