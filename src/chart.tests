@@ -50,3 +50,35 @@ test "a pulse that's shorter than a column is drawn" {
   pulse = [Edge { at: 250, level: :on }, Edge { at: 250, level: :off }]
   expect columns_on(false, pulse, 400, Scale.to_fit(399, 4)) == [false, false, true, false]
 }
+
+// Two signals' levels before a cycle starts, and in each tenth of a second after that.
+type Levels = [(Level, Level); 4]
+
+fn cycle_with(levels: Levels) -> Cycle {
+  var lines = ""
+  for tenth, (a, b) in levels {
+    lines.add("0.{tenth} a {a.name}; 0.{tenth} b {b.name}; 0.{tenth} go on;")
+  }
+
+  cycle_of("{lines} 0.4 go off; 0.4 go on")
+}
+
+test "whatever is drawn over one approved cycle, each track shows the levels of both" (
+  normal: Levels,
+  current: Levels,
+) {
+  drawn_tracks = tracks(cycle_with(current), Normal.learn([cycle_with(normal)]), [], [])
+  for signal, track in drawn_tracks.filter((name, _) => name != "go") {
+    expected = List.filled_by(4, tenth => {
+      (usual, now) = if signal == "a" {
+        (normal[tenth].0, current[tenth].0)
+      } else {
+        (normal[tenth].1, current[tenth].1)
+      }
+
+      cell(now is :on, usual is :on, true)
+    })
+
+    expect track.cells(Scale { columns: 4, millis_per_column: 100 }, 400, 400) == expected
+  }
+}
