@@ -8,6 +8,7 @@ data Edge { at: Int, level: Level }
 
 pub type Track {
   normal_edges: List<Edge> = [],
+  is_always_on: Bool = false,  // in the approved cycles
   edges: List<Edge> = [],
   starts_on: Bool = false,
   marks: List<(Int, Cell)> = [],
@@ -39,6 +40,10 @@ pub fn tracks(shown: Cycle, usual: Normal, faults: [Fault], overdue: [Step]) -> 
     edit track = by_signal.get_or_insert(step.change.signal, Track {})
     if track.edges.is_empty() { track.starts_on = step.change.level is :off }
     track.edges.push(Edge { at, level: step.change.level })
+  }
+
+  for signal in usual.always_on {
+    if edit by_signal.get(signal) is some(track) { track.is_always_on = true }
   }
 
   for fault in faults {
@@ -78,7 +83,7 @@ pub fn Scale.to_fit(millis: Int, columns: Size) -> Scale {
 // The normal cycle is drawn as far as `normal_end`, and the current one as far as `now`. A mark
 // that's off the scale goes in the last column, so it can't be missed.
 pub fn Track.cells(self, scale: Scale, normal_end: Int, now: Int) -> List<Cell> {
-  normally_starts_on = @normal_edges.first()?.level == :off
+  normally_starts_on = @is_always_on or @normal_edges.first()?.level == :off
   normal_on = columns_on(normally_starts_on, @normal_edges, normal_end, scale)
   current_on = columns_on(@starts_on, @edges, now, scale)
 

@@ -8,6 +8,7 @@ pub type Normal {
   pub readonly order: Order,
   pub readonly timings: Map<Step, Timing>,  // of the steps that every approved cycle has
   pub readonly allowed: Set<Step>,          // the steps that any of them has
+  pub readonly always_on: Set<Text>,        // the signals that are on throughout all of them
 }
   claim every step: Step { @timings.has(step) == @order.times.has(step) }
   claim every step, learned in @timings {
@@ -19,6 +20,15 @@ pub type Normal {
   }
   claim every step, learned in @timings { learned.follows_order(@order, step) }
   claim every step, learned in @timings { learned.keeps_to_station(@order, step) }
+  claim every signal: Text {
+    @always_on.has(signal) == is_on_throughout(@order.approved, signal)
+  }
+
+pub spec fn is_on_throughout(approved: [Cycle], signal: Text) -> Bool {
+  approved.size > 0 and every one in approved {
+    one.on_at_start.has(signal) and every step, _ in one.times { step.change.signal != signal }
+  }
+}
 
 pub fn Normal.learn(take approved: List<Cycle>, take stations: Stations? = none) -> Normal {
   claim identical(result.order.approved, approved) and identical(result.order.stations, stations)
@@ -29,7 +39,22 @@ pub fn Normal.learn(take approved: List<Cycle>, take stations: Stations? = none)
 
   var allowed = Set<Step>()
   for one in known.approved { allowed.extend(one.times.keys()) }
-  Normal { order: known, timings, allowed }
+  always_on = signals_on_throughout(known.approved, allowed)
+  Normal { order: known, timings, allowed, always_on }
+}
+
+fn signals_on_throughout(approved: [Cycle], allowed: Set<Step>) -> Set<Text> {
+  proved require every step: Step {
+    allowed.has(step) == any one in approved { one.times.has(step) }
+  }
+
+  claim every signal: Text { result.has(signal) == is_on_throughout(approved, signal) }
+
+  first = approved.first() else return Set()
+  moved = Set.of(allowed.map(step => copy step.change.signal))
+  var signals = Set.of(first.on_at_start).difference(moved)
+  for one in approved { signals = signals.intersection(Set.of(one.on_at_start)) }
+  signals
 }
 
 // Each step with its median time, in order. Medians keep every learned ordering.

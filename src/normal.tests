@@ -92,3 +92,10 @@ test "with any stations, no step is timed from another station's" (
     expect not (learned.gate.after + learned.cue.after).any(from => layout.separates(from, timed))
   }
 }
+
+test "a signal is always on only if every approved cycle starts with it on, and none changes it" {
+  steady = cycle_of("0 air on; 0 door on; 0 oil on; 0 go on; 1 go off; 2 go on")
+  other = cycle_of("0 air on; 0 door on; 0 go on; 1 door off; 1 door on; 1 go off; 2 go on")
+  expect Normal.learn(each([steady, other], [other, steady])).always_on == Set.of(["air"])
+  expect Normal.learn([]).always_on.is_empty()
+}
