@@ -938,3 +938,24 @@ test "a signal that was on throughout every approved cycle is drawn as normally 
     expect air_track(app) == "▅!▂!▅"
   })
 }
+
+const fill_is_overdue = "fill_done on usually comes 250 ms after cap_valve on. It has been 11.85 s."
+
+test "air that dropped in an earlier cycle is shown in a stall, if the log says so" with scenarios {
+  scenarios.run(main, autostart: false, () => {
+    fourth = "{bottler_log(16, bottler[4..])}17.800 air_ok off\n"
+    teach_bottler_with_air("{fourth}{bottler_log(18, bottler[..4])}{heartbeat}")
+    (app, ignoring) = (watch_bottler(none), watch_ignoring("air_ok"))
+    expect shows(app, "STALLED in cycle 5: 1 signal overdue")
+    expect box(app)
+      == "{fill_is_overdue} air_ok is off, though it was on throughout every approved cycle."
+    expect air_track(app) == "▂·"
+    expect box(ignoring) == fill_is_overdue and screen(ignoring).count("air_ok") == 1
+    expect shows_row(ignoring, "Ignoring air_ok")
+
+    lines = (read_file("m.log") else panic("it was written")).lines()
+    write_file("m.log", lines.filter(line => not line.contains("air_ok")).join("\n"))
+    unaware = watch_bottler(none)
+    expect box(unaware) == fill_is_overdue and not screen(unaware).contains("air_ok")
+  })
+}
