@@ -32,8 +32,8 @@
 - The time now is the log's latest time plus the silence since, up to when the log was last looked at. A line ends the silence if it moves that time, or is a change of a signal that isn't ignored. At startup, that silence is the file's age by this computer's clock.
 - A change is overdue once it has taken a quarter longer than in any approved cycle, and 250 ms more. That has to be so counting both from its direct predecessors and from the one that it follows most steadily, which is the one that the stall's message names.
 - For each overdue change, each signal's last change among its learned predecessors is looked at, whichever station it's in. It has flickered if it was undone in under half the shortest time that it lasted in any approved cycle, and the signal is now at the other level, whatever it did in between. A change lasts until its signal's next one, or else until its cycle ends.
-- The stall's box has the overdue changes, then any unreadable line, and then warnings, which aren't counted as overdue. A signal gets one warning, which is about its later change if two have flickered. A warning is shown whole or not at all. If they don't all fit, the last spare row counts those that are left out, as in "3 more warnings don't fit."
-- A signal was on throughout every approved cycle if each began with it known to be on, and none has a change of it. The chart draws it as normally on.
+- The stall's box has the overdue changes, then any unreadable line, and then warnings, flickers first, which aren't counted as overdue. A signal gets one warning, which is about its later change if two have flickered. A warning is shown whole or not at all. If they don't all fit, the last spare row counts those that are left out, as in "3 more warnings don't fit."
+- A signal was on throughout every approved cycle if each began with it known to be on, and none has a change of it. The chart draws it as normally on, and has its row in any cycle that changes it or begins with it off. Any stall warns of it while it's off. It isn't known to be off until the log says so, or after a restart until it says so again. Being off from before a cycle isn't a fault of that cycle.
 - The next cycle's start is awaited like any other change, so an idle machine shows as stalled on it.
 - A cycle is faulty if a change is missing, late, out of order or in no approved cycle, or if one of its lines is unreadable. Coming quickly, or at the same time as a predecessor, isn't a fault. Verdicts are always by the present reference.
 - A change is out of order once a learned predecessor comes after it, even if the changes between them never come. Until then, only the predecessor can be named, as overdue or missing. If several changes overtake the same one, those that only followed the first aren't named.

@@ -24,8 +24,15 @@ pub table Cell | glyph: Str {
   faulty       | "!"
 }
 
-// The signals of the normal cycle come first, in the order that they first move.
-pub fn tracks(shown: Cycle, usual: Normal, faults: [Fault], overdue: [Step]) -> Map<Text, Track> {
+// The signals of the normal cycle come first, in the order that they first move. `dropped` has
+// the signals that are normally on throughout, but were off when this cycle began.
+pub fn tracks(
+  shown: Cycle,
+  usual: Normal,
+  faults: [Fault],
+  overdue: [Step],
+  dropped: [Text] = [],
+) -> Map<Text, Track> {
   var by_signal = Map<Text, Track>()
   for (at, step) in usual.schedule() {
     edit track = by_signal.get_or_insert(step.change.signal, Track {})
@@ -40,6 +47,10 @@ pub fn tracks(shown: Cycle, usual: Normal, faults: [Fault], overdue: [Step]) -> 
     edit track = by_signal.get_or_insert(step.change.signal, Track {})
     if track.edges.is_empty() { track.starts_on = step.change.level is :off }
     track.edges.push(Edge { at, level: step.change.level })
+  }
+
+  for signal in dropped {
+    if not by_signal.has(signal) { by_signal[signal] = Track {} }
   }
 
   for signal in usual.always_on {

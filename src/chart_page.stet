@@ -37,7 +37,8 @@ pub fn show(machine: Monitor, index: Size, fits_whole: Bool, station: Station?) 
   now = if is_latest and machine.now is some(running) { running } else { shown.length() }
   overdue = if is_latest and machine.status() is :stalled(steps) { steps } else { [] }
   faults = faults_of(shown, machine.usual)
-  var tracks = chart.tracks(shown, machine.usual, faults, overdue)
+  dropped = machine.usual.always_on.keys().filter(signal => machine.seen.began_off(index, signal))
+  var tracks = chart.tracks(shown, machine.usual, faults, overdue, dropped)
 
   normal_end = machine.usual.schedule().last()?.0 else 0
   span = if fits_whole or normal_end == 0 { max(now, normal_end) } else { normal_end * 9 / 8 }

@@ -19,6 +19,10 @@ type PackedCycle {
   began: Millis,
   changes: List<PackedChange> = [],
   on_at_start: List<u32>,
+  // These were the history's when the cycle began. They tell a signal that was off from one that
+  // wasn't known, without another list for each cycle.
+  restart_count: Size,
+  mention_count: Size,
   progress: Progress = :running,
   unreadable_line: Int? = none,
 }
@@ -39,6 +43,9 @@ pub type History {
   pub readonly revision: Size = 0,
   // A level is none if the signal hasn't been mentioned since the last restart.
   levels: Map<Text, Level?> = Map(),
+  restart_count: Size = 0,
+  // The first mention of each signal after each count of restarts, in the log's order.
+  mentions: Set<(Size, u32)> = Set(),
   // The changes that have come since the clock last moved, each with the time on its line.
   since_clock_moved: Set<(Millis, Change)> = Set(),
   cycles: List<PackedCycle> = [],
@@ -138,6 +145,7 @@ fn History.move_clock(edit self, to: Millis) {
 // The machine or its logger has been restarted, so any signal may have moved unseen.
 fn History.restart(edit self) {
   @revision += 1
+  @restart_count += 1
   if edit @running_cycle() is some(running) { running.progress = :cut_off }
   for _, edit level in @levels { level = none }
 }
@@ -149,19 +157,28 @@ fn History.begin_cycle(edit self, entry: Entry) {
     if @levels.value_at(signal) is some(:on) { on_at_start.push(u32(signal)) }
   }
 
+  mention_count = @mentions.size
   @record(entry.change)
   if edit @running_cycle() is some(running) {
     running.progress = :finished
     running.changes.shrink_to_fit()
   }
 
-  @cycles.push(PackedCycle { stamp: entry.stamp, began: @clock, on_at_start })
+  @cycles.push(PackedCycle {
+    stamp: entry.stamp,
+    began: @clock,
+    on_at_start,
+    restart_count: @restart_count,
+    mention_count,
+  })
+
   @record(entry.change)
 }
 
 fn History.record(edit self, change: Change) {
   @revision += 1
-  position = @levels.position_or_insert(change.signal, change.level)
+  position = @levels.position_or_insert(change.signal, none)
+  if @levels.value_at(position) is none { @mentions.add((@restart_count, u32(position))) }
   @levels.value_at(position) = change.level
   while @tallies.size < 2 * @levels.size { @tallies.push(Tally()) }
 
@@ -177,6 +194,15 @@ fn History.running_cycle(self) -> edit PackedCycle? {
 }
 
 pub fn History.began(self, index: Size) -> Str { @cycles[index].stamp }
+
+// Whether the signal was known to be off when this cycle began.
+pub fn History.began_off(self, index: Size, signal: Str) -> Bool {
+  one = @cycles[index]
+  position = u32(@levels.position(signal) else return false)
+  @mentions.position((one.restart_count, position)) is some(mention)
+    and mention < one.mention_count
+    and not one.on_at_start.has(position)
+}
 
 pub fn History.length(self, index: Size) -> Millis {
   changes = @cycles[index].changes

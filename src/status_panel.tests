@@ -115,6 +115,25 @@ test "a signal is warned of once, though two overdue changes each follow a flick
   expect box(machine)[2..] == ["a was on for only 2 ms, and is off again."]
 }
 
+test "an unreadable line comes before the warnings, and a flicker before a dropout" {
+  machine = stalled(
+    "0 air on; 0 go on; 1 a on; 2 b on; 3 go off; 4 go on",
+    "0 air off; 0 go on; ?; 1 a on; 1.003 a off",
+  )
+
+  expect box(machine) == [
+    "b on usually comes 1.00 s after a on. It has been 9.00 s.",
+    "Line 3 of the log is unreadable, and may be the signal.",
+    "a was on for only 3 ms, and is off again.",
+    "air is off, though it was on throughout every approved cycle.",
+  ]
+}
+
+test "a dropout alone is no stall, and isn't warned of" {
+  approved = samples.cycle_of("0 air on; 0 go on; 1 go off; 2 go on")
+  expect box(Monitor.new(history_of("0 air off; 0 go on"), [approved])) == ["Awaiting go off"]
+}
+
 // Some cups are overdue, and some other switches come on before them. Those flicker or hold.
 fn cups_after_switches(cups: Size, switches: [Text], flicker: Bool, extra: Str = "") -> Monitor {
   lines = switches.map(name => "1,{name},on;").join("")

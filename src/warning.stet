@@ -5,7 +5,7 @@ import ./monitor { Monitor }
 import ./order { Order }
 import ./words
 
-pub type Warning = flicker(step: Step, lasted: Int)
+pub type Warning = flicker(step: Step, lasted: Int) | dropout(signal: Text)
 
 pub Warning is Shown {
   fn text(self) -> Text {
@@ -15,12 +15,22 @@ pub Warning is Shown {
         "{signal} was {level.name} for only {words.duration(lasted)}, "
           + "and is {level.other().name} again."
       }
+      :dropout(signal) => "{signal} is off, though it was on throughout every approved cycle."
     }
   }
 }
 
-// A signal gets one warning, though two overdue changes may each follow a flicker of it.
 pub fn in_stall(machine: Monitor, overdue: [Step]) -> List<Warning> {
+  flickers(machine, overdue) + dropouts(machine)
+}
+
+fn dropouts(machine: Monitor) -> List<Warning> {
+  dropped = machine.usual.always_on.keys().filter(signal => machine.seen.level(signal) == :off)
+  dropped.map(signal => Warning.dropout(signal))
+}
+
+// A signal gets one warning, though two overdue changes may each follow a flicker of it.
+fn flickers(machine: Monitor, overdue: [Step]) -> List<Warning> {
   current = machine.latest else panic("a stall has a cycle")
   var by_signal = Map<Text, Warning>()
   for step, _ in machine.usual.order.times {
