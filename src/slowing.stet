@@ -91,16 +91,17 @@ fn largest_rise(
 // a worn one holds it back without coming last. It shows by closing in, and then keeping its
 // distance over the later places.
 fn is_held_back(timed: Movement, earlier: Predecessor, stretch: Stretch, rise: Int) -> Bool {
-  var (nearest, farthest) = (Int.max_value(), 0)
-  for group in stretch.groups[places / 2..] {
-    distances = group.filter_map(times => timed.lag_from(earlier, times).map(lag => Int(lag)))
-    if distances.size <= cycles_per_place / 2 { return false }
-    distance = median(distances)
-    if distance >= earlier.closest { return false }
-    (nearest, farthest) = (min(nearest, distance), max(farthest, distance))
-  }
+  later = stretch.groups[places / 2..]
+  has_closed_in = later.all(group => {
+    closer =
+      group.count(times => timed.lag_from(earlier, times) is some(lag) and lag < earlier.closest)
+    closer > cycles_per_place / 2
+  })
 
-  (farthest - nearest) * 10 < rise
+  if not has_closed_in { return false }
+  distances =
+    later.map(group => median(group.filter_map(times => timed.lag_from(earlier, times)))).sorted()
+  (distances[distances.size - 1] - distances[0]) * 10 < rise
 }
 
 fn stretch_lengths(available: Size) -> List<Size> {
@@ -131,7 +132,10 @@ fn Samples.stretch(edit self, seen: History, among: Selection, cycle_count: Size
     first = oldest + (cycle_count - cycles_per_place) * place / (places - 1)
     List.filled_by(cycles_per_place, offset => {
       index = among.at(first + offset)
-      if not @by_index.has(index) { @by_index[index] = Frozen.of(seen.times_of(@steps, index)) }
+      if not @by_index.has(index) {
+        @by_index[index] = Frozen.of(Times(seen.times_of(@steps, index)))
+      }
+
       copy @by_index[index]
     })
   })

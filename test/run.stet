@@ -116,6 +116,33 @@ fn follow_a_large_log() {
   monitor.quit()
 }
 
+// A hundred switches all wear, and after 4,000 cycles they fail one by one over 6,000 more.
+fn list_switches_that_have_failed() {
+  io.remove("normal.json")
+  io.save_with("m.log", durable: false, add => {
+    for cycle in 0..10_000 {
+      (stroke, working) = (100 + cycle / 25, min((10_000 - cycle) / 60, 100))
+      add("{cycle * 60} cycle on\n{cycle * 60} cycle off\n")
+      for switch in 0..working {
+        millis = cycle * 60_000 + (switch + 1) * stroke
+        add("{bagger.Event { millis, change: "switch_{switch} on" }.line()}\n")
+      }
+
+      for switch in 0..working { add("{cycle * 60 + 59} switch_{switch} off\n") }
+    }
+  })
+
+  var teacher = start()
+  teacher.press("", "Nothing is learned yet")
+  teacher.press("2{home}{"a".repeat(12)}", "Approved the cycle that began at 660.")
+  teacher.quit()
+
+  var monitor = start()
+  monitor.press_within(5s, "3", "Slowing (100)")
+  monitor.press("", "switch_0 on takes")
+  monitor.quit()
+}
+
 // Eight stations of twelve switches each go at their own pace, between four shared signals. In a
 // jam, station 5 stops before its seventh switch, and the others finish their strokes.
 fn parallel_cycle(began: Int, is_jammed: Bool, edit rng: random.Rng) -> List<bagger.Event> {
@@ -240,6 +267,7 @@ fn main() {
   refuse_a_pipe()
   find_the_jam()
   follow_a_large_log()
+  list_switches_that_have_failed()
   watch_eight_stations()
   ignore_a_lamp()
 }
