@@ -21,6 +21,8 @@ pub fn Ignored.strip(self, whole: Cycle) -> Cycle {
     result.times.get(step) == if @has(step.change.signal) { none } else { whole.times.get(step) }
   }
 
+  claim every signal in result.on_at_start { not @has(signal) }
+
   Cycle {
     began: whole.began,
     times: whole.times.filter((step, _) => not @has(step.change.signal)),

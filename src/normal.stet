@@ -53,7 +53,17 @@ fn signals_on_throughout(approved: [Cycle], allowed: Set<Step>) -> Set<Text> {
   first = approved.first() else return Set()
   moved = Set.of(allowed.map(step => copy step.change.signal))
   var signals = Set.of(first.on_at_start).difference(moved)
-  for one in approved { signals = signals.intersection(Set.of(one.on_at_start)) }
+  for index, one in approved {
+    invariant every signal: Text {
+      signals.has(signal)
+        == (first.on_at_start.has(signal)
+          and not moved.has(signal)
+          and every done in 0..index { approved[done].on_at_start.has(signal) })
+    }
+
+    signals = signals.intersection(Set.of(one.on_at_start))
+  }
+
   signals
 }
 
