@@ -1,7 +1,7 @@
 // What a stall's box says of signals that aren't overdue, but may be what the machine awaits.
 import ./cycle { Cycle, Step }
 import ./log { Change }
-import ./monitor { Monitor, only_ignored_steps_are_dropped }
+import ./monitor { Monitor }
 import ./normal { is_on_throughout }
 import ./order { Order, is_ordered }
 import ./words
@@ -132,7 +132,4 @@ fn is_last_before(known: Order, step: Step, blamed: Step) -> Bool {
 pub proof fn no_warning_names_an_ignored_signal(machine: Monitor, overdue: [Step], one: Warning) {
   require one.is_true_of(machine, overdue)
   claim not machine.seen.ignored.has(one.signal())
-
-  if one is :flicker(step, _) { only_ignored_steps_are_dropped(machine, step) }
-  prove identical(machine.usual.order.approved[0], machine.seen.ignored.strip(machine.approved[0]))
 }
