@@ -307,6 +307,19 @@ test "a movement isn't listed because it waits for a predecessor in another stat
   expect found.map(trend => copy trend.step) == [step("fill on")]
 }
 
+test "a worn movement's times don't depend on how late another station's predecessor comes" {
+  lags = [0, 3].map(filler_wear => {
+    found = trends_of(0, "filler: fill; capper: cap", at => {
+      wear = max(at - 11, 0)
+      [(300 + filler_wear * wear, "fill on"), (400, "lamp on"), (700 + 2 * wear, "cap on")]
+    })
+
+    found.filter(trend => trend.step == step("cap on")).map(trend => trend.lags[places - 1])
+  })
+
+  expect lags[0] == [470] and lags[1] == [470]
+}
+
 test "two movements that wear at the same pace are both listed, if neither closes in on the other" {
   found = trends_of(at => {
     wear = 2 * max(at - 11, 0)
