@@ -1,7 +1,7 @@
 # Notes
 
 ## Open questions
-- **Should `a` ask about a cycle that lacks only ignored changes?** It does, if every approved cycle has them, and only `Y` approves. `--ignore` holds for one run, but an approval lasts, so a run without the option would no longer await them, against rule 8. The cost is a question whenever a lamp blinks fewer times than in any approved cycle. To be rid of it, rule 8 would have to leave out ignored signals.
+- **If a movement and an earlier predecessor slow at the very same pace, should both be listed?** They are, if the predecessor stays earlier than the change that the movement is timed from, and comes no closer than in the approved cycles. The log can't tell two worn parts from one that waits for the other, and rule 15 is taken to be about a predecessor that has closed in or come last. To list only the earlier one would hide a part that wears at the same pace by chance.
 
 ## Rules that must always hold
 1. An ordering is learned only if it held in every approved cycle, and every such ordering is learned, unless it's of an ignored signal or between two stations. Two stations' changes are ordered exactly when the same shared change came between them in every approved cycle.
@@ -13,8 +13,8 @@
 7. A step back of up to a second never hides a stall, though it may put one off by that much.
 8. No approval stops a change from being awaited unless the question listed it and I pressed `Y`. Other monitors' approvals are outside this rule.
 9. The stations never change the reference. The same one serves with any stations, or none.
-10. An ignored signal is never blamed, and never makes a cycle faulty.
-11. However an ignored signal blinks, a stop in mid-cycle is still named.
+10. An ignored signal is never blamed, and never makes a cycle faulty. This assumes that one clock stamps all the lines.
+11. However an ignored signal blinks, a stop in mid-cycle is still named. This assumes one clock too.
 12. `--ignore` holds for that run alone. An approval saves the same file with it or without, so rules 4 and 8 hold in later runs too.
 13. Whatever the stall's box says of a signal is true of the log, and no overdue change is left out to say it.
 14. Failing altogether doesn't take a worn movement off the Slowing page.
@@ -39,6 +39,7 @@
 - A change is out of order once a learned predecessor comes after it, even if the changes between them never come. Until then, only the predecessor can be named, as overdue or missing. If several changes overtake the same one, those that only followed the first aren't named.
 - The question about a faulty cycle counts its faults, and shows five rows of them at a time, which scroll.
 - If the cycle lacks changes that every approved cycle has, the question also counts them, lists them after the faults in the Order page's order, with any ignored ones last, and says that they could no longer be named in a stall. It then shows twelve rows at a time. Only `Y` approves it, and `y` leaves it open. In any other question, `y` agrees and `Y` does nothing.
+- `a` also asks about a cycle that lacks only ignored changes, if every approved cycle has them, and only `Y` approves it. A run without `--ignore` would no longer await them, so rule 8 covers them.
 - Two cycles are the same if they began at the same time and have the same changes and times. Approving one again adds nothing.
 - A line whose time is at most 1 s before the latest since the last restart counts as if it had that latest time, and keeps its place among the lines. The cycle goes on, levels are kept, and it isn't a fault. Lists show a start's time as it was written.
 - If the log's clock stands still, a change that comes again with the very same time on its line ends the silence only once. Otherwise a blinking lamp would hide a stall, against rule 3.

@@ -32,9 +32,9 @@ The worst come first. The commits have each one's cause and tests.
 ## 2027-01-09: second review, after stations and `--ignore`
 I read the code and the claims, and ran the built monitor in a terminal. On 60 random machines with ties, repeated changes and ignored lamps, with stations and without, the blamed signals and the out-of-order verdicts agreed with a separate model. I also tried odd patterns and options, leap seconds, CRLF, wide characters, a rotation with a line in two halves, two monitors with different options, a reference that was cut short and put back, and steady, recent and sudden wear on eight stations. The largest inputs were a 160 MB log with an ignored encoder and 200 approvals, which opened in a second, and a stop with 8 million ignored changes. Nothing panicked, and no approval was lost. I changed no code.
 
-Below, "the bottler" is TICKET.md's usual cycle, approved at 10.000, 12.000 and 14.000, with cycle 4 beginning at 16.000.
+Below, "the bottler" is the usual cycle in src/main.tests, approved at 10.000, 12.000 and 14.000, with cycle 4 beginning at 16.000.
 
-### Bug, not yet fixed
+### Bug, since fixed
 **The chart draws a signal that's normally on throughout as normally off.**
 - **Input:** The bottler, with `9.000 air_ok on` as the log's first line. Cycle 4 is as usual, but also has `16.500 air_ok off` and `17.200 air_ok on`. Then comes `18.000 cycle on`. Draw cycle 4.
 - **Right answer:** `air_ok` was on for the whole of every approved cycle, and the reference records that. SPEC.md draws the cycle over the normal one, so by the legend its track is `▅` (both), with `▂` (normally on) where the air dropped out.
@@ -44,7 +44,7 @@ Below, "the bottler" is TICKET.md's usual cycle, approved at 10.000, 12.000 and 
       ▂ normally on  ━ on in this cycle  ▅ both  ? overdue  ! fault
 
 ### Left for the owner
-I saw each of these. They follow from a rule or a limit that's written down, but could hurt a user. The worst come first.
+I saw each of these. They follow from a rule or a limit that's written down, but could hurt a user. The worst come first. The owner has accepted them, and README.md gives them as limits.
 
 1. **An ignored signal's times can still hide a stall, or make a cycle faulty.** With `--ignore lamp`, the bottler stops after `16.400 fill_done on`, and the next line is `15.300 lamp on`. That's taken for a restart, so the screen says "No cycle is running", and nothing is named. And `17.000 lamp on`, written just after `16.150 cap_valve on` in a sound cycle, gives "fill_done on came 600 ms late". The ticket asks that these lines tell the time, but also that they never do either of these things (NOTES.md's rules 10 and 11). It matters if the lamp is stamped by another clock.
 2. **A signal's first line counts as a change, even if it's a heartbeat.** Take a bottler whose `cycle` stays on until 1600 ms, and which has stopped before `cap_done on`. A monitor that's started after a rotation sees only the heartbeats `20.000 cycle on` and `25.000 cycle on`, and blames `fill_valve on`. README.md's limit says that it names nothing. Likewise, if the only approved cycle has the first of the `alive on` heartbeats, the later ones say "alive on never came".
@@ -54,13 +54,13 @@ I saw each of these. They follow from a rule or a limit that's written down, but
 6. **Long lists crowd out what matters at 80 by 24.** When two overdue changes each waited for 32 nozzles, the stall's box listed nozzles, and cut off how long it had been. With 100 ignored names, the "Ignoring" line left no room for the chart.
 
 ## 2027-01-09: third review, mostly of the Slowing page
-I read the code and the claims, and ran the built monitor in a terminal, on what the second review didn't try. That was wear where two movements join, before repeated jams, in a part that moves every other cycle and in whole seconds, and also flickering switches, a trimmed log and long names. I changed no code, so the chart's bug above is still there.
+I read the code and the claims, and ran the built monitor in a terminal, on what the second review didn't try. That was wear where two movements join, before repeated jams, in a part that moves every other cycle and in whole seconds, and also flickering switches, a trimmed log and long names. I changed no code.
 
 These held: README.md's demo, keys sent in bursts, pasted text, withdrawing every approval, closing the terminal, a log of 700,000 cycles, a stall in a cycle of 5,000 changes with stations, and approving and withdrawing a cycle with 7 million ignored changes. Six sound machines of 100 signals, with 3,000 noisy cycles each, had nothing listed as slowing. Nothing panicked, and no approval was lost.
 
 "The bottler" is as in the second review. Times within a cycle are in ms, and `n` is a cycle's number less 12, or 0 for the first 12.
 
-### Bugs, not yet fixed
+### Bugs, since fixed
 The worst comes first.
 
 **1. A sound movement is listed as slowing because it waits for a worn one, and can head the list.**
@@ -78,7 +78,7 @@ The worst comes first.
 - **What it did:** After three failed cycles, it said "cap_done on takes 217% longer after fill_done on". After the fourth, it said "No movement has been gradually slowing.", and so did a monitor that was started afresh.
 
 ### Left for the owner
-I saw each of these. They follow from a rule or a limit that's written down, but could hurt a user. The worst come first.
+I saw each of these. They follow from a rule or a limit that's written down, but could hurt a user. The worst come first. Cases 1 and 4 have since been mended. The owner has accepted the rest, which README.md gives as limits.
 
 1. **One flicker of a failing switch moves the blame to a sound part.** The bottler has `16.200 cap_done on` and `16.203 cap_done off`, and stops after `16.400 fill_done on`. The box says "index on usually comes 200 ms after cap_done on", though `cap_done` is off, and is what the machine awaits. Only the cycle's verdict and the chart's `!` point to it.
 2. **"No movement has been gradually slowing" is also said of these:**
