@@ -1,8 +1,5 @@
 # Notes
 
-## Open questions
-- **If a movement and an earlier predecessor slow at the very same pace, should both be listed?** They are, if the predecessor stays earlier than the change that the movement is timed from, and comes no closer than in the approved cycles. The log can't tell two worn parts from one that waits for the other, and rule 15 is taken to be about a predecessor that has closed in or come last. To list only the earlier one would hide a part that wears at the same pace by chance.
-
 ## Rules that must always hold
 1. An ordering is learned only if it held in every approved cycle, and every such ordering is learned, unless it's of an ignored signal or between two stations. Two stations' changes are ordered exactly when the same shared change came between them in every approved cycle.
 2. A signal is blamed only when all its learned predecessors have happened, and it hasn't.
@@ -18,7 +15,7 @@
 12. `--ignore` holds for that run alone. An approval saves the same file with it or without, so rules 4 and 8 hold in later runs too.
 13. Whatever the stall's box says of a signal is true of the log, and no overdue change is left out to say it.
 14. Failing altogether doesn't take a worn movement off the Slowing page.
-15. A movement isn't listed as slowing just because it waits longer for a learned predecessor.
+15. A movement isn't listed as slowing just because it waits longer for a learned predecessor that has closed in on it or come last. Otherwise, two movements that slow at the very same pace are both listed, since the log can't tell two worn parts from one that follows the other.
 
 ## Other rules
 - The log is a text file with a time, a signal and on or off on each line. README.md has the format.
