@@ -6,7 +6,7 @@ import server/scenarios {
   HostProcess, main_host, power_loss, becomes_true, consistently, read_file, remove_file,
   set_disk_fault, run_command, start_command, wait, write_file,
 }
-import ./samples { history_of, press_log, stamp }
+import ./samples { Changes, history_of, log_of, press_log, stamp }
 
 fn screen(app: HostProcess) -> Text {
   var pane = tui.Pane.new(80, 24, 0)
@@ -96,7 +96,7 @@ const up = "\x1b[A"
 const down = "\x1b[B"
 const left = "\x1b[D"
 
-fn teach(log_text: Str) -> HostProcess {
+fn start_untaught(log_text: Str) -> HostProcess {
   write_file("m.log", log_text)
   app = start_command("m.log normal.json --start 'go on'", has_terminal: true)
   expect shows(app, "Nothing is learned yet")
@@ -107,7 +107,7 @@ test "approvals survive a kill and a new log, and nothing else changes the refer
     with scenarios {
   scenarios.run(main, autostart: false, () => {
     good = "{press_log(0)}{press_log(2, clamped: 450)}"
-    first = teach("{good}4 go on\n")
+    first = start_untaught("{good}4 go on\n")
     first.type_text("2{home}aa")
     expect shows(first, "Approved the cycle that began at 2.000.")
     saved = read_file("normal.json")
@@ -129,7 +129,7 @@ test "approvals survive a kill and a new log, and nothing else changes the refer
 
 test "an approval that can't be saved isn't learned, and can be tried again" with scenarios {
   scenarios.run(main, autostart: false, () => {
-    app = teach("{press_log(0)}2 go on\n")
+    app = start_untaught("{press_log(0)}2 go on\n")
     set_disk_fault(:full)
     app.type_text("2{home}a")
     expect shows(app, "couldn't be saved") and shows(app, "Nothing is learned yet")
@@ -151,7 +151,7 @@ test "whatever fails, a decision is saved whole or not at all, and is saved if i
     with scenarios {
   (keys, after) = each(("a", "0.000 2.000"), ("{home}wy", ""))
   scenarios.run(main, autostart: false, () => {
-    app = teach("{press_log(0)}{press_log(2)}{press_log(4)}")
+    app = start_untaught("{press_log(0)}{press_log(2)}{press_log(4)}")
     app.type_text("2{home}a")
     expect shows(app, "Approved the cycle that began at 0.000.")
 
@@ -172,7 +172,7 @@ test "whatever fails, a decision is saved whole or not at all, and is saved if i
 test "a monitor learns another's approvals and withdrawals when it next saves" with scenarios {
   scenarios.run(main, autostart: false, () => {
     cycles = "{press_log(0)}{press_log(2, clamped: 600)}{press_log(4, clamped: 450)}6 go on\n"
-    (first, second) = (teach(cycles), teach(cycles))
+    (first, second) = (start_untaught(cycles), start_untaught(cycles))
     first.type_text("2{home}a")
     expect shows(first, "Approved the cycle that began at 0.000.")
     second.type_text("2{home}{down}a4")
@@ -189,7 +189,7 @@ test "a monitor learns another's approvals and withdrawals when it next saves" w
 
 test "a reference that's damaged while the monitor runs is left alone" with scenarios {
   scenarios.run(main, autostart: false, () => {
-    app = teach("{press_log(0)}2 go on\n")
+    app = start_untaught("{press_log(0)}2 go on\n")
     write_file("normal.json", "notes")
     app.type_text("2{home}a")
     expect shows(app, "couldn't be saved") and shows(app, "Nothing is learned yet")
@@ -200,7 +200,7 @@ test "a reference that's damaged while the monitor runs is left alone" with scen
 test "one withdrawal takes no other approval with it, though the file has been removed"
     with scenarios {
   scenarios.run(main, autostart: false, () => {
-    app = teach("{press_log(0)}{press_log(2)}{press_log(4)}6 go on\n")
+    app = start_untaught("{press_log(0)}{press_log(2)}{press_log(4)}6 go on\n")
     app.type_text("2{home}aaa")
     expect shows(app, "Approved the cycle that began at 4.000.")
 
@@ -217,7 +217,7 @@ test "whenever the file is removed, each save holds just the cycles that the key
     with scenarios {
   actions = [each(Action.all), each(Action.all), each(Action.all)]
   scenarios.run(main, autostart: false, () => {
-    app = teach("{press_log(0)}{press_log(2)}4 go on\n")
+    app = start_untaught("{press_log(0)}{press_log(2)}4 go on\n")
     var expected = List<Text>()
     for action in actions {
       if action is :remove_the_file {
@@ -253,8 +253,9 @@ const cutter: [(Int, Str); 8] = [
   (1500, "clamp off"),
 ]
 
-fn cutter_log(second: Int) -> Text {
-  cutter.map(((at, change)) => "{stamp(second * 1000 + at)} {change}\n").join("")
+// The log of a machine's cycles at 10, 12 and 14 s, and then these lines.
+fn three_cycles(machine: Changes, lines: Str) -> Text {
+  [10_000, 12_000, 14_000].map(began => log_of(began, machine)).join("") + lines
 }
 
 const to_the_clamp = "16.000 cycle on\n16.100 cycle off\n16.200 clamp on\n"
@@ -262,20 +263,32 @@ const to_the_clamp = "16.000 cycle on\n16.100 cycle off\n16.200 clamp on\n"
 const after_the_clamp =
   "16.500 feed on\n16.800 feed off\n17.000 cut on\n17.200 cut off\n17.500 clamp off\n"
 
-fn write_cutter_log(lines: Str) {
-  write_file("m.log", "{cutter_log(10)}{cutter_log(12)}{cutter_log(14)}{lines}")
+// Writes the log, and approves its first cycles in a monitor that then quits. `keys` approve one.
+fn teach(log_text: Str, count: Size = 3, keys: Str = "a") {
+  write_file("m.log", log_text)
+  teacher = start_command("m.log normal.json --start 'cycle on'", has_terminal: true)
+  teacher.type_text("2{home}{keys.repeat(count)}q")
+  starts = log_text.lines().filter_map(line => copy try line.strip_suffix(" cycle on"))
+  expect teacher.wait_for_exit(5s) == 0 and saved_beginnings() == starts[..count]
 }
 
-// The log has three of the cutter's cycles, which are approved, and then these lines. By default
-// the log's delay is so long that no silence counts.
-fn watch_cutter(lines: Str, log_delay: Str = "1h") -> HostProcess {
-  write_cutter_log("16.000 cycle on\n")
-  teacher = start_command("m.log normal.json --start 'cycle on'", has_terminal: true)
-  teacher.type_text("2{home}aaaq")
-  expect teacher.wait_for_exit(5s) == 0 and saved_beginnings() == ["10.000", "12.000", "14.000"]
+// Starts a monitor. `stations` is what the stations file holds. By default the log's delay is so
+// long that no silence counts.
+fn open_monitor(
+  stations: Str? = none,
+  ignoring: Str? = none,
+  start: Str? = none,
+  log_delay: Str = "1h",
+) -> HostProcess {
+  var arguments = "m.log normal.json --log-delay {log_delay}"
+  if start is some(change) { arguments.add(" --start '{change}'") }
+  if ignoring is some(patterns) { arguments.add(" --ignore '{patterns}'") }
+  if stations is some(text) {
+    write_file("stations", text)
+    arguments.add(" --stations stations")
+  }
 
-  write_cutter_log(lines)
-  start_command("m.log normal.json --log-delay {log_delay}", has_terminal: true)
+  start_command(arguments, has_terminal: true)
 }
 
 fn shows_row(app: HostProcess, row: Str) -> Bool {
@@ -285,7 +298,8 @@ fn shows_row(app: HostProcess, row: Str) -> Bool {
 test "a heartbeat whose time is up to a second back doesn't hide a stall" with scenarios {
   time = each("16.199", "15.200")
   scenarios.run(main, autostart: false, () => {
-    app = watch_cutter("{to_the_clamp}{time} clamp on\n30.000 clamp on\n")
+    teach(three_cycles(cutter, "{to_the_clamp}{time} clamp on\n30.000 clamp on\n"))
+    app = open_monitor()
     expect shows(app, "STALLED in cycle 4: 1 signal overdue")
     expect shows(app, "feed on usually comes 300 ms after clamp on. It has been 13.80 s.")
   })
@@ -294,7 +308,8 @@ test "a heartbeat whose time is up to a second back doesn't hide a stall" with s
 test "a time that's over a second before the latest is a restart" with scenarios {
   lines = each("15.199 clamp on\n", "15.600 clamp on\n15.000 clamp on\n")
   scenarios.run(main, autostart: false, () => {
-    app = watch_cutter("{to_the_clamp}{lines}")
+    teach(three_cycles(cutter, "{to_the_clamp}{lines}"))
+    app = open_monitor()
     app.type_text("2")
     expect shows_row(app, "4 16.000 200 ms ! the log's clock went back")
     expect shows(app, "No cycle is running")
@@ -303,7 +318,8 @@ test "a time that's over a second before the latest is a restart" with scenarios
 
 test "a change whose time is a little back counts at the latest time" with scenarios {
   scenarios.run(main, autostart: false, () => {
-    app = watch_cutter("{to_the_clamp}16.150 feed on\n30.000 clamp on\n")
+    teach(three_cycles(cutter, "{to_the_clamp}16.150 feed on\n30.000 clamp on\n"))
+    app = open_monitor()
     expect shows(app, "STALLED in cycle 4: 1 signal overdue")
     expect shows(app, "feed off usually comes 300 ms after feed on. It has been 13.80 s.")
     app.type_text("2")
@@ -314,7 +330,8 @@ test "a change whose time is a little back counts at the latest time" with scena
 test "a heartbeat that repeats the start a little back begins no cycle" with scenarios {
   scenarios.run(main, autostart: false, () => {
     start = "16.000 cycle on\n15.999 cycle on\n16.100 cycle off\n16.200 clamp on\n"
-    app = watch_cutter("{start}{after_the_clamp}18.000 cycle on\n")
+    teach(three_cycles(cutter, "{start}{after_the_clamp}18.000 cycle on\n"))
+    app = open_monitor()
     app.type_text("2")
     expect shows_row(app, "4 16.000 2.00 s normal") and shows_row(app, "5 18.000 0 ms unfinished")
     expect shows(app, "Running cycle 5")
@@ -341,12 +358,14 @@ test "a machine that keeps its pace while its clock is set back is never stalled
 
   scenarios.run(main, autostart: false, () => {
     var lines: Text = to_the_clamp
-    app = watch_cutter(lines, log_delay: "0s")
+    teach(three_cycles(cutter, lines))
+    write_file("m.log", three_cycles(cutter, lines))  // Its age counts as silence.
+    app = open_monitor(log_delay: "0s")
     app.type_text("2")
     for (gap, line) in arrivals {
       expect_no_stall(app, gap)
       lines.add("{line}\n")
-      write_cutter_log(lines)
+      write_file("m.log", three_cycles(cutter, lines))
     }
 
     expect_no_stall(app, 200ms)
@@ -359,7 +378,8 @@ const skipped = ["feed on", "feed off", "cut on", "cut off"]
 
 test "the question about an abandoned cycle lists what would no longer be awaited" with scenarios {
   scenarios.run(main, autostart: false, () => {
-    app = watch_cutter(abandoned)
+    teach(three_cycles(cutter, abandoned))
+    app = open_monitor()
     app.type_text("2{up}a")
     expect shows(app, "It has 1 fault, and 4 changes would no longer be awaited:")
     expect shows(app, "! feed on never came")
@@ -374,7 +394,8 @@ test "only a capital Y approves an abandoned cycle, even if a small one is typed
     with scenarios {
   (is_typed_ahead, answer) = (each(false, true), each("Y", "n"))
   scenarios.run(main, autostart: false, () => {
-    app = watch_cutter(abandoned)
+    teach(three_cycles(cutter, abandoned))
+    app = open_monitor()
     saved = read_file("normal.json")
     app.type_text("2{up}a")
     if not is_typed_ahead { expect shows(app, "Approve a faulty cycle?") }
@@ -395,7 +416,8 @@ test "only a capital Y approves an abandoned cycle, even if a small one is typed
 
 test "a small y approves a faulty cycle that lacks nothing" with scenarios {
   scenarios.run(main, autostart: false, () => {
-    app = watch_cutter("{to_the_clamp}16.300 lamp on\n{after_the_clamp}18.000 cycle on\n")
+    teach(three_cycles(cutter, "{to_the_clamp}16.300 lamp on\n{after_the_clamp}18.000 cycle on\n"))
+    app = open_monitor()
     app.type_text("2{up}a")
     expect shows(app, "It has 1 fault:") and shows(app, "! lamp on is in no approved cycle")
     expect not screen(app).contains("no longer")
@@ -422,43 +444,22 @@ const bottler: [(Int, Str); 12] = [
 
 const two_stations = "filler: fill_*\ncapper: cap_*\n"
 
-fn bottler_log(second: Int, changes: [(Int, Str)]) -> Text {
-  changes.map(((at, change)) => "{stamp(second * 1000 + at)} {change}\n").join("")
-}
+// The bottler's three cycles, a fourth as far as `cap_valve on`, and then these lines.
+fn bottler_log(lines: Str) -> Text { three_cycles(bottler, log_of(16_000, bottler[..4]) + lines) }
 
-// The rest of cycle 4, which is as usual but for one change.
-fn bottler_with(moved: Str, to: Int) -> Text {
-  changes = bottler[4..].map(((at, change)) => (if change == moved { to } else { at }, change))
-  "{bottler_log(16, changes.sorted_by(((at, _)) => at))}18.000 cycle on\n"
-}
-
-// The log has three approved cycles, a fourth as far as `cap_valve on`, and then these lines.
-fn write_bottler_log(lines: Str) {
-  approved = [10, 12, 14].map(second => bottler_log(second, bottler)).join("")
-  write_file("m.log", "{approved}{bottler_log(16, bottler[..4])}{lines}")
-}
-
-fn teach_bottler(lines: Str) {
-  write_bottler_log("")
-  teacher = start_command("m.log normal.json --start 'cycle on'", has_terminal: true)
-  teacher.type_text("2{home}aaaq")
-  expect teacher.wait_for_exit(5s) == 0 and saved_beginnings() == ["10.000", "12.000", "14.000"]
-  write_bottler_log(lines)
-}
-
-// `file` is what the stations file holds, or none to leave the option out. No silence counts.
-fn watch_bottler(file: Str? = two_stations) -> HostProcess {
-  text = file else return start_command("m.log normal.json --log-delay 1h", has_terminal: true)
-  write_file("stations", text)
-  start_command("m.log normal.json --log-delay 1h --stations stations", has_terminal: true)
+// The rest of that fourth cycle, and the next start. It's as usual, except that it has these
+// changes at these times.
+fn rest_of_fourth(unusual: Changes = []) -> Text {
+  usual = bottler[4..].filter(((_, change)) => not unusual.any(((_, other)) => other == change))
+  "{log_of(16_000, usual + unusual)}18.000 cycle on\n"
 }
 
 test "the order page goes by the stations, and the same reference serves without them"
     with scenarios {
   scenarios.run(main, autostart: false, () => {
-    teach_bottler("")
+    teach(bottler_log(""))
     saved = read_file("normal.json")
-    (app, plain) = (watch_bottler(), watch_bottler(none))
+    (app, plain) = (open_monitor(two_stations), open_monitor())
     app.type_text("4")
     expect shows_row(app, "cap_valve on comes 100 ms after cycle off")
     expect shows_row(app, "fill_done on comes 300 ms after fill_valve on")
@@ -473,9 +474,9 @@ test "the order page goes by the stations, and the same reference serves without
 
 test "one station may overtake another, and that's approved with no question" with scenarios {
   scenarios.run(main, autostart: false, () => {
-    teach_bottler(bottler_with("cap_done on", 380))
+    teach(bottler_log(rest_of_fourth([(380, "cap_done on")])))
     taught = read_file("normal.json") else panic("it was saved")
-    (app, plain) = (watch_bottler(), watch_bottler(none))
+    (app, plain) = (open_monitor(two_stations), open_monitor())
     plain.type_text("2{up}")
     expect shows_row(plain, "4 16.000 2.00 s ! cap_done on came before fill_done on")
 
@@ -498,8 +499,8 @@ test "a shared change that overtakes a station's is a fault, with stations or wi
     with scenarios {
   has_stations = each(true, false)
   scenarios.run(main, autostart: false, () => {
-    teach_bottler(bottler_with("index on", 500))
-    app = if has_stations { watch_bottler() } else { watch_bottler(none) }
+    teach(bottler_log(rest_of_fourth([(500, "index on")])))
+    app = if has_stations { open_monitor(two_stations) } else { open_monitor() }
     app.type_text("2")
     expect shows(app, "2.00 s ! index on came before cap_done on")
   })
@@ -509,7 +510,7 @@ test "a stations file that can't be used is refused at once" with scenarios {
   second =
     each("capper cap_*", "capper: cap_*,", "capper: *_done", "capper: fill_*", "filler: cap_*")
   scenarios.run(main, autostart: false, () => {
-    teach_bottler("")
+    teach(bottler_log(""))
     saved = read_file("normal.json")
     arguments = "m.log normal.json --stations stations"
     expect refusal(arguments).contains(`can't use the stations: "stations": no such file`)
@@ -531,8 +532,8 @@ fn box(app: HostProcess) -> Text {
 
 test "in a stall, each station's overdue change is named, and timed from its own" with scenarios {
   scenarios.run(main, autostart: false, () => {
-    teach_bottler(heartbeat)
-    (app, plain) = (watch_bottler(), watch_bottler(none))
+    teach(bottler_log(heartbeat))
+    (app, plain) = (open_monitor(two_stations), open_monitor())
     expect shows(app, "STALLED in cycle 4: 2 signals overdue")
     expect box(app)
       == "[filler] fill_done on usually comes 300 ms after fill_valve on. It has been 13.90 s. "
@@ -547,8 +548,8 @@ const only_the_cap =
 test "a change isn't named while it waits for another station, though the shared one has come"
     with scenarios {
   scenarios.run(main, autostart: false, () => {
-    teach_bottler("16.400 fill_done on\n16.800 index on\n{heartbeat}")
-    expect box(watch_bottler()) == only_the_cap
+    teach(bottler_log("16.400 fill_done on\n16.800 index on\n{heartbeat}"))
+    expect box(open_monitor(two_stations)) == only_the_cap
   })
 }
 
@@ -557,21 +558,21 @@ const filler_ends = "16.400 fill_done on\n16.900 fill_valve off\n17.000 fill_don
 
 test "the next start waits for every station, though its signal belongs to one" with scenarios {
   scenarios.run(main, autostart: false, () => {
-    teach_bottler("{filler_ends}{heartbeat}")
-    expect box(watch_bottler(nothing_shared)) == only_the_cap
+    teach(bottler_log("{filler_ends}{heartbeat}"))
+    expect box(open_monitor(nothing_shared)) == only_the_cap
   })
 }
 
 test "the stations page says what each is doing" with scenarios {
   scenarios.run(main, autostart: false, () => {
-    teach_bottler("16.400 fill_done on\n")
-    app = watch_bottler()
+    teach(bottler_log("16.400 fill_done on\n"))
+    app = open_monitor(two_stations)
     app.type_text("6")
     expect shows_row(app, "filler 2 signals waiting")
     expect shows_row(app, "capper 2 signals awaiting cap_done on")
     expect shows_row(app, "shared 2 signals waiting")
 
-    write_bottler_log("16.400 fill_done on\n{heartbeat}")
+    write_file("m.log", bottler_log("16.400 fill_done on\n{heartbeat}"))
     expect shows_row(app, "capper 2 signals overdue cap_done on") and box(app) == only_the_cap
     expect shows_row(app, "filler 2 signals waiting")
 
@@ -582,8 +583,8 @@ test "the stations page says what each is doing" with scenarios {
 
 test "a station that has had all its changes is done, and the next start is shared" with scenarios {
   scenarios.run(main, autostart: false, () => {
-    teach_bottler("{filler_ends}{heartbeat}")
-    app = watch_bottler(nothing_shared)
+    teach(bottler_log("{filler_ends}{heartbeat}"))
+    app = open_monitor(nothing_shared)
     app.type_text("6")
     expect shows_row(app, "filler 3 signals done") and shows_row(app, "shared 0 signals waiting")
   })
@@ -592,8 +593,8 @@ test "a station that has had all its changes is done, and the next start is shar
 test "the stations page counts each signal for its winner, and lists patterns that match none"
     with scenarios {
   scenarios.run(main, autostart: false, () => {
-    teach_bottler("")
-    app = watch_bottler("rest: *\ncapper: cap_*, cpa_*, I:1/0\nshared: cycle, index, cap_done\n")
+    teach(bottler_log(""))
+    app = open_monitor("rest: *\ncapper: cap_*, cpa_*, I:1/0\nshared: cycle, index, cap_done\n")
     app.type_text("6")
     expect shows(app, "matches no signal")
     expect screen(app).lines()[4..10].map(line => line.trim()) == [
@@ -616,8 +617,8 @@ fn draws(app: HostProcess, signals: Str) -> Bool {
 
 test "s steps the chart through the stations, and the box still covers them all" with scenarios {
   scenarios.run(main, autostart: false, () => {
-    teach_bottler("16.400 fill_done on\n{heartbeat}")
-    app = watch_bottler()
+    teach(bottler_log("16.400 fill_done on\n{heartbeat}"))
+    app = open_monitor(two_stations)
     app.type_text("s")
     expect draws(app, "cycle fill_valve fill_done index") and shows(app, "Station filler")
     expect box(app) == only_the_cap and shows(app, "s filter") and shows(app, "q quit")
@@ -631,24 +632,11 @@ test "s steps the chart through the stations, and the box still covers them all"
   })
 }
 
-// No silence counts.
-fn watch_ignoring(patterns: Str, options: Str = "") -> HostProcess {
-  start_command(
-    "m.log normal.json --log-delay 1h --ignore '{patterns}' {options}",
-    has_terminal: true,
-  )
-}
-
-// The rest of cycle 4, which is as usual but also has these changes.
-fn bottler_and(added: [(Int, Str)]) -> Text {
-  "{bottler_log(16, (bottler[4..] + added).sorted_by(((at, _)) => at))}18.000 cycle on\n"
-}
-
 test "an ignored lamp is no fault, isn't drawn, and is approved with no question" with scenarios {
   scenarios.run(main, autostart: false, () => {
-    teach_bottler(bottler_and([(200, "lamp on"), (700, "lamp off")]))
+    teach(bottler_log(rest_of_fourth([(200, "lamp on"), (700, "lamp off")])))
     taught = read_file("normal.json") else panic("it was saved")
-    (app, plain) = (watch_ignoring("lamp"), watch_bottler(none))
+    (app, plain) = (open_monitor(ignoring: "lamp"), open_monitor())
     plain.type_text(left)
     expect shows_row(plain, "Cycle 4 began at 16.000 ! lamp on is in no approved cycle, and 1 more")
     expect not screen(plain).contains("Ignoring")
@@ -662,7 +650,7 @@ test "an ignored lamp is no fault, isn't drawn, and is approved with no question
     expect shows(app, "Approved the cycle that began at 16.000.")
 
     // The option isn't remembered, and the same approval without it saves the very same file.
-    later = watch_bottler(none)
+    later = open_monitor()
     later.type_text(left)
     expect shows(later, "✓ approved") and shows(later, " lamp ")
     saved = read_file("normal.json")
@@ -675,8 +663,8 @@ test "an ignored lamp is no fault, isn't drawn, and is approved with no question
 
 test "an ignored lamp's lines tell the time in a stall" with scenarios {
   scenarios.run(main, autostart: false, () => {
-    teach_bottler("16.400 fill_done on\n29.500 lamp on\n30.000 lamp off\n")
-    app = watch_ignoring("lamp")
+    teach(bottler_log("16.400 fill_done on\n29.500 lamp on\n30.000 lamp off\n"))
+    app = open_monitor(ignoring: "lamp")
     expect shows(app, "STALLED in cycle 4: 1 signal overdue")
     expect box(app) == "cap_done on usually comes 200 ms after fill_done on. It has been 13.60 s."
   })
@@ -685,13 +673,9 @@ test "an ignored lamp's lines tell the time in a stall" with scenarios {
 test "only what a pattern matches is ignored, and one may be repeated or match nothing"
     with scenarios {
   scenarios.run(main, autostart: false, () => {
-    teach_bottler(bottler_and([
-      (200, "lamp_red on"),
-      (210, "lamp_green on"),
-      (220, "horn on"),
-      (230, "horn2 on"),
-    ]))
-    app = watch_ignoring("lamp*, horn, horn, bell")
+    added = [(200, "lamp_red on"), (210, "lamp_green on"), (220, "horn on"), (230, "horn2 on")]
+    teach(bottler_log(rest_of_fourth(added)))
+    app = open_monitor(ignoring: "lamp*, horn, horn, bell")
     app.type_text(left)
     expect shows_row(app, "Cycle 4 began at 16.000 ! horn2 on is in no approved cycle")
     expect shows_row(app, "Ignoring lamp*, horn, horn, bell")
@@ -700,13 +684,14 @@ test "only what a pattern matches is ignored, and one may be repeated or match n
 
 test "the stations page doesn't count an ignored signal, or let a pattern match it" with scenarios {
   scenarios.run(main, autostart: false, () => {
-    teach_bottler("16.200 cap_lamp on\n16.250 lamp on\n")
-    plain = watch_bottler("{two_stations}panel: lamp\n")
+    teach(bottler_log("16.200 cap_lamp on\n16.250 lamp on\n"))
+    with_a_panel = "{two_stations}panel: lamp\n"
+    plain = open_monitor(with_a_panel)
     plain.type_text("6")
     expect shows_row(plain, "capper 3 signals awaiting cap_done on")
     expect shows_row(plain, "panel 1 signal done") and not screen(plain).contains("matches")
 
-    app = watch_ignoring("cap_lamp, lamp", "--stations stations")
+    app = open_monitor(with_a_panel, ignoring: "cap_lamp, lamp")
     app.type_text("6")
     expect shows_row(app, "capper 2 signals awaiting cap_done on")
     expect shows_row(app, "panel 0 signals done") and shows_row(app, "lamp matches no signal.")
@@ -723,7 +708,7 @@ test "patterns that can't be ignored are refused at once, whoever gives the star
   )
 
   scenarios.run(main, autostart: false, () => {
-    teach_bottler("")
+    teach(bottler_log(""))
     saved = read_file("normal.json")
     for start in ["--start 'cycle on'", ""] {
       message = refusal("m.log normal.json {start} --ignore '{patterns}'")
@@ -737,15 +722,15 @@ test "patterns that can't be ignored are refused at once, whoever gives the star
 test "the Cycle page says what's ignored before there's a cycle" with scenarios {
   scenarios.run(main, autostart: false, () => {
     write_file("m.log", "")
-    expect shows_row(watch_ignoring(" lamp* ,horn", "--start 'go on'"), "Ignoring lamp*, horn")
+    expect shows_row(open_monitor(ignoring: " lamp* ,horn", start: "go on"), "Ignoring lamp*, horn")
   })
 }
 
 test "a signal that one run ignores is awaited by the next, though the file was made again"
     with scenarios {
   scenarios.run(main, autostart: false, () => {
-    teach_bottler(bottler_and([]))
-    app = watch_ignoring("cap_done")
+    teach(bottler_log(rest_of_fourth()))
+    app = open_monitor(ignoring: "cap_done")
     expect shows(app, "Ignoring cap_done")
     remove_file("normal.json")
     app.type_text("{left}a5wy")
@@ -753,25 +738,25 @@ test "a signal that one run ignores is awaited by the next, though the file was 
     expect saved_beginnings() == ["12.000", "14.000", "16.000"]
 
     // If an ignored signal is what sticks, a later one is named in its place.
-    write_bottler_log("16.400 fill_done on\n{heartbeat}")
-    expect box(watch_ignoring("cap_done"))
+    write_file("m.log", bottler_log("16.400 fill_done on\n{heartbeat}"))
+    expect box(open_monitor(ignoring: "cap_done"))
       .starts_with("index on usually comes 400 ms after fill_done on.")
-    expect box(watch_bottler(none)).starts_with("cap_done on usually comes 200 ms")
+    expect box(open_monitor()).starts_with("cap_done on usually comes 200 ms")
   })
 }
 
 test "monitors that ignore different signals, and approve at once, keep each other's whole cycles"
     with scenarios {
   scenarios.run(main, autostart: false, () => {
-    write_bottler_log("")
-    first = watch_ignoring("cap_*", "--start 'cycle on'")
-    second = watch_ignoring("fill_*", "--start 'cycle on'")
+    write_file("m.log", bottler_log(""))
+    first = open_monitor(ignoring: "cap_*", start: "cycle on")
+    second = open_monitor(ignoring: "fill_*", start: "cycle on")
     expect shows(first, "Ignoring") and shows(second, "Ignoring")
     first.type_text("2{home}a")
     second.type_text("2{home}{down}a")
     expect shows(first, "Approved the cycle") and shows(second, "Approved the cycle")
 
-    plain = watch_bottler(none)
+    plain = open_monitor()
     plain.type_text("5")
     expect shows_row(plain, "10.000 2.00 s 12") and shows_row(plain, "12.000 2.00 s 12")
   })
@@ -789,8 +774,8 @@ test "a switch that flickered is pointed out, unless it held for half its time o
   )
 
   scenarios.run(main, autostart: false, () => {
-    teach_bottler("16.400 fill_done on\n16.600 cap_done on\n{lines}{heartbeat}")
-    app = watch_bottler(none)
+    teach(bottler_log("16.400 fill_done on\n16.600 cap_done on\n{lines}{heartbeat}"))
+    app = open_monitor()
     expect shows(app, "STALLED in cycle 4: 1 signal overdue")
     expect box(app) == "{index_is_overdue}{warning}"
   })
@@ -798,33 +783,22 @@ test "a switch that flickered is pointed out, unless it held for half its time o
 
 test "so is one that the overdue change isn't timed from, unless it's ignored" with scenarios {
   scenarios.run(main, autostart: false, () => {
-    teach_bottler("16.400 fill_done on\n16.403 fill_done off\n16.600 cap_done on\n{heartbeat}")
-    for app in [watch_bottler(), watch_bottler(none)] {
+    teach(bottler_log("16.400 fill_done on\n16.403 fill_done off\n16.600 cap_done on\n{heartbeat}"))
+    for app in [open_monitor(two_stations), open_monitor()] {
       expect shows(app, "STALLED in cycle 4: 1 signal overdue")
       expect box(app) == "{index_is_overdue} fill_done was on for only 3 ms, and is off again."
     }
 
-    expect box(watch_ignoring("fill_done")) == index_is_overdue
+    expect box(open_monitor(ignoring: "fill_done")) == index_is_overdue
   })
 }
 
 // How much a part has worn by a cycle, counting from 0. The first 12 are the approved ones.
 fn wear(index: Int) -> Int { max(index - 11, 0) }
 
-// Approves the first 12 cycles of a log that has this text, and opens the Slowing page afresh.
-fn watch_wear(log_text: Str, file: Str?) -> HostProcess {
-  write_file("m.log", log_text)
-  teacher = start_command("m.log normal.json --start 'cycle on'", has_terminal: true)
-  teacher.type_text("2{home}{"ay".repeat(12)}q")
-  expect teacher.wait_for_exit(5s) == 0 and saved_beginnings().size == 12
-
-  app = watch_bottler(file)
-  app.type_text("3")
-  app
-}
-
-// Each movement on the Slowing page, with the last of its five times.
+// Opens the Slowing page, and returns each movement on it with the last of its five times.
 fn slowing_rows(app: HostProcess) -> List<Text> {
+  app.type_text("3")
   expect becomes_true(1s, () => screen(app).contains(" → ") or screen(app).contains("No movement"))
   rows = screen(app).lines()
   names = rows.filter(row => row.contains(" takes ")).map(row => row.cut_text(" takes ").0)
@@ -845,7 +819,7 @@ fn failing_capper_log(failed: Size, repaired: Size) -> Text {
       copy bottler[..]
     }
 
-    bottler_log(3 * index, changes)
+    log_of(3000 * index, changes)
   })
 
   "{cycles.join("")}{stamp(3000 * cycles.size)} cycle on\n"
@@ -855,13 +829,12 @@ test "a worn movement stays on the Slowing page while it fails, and leaves once 
     with scenarios {
   (failed, repaired) = each((4, 0), (40, 0), (4, 10))
   scenarios.run(main, autostart: false, () => {
-    running = watch_wear(failing_capper_log(0, 0), none)
+    teach(failing_capper_log(0, 0), 12, "ay")
+    running = open_monitor()
     expect slowing_rows(running) == ["cap_done on 625 ms"]
 
     write_file("m.log", failing_capper_log(failed, repaired))
-    fresh = watch_bottler(none)
-    fresh.type_text("3")
-    for app in [running, fresh] {
+    for app in [running, open_monitor()] {
       expect shows(app, "Running cycle {101 + failed + repaired}")
       expect slowing_rows(app) == if repaired == 0 { ["cap_done on 625 ms"] } else { [] }
     }
@@ -877,12 +850,12 @@ fn worn_filler_log(follows_in: Int, index_wear: Int, noise: Size, seed: u64) -> 
     capped = 600 + rng.between(0, noise)
     indexed = max(filled, capped) + follows_in + index_wear * wear(index) + rng.between(0, noise)
     changes = bottler.map(((at, change)) => match change {
-      "fill_done on" => (began + filled, change)
-      "cap_done on" => (began + capped, change)
-      else => (began + if at < 800 { at } else { indexed + at - 800 }, change)
+      "fill_done on" => (filled, change)
+      "cap_done on" => (capped, change)
+      else => (if at < 800 { at } else { indexed + at - 800 }, change)
     })
 
-    lines.add(bottler_log(0, changes.sorted_by(((at, _)) => at)))
+    lines.add(log_of(began, changes))
     began += indexed + 1200
   }
 
@@ -893,28 +866,22 @@ test "a sound movement isn't listed because it waits for a worn one" with scenar
   has_stations = each(true, false)
   (follows_in, noise, seed) = each((200, 0, 0), (20, 15, 1), (20, 15, 2), (20, 15, 3))
   scenarios.run(main, autostart: false, () => {
-    text = worn_filler_log(follows_in, 0, noise, u64(seed))
-    app = if has_stations { watch_wear(text, two_stations) } else { watch_wear(text, none) }
+    teach(worn_filler_log(follows_in, 0, noise, u64(seed)), 12, "ay")
+    app = if has_stations { open_monitor(two_stations) } else { open_monitor() }
     expect slowing_rows(app).map(row => copy row.cut_text(" on ").0) == ["fill_done"]
   })
 }
 
 test "one that also slows by itself is listed, with its own times" with scenarios {
   scenarios.run(main, autostart: false, () => {
-    app = watch_wear(worn_filler_log(200, 2, 0, 0), two_stations)
+    teach(worn_filler_log(200, 2, 0, 0), 12, "ay")
+    app = open_monitor(two_stations)
     expect slowing_rows(app) == ["fill_done on 725 ms", "index on 370 ms"]
     expect shows_row(app, "index on takes 85% longer after cap_done on, not counting waits")
   })
 }
 
-// The air is on before the first cycle, and these lines come after the start of the fourth.
-fn teach_bottler_with_air(lines: Str) {
-  approved = [10, 12, 14].map(second => bottler_log(second, bottler)).join("")
-  write_file("m.log", "9.000 air_ok on\n{approved}{bottler_log(16, bottler[..4])}{lines}")
-  teacher = start_command("m.log normal.json --start 'cycle on'", has_terminal: true)
-  teacher.type_text("2{home}aaaq")
-  expect teacher.wait_for_exit(5s) == 0 and saved_beginnings().size == 3
-}
+const air_is_on = "9.000 air_ok on\n"
 
 // The air's track in the chart, with each run of a glyph cut to one.
 fn air_track(app: HostProcess) -> Text? {
@@ -928,8 +895,8 @@ fn air_track(app: HostProcess) -> Text? {
 
 test "a signal that was on throughout every approved cycle is drawn as normally on" with scenarios {
   scenarios.run(main, autostart: false, () => {
-    teach_bottler_with_air(bottler_and([(500, "air_ok off"), (1200, "air_ok on")]))
-    app = watch_bottler(none)
+    teach(air_is_on + bottler_log(rest_of_fourth([(500, "air_ok off"), (1200, "air_ok on")])))
+    app = open_monitor()
     app.type_text(left)
     expect shows_row(
       app,
@@ -943,9 +910,9 @@ const fill_is_overdue = "fill_done on usually comes 250 ms after cap_valve on. I
 
 test "air that dropped in an earlier cycle is shown in a stall, if the log says so" with scenarios {
   scenarios.run(main, autostart: false, () => {
-    fourth = "{bottler_log(16, bottler[4..])}17.800 air_ok off\n"
-    teach_bottler_with_air("{fourth}{bottler_log(18, bottler[..4])}{heartbeat}")
-    (app, ignoring) = (watch_bottler(none), watch_ignoring("air_ok"))
+    fourth = "{log_of(16_000, bottler[4..])}17.800 air_ok off\n"
+    teach(air_is_on + bottler_log("{fourth}{log_of(18_000, bottler[..4])}{heartbeat}"))
+    (app, ignoring) = (open_monitor(), open_monitor(ignoring: "air_ok"))
     expect shows(app, "STALLED in cycle 5: 1 signal overdue")
     expect box(app)
       == "{fill_is_overdue} air_ok is off, though it was on throughout every approved cycle."
@@ -955,7 +922,7 @@ test "air that dropped in an earlier cycle is shown in a stall, if the log says 
 
     lines = (read_file("m.log") else panic("it was written")).lines()
     write_file("m.log", lines.filter(line => not line.contains("air_ok")).join("\n"))
-    unaware = watch_bottler(none)
+    unaware = open_monitor()
     expect box(unaware) == fill_is_overdue and not screen(unaware).contains("air_ok")
   })
 }

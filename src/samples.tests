@@ -104,10 +104,21 @@ fn always_held(approved: [Cycle], first: Step, second: Step) -> Bool {
 // A time as a log writes it.
 pub fn stamp(millis: Int) -> Text { "{millis / 1000}.{(millis % 1000).zero_pad(3)}" }
 
+// A cycle's changes, each with its time in milliseconds from the start.
+pub type Changes = [(Int, Str)]
+
+// The lines of a cycle that begins at this millisecond. The changes may be given in any order.
+pub fn log_of(began: Int, changes: Changes) -> Text {
+  changes
+    .sorted_by(((at, _)) => at)
+    .map(((at, change)) => "{stamp(began + at)} {change}\n")
+    .join("")
+}
+
 // The log of a press's cycle that begins at this second. It's as in `press_cycle`, but it also
 // switches everything off, and the next one is due 2 s after it.
 pub fn press_log(second: Int, clamped: Int = 400) -> Text {
-  changes = [
+  log_of(second * 1000, [
     (0, "go on"),
     (100, "go off"),
     (clamped, "clamped on"),
@@ -116,11 +127,5 @@ pub fn press_log(second: Int, clamped: Int = 400) -> Text {
     (1500, "clamped off"),
     (1500, "fed off"),
     (1500, "punched off"),
-  ]
-
-  lines = changes
-    .sorted_by(((at, _)) => at)
-    .map(((at, change)) => "{stamp(second * 1000 + at)} {change}\n")
-
-  lines.join("")
+  ])
 }
