@@ -1,20 +1,21 @@
 // These tests run the real main on a simulated machine, where waiting takes no time.
 import json
 import random
-import extra/tui
 import server/scenarios {
-  HostProcess, main_host, power_loss, becomes_true, consistently, read_file, remove_file,
-  set_disk_fault, run_command, start_command, wait, write_file,
+  HostProcess, becomes_true, consistently, power_loss, read_file, remove_file, set_disk_fault,
+  start_command, wait, write_file,
 }
-import ./samples { Changes, history_of, log_of, press_log, stamp }
-
-fn screen(app: HostProcess) -> Text {
-  var pane = tui.Pane.new(80, 24, 0)
-  _ = pane.push(app.terminal_output().bytes)
-  pane.frame(0).text()
+import ./keyboard { down, home, left, up }
+import ./samples { history_of, log_of, press_log, stamp }
+import ./scenes/harness {
+  box, draws, open_monitor, refusal, saved_beginnings, screen, shows, shows_row, teach,
+}
+import ./scenes/machines {
+  after_the_clamp, air_is_on, bottler, bottler_log, cutter, heartbeat, rest_of_fourth, three_cycles,
+  to_the_clamp, two_stations,
 }
 
-fn shows(app: HostProcess, text: Str) -> Bool { becomes_true(1s, () => screen(app).contains(text)) }
+pub fn run_scene(scene: fn()) { scenarios.run(main, autostart: false, scene) }
 
 // Writes a reference that has one cycle of the press.
 fn write_reference() {
@@ -27,7 +28,7 @@ fn write_reference() {
 
 test "q quits, and Ctrl-C isn't a success" with scenarios {
   (key, exit_code) = each(("q", 0), ("\x03", 130))
-  scenarios.run(main, autostart: false, () => {
+  run_scene(() => {
     write_file("m.log", "")
     app = start_command("m.log normal.json --start 'go on'", has_terminal: true)
     expect shows(app, "Awaiting go on")
@@ -38,7 +39,7 @@ test "q quits, and Ctrl-C isn't a success" with scenarios {
 
 test "a stall is named when the log falls silent, and is over when the signal comes"
     with scenarios {
-  scenarios.run(main, autostart: false, () => {
+  run_scene(() => {
     write_reference()
     write_file("m.log", "10 go on\n")
     app = start_command("m.log normal.json", has_terminal: true)
@@ -55,7 +56,7 @@ test "a stall is named when the log falls silent, and is over when the signal co
 }
 
 test "a machine that stopped before the monitor started is stalled at once" with scenarios {
-  scenarios.run(main, autostart: false, () => {
+  run_scene(() => {
     write_reference()
     write_file("m.log", "10 go on\n")
     wait(10m)
@@ -64,7 +65,7 @@ test "a machine that stopped before the monitor started is stalled at once" with
 }
 
 test "--log-delay gives the logger time" with scenarios {
-  scenarios.run(main, autostart: false, () => {
+  run_scene(() => {
     write_reference()
     write_file("m.log", "10 go on\n")
     app = start_command("m.log normal.json --log-delay 3s", has_terminal: true)
@@ -73,14 +74,8 @@ test "--log-delay gives the logger time" with scenarios {
   })
 }
 
-fn refusal(arguments: Str) -> Text {
-  outcome = run_command(arguments)
-  expect outcome.exit_code == 1
-  outcome.stderr
-}
-
 test "it says why it can't start" with scenarios {
-  scenarios.run(main, autostart: false, () => {
+  run_scene(() => {
     expect refusal("m.log normal.json").contains("--start")
     write_reference()
     expect refusal("m.log normal.json").contains("can't read the log")
@@ -91,11 +86,6 @@ test "it says why it can't start" with scenarios {
   })
 }
 
-const home = "\x1b[H"
-const up = "\x1b[A"
-const down = "\x1b[B"
-const left = "\x1b[D"
-
 fn start_untaught(log_text: Str) -> HostProcess {
   write_file("m.log", log_text)
   app = start_command("m.log normal.json --start 'go on'", has_terminal: true)
@@ -105,7 +95,7 @@ fn start_untaught(log_text: Str) -> HostProcess {
 
 test "approvals survive a kill and a new log, and nothing else changes the reference"
     with scenarios {
-  scenarios.run(main, autostart: false, () => {
+  run_scene(() => {
     good = "{press_log(0)}{press_log(2, clamped: 450)}"
     first = start_untaught("{good}4 go on\n")
     first.type_text("2{home}aa")
@@ -128,7 +118,7 @@ test "approvals survive a kill and a new log, and nothing else changes the refer
 }
 
 test "an approval that can't be saved isn't learned, and can be tried again" with scenarios {
-  scenarios.run(main, autostart: false, () => {
+  run_scene(() => {
     app = start_untaught("{press_log(0)}2 go on\n")
     set_disk_fault(:full)
     app.type_text("2{home}a")
@@ -140,17 +130,10 @@ test "an approval that can't be saved isn't learned, and can be tried again" wit
   })
 }
 
-// When each cycle in the reference began.
-fn saved_beginnings() -> List<Text> {
-  saved =
-    main_host().run_function(() => reference.load("normal.json", none) catch e { panic("{e}") })
-  (saved else return []).cycles.map(one => copy one.began)
-}
-
 test "whatever fails, a decision is saved whole or not at all, and is saved if it was shown"
     with scenarios {
   (keys, after) = each(("a", "0.000 2.000"), ("{home}wy", ""))
-  scenarios.run(main, autostart: false, () => {
+  run_scene(() => {
     app = start_untaught("{press_log(0)}{press_log(2)}{press_log(4)}")
     app.type_text("2{home}a")
     expect shows(app, "Approved the cycle that began at 0.000.")
@@ -170,7 +153,7 @@ test "whatever fails, a decision is saved whole or not at all, and is saved if i
 }
 
 test "a monitor learns another's approvals and withdrawals when it next saves" with scenarios {
-  scenarios.run(main, autostart: false, () => {
+  run_scene(() => {
     cycles = "{press_log(0)}{press_log(2, clamped: 600)}{press_log(4, clamped: 450)}6 go on\n"
     (first, second) = (start_untaught(cycles), start_untaught(cycles))
     first.type_text("2{home}a")
@@ -188,7 +171,7 @@ test "a monitor learns another's approvals and withdrawals when it next saves" w
 }
 
 test "a reference that's damaged while the monitor runs is left alone" with scenarios {
-  scenarios.run(main, autostart: false, () => {
+  run_scene(() => {
     app = start_untaught("{press_log(0)}2 go on\n")
     write_file("normal.json", "notes")
     app.type_text("2{home}a")
@@ -199,7 +182,7 @@ test "a reference that's damaged while the monitor runs is left alone" with scen
 
 test "one withdrawal takes no other approval with it, though the file has been removed"
     with scenarios {
-  scenarios.run(main, autostart: false, () => {
+  run_scene(() => {
     app = start_untaught("{press_log(0)}{press_log(2)}{press_log(4)}6 go on\n")
     app.type_text("2{home}aaa")
     expect shows(app, "Approved the cycle that began at 4.000.")
@@ -216,7 +199,7 @@ type Action = switch_first | switch_second | remove_the_file
 test "whenever the file is removed, each save holds just the cycles that the keys have approved"
     with scenarios {
   actions = [each(Action.all), each(Action.all), each(Action.all)]
-  scenarios.run(main, autostart: false, () => {
+  run_scene(() => {
     app = start_untaught("{press_log(0)}{press_log(2)}4 go on\n")
     var expected = List<Text>()
     for action in actions {
@@ -241,63 +224,9 @@ test "whenever the file is removed, each save holds just the cycles that the key
   })
 }
 
-// A cutter's cycle, which takes 2 s.
-const cutter: [(Int, Str); 8] = [
-  (0, "cycle on"),
-  (100, "cycle off"),
-  (200, "clamp on"),
-  (500, "feed on"),
-  (800, "feed off"),
-  (1000, "cut on"),
-  (1200, "cut off"),
-  (1500, "clamp off"),
-]
-
-// The log of a machine's cycles at 10, 12 and 14 s, and then these lines.
-fn three_cycles(machine: Changes, lines: Str) -> Text {
-  [10_000, 12_000, 14_000].map(began => log_of(began, machine)).join("") + lines
-}
-
-const to_the_clamp = "16.000 cycle on\n16.100 cycle off\n16.200 clamp on\n"
-
-const after_the_clamp =
-  "16.500 feed on\n16.800 feed off\n17.000 cut on\n17.200 cut off\n17.500 clamp off\n"
-
-// Writes the log, and approves its first cycles in a monitor that then quits. `keys` approve one.
-fn teach(log_text: Str, count: Size = 3, keys: Str = "a") {
-  write_file("m.log", log_text)
-  teacher = start_command("m.log normal.json --start 'cycle on'", has_terminal: true)
-  teacher.type_text("2{home}{keys.repeat(count)}q")
-  starts = log_text.lines().filter_map(line => copy try line.strip_suffix(" cycle on"))
-  expect teacher.wait_for_exit(5s) == 0 and saved_beginnings() == starts[..count]
-}
-
-// Starts a monitor. `stations` is what the stations file holds. By default the log's delay is so
-// long that no silence counts.
-fn open_monitor(
-  stations: Str? = none,
-  ignoring: Str? = none,
-  start: Str? = none,
-  log_delay: Str = "1h",
-) -> HostProcess {
-  var arguments = "m.log normal.json --log-delay {log_delay}"
-  if start is some(change) { arguments.add(" --start '{change}'") }
-  if ignoring is some(patterns) { arguments.add(" --ignore '{patterns}'") }
-  if stations is some(text) {
-    write_file("stations", text)
-    arguments.add(" --stations stations")
-  }
-
-  start_command(arguments, has_terminal: true)
-}
-
-fn shows_row(app: HostProcess, row: Str) -> Bool {
-  becomes_true(1s, () => screen(app).lines().any(line => line.words().list().join(" ") == row))
-}
-
 test "a heartbeat whose time is up to a second back doesn't hide a stall" with scenarios {
   time = each("16.199", "15.200")
-  scenarios.run(main, autostart: false, () => {
+  run_scene(() => {
     teach(three_cycles(cutter, "{to_the_clamp}{time} clamp on\n30.000 clamp on\n"))
     app = open_monitor()
     expect shows(app, "STALLED in cycle 4: 1 signal overdue")
@@ -307,7 +236,7 @@ test "a heartbeat whose time is up to a second back doesn't hide a stall" with s
 
 test "a time that's over a second before the latest is a restart" with scenarios {
   lines = each("15.199 clamp on\n", "15.600 clamp on\n15.000 clamp on\n")
-  scenarios.run(main, autostart: false, () => {
+  run_scene(() => {
     teach(three_cycles(cutter, "{to_the_clamp}{lines}"))
     app = open_monitor()
     app.type_text("2")
@@ -317,7 +246,7 @@ test "a time that's over a second before the latest is a restart" with scenarios
 }
 
 test "a change whose time is a little back counts at the latest time" with scenarios {
-  scenarios.run(main, autostart: false, () => {
+  run_scene(() => {
     teach(three_cycles(cutter, "{to_the_clamp}16.150 feed on\n30.000 clamp on\n"))
     app = open_monitor()
     expect shows(app, "STALLED in cycle 4: 1 signal overdue")
@@ -328,7 +257,7 @@ test "a change whose time is a little back counts at the latest time" with scena
 }
 
 test "a heartbeat that repeats the start a little back begins no cycle" with scenarios {
-  scenarios.run(main, autostart: false, () => {
+  run_scene(() => {
     start = "16.000 cycle on\n15.999 cycle on\n16.100 cycle off\n16.200 clamp on\n"
     teach(three_cycles(cutter, "{start}{after_the_clamp}18.000 cycle on\n"))
     app = open_monitor()
@@ -356,7 +285,7 @@ test "a machine that keeps its pace while its clock is set back is never stalled
     (500ms, "17.100 cycle on"),
   ]
 
-  scenarios.run(main, autostart: false, () => {
+  run_scene(() => {
     var lines: Text = to_the_clamp
     teach(three_cycles(cutter, lines))
     write_file("m.log", three_cycles(cutter, lines))  // Its age counts as silence.
@@ -377,7 +306,7 @@ const abandoned = "{to_the_clamp}17.500 clamp off\n18.000 cycle on\n"
 const skipped = ["feed on", "feed off", "cut on", "cut off"]
 
 test "the question about an abandoned cycle lists what would no longer be awaited" with scenarios {
-  scenarios.run(main, autostart: false, () => {
+  run_scene(() => {
     teach(three_cycles(cutter, abandoned))
     app = open_monitor()
     app.type_text("2{up}a")
@@ -393,7 +322,7 @@ test "the question about an abandoned cycle lists what would no longer be awaite
 test "only a capital Y approves an abandoned cycle, even if a small one is typed ahead"
     with scenarios {
   (is_typed_ahead, answer) = (each(false, true), each("Y", "n"))
-  scenarios.run(main, autostart: false, () => {
+  run_scene(() => {
     teach(three_cycles(cutter, abandoned))
     app = open_monitor()
     saved = read_file("normal.json")
@@ -415,7 +344,7 @@ test "only a capital Y approves an abandoned cycle, even if a small one is typed
 }
 
 test "a small y approves a faulty cycle that lacks nothing" with scenarios {
-  scenarios.run(main, autostart: false, () => {
+  run_scene(() => {
     teach(three_cycles(cutter, "{to_the_clamp}16.300 lamp on\n{after_the_clamp}18.000 cycle on\n"))
     app = open_monitor()
     app.type_text("2{up}a")
@@ -426,37 +355,9 @@ test "a small y approves a faulty cycle that lacks nothing" with scenarios {
   })
 }
 
-// A bottler's cycle, which takes 2 s. It fills one bottle while it caps another.
-const bottler: [(Int, Str); 12] = [
-  (0, "cycle on"),
-  (50, "cycle off"),
-  (100, "fill_valve on"),
-  (150, "cap_valve on"),
-  (400, "fill_done on"),
-  (600, "cap_done on"),
-  (800, "index on"),
-  (900, "fill_valve off"),
-  (950, "cap_valve off"),
-  (1000, "fill_done off"),
-  (1100, "cap_done off"),
-  (1500, "index off"),
-]
-
-const two_stations = "filler: fill_*\ncapper: cap_*\n"
-
-// The bottler's three cycles, a fourth as far as `cap_valve on`, and then these lines.
-fn bottler_log(lines: Str) -> Text { three_cycles(bottler, log_of(16_000, bottler[..4]) + lines) }
-
-// The rest of that fourth cycle, and the next start. It's as usual, except that it has these
-// changes at these times.
-fn rest_of_fourth(unusual: Changes = []) -> Text {
-  usual = bottler[4..].filter(((_, change)) => not unusual.any(((_, other)) => other == change))
-  "{log_of(16_000, usual + unusual)}18.000 cycle on\n"
-}
-
 test "the order page goes by the stations, and the same reference serves without them"
     with scenarios {
-  scenarios.run(main, autostart: false, () => {
+  run_scene(() => {
     teach(bottler_log(""))
     saved = read_file("normal.json")
     (app, plain) = (open_monitor(two_stations), open_monitor())
@@ -473,7 +374,7 @@ test "the order page goes by the stations, and the same reference serves without
 }
 
 test "one station may overtake another, and that's approved with no question" with scenarios {
-  scenarios.run(main, autostart: false, () => {
+  run_scene(() => {
     teach(bottler_log(rest_of_fourth([(380, "cap_done on")])))
     taught = read_file("normal.json") else panic("it was saved")
     (app, plain) = (open_monitor(two_stations), open_monitor())
@@ -498,7 +399,7 @@ test "one station may overtake another, and that's approved with no question" wi
 test "a shared change that overtakes a station's is a fault, with stations or without"
     with scenarios {
   has_stations = each(true, false)
-  scenarios.run(main, autostart: false, () => {
+  run_scene(() => {
     teach(bottler_log(rest_of_fourth([(500, "index on")])))
     app = if has_stations { open_monitor(two_stations) } else { open_monitor() }
     app.type_text("2")
@@ -509,7 +410,7 @@ test "a shared change that overtakes a station's is a fault, with stations or wi
 test "a stations file that can't be used is refused at once" with scenarios {
   second =
     each("capper cap_*", "capper: cap_*,", "capper: *_done", "capper: fill_*", "filler: cap_*")
-  scenarios.run(main, autostart: false, () => {
+  run_scene(() => {
     teach(bottler_log(""))
     saved = read_file("normal.json")
     arguments = "m.log normal.json --stations stations"
@@ -521,17 +422,8 @@ test "a stations file that can't be used is refused at once" with scenarios {
   })
 }
 
-const heartbeat = "30.000 cycle off\n"
-
-// What the box at the top says, on one line.
-fn box(app: HostProcess) -> Text {
-  expect shows(app, "╰")
-  inside = screen(app).lines().filter(line => line.starts_with("│"))
-  inside.join(" ").replace("│", " ").words().list().join(" ")
-}
-
 test "in a stall, each station's overdue change is named, and timed from its own" with scenarios {
-  scenarios.run(main, autostart: false, () => {
+  run_scene(() => {
     teach(bottler_log(heartbeat))
     (app, plain) = (open_monitor(two_stations), open_monitor())
     expect shows(app, "STALLED in cycle 4: 2 signals overdue")
@@ -547,7 +439,7 @@ const only_the_cap =
 
 test "a change isn't named while it waits for another station, though the shared one has come"
     with scenarios {
-  scenarios.run(main, autostart: false, () => {
+  run_scene(() => {
     teach(bottler_log("16.400 fill_done on\n16.800 index on\n{heartbeat}"))
     expect box(open_monitor(two_stations)) == only_the_cap
   })
@@ -557,14 +449,14 @@ const nothing_shared = "filler: fill_*, cycle\ncapper: cap_*, index\n"
 const filler_ends = "16.400 fill_done on\n16.900 fill_valve off\n17.000 fill_done off\n"
 
 test "the next start waits for every station, though its signal belongs to one" with scenarios {
-  scenarios.run(main, autostart: false, () => {
+  run_scene(() => {
     teach(bottler_log("{filler_ends}{heartbeat}"))
     expect box(open_monitor(nothing_shared)) == only_the_cap
   })
 }
 
 test "the stations page says what each is doing" with scenarios {
-  scenarios.run(main, autostart: false, () => {
+  run_scene(() => {
     teach(bottler_log("16.400 fill_done on\n"))
     app = open_monitor(two_stations)
     app.type_text("6")
@@ -582,7 +474,7 @@ test "the stations page says what each is doing" with scenarios {
 }
 
 test "a station that has had all its changes is done, and the next start is shared" with scenarios {
-  scenarios.run(main, autostart: false, () => {
+  run_scene(() => {
     teach(bottler_log("{filler_ends}{heartbeat}"))
     app = open_monitor(nothing_shared)
     app.type_text("6")
@@ -592,7 +484,7 @@ test "a station that has had all its changes is done, and the next start is shar
 
 test "the stations page counts each signal for its winner, and lists patterns that match none"
     with scenarios {
-  scenarios.run(main, autostart: false, () => {
+  run_scene(() => {
     teach(bottler_log(""))
     app = open_monitor("rest: *\ncapper: cap_*, cpa_*, I:1/0\nshared: cycle, index, cap_done\n")
     app.type_text("6")
@@ -608,15 +500,8 @@ test "the stations page counts each signal for its winner, and lists patterns th
   })
 }
 
-fn draws(app: HostProcess, signals: Str) -> Bool {
-  becomes_true(1s, () => {
-    rows = screen(app).lines().filter(line => line.starts_with("○") or line.starts_with("●"))
-    rows.filter_map(row => row.words().get(1)).join(" ") == signals
-  })
-}
-
 test "s steps the chart through the stations, and the box still covers them all" with scenarios {
-  scenarios.run(main, autostart: false, () => {
+  run_scene(() => {
     teach(bottler_log("16.400 fill_done on\n{heartbeat}"))
     app = open_monitor(two_stations)
     app.type_text("s")
@@ -633,7 +518,7 @@ test "s steps the chart through the stations, and the box still covers them all"
 }
 
 test "an ignored lamp is no fault, isn't drawn, and is approved with no question" with scenarios {
-  scenarios.run(main, autostart: false, () => {
+  run_scene(() => {
     teach(bottler_log(rest_of_fourth([(200, "lamp on"), (700, "lamp off")])))
     taught = read_file("normal.json") else panic("it was saved")
     (app, plain) = (open_monitor(ignoring: "lamp"), open_monitor())
@@ -662,7 +547,7 @@ test "an ignored lamp is no fault, isn't drawn, and is approved with no question
 }
 
 test "an ignored lamp's lines tell the time in a stall" with scenarios {
-  scenarios.run(main, autostart: false, () => {
+  run_scene(() => {
     teach(bottler_log("16.400 fill_done on\n29.500 lamp on\n30.000 lamp off\n"))
     app = open_monitor(ignoring: "lamp")
     expect shows(app, "STALLED in cycle 4: 1 signal overdue")
@@ -672,7 +557,7 @@ test "an ignored lamp's lines tell the time in a stall" with scenarios {
 
 test "only what a pattern matches is ignored, and one may be repeated or match nothing"
     with scenarios {
-  scenarios.run(main, autostart: false, () => {
+  run_scene(() => {
     added = [(200, "lamp_red on"), (210, "lamp_green on"), (220, "horn on"), (230, "horn2 on")]
     teach(bottler_log(rest_of_fourth(added)))
     app = open_monitor(ignoring: "lamp*, horn, horn, bell")
@@ -683,7 +568,7 @@ test "only what a pattern matches is ignored, and one may be repeated or match n
 }
 
 test "the stations page doesn't count an ignored signal, or let a pattern match it" with scenarios {
-  scenarios.run(main, autostart: false, () => {
+  run_scene(() => {
     teach(bottler_log("16.200 cap_lamp on\n16.250 lamp on\n"))
     with_a_panel = "{two_stations}panel: lamp\n"
     plain = open_monitor(with_a_panel)
@@ -707,7 +592,7 @@ test "patterns that can't be ignored are refused at once, whoever gives the star
     ("c*", "a pattern matches cycle, whose change starts each cycle"),
   )
 
-  scenarios.run(main, autostart: false, () => {
+  run_scene(() => {
     teach(bottler_log(""))
     saved = read_file("normal.json")
     for start in ["--start 'cycle on'", ""] {
@@ -720,7 +605,7 @@ test "patterns that can't be ignored are refused at once, whoever gives the star
 }
 
 test "the Cycle page says what's ignored before there's a cycle" with scenarios {
-  scenarios.run(main, autostart: false, () => {
+  run_scene(() => {
     write_file("m.log", "")
     expect shows_row(open_monitor(ignoring: " lamp* ,horn", start: "go on"), "Ignoring lamp*, horn")
   })
@@ -728,7 +613,7 @@ test "the Cycle page says what's ignored before there's a cycle" with scenarios 
 
 test "a signal that one run ignores is awaited by the next, though the file was made again"
     with scenarios {
-  scenarios.run(main, autostart: false, () => {
+  run_scene(() => {
     teach(bottler_log(rest_of_fourth()))
     app = open_monitor(ignoring: "cap_done")
     expect shows(app, "Ignoring cap_done")
@@ -747,7 +632,7 @@ test "a signal that one run ignores is awaited by the next, though the file was 
 
 test "monitors that ignore different signals, and approve at once, keep each other's whole cycles"
     with scenarios {
-  scenarios.run(main, autostart: false, () => {
+  run_scene(() => {
     write_file("m.log", bottler_log(""))
     first = open_monitor(ignoring: "cap_*", start: "cycle on")
     second = open_monitor(ignoring: "fill_*", start: "cycle on")
@@ -773,7 +658,7 @@ test "a switch that flickered is pointed out, unless it held for half its time o
     ("16.603 cap_done off\n16.606 cap_done on\n", ""),
   )
 
-  scenarios.run(main, autostart: false, () => {
+  run_scene(() => {
     teach(bottler_log("16.400 fill_done on\n16.600 cap_done on\n{lines}{heartbeat}"))
     app = open_monitor()
     expect shows(app, "STALLED in cycle 4: 1 signal overdue")
@@ -782,7 +667,7 @@ test "a switch that flickered is pointed out, unless it held for half its time o
 }
 
 test "so is one that the overdue change isn't timed from, unless it's ignored" with scenarios {
-  scenarios.run(main, autostart: false, () => {
+  run_scene(() => {
     teach(bottler_log("16.400 fill_done on\n16.403 fill_done off\n16.600 cap_done on\n{heartbeat}"))
     for app in [open_monitor(two_stations), open_monitor()] {
       expect shows(app, "STALLED in cycle 4: 1 signal overdue")
@@ -828,7 +713,7 @@ fn failing_capper_log(failed: Size, repaired: Size) -> Text {
 test "a worn movement stays on the Slowing page while it fails, and leaves once it's repaired"
     with scenarios {
   (failed, repaired) = each((4, 0), (40, 0), (4, 10))
-  scenarios.run(main, autostart: false, () => {
+  run_scene(() => {
     teach(failing_capper_log(0, 0), 12, "ay")
     running = open_monitor()
     expect slowing_rows(running) == ["cap_done on 625 ms"]
@@ -865,7 +750,7 @@ fn worn_filler_log(follows_in: Int, index_wear: Int, noise: Size, seed: u64) -> 
 test "a sound movement isn't listed because it waits for a worn one" with scenarios {
   has_stations = each(true, false)
   (follows_in, noise, seed) = each((200, 0, 0), (20, 15, 1), (20, 15, 2), (20, 15, 3))
-  scenarios.run(main, autostart: false, () => {
+  run_scene(() => {
     teach(worn_filler_log(follows_in, 0, noise, u64(seed)), 12, "ay")
     app = if has_stations { open_monitor(two_stations) } else { open_monitor() }
     expect slowing_rows(app).map(row => copy row.cut_text(" on ").0) == ["fill_done"]
@@ -873,15 +758,13 @@ test "a sound movement isn't listed because it waits for a worn one" with scenar
 }
 
 test "one that also slows by itself is listed, with its own times" with scenarios {
-  scenarios.run(main, autostart: false, () => {
+  run_scene(() => {
     teach(worn_filler_log(200, 2, 0, 0), 12, "ay")
     app = open_monitor(two_stations)
     expect slowing_rows(app) == ["fill_done on 725 ms", "index on 370 ms"]
     expect shows_row(app, "index on takes 85% longer after cap_done on, not counting waits")
   })
 }
-
-const air_is_on = "9.000 air_ok on\n"
 
 // The air's track in the chart, with each run of a glyph cut to one.
 fn air_track(app: HostProcess) -> Text? {
@@ -894,7 +777,7 @@ fn air_track(app: HostProcess) -> Text? {
 }
 
 test "a signal that was on throughout every approved cycle is drawn as normally on" with scenarios {
-  scenarios.run(main, autostart: false, () => {
+  run_scene(() => {
     teach(air_is_on + bottler_log(rest_of_fourth([(500, "air_ok off"), (1200, "air_ok on")])))
     app = open_monitor()
     app.type_text(left)
@@ -909,7 +792,7 @@ test "a signal that was on throughout every approved cycle is drawn as normally 
 const fill_is_overdue = "fill_done on usually comes 250 ms after cap_valve on. It has been 11.85 s."
 
 test "air that dropped in an earlier cycle is shown in a stall, if the log says so" with scenarios {
-  scenarios.run(main, autostart: false, () => {
+  run_scene(() => {
     fourth = "{log_of(16_000, bottler[4..])}17.800 air_ok off\n"
     teach(air_is_on + bottler_log("{fourth}{log_of(18_000, bottler[..4])}{heartbeat}"))
     (app, ignoring) = (open_monitor(), open_monitor(ignoring: "air_ok"))

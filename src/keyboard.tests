@@ -1,0 +1,6 @@
+// What a terminal sends for the keys that aren't letters.
+pub const up = "\x1b[A"
+pub const down = "\x1b[B"
+pub const right = "\x1b[C"
+pub const left = "\x1b[D"
+pub const home = "\x1b[H"
