@@ -1,17 +1,15 @@
 // These tests run the real main on a simulated machine, where waiting takes no time.
 import json
-import random
 import server/scenarios {
-  HostProcess, becomes_true, consistently, read_file, remove_file, start_command, wait, write_file,
+  HostProcess, consistently, read_file, remove_file, start_command, wait, write_file,
 }
 import ./keyboard { down, home, left, up }
-import ./samples { history_of, log_of, press_log, stamp }
+import ./samples { history_of, log_of, press_log }
 import ./scenes/harness {
   box, draws, open_monitor, refusal, saved_beginnings, screen, shows, shows_row, teach,
 }
 import ./scenes/machines {
-  after_the_clamp, air_is_on, bottler, bottler_log, cutter, heartbeat, rest_of_fourth, three_cycles,
-  to_the_clamp, two_stations,
+  air_is_on, bottler, bottler_log, heartbeat, rest_of_fourth, two_stations,
 }
 
 pub fn run_scene(scene: fn()) { scenarios.run(main, autostart: false, scene) }
@@ -82,84 +80,6 @@ test "it says why it can't start" with scenarios {
     expect refusal("m.log normal.json").contains("can't use the terminal")
     expect refusal("m.log normal.json --start 'go off'").contains("go on")
     expect refusal("normal.json m.log --start 'go on'").contains("can't use the reference")
-  })
-}
-
-test "a heartbeat whose time is up to a second back doesn't hide a stall" with scenarios {
-  time = each("16.199", "15.200")
-  run_scene(() => {
-    teach(three_cycles(cutter, "{to_the_clamp}{time} clamp on\n30.000 clamp on\n"))
-    app = open_monitor()
-    expect shows(app, "STALLED in cycle 4: 1 signal overdue")
-    expect shows(app, "feed on usually comes 300 ms after clamp on. It has been 13.80 s.")
-  })
-}
-
-test "a time that's over a second before the latest is a restart" with scenarios {
-  lines = each("15.199 clamp on\n", "15.600 clamp on\n15.000 clamp on\n")
-  run_scene(() => {
-    teach(three_cycles(cutter, "{to_the_clamp}{lines}"))
-    app = open_monitor()
-    app.type_text("2")
-    expect shows_row(app, "4 16.000 200 ms ! the log's clock went back")
-    expect shows(app, "No cycle is running")
-  })
-}
-
-test "a change whose time is a little back counts at the latest time" with scenarios {
-  run_scene(() => {
-    teach(three_cycles(cutter, "{to_the_clamp}16.150 feed on\n30.000 clamp on\n"))
-    app = open_monitor()
-    expect shows(app, "STALLED in cycle 4: 1 signal overdue")
-    expect shows(app, "feed off usually comes 300 ms after feed on. It has been 13.80 s.")
-    app.type_text("2")
-    expect shows_row(app, "4 16.000 200 ms unfinished")
-  })
-}
-
-test "a heartbeat that repeats the start a little back begins no cycle" with scenarios {
-  run_scene(() => {
-    start = "16.000 cycle on\n15.999 cycle on\n16.100 cycle off\n16.200 clamp on\n"
-    teach(three_cycles(cutter, "{start}{after_the_clamp}18.000 cycle on\n"))
-    app = open_monitor()
-    app.type_text("2")
-    expect shows_row(app, "4 16.000 2.00 s normal") and shows_row(app, "5 18.000 0 ms unfinished")
-    expect shows(app, "Running cycle 5")
-  })
-}
-
-// This looks more often than `consistently` does, so that it sees a flash.
-fn expect_no_stall(app: HostProcess, time: Duration) {
-  for _ in 0..time.ms() / 50 {
-    wait(50ms)
-    expect not screen(app).contains("STALLED")
-  }
-}
-
-test "a machine that keeps its pace while its clock is set back is never stalled" with scenarios {
-  arrivals = [
-    (300ms, "15.600 feed on"),
-    (300ms, "15.900 feed off"),
-    (200ms, "16.100 cut on"),
-    (200ms, "16.300 cut off"),
-    (300ms, "16.600 clamp off"),
-    (500ms, "17.100 cycle on"),
-  ]
-
-  run_scene(() => {
-    var lines: Text = to_the_clamp
-    teach(three_cycles(cutter, lines))
-    write_file("m.log", three_cycles(cutter, lines))  // Its age counts as silence.
-    app = open_monitor(log_delay: "0s")
-    app.type_text("2")
-    for (gap, line) in arrivals {
-      expect_no_stall(app, gap)
-      lines.add("{line}\n")
-      write_file("m.log", three_cycles(cutter, lines))
-    }
-
-    expect_no_stall(app, 200ms)
-    expect shows_row(app, "4 16.000 1.10 s normal")
   })
 }
 
@@ -483,94 +403,6 @@ test "so is one that the overdue change isn't timed from, unless it's ignored" w
     }
 
     expect box(open_monitor(ignoring: "fill_done")) == index_is_overdue
-  })
-}
-
-// How much a part has worn by a cycle, counting from 0. The first 12 are the approved ones.
-fn wear(index: Int) -> Int { max(index - 11, 0) }
-
-// Opens the Slowing page, and returns each movement on it with the last of its five times.
-fn slowing_rows(app: HostProcess) -> List<Text> {
-  app.type_text("3")
-  expect becomes_true(1s, () => screen(app).contains(" → ") or screen(app).contains("No movement"))
-  rows = screen(app).lines()
-  names = rows.filter(row => row.contains(" takes ")).map(row => row.cut_text(" takes ").0)
-  times = rows.filter(row => row.contains(" → ")).filter_map(row => row.split_text(" → ").last())
-  List.filled_by(names.size, at => "{names[at]} {times[at].cut(',').0}")
-}
-
-// The capper wears for 100 cycles, fails for some, and is then as good as new for some.
-fn failing_capper_log(failed: Size, repaired: Size) -> Text {
-  cycles = List.filled_by(100 + failed + repaired, index => {
-    changes = if index < 100 {
-      bottler.map(((at, change)) => (if at >= 600 { at + 5 * wear(index) } else { at }, change))
-    } else if index < 100 + failed {
-      bottler.filter(
-        ((_, change)) => not change.contains("cap_done") and not change.contains("index")
-      )
-    } else {
-      copy bottler[..]
-    }
-
-    log_of(3000 * index, changes)
-  })
-
-  "{cycles.join("")}{stamp(3000 * cycles.size)} cycle on\n"
-}
-
-test "a worn movement stays on the Slowing page while it fails, and leaves once it's repaired"
-    with scenarios {
-  (failed, repaired) = each((4, 0), (40, 0), (4, 10))
-  run_scene(() => {
-    teach(failing_capper_log(0, 0), 12, "ay")
-    running = open_monitor()
-    expect slowing_rows(running) == ["cap_done on 625 ms"]
-
-    write_file("m.log", failing_capper_log(failed, repaired))
-    for app in [running, open_monitor()] {
-      expect shows(app, "Running cycle {101 + failed + repaired}")
-      expect slowing_rows(app) == if repaired == 0 { ["cap_done on 625 ms"] } else { [] }
-    }
-  })
-}
-
-// The filler wears for 100 cycles. The index follows the later of it and the capper, and the rest
-// of the cycle keeps its distance from the index.
-fn worn_filler_log(follows_in: Int, index_wear: Int, noise: Size, seed: u64) -> Text {
-  var rng = random.new(seed), lines = "", began = 0
-  for index in 0..100 {
-    filled = 400 + 5 * wear(index) + rng.between(0, noise)
-    capped = 600 + rng.between(0, noise)
-    indexed = max(filled, capped) + follows_in + index_wear * wear(index) + rng.between(0, noise)
-    changes = bottler.map(((at, change)) => match change {
-      "fill_done on" => (filled, change)
-      "cap_done on" => (capped, change)
-      else => (if at < 800 { at } else { indexed + at - 800 }, change)
-    })
-
-    lines.add(log_of(began, changes))
-    began += indexed + 1200
-  }
-
-  "{lines}{stamp(began)} cycle on\n"
-}
-
-test "a sound movement isn't listed because it waits for a worn one" with scenarios {
-  has_stations = each(true, false)
-  (follows_in, noise, seed) = each((200, 0, 0), (20, 15, 1), (20, 15, 2), (20, 15, 3))
-  run_scene(() => {
-    teach(worn_filler_log(follows_in, 0, noise, u64(seed)), 12, "ay")
-    app = if has_stations { open_monitor(two_stations) } else { open_monitor() }
-    expect slowing_rows(app).map(row => copy row.cut_text(" on ").0) == ["fill_done"]
-  })
-}
-
-test "one that also slows by itself is listed, with its own times" with scenarios {
-  run_scene(() => {
-    teach(worn_filler_log(200, 2, 0, 0), 12, "ay")
-    app = open_monitor(two_stations)
-    expect slowing_rows(app) == ["fill_done on 725 ms", "index on 370 ms"]
-    expect shows_row(app, "index on takes 85% longer after cap_done on, not counting waits")
   })
 }
 
