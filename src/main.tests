@@ -2,8 +2,10 @@
 // cover starting, stopping and following the log, and src/scenes has a file for each other subject.
 import json
 import server/scenarios { consistently, remove_file, start_command, wait, write_file }
+import ./keyboard { home }
 import ./samples { history_of, press_log }
-import ./scenes/harness { refusal, screen, shows }
+import ./scenes/harness { box, open_monitor, refusal, saved_beginnings, screen, shows }
+import ./scenes/machines { bottler_log, heartbeat }
 
 pub fn run_scene(scene: fn()) { scenarios.run(main, autostart: false, scene) }
 
@@ -73,5 +75,24 @@ test "it says why it can't start" with scenarios {
     expect refusal("m.log normal.json").contains("can't use the terminal")
     expect refusal("m.log normal.json --start 'go off'").contains("go on")
     expect refusal("normal.json m.log --start 'go on'").contains("can't use the reference")
+  })
+}
+
+test "a log may have dates, commas, names with spaces and CR LF" with scenarios {
+  lines = bottler_log("16.400 fill_done on\n{heartbeat}").lines().map(line => {
+    [second, signal, level] = line.words().list() else panic("a line has three fields")
+    digit = if level == "on" { 1 } else { 0 }
+    "2027-01-09T08:15:{second}Z, {signal.replace("_", " ")}, {digit}\r\n"
+  })
+
+  run_scene(() => {
+    write_file("m.log", lines.join(""))
+    app = open_monitor("filler: fill *\ncapper: cap *\n", start: "cycle on")
+    app.type_text("2{home}aaa1l")
+    expect shows(app, "Approved the cycle that began at 2027-01-09T08:15:14.000Z.")
+    expect saved_beginnings().size == 3
+    expect shows(app, "Cycle 4 began at 2027-01-09T08:15:16.000Z")
+    expect box(app)
+      == "[capper] cap done on usually comes 450 ms after cap valve on. It has been 13.85 s."
   })
 }

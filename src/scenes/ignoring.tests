@@ -1,5 +1,5 @@
 // Judging the machine without the signals that `--ignore` names.
-import server/scenarios { read_file, remove_file, write_file }
+import server/scenarios { read_file, remove_file, start_command, write_file }
 import /src/main { run_scene }
 import /src/keyboard { down, home, left }
 import ./harness { box, open_monitor, refusal, saved_beginnings, screen, shows, shows_row, teach }
@@ -52,6 +52,17 @@ test "only what a pattern matches is ignored, and one may be repeated or match n
     app.type_text(left)
     expect shows_row(app, "Cycle 4 began at 16.000 ! horn2 on is in no approved cycle")
     expect shows_row(app, "Ignoring lamp*, horn, horn, bell")
+  })
+}
+
+test "if --ignore is given twice, the last one holds" with scenarios {
+  run_scene(() => {
+    teach(bottler_log(rest_of_fourth([(200, "lamp on"), (300, "horn on")])))
+    arguments = "m.log normal.json --log-delay 1h --ignore lamp --ignore horn"
+    app = start_command(arguments, has_terminal: true)
+    app.type_text(left)
+    expect shows_row(app, "Cycle 4 began at 16.000 ! lamp on is in no approved cycle")
+    expect shows_row(app, "Ignoring horn")
   })
 }
 

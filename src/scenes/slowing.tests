@@ -93,3 +93,33 @@ test "one that also slows by itself is listed, with its own times" with scenario
     expect shows_row(app, "index on takes 85% longer after cap_done on, not counting waits")
   })
 }
+
+test "a wait for an ignored signal isn't taken off" with scenarios {
+  run_scene(() => {
+    teach(worn_filler_log(200, 0, 0, 0), 12, "ay")
+    app = open_monitor(ignoring: "fill_done")
+    expect slowing_rows(app) == ["index on 425 ms"]
+    expect shows_row(app, "index on takes 112% longer after cap_done on")
+    expect shows(app, " 200 ms → 200 ms → 265 ms → 345 ms → 425 ms, over 70 cycles")
+  })
+}
+
+test "two movements that slow at the very same pace are both listed" with scenarios {
+  cycles = List.filled_by(100, index => {
+    changes = bottler.map(((at, change)) => {
+      is_late = change == "fill_done on" or at >= 800
+      (if is_late { at + 2 * wear(index) } else { at }, change)
+    })
+
+    log_of(3000 * index, changes)
+  })
+
+  run_scene(() => {
+    teach("{cycles.join("")}300.000 cycle on\n", 12, "ay")
+    app = open_monitor(two_stations)
+    expect slowing_rows(app) == ["index on 370 ms", "fill_done on 470 ms"]
+    expect shows_row(app, "index on takes 85% longer after cap_done on")
+    expect shows_row(app, "fill_done on takes 56% longer after fill_valve on")
+    expect not screen(app).contains("not counting waits")
+  })
+}
