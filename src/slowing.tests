@@ -1,26 +1,50 @@
 import random
 import ./log { Entry, Millis }
-import ./samples { go, step }
+import ./samples { go, stations_of, step }
 
-// Runs a ram whose stroke takes these times, and a gate that follows it. The first ten are
-// approved.
-fn trends_for(strokes: [Int]) -> List<Trend> {
-  var seen = History.new(go), now = 0
-  for stroke in strokes {
-    for (gap, change) in [
-      (500, "go on"),
-      (100, "go off"),
-      (stroke, "ram on"),
-      (200, "gate on"),
-      (50, "ram off"),
-      (0, "gate off"),
-    ] {
-      now += gap
-      seen.add(Entry { stamp: "{now}", at: Millis(now), change: step(change).change })
+// A cycle's changes after `go on`, in the log's order, each with its time from that start.
+type Moves = List<(Int, Text)>
+
+// Runs a machine through these cycles, and approves those with these indexes. Each cycle starts a
+// second after the line before it, and the last is left running.
+fn trends_of(cycles: [Moves], approved: [Int], stations: Str? = none) -> List<Trend> {
+  var seen = History.new(go), began = 0
+  for moves in cycles {
+    for (at, change) in [(0, "go on")] + moves {
+      seen.add(Entry { stamp: "", at: Millis(began + at), change: step(change).change })
     }
+
+    began += (moves.last()?.0 else 0) + 1000
   }
 
-  trends(seen, Normal.learn(List.filled_by(10, index => seen.cycle(index))))
+  given = stations.map(file => stations_of(file))
+  trends(seen, Normal.learn(approved.map(index => seen.cycle(index)), given))
+}
+
+fn indexes(from: Int, count: Size) -> List<Int> { List.filled_by(count, at => from + at) }
+
+fn steps_of(found: [Trend]) -> List<Step> { found.map(trend => copy trend.step) }
+
+// A ram whose stroke takes these times, and a gate that follows it.
+fn ram_and_gate(strokes: [Int]) -> List<Moves> {
+  strokes.map(stroke => [
+    (100, "go off"),
+    (100 + stroke, "ram on"),
+    (300 + stroke, "gate on"),
+    (350 + stroke, "ram off"),
+    (350 + stroke, "gate off"),
+  ])
+}
+
+// A cycle that has these changes, in any order, and switches everything off after 2 s.
+fn then_all_off(changes: Moves) -> Moves {
+  resets = changes.map(((_, change)) => (2000, change.replace(" on", " off")))
+  changes.sorted_by(((at, _)) => at) + [(2000, "go off")] + resets
+}
+
+// A hundred such cycles, and one that's running.
+fn hundred_cycles(changes_in: fn(Int) -> Moves) -> List<Moves> {
+  List.filled_by(101, index => then_all_off(changes_in(index)))
 }
 
 // Adds up to 20 ms either way to each.
@@ -29,10 +53,12 @@ fn noisy(seed: u64, count: Size, stroke: fn(Int) -> Int) -> List<Int> {
   List.filled_by(count, at => stroke(at) + rng.between(-20, 20))
 }
 
-fn slowing_steps(strokes: [Int]) -> List<Step> { trends_for(strokes).map(trend => copy trend.step) }
+fn slowing_steps(strokes: [Int]) -> List<Step> {
+  steps_of(trends_of(ram_and_gate(strokes), indexes(0, 10)))
+}
 
 test "a slowing movement is listed, and those that it delays aren't" {
-  found = trends_for(List.filled_by(36, at => 400 + 5 * at))
+  found = trends_of(ram_and_gate(List.filled_by(36, at => 400 + 5 * at)), indexes(0, 10))
   lags: List<Int> = [415, 450, 485, 520, 555]
   expect found == [Trend { step: step("ram on"), after: [step("go off")], lags, cycle_count: 35 }]
   expect found[0].percent() == 33
@@ -116,21 +142,23 @@ test "a movement's largest rise is kept, even if a longer stretch shows less" {
   // The first median is 415 ms over the last 70 cycles, and 420 ms over all 71.
   var strokes = List.filled_by(72, at => 400 + 5 * at)
   (strokes[0], strokes[7]) = (500, 300)
-  expect trends_for(strokes).map(trend => (trend.cycle_count, trend.lags[0])) == [(70, 415)]
+  found = trends_of(ram_and_gate(strokes), indexes(0, 10))
+  expect found.map(trend => (trend.cycle_count, trend.lags[0])) == [(70, 415)]
 }
 
 test "the movement that has slowed most is listed first" {
   (ram_wear, gate_wear, worst, other) =
     each((5, 9, "gate on", "ram on"), (9, 2, "ram on", "gate on"))
-  cycles = List.filled_by(36, at => {
-    (ram, gate) = (400 + ram_wear * at, 200 + gate_wear * at)
-    "{at * 9} go on; {at * 9} go off; {at * 9}.{ram} ram on; {at * 9 + 1} ram off;"
-      + "{at * 9 + 1}.{gate} gate on; {at * 9 + 2} gate off"
-  })
+  cycles: List<Moves> = List.filled_by(36, at => [
+    (0, "go off"),
+    (400 + ram_wear * at, "ram on"),
+    (1000, "ram off"),
+    (1200 + gate_wear * at, "gate on"),
+    (2000, "gate off"),
+  ])
 
-  seen = samples.history_of(cycles.join(";"))
-  found = trends(seen, Normal.learn([seen.cycle(0)]))
-  expect found.map(trend => copy trend.step) == [step(worst), step(other)]
+  found = trends_of(cycles, [0])
+  expect steps_of(found) == [step(worst), step(other)]
 }
 
 test "a station's movement isn't listed because another station's has been speeding up" {
@@ -138,16 +166,16 @@ test "a station's movement isn't listed because another station's has been speed
   // The index follows the filler, but unsteadily.
   cycles = List.filled_by(46, at => {
     (sway, gain) = (at % 2 * 10, 10 * max(at - 10, 0))
-    "{at * 9} go on; {at * 9} go off; {at * 9}.{800 + sway - gain} fill on;"
-      + "{at * 9}.{900 + at % 3 * 20 - gain} index on;"
-      + "{at * 9 + 1}.{500 + sway} cap on; {at * 9 + 2} fill off; {at * 9 + 2} cap off;"
-      + "{at * 9 + 2} index off"
+    then_all_off([
+      (0, "go off"),
+      (800 + sway - gain, "fill on"),
+      (900 + at % 3 * 20 - gain, "index on"),
+      (1500 + sway, "cap on"),
+    ])
   })
 
-  seen = samples.history_of(cycles.join(";"))
-  approved = List.filled_by(10, index => seen.cycle(index))
-  blames_cap = [none, samples.stations_of("filler: fill; capper: cap")].map(given => {
-    trends(seen, Normal.learn(approved, given)).any(trend => trend.step == step("cap on"))
+  blames_cap = [none, "filler: fill; capper: cap"].map(stations => {
+    steps_of(trends_of(cycles, indexes(0, 10), stations)).has(step("cap on"))
   })
 
   expect blames_cap == [true, false]
@@ -156,35 +184,39 @@ test "a station's movement isn't listed because another station's has been speed
 // How a cycle can lack the ram's stroke.
 type Failure = no_ram | no_valve | restart
 
-fn ram_cycle(second: Int, stroke: Int, failure: Failure? = none) -> Text {
-  opened = if failure is some(:no_valve) { "" } else { "{second}.1 valve on;" }
-  rest = match failure {
-    some(:no_ram) => ""
-    some(:restart) => "{second - 2} go off;"
-    else => "{samples.stamp(second * 1000 + 100 + stroke)} ram on; {second + 2} ram off;"
+fn ram_cycle(stroke: Int, failure: Failure? = none) -> Moves {
+  var moves: Moves = [(0, "go off")]
+  if failure is not some(:no_valve) { moves.push((100, "valve on")) }
+  match failure {
+    some(:no_ram) => {}
+    some(:restart) => moves.push((-2000, "go off"))
+    else => moves.append([(100 + stroke, "ram on"), (2000, "ram off")])
   }
 
-  "{second} go on; {second} go off; {opened}{rest}{second + 2} valve off;"
+  moves + [(2000, "valve off")]
 }
 
-// The first cycle is approved, and each run of failures comes after the cycle that it names.
-fn ram_trends(strokes: [Int], failures: [(u8, Failure, Size)]) -> List<Trend> {
-  var cycles = List<Text>()
+// Each run of failures comes after the stroke that it names. Every one of those cycles ends.
+fn failing_ram(strokes: [Int], failures: [(u8, Failure, Size)]) -> List<Moves> {
+  var cycles = List<Moves>()
   for index, stroke in strokes {
-    cycles.push(ram_cycle(10 + 3 * cycles.size, stroke))
+    cycles.push(ram_cycle(stroke))
     for (after, failure, count) in failures {
       if min(Int(after), strokes.size - 1) != index { continue }
-      for _ in 0..count { cycles.push(ram_cycle(10 + 3 * cycles.size, 400, failure)) }
+      for _ in 0..count { cycles.push(ram_cycle(400, failure)) }
     }
   }
 
-  seen = samples.history_of("9 valve off; {cycles.join("")}{10 + 3 * cycles.size} go on")
-  trends(seen, Normal.learn([seen.cycle(0)])).filter(trend => trend.step == step("ram on"))
+  cycles.push([])
+  cycles
 }
+
+fn of_the_ram(found: [Trend]) -> List<Trend> { found.filter(trend => trend.step == step("ram on")) }
 
 test "a movement needs 20 cycles of its own, in a log of 35" {
   (own, failed, is_listed) = each((20, 15, true), (20, 14, false), (19, 50, false), (34, 1, true))
-  found = ram_trends(List.filled_by(own, at => 400 + 10 * at), [(9, :no_ram, failed)])
+  cycles = failing_ram(List.filled_by(own, at => 400 + 10 * at), [(9, :no_ram, failed)])
+  found = of_the_ram(trends_of(cycles, [0]))
   expect found.map(trend => trend.cycle_count) == if is_listed { [own] } else { [] }
 }
 
@@ -199,10 +231,10 @@ test "cycles that lack a movement make no difference to its trend, wherever they
     (noisy(seed, 80, at => if at < 70 { 400 + 10 * at } else { 400 }), false),
   )
 
-  unbroken = ram_trends(strokes, [])
+  unbroken = of_the_ram(trends_of(failing_ram(strokes, []), [0]))
   expect unbroken.is_empty() != is_worn
-  expect ram_trends(strokes, failures.map(((after, how, count)) => (after, how, Size(count))))
-    == unbroken
+  broken = failing_ram(strokes, failures.map(((after, how, count)) => (after, how, Size(count))))
+  expect of_the_ram(trends_of(broken, [0])) == unbroken
 }
 
 type Part = a | b | c
@@ -216,38 +248,31 @@ data Feed { tenths: Tenths, settles: Bool }
 // about the same time.
 data Join { feeds: [Feed; 3], worn: Part, lamp_tenths: Tenths, seed: u64 }
 
-fn Join.history(self, index_wear: Int) -> History {
-  var rng = random.new(@seed), seen = History.new(go)
-  for number in 0..=100 {
+fn Join.cycles(self, index_wear: Int) -> List<Moves> {
+  var rng = random.new(@seed)
+  hundred_cycles(number => {
     wear = max(number - 11, 0)
-    var changes: List<(Int, Text)> = [(0, "go on"), (10, "go off")], ready = 0
+    var changes: Moves = [(10, "go off")], ready = 0
     for part in Part.all {
       feed = @feeds[Int(part)]
       done = 100 * feed.tenths + rng.between(0, 8) + if part == @worn { 7 * wear } else { 0 }
-      changes.append([(done, "{part.name} on"), (2000, "{part.name} off")])
+      changes.push((done, "{part.name} on"))
       ready = max(ready, done + if feed.settles { 170 } else { 20 })
     }
 
-    changes.append([(100 * @lamp_tenths + rng.between(0, 90), "lamp on"), (2000, "lamp off")])
-    changes.append([(ready + index_wear * wear, "index on"), (2000, "index off")])
-    for (at, change) in changes.sorted_by(((at, _)) => at) {
-      seen.add(Entry { stamp: "", at: Millis(3000 * number + at), change: step(change).change })
-    }
-  }
-
-  seen
+    changes.push((100 * @lamp_tenths + rng.between(0, 90), "lamp on"))
+    changes + [(ready + index_wear * wear, "index on")]
+  })
 }
 
 test "whichever part an index waits for wears, the index is listed only if it slows by itself" (
   join: Join,
 ) {
   index_wear = each(0, 3)
-  seen = join.history(index_wear)
-  stations = each(none, samples.stations_of("a: a; b: b; c: c; panel: lamp"))
+  stations: Str? = each(none, "a: a; b: b; c: c; panel: lamp")
 
   // A worn cycle may have been approved too.
-  approved = List.filled_by(12, index => seen.cycle(index)) + [seen.cycle(each(0, 40))]
-  listed = trends(seen, Normal.learn(approved, stations)).map(trend => copy trend.step)
+  listed = steps_of(trends_of(join.cycles(index_wear), indexes(0, 12) + [each(0, 40)], stations))
   expect listed.has(step("{join.worn.name} on"))
   if index_wear == 0 { expect not listed.has(step("index on")) }
 
@@ -258,62 +283,47 @@ test "whichever part an index waits for wears, the index is listed only if it sl
   }
 }
 
-// Runs 100 cycles, which have these changes before everything is switched off, and approves twelve.
-fn trends_of(
-  first_approved: Size = 0,
-  stations: Str? = none,
-  changes_in: fn(Int) -> List<(Int, Text)>,
-) -> List<Trend> {
-  var seen = History.new(go)
-  for number in 0..=100 {
-    changes = [(0, "go on")] + changes_in(number).sorted_by(((at, _)) => at)
-    resets = changes.map(((_, change)) => (2000, change.replace(" on", " off")))
-    for (at, change) in changes + resets {
-      seen.add(Entry { stamp: "", at: Millis(3000 * number + at), change: step(change).change })
-    }
-  }
-
-  approved = List.filled_by(12, at => seen.cycle(first_approved + at))
-  trends(seen, Normal.learn(approved, stations.map(file => samples.stations_of(file))))
-}
-
 test "a bystander that comes during a worn movement doesn't change its times" {
-  alone = trends_of(at => [(100, "valve on"), (600 + 3 * max(at - 11, 0), "ram on")])
-  lit = trends_of(at => [
+  alone = hundred_cycles(at => [(100, "valve on"), (600 + 3 * max(at - 11, 0), "ram on")])
+  lit = hundred_cycles(at => [
     (100, "valve on"),
     (300 + at % 3 * 100, "lamp on"),
     (600 + 3 * max(at - 11, 0), "ram on"),
   ])
 
-  expect lit == alone and lit.map(trend => (trend.lags[0], trend.has_waits)) == [(500, false)]
+  found = trends_of(lit, indexes(0, 12))
+  expect found == trends_of(alone, indexes(0, 12))
+  expect found.map(trend => (trend.lags[0], trend.has_waits)) == [(500, false)]
 }
 
 test "a steady movement isn't listed because a bystander has been speeding up" {
-  found = trends_of(88, none, at => [
+  cycles = hundred_cycles(at => [
     (100, "valve on"),
     (590 - 4 * min(at, 88) - at % 3 * 10, "lamp on"),
     (600, "ram on"),
   ])
 
-  expect found.is_empty()
+  expect trends_of(cycles, indexes(88, 12)).is_empty()
 }
 
 test "a movement isn't listed because it waits for a predecessor in another station" {
-  found = trends_of(0, "filler: fill; capper: cap", at => {
+  cycles = hundred_cycles(at => {
     filled = 300 + 7 * max(at - 11, 0)
     [(filled, "fill on"), (400, "lamp on"), (max(filled, 400) + 100, "cap on")]
   })
 
-  expect found.map(trend => copy trend.step) == [step("fill on")]
+  found = trends_of(cycles, indexes(0, 12), "filler: fill; capper: cap")
+  expect steps_of(found) == [step("fill on")]
 }
 
 test "a worn movement's times don't depend on how late another station's predecessor comes" {
   lags = [0, 3].map(filler_wear => {
-    found = trends_of(0, "filler: fill; capper: cap", at => {
+    cycles = hundred_cycles(at => {
       wear = max(at - 11, 0)
       [(300 + filler_wear * wear, "fill on"), (400, "lamp on"), (700 + 2 * wear, "cap on")]
     })
 
+    found = trends_of(cycles, indexes(0, 12), "filler: fill; capper: cap")
     found.filter(trend => trend.step == step("cap on")).map(trend => trend.lags[places - 1])
   })
 
@@ -321,10 +331,10 @@ test "a worn movement's times don't depend on how late another station's predece
 }
 
 test "two movements that wear at the same pace are both listed, if neither closes in on the other" {
-  found = trends_of(at => {
+  cycles = hundred_cycles(at => {
     wear = 2 * max(at - 11, 0)
     [(400 + wear, "fill on"), (600, "cap on"), (800 + wear, "index on")]
   })
 
-  expect found.map(trend => copy trend.step) == [step("index on"), step("fill on")]
+  expect steps_of(trends_of(cycles, indexes(0, 12))) == [step("index on"), step("fill on")]
 }
