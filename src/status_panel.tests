@@ -1,17 +1,16 @@
 import ./app { App, Page }
 import ./log { Change, Level }
 import ./samples { history_of, stamp, stations_of }
-import ./view
+import ./screens { Screen }
 
 // The rows inside the box, on a screen that has nothing else.
 fn box(machine: Monitor, size: (Int, Int) = (120, 24)) -> List<Text> {
-  var session = ui.Session.new(size)
-  frame = session.render((edit provider) => with ui.View = edit provider { show(machine) })
-  inside(frame)
+  var alone = Screen { ..Screen(size), has_only_the_box: true }
+  inside(alone.frame(machine))
 }
 
-fn inside(frame: tui.Frame) -> List<Text> {
-  rows = frame.text().lines().filter(line => line.starts_with("│"))
+fn inside(shown: Str) -> List<Text> {
+  rows = shown.lines().filter(line => line.starts_with("│"))
   rows.map(line => copy line.replace("│", "").trim())
 }
 
@@ -59,7 +58,8 @@ fn lasted(lines: [Line], step: Step) -> Int {
   (next?.at else end_of(lines)) - lines[at].at
 }
 
-// A slow model, in the ticket's words. The approved cycles have the same changes in the same order.
+// A slow model of NOTES.md's rule on flickers. The approved cycles have the same changes in the
+// same order.
 fn flicker_of(switch: Switch, approved: [List<Line>], lines: [Line], machine: Monitor) -> Text? {
   :stalled(overdue) = machine.status() else panic("the machine has stopped")
   own = steps_of(approved[0]).filter(step => step.change.signal == switch.name)
@@ -207,10 +207,8 @@ test "on a short terminal, no page shows less of the overdue changes because of 
   (page, rows, cups) = (each(Page.all), each(5..=16), each(3, 40))
   boxes = [false, true].map(flicker => {
     machine = cups_after_switches(cups, switch_names(9), flicker)
-    var state = App { page }, session = ui.Session.new((60, rows))
-    inside(session.render((edit provider) => with ui.View = edit provider {
-      _ = view.show(edit state, machine)
-    }))
+    var whole = Screen { ..Screen((60, rows)), state: App { page } }
+    inside(whole.frame(machine))
   })
 
   expect has_all_of(boxes[1], boxes[0])

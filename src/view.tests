@@ -1,43 +1,9 @@
-// A Session runs the view with no terminal.
+import ./keyboard { down, home, left, right, up }
 import ./log
-import ./samples { history_of, press_log, stations_of }
-
-// Two cycles with their movements in either order, which are approved, and then these lines.
-fn press(
-  lines: Str,
-  silence: Duration = 0s,
-  stations: Str? = none,
-  ignoring: Str? = none,
-) -> Monitor {
-  both = "{press_log(0)}{press_log(2, clamped: 600)}"
-  taught = history_of("{both}4 go on")
-  given = stations.map(file => stations_of(file))
-  var machine =
-    Monitor.new(history_of("{both}{lines}", ignoring), [taught.cycle(0), taught.cycle(1)], given)
-  machine.set_silence(silence)
-  machine
+import ./samples { go, history_of, press_log, stations_of }
+import ./screens {
+  Screen, decisions, listed_as_lost, mixed_history, press, rows_of, screen, scrolled, typed,
 }
-
-const up = "\x1b[A"
-const down = "\x1b[B"
-const right = "\x1b[C"
-const left = "\x1b[D"
-const home = "\x1b[H"
-
-// Returns the screen after these keys, and the decisions that they made.
-fn typed(machine: Monitor, keys: Str) -> (Text, List<Decision>) {
-  var state = App {}, session = ui.Session.new((120, 24)), decisions = List<Decision>()
-  session.send_keys(keys)
-  frame = session.render((edit provider) => with ui.View = edit provider {
-    if show(edit state, machine) is some(decision) { decisions.push(decision) }
-  })
-
-  (frame.text(), decisions)
-}
-
-fn screen(machine: Monitor, keys: Str = "") -> Text { typed(machine, keys).0 }
-
-fn decisions(machine: Monitor, keys: Str) -> List<Decision> { typed(machine, keys).1 }
 
 test "while the machine runs, the screen says what may come next" {
   shown = screen(press("4 go on; 4.1 go off"))
@@ -94,11 +60,6 @@ test "nothing is blamed without a running cycle or an approved one" {
   expect screen(press("4 go on; 1 go off", silence: 9s))
     .contains("Awaiting go on, which starts one.")
   expect screen(Monitor.new(history_of("0 go on"), [])).contains("Nothing is learned yet")
-}
-
-// Cycle 3 is normal, cycle 4 is faulty and cycle 5 is running.
-fn mixed_history() -> Monitor {
-  press("{press_log(4, clamped: 450)}{press_log(6, clamped: 1200)}8 go on")
 }
 
 test "the history has a verdict on each cycle" {
@@ -166,28 +127,15 @@ test "Down brings every fault into the question, which keeps its warning and key
   (count, size) = (each(1, 5, 6, 9, 30), each((80, 24), (50, 12)))
   strays = List.filled_by(count, at => "5.6 stray_{at} on").join(";")
   machine = press("{press_log(4)}{strays}; 6 go on")
-  var state = App {}, session = ui.Session.new(size), seen = ""
-  session.send_keys("{left}a")
-  for _ in 0..count {
-    frame = session.render((edit provider) => with ui.View = edit provider {
-      expect show(edit state, machine) is none
-    })
-
-    expect frame.text().contains("count as normal") and frame.text().contains("y yes")
-    seen.add(frame.text())
-    session.send_keys(down)
+  frames = scrolled(machine, "{left}a", size, count)
+  for shown in frames {
+    expect shown.contains("count as normal") and shown.contains("y yes")
   }
 
+  seen = frames.join("")
   for at in 0..count {
     expect seen.contains("│ ! stray_{at} on is in no approved cycle")
   }
-}
-
-fn listed_as_lost(shown: Str) -> List<Text> {
-  shown.lines().filter_map(line => {
-    (_, row) = line.cut_text("│ - ")
-    copy (try row).cut_text(" would no longer be awaited").0
-  })
 }
 
 test "Down brings every fault and lost change into the question, which keeps its warning and keys" {
@@ -198,20 +146,14 @@ test "Down brings every fault and lost change into the question, which keeps its
   seen = history_of("0 go on; {pressed} 50 go off; 51 go on; {strayed} 101 go off; 102 go on")
   machine = Monitor.new(seen, [seen.cycle(0)])
 
-  var state = App {}, session = ui.Session.new(size), read = ""
-  session.send_keys("2{up}a")
-  for _ in 0..strays + skipped * (if padding.is_empty() { 1 } else { 4 }) + 4 {
-    frame = session.render((edit provider) => with ui.View = edit provider {
-      expect show(edit state, machine) is none
-    })
-
-    shown = frame.text()
+  rows = strays + skipped * (if padding.is_empty() { 1 } else { 4 }) + 4
+  frames = scrolled(machine, "2{up}a", size, rows)
+  for shown in frames {
     expect shown.contains("and {skipped} change") and shown.contains("could no longer be named")
     expect shown.contains("Only a capital Y approves.") and shown.contains("shift+y yes")
-    read.add(shown)
-    session.send_keys(down)
   }
 
+  read = frames.join("")
   for at in 0..strays { expect read.contains("│ ! stray_{at} on") }
   for at in 0..skipped { expect read.contains("cup_{at} on would") }
 }
@@ -386,8 +328,6 @@ test "the slowing page lists a worn movement, or says why there's none" {
   expect screen(press(""), "3").contains("It takes 35 cycles to see a trend, and the log has 1.")
 }
 
-fn rows_of(shown: Str) -> List<Text> { shown.lines().map(line => line.words().list().join(" ")) }
-
 test "without stations, their page says how to give them" {
   expect screen(press(""), "6").contains("start with --stations FILE")
   expect rows_of(screen(press("4 go on", stations: ""), "6"))
@@ -428,21 +368,10 @@ test "Down brings all of the stations page into sight at 80 by 24, under a full 
     Monitor.new(history_of("0 go on; ?"), [approved], stations_of("{long}: s*; {others}"))
   machine.set_silence(9s)
 
-  var state = App {}, session = ui.Session.new((80, 24)), read = List<Text>()
-  session.send_keys("6")
-  for _ in 0..90 + 21 + 2 * 20 {
-    frame = session.render((edit provider) => with ui.View = edit provider {
-      expect show(edit state, machine) is none
-    })
+  frames = scrolled(machine, "6", (80, 24), 90 + 21 + 2 * 20)
+  for shown in frames { expect shown.contains("6 Stations") }
 
-    expect frame.text().contains("6 Stations")
-    read.append(
-      frame.text().lines().filter(line => not line.starts_with("│")).map(line => copy line)
-    )
-    session.send_keys(down)
-  }
-
-  page = read.join("\n")
+  page = frames.join("\n").lines().filter(line => not line.starts_with("│")).join("\n")
   expect not page.contains("…") and page.contains(long[..24]) and page.contains(long[24..])
   for at in 0..90 { expect page.contains("suction_cup_{at}_is_down") }
   for at in 0..20 {
@@ -482,7 +411,7 @@ test "any log, keys and size can be drawn, and only a, y or Y decides anything" 
     if has_stations { odd_stations[..] } else { none },
     if has_ignored { odd_ignored[..] } else { none },
   )
-  var state = App {}, session = ui.Session.new((Int(size.0), Int(size.1) % 40))
+  var open = Screen((Int(size.0), Int(size.1) % 40))
   keys = [
     "1",
     "2",
@@ -505,14 +434,9 @@ test "any log, keys and size can be drawn, and only a, y or Y decides anything" 
   ]
   for choice in choices.first_items(20) {
     key = keys[Int(choice) % keys.size]
-    session.send_keys(key)
-    var decided: Decision? = none
-    frame = session.render((edit provider) => with ui.View = edit provider {
-      if show(edit state, machine) is some(decision) { decided = decision }
-    })
-
-    expect not frame.text().contains("\x1b")
-    decision = decided else continue
+    open.decisions.clear()
+    expect not open.frame(machine, key).contains("\x1b")
+    decision = open.decisions.last() else continue
     expect key == "y" or key == "Y" or key == "a"
     approved = machine.approved
     machine.relearn(match decision {
