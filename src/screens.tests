@@ -1,10 +1,11 @@
 // Ways for tests to draw the screen with no terminal, and some monitors to draw.
 import extra/term_ui as ui
 import ./app { App }
+import ./cycle { Cycle }
 import ./keyboard { down }
 import ./monitor { Monitor }
 import ./reference { Decision }
-import ./samples { history_of, press_log, stations_of }
+import ./samples { cycle_of, history_of, press_log, stations_of }
 import ./status_panel
 import ./view
 
@@ -85,4 +86,12 @@ pub fn press(
 // Cycle 3 is normal, cycle 4 is faulty and cycle 5 is running.
 pub fn mixed_history() -> Monitor {
   press("{press_log(4, clamped: 450)}{press_log(6, clamped: 1200)}8 go on")
+}
+
+// Ten cycles in which a ram follows its valve steadily, and a lamp happens to come between them.
+pub fn ram_with_bystander() -> List<Cycle> {
+  List.filled_by(
+    10,
+    at => cycle_of("0 go on; 1 valve on; 2.{at} lamp on; 3 ram on; 4 go off; 5 go on"),
+  )
 }

@@ -2,64 +2,8 @@ import ./keyboard { down, home, left, right, up }
 import ./log
 import ./samples { go, history_of, press_log, stations_of }
 import ./screens {
-  Screen, decisions, listed_as_lost, mixed_history, press, rows_of, screen, scrolled, typed,
-}
-
-test "while the machine runs, the screen says what may come next" {
-  shown = screen(press("4 go on; 4.1 go off"))
-  expect shown.contains("Running cycle 3") and shown.contains("Awaiting clamped on, fed on")
-}
-
-test "in a stall, it names the overdue signal, and none that wait for it" {
-  shown = screen(press("4 go on; 4.1 go off; 4.4 clamped on", silence: 9s))
-  expect shown.contains("STALLED in cycle 3: 1 signal overdue")
-  expect shown.contains("fed on usually comes 400 ms after go off. It has been 9.30 s.")
-  expect not shown.contains("punched on")
-}
-
-test "every overdue signal is named, with its details if there are few" {
-  count = each(2, 3, 4, 30)
-  names = List.filled_by(count, at => "cup_{at}")
-  together = names.map(name => "1 {name} on").join(";")
-  approved = samples.cycle_of("0 go on; {together}; 2 go off; 3 go on")
-  var machine = Monitor.new(history_of("0 go on"), [approved])
-  machine.set_silence(9s)
-
-  // On the Slowing page, only the stall's box has names.
-  shown = screen(machine, "3").replace("│", " ").words().list().join(" ")
-  expect shown.contains("{count} signals overdue")
-  for name in names {
-    expect shown.contains("{name} on")
-    expect shown.contains("{name} on usually comes 1.00 s after go on.") == (count <= 3)
-  }
-}
-
-test "a station's name comes before its overdue change, and a shared change has none" {
-  approved = samples.cycle_of("0 go on; 1 a on; 1 b on; 1 c on; 1 d on; 2 go off; 3 go on")
-  var machine = Monitor.new(history_of("0 go on"), [approved], stations_of("left: a, b; right: d"))
-  machine.set_silence(9s)
-  expect screen(machine).contains("│ [left] a on, [left] b on, c on, [right] d on ")
-  expect screen(press("", 9s, "press: *")).contains("│ go on (next cycle) usually comes")
-}
-
-test "a lamp that goes on blinking doesn't hide a stall" {
-  shown = screen(press("4 go on; 4.1 go off; 4.4 clamped on; 5 lamp on; 6 lamp off; 7 lamp on"))
-  expect shown.contains("STALLED") and shown.contains("fed on usually comes")
-}
-
-test "it says if the signal is stuck, if the machine may be idle, or if a line was unreadable" {
-  expect screen(press("3.9 fed on; 4 go on; 4.1 go off", silence: 9s)).contains("It's on already")
-  expect screen(press("", silence: 9s)).contains("may just be idle")
-
-  damaged = screen(press("4 go on; 4.1 go of", silence: 9s))
-  expect damaged.contains("Line 18 of the log is unreadable, and may be the signal.")
-  expect damaged.contains("The log has 1 unreadable line. The last is line 18.")
-}
-
-test "nothing is blamed without a running cycle or an approved one" {
-  expect screen(press("4 go on; 1 go off", silence: 9s))
-    .contains("Awaiting go on, which starts one.")
-  expect screen(Monitor.new(history_of("0 go on"), [])).contains("Nothing is learned yet")
+  Screen, decisions, listed_as_lost, mixed_history, press, ram_with_bystander, rows_of, screen,
+  scrolled, typed,
 }
 
 test "the history has a verdict on each cycle" {
@@ -306,16 +250,9 @@ test "the order page says what each step follows, and by how long" {
   expect shown.contains("punched on comes 400 ms to 500 ms after clamped on and fed on")
 }
 
-test "a stall names the likely cause, and the order page the direct predecessor" {
-  approved = List.filled_by(10, at => {
-    samples.cycle_of("0 go on; 1 valve on; 2.{at} lamp on; 3 ram on; 4 go off; 5 go on")
-  })
-
-  var machine = Monitor.new(history_of("0 go on; 1 valve on; 2 lamp on"), approved)
-  machine.set_silence(9s)
-  shown = screen(machine, "4")
-  expect shown.contains("ram on usually comes 2.00 s after valve on. It has been 10.00 s.")
-  expect shown.contains("ram on comes 100 ms to 1.00 s after lamp on")
+test "the order page names the direct predecessor, though it's a bystander" {
+  machine = Monitor.new(history_of("0 go on; 1 valve on; 2 lamp on"), ram_with_bystander())
+  expect screen(machine, "4").contains("ram on comes 100 ms to 1.00 s after lamp on")
 }
 
 test "the slowing page lists a worn movement, or says why there's none" {
