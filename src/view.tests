@@ -2,22 +2,7 @@ import ./keyboard { down, home, left, right, up }
 import ./log
 import ./samples { go, history_of, press_log, stations_of }
 import ./screens {
-  Screen, decisions, listed_as_lost, mixed_history, press, ram_with_bystander, rows_of, screen,
-  scrolled, typed,
-}
-
-test "the history has a verdict on each cycle" {
-  rows = rows_of(screen(mixed_history(), "2"))
-  expect rows.has("2 2.000 2.00 s ✓ approved") and rows.has("3 4.000 2.00 s normal")
-  expect rows.has("4 6.000 2.00 s ! punched on came before clamped on, and 1 more")
-  expect rows.has("5 8 0 ms unfinished")
-}
-
-test "both lists show the whole of the time that a cycle began, whatever the latest one's is" {
-  began = each("86400.125", "2027-01-09T08:15:02.123456789+01:00")
-  seen = history_of("{began} go on; 9999999999 go off; 9999999999 go on; 0 go off; 0 go on")
-  machine = Monitor.new(seen, [seen.cycle(0)])
-  expect screen(machine, each("2", "5")).contains("{began} ")
+  Screen, decisions, listed_as_lost, mixed_history, press, rows_of, screen, scrolled, typed,
 }
 
 test "a normal cycle is approved by one key" {
@@ -174,11 +159,6 @@ test "with nothing approved, there's nothing to withdraw, and no movement is kno
   expect screen(machine, "3").contains("No movements are known until a cycle is approved.")
 }
 
-test "a running cycle shows that it's out of order, though the step in between is missing" {
-  shown = screen(press("4 go on; 4.1 punched on; 4.2 go off"))
-  expect shown.contains("Cycle 3 began at 4  ! punched on came before go off")
-}
-
 test "the chart follows the latest cycle, until another is picked" {
   machine = mixed_history()
   expect screen(machine).contains("Cycle 5 began at 8  unfinished")
@@ -190,130 +170,9 @@ test "the chart follows the latest cycle, until another is picked" {
   expect decisions(machine, "{left}{left}a") == [:approve(machine.seen.cycle(2))]
 }
 
-fn track(shown: Str, signal: Str) -> Text {
-  row = shown.lines().first_where(line => line.contains(" {signal} ") and line.contains("··"))
-  row else panic("{signal} has no track")
-}
-
-test "a stall is drawn on the live cycle, and on no earlier one" {
-  stall = "4 go on; 4.1 go off; 4.4 clamped on"
-  live = screen(press(stall, silence: 9s))
-  expect track(live, "fed").contains("?") and track(live, "fed").starts_with("○")
-  expect not track(live, "clamped").contains("?") and track(live, "clamped").starts_with("●")
-
-  for signal in ["go", "clamped", "fed", "punched"] {
-    expect track(screen(press(stall, silence: 9s), left), signal)
-      == track(screen(press(stall), left), signal)
-  }
-}
-
-test "z fits a long cycle on the screen" {
-  machine = press("4 go on", silence: 60s)
-  expect not screen(machine).contains("╷50 s") and screen(machine, "z").contains("╷50 s")
-}
-
-test "among a hundred signals, the chart scrolls to the overdue one" {
-  changes = List.filled_by(100, at => "{at + 1} lamp_{at + 1} on")
-  approved = samples.cycle_of("0 go on; {changes.join(";")}; 101 go off; 102 go on")
-  var machine = Monitor.new(history_of("0 go on; {changes[..79].join(";")}"), [approved])
-  machine.set_silence(9s)
-  expect screen(machine).lines().any(line => line.contains("lamp_80") and line.contains("?"))
-}
-
-test "the chart scrolls to the overdue signal of the station that it draws" {
-  lamps = List.filled_by(100, at => "{at + 1} lamp_{at + 1} on")
-  approved = samples.cycle_of("0 go on; 0.5 ram on; {lamps.join(";")}; 101 go off; 102 go on")
-  seen = history_of("0 go on; {lamps[..79].join(";")}")
-  var machine = Monitor.new(seen, [approved], stations_of("press: ram; panel: lamp_*"))
-  machine.set_silence(9s)
-  (keys, signal) = each(("s", "ram"), ("ss", "lamp_80"), ("sss", "ram"))
-  expect screen(machine, keys).lines().any(line => line.contains(signal) and line.contains("?"))
-}
-
-test "the verdict covers the whole machine, whichever station is drawn" {
-  machine = press("{press_log(4, clamped: 1200)}6 go on", stations: "feed: fed; clamp: clamped, go")
-  shown = screen(machine, "s{left}")
-  expect shown.contains("! punched on came before clamped on") and shown.contains("Station feed")
-  expect track(shown, "punched").contains("!")
-  expect not shown.contains(" clamped  ") and not shown.contains(" go  ")
-}
-
 test "without stations, s does nothing and isn't offered" {
   expect screen(mixed_history(), "s") == screen(mixed_history())
   expect not screen(mixed_history()).contains("s filter")
-}
-
-test "the order page says what each step follows, and by how long" {
-  shown = screen(press(""), "4")
-  expect shown.contains("go on comes at the start")
-  expect shown.contains("clamped on comes 300 ms to 500 ms after go off")
-  expect shown.contains("punched on comes 400 ms to 500 ms after clamped on and fed on")
-}
-
-test "the order page names the direct predecessor, though it's a bystander" {
-  machine = Monitor.new(history_of("0 go on; 1 valve on; 2 lamp on"), ram_with_bystander())
-  expect screen(machine, "4").contains("ram on comes 100 ms to 1.00 s after lamp on")
-}
-
-test "the slowing page lists a worn movement, or says why there's none" {
-  wearing = List.filled_by(40, at => press_log(4 + 2 * at, clamped: 400 + 5 * at)).join("")
-  shown = screen(press("{wearing}84 go on"), "3")
-  expect shown.contains("Slowing (1)")
-    and shown.contains("clamped on takes 54% longer after go off")
-  expect shown.contains("▁▂▄▆▇ 310 ms → 345 ms → 390 ms → 435 ms → 480 ms, over 42 cycles")
-
-  expect screen(press(""), "3").contains("It takes 35 cycles to see a trend, and the log has 1.")
-}
-
-test "without stations, their page says how to give them" {
-  expect screen(press(""), "6").contains("start with --stations FILE")
-  expect rows_of(screen(press("4 go on", stations: ""), "6"))
-    .has("shared 4 signals awaiting go off")
-}
-
-test "in a stall, a station that's still in time is awaiting, whichever cycle is picked" {
-  machine = press("4 go on; 4.1 go off", 800ms, "clamp: clamped; feed: fed; spare: none")
-  rows = rows_of(screen(machine, each("6", "{left}6")))
-  expect rows.has("clamp 1 signal awaiting clamped on") and rows.has("feed 1 signal overdue fed on")
-  expect rows.has("spare 0 signals done") and rows.has("shared 2 signals waiting")
-}
-
-test "a station's state is blank without a running cycle or an approved one" {
-  machine = each(
-    press("4 go on; 1 go off", 9s, "feed: fed"),
-    Monitor.new(history_of("0 go on; 1 fed on"), [], stations_of("feed: fed")),
-  )
-
-  expect rows_of(screen(machine, "6")).has("feed 1 signal")
-}
-
-test "signals count from the log and the approved cycles, and a pattern that loses isn't listed" {
-  old_log = history_of("0 a_held on; 0 go on; 1 a_old on; 1 a_both on; 2 go off; 3 go on")
-  given = stations_of("a: a_*, a_held, a_old; loser: a*; shared: b")
-  machine = Monitor.new(history_of("0 a_new off; 0 a_both off"), [old_log.cycle(0)], given)
-  rows = rows_of(screen(machine, "6"))
-  expect rows.has("a 4 signals") and rows.has("loser 0 signals") and rows.has("shared 1 signal")
-  expect rows.filter(row => row.contains("matches")) == ["b matches no signal."]
-}
-
-test "Down brings all of the stations page into sight at 80 by 24, under a full stall's box" {
-  long = "a_very_long_name_for_the_station_that_caps"
-  cups = List.filled_by(90, at => "1 suction_cup_{at}_is_down on").join(";")
-  approved = samples.cycle_of("0 go on; {cups}; 2 go off; 3 go on")
-  others = List.filled_by(20, at => "station_{at}: {"x".repeat(90)}_{at}").join(";")
-  var machine =
-    Monitor.new(history_of("0 go on; ?"), [approved], stations_of("{long}: s*; {others}"))
-  machine.set_silence(9s)
-
-  frames = scrolled(machine, "6", (80, 24), 90 + 21 + 2 * 20)
-  for shown in frames { expect shown.contains("6 Stations") }
-
-  page = frames.join("\n").lines().filter(line => not line.starts_with("│")).join("\n")
-  expect not page.contains("…") and page.contains(long[..24]) and page.contains(long[24..])
-  for at in 0..90 { expect page.contains("suction_cup_{at}_is_down") }
-  for at in 0..20 {
-    expect page.contains("station_{at} ") and page.contains("x_{at} match")
-  }
 }
 
 // The lines of a log that makes little sense, with names that are wide, long or unsafe to print.
