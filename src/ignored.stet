@@ -1,7 +1,7 @@
 // The signals that the machine is judged without, which are given as in `lamp*, horn`.
 import ./cycle { Cycle, Step }
 import ./log { Change }
-import ./stations { Mistake, Pattern }
+import ./pattern { BadPattern, Pattern }
 
 // The patterns are in the user's order.
 pub data Ignored { patterns: List<Pattern> = [] }
@@ -32,12 +32,12 @@ pub fn Ignored.strip(self, whole: Cycle) -> Cycle {
   }
 }
 
-pub type Refusal = malformed(Mistake) | matches_start(Change)
+pub type Refusal = malformed(BadPattern) | matches_start(Change)
 
 pub Refusal is Shown {
   fn text(self) -> LogLine {
     match self {
-      :malformed(mistake) => mistake.reason
+      :malformed(bad) => bad.reason
       :matches_start(start) => "a pattern matches {start.signal}, whose change starts each cycle"
     }
   }
@@ -47,8 +47,8 @@ pub Refusal is Shown {
 pub fn parse(text: Str, start: Change) -> Ignored {
   claim if succeeds { not result.has(start.signal) }
 
-  patterns = text.split(',').map(written => stations.parse_pattern(written.trim())) catch mistake {
-    fail Refusal.malformed(mistake)
+  patterns = text.split(',').map(written => Pattern.parse(written)) catch bad {
+    fail Refusal.malformed(bad)
   }
 
   given = Ignored { patterns }

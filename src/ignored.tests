@@ -11,7 +11,7 @@ test "spaces are dropped, the order is kept, and a pattern may be repeated" {
 }
 
 test "an empty pattern is refused, and so is a * before the end, or one that matches the start" {
-  expect parse(each("", " ", "lamp,", ",lamp", "a, ,b"), go) fails Refusal.malformed(:empty_pattern)
+  expect parse(each("", " ", "lamp,", ",lamp", "a, ,b"), go) fails Refusal.malformed(:empty)
   expect parse(each("*_lamp", "a, b*c", "lamp**"), go) fails Refusal.malformed(:inner_star)
   expect parse(each("go", "g*", "go*", "*", "lamp, go "), go) fails Refusal.matches_start(go)
   expect not parse("g, go_*, go on", go).has("go")

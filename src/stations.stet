@@ -3,58 +3,52 @@
 import io
 import ./cycle { Step }
 import ./log { Change }
+import ./pattern { BadPattern, Pattern }
 
 const shared_name = "shared"
 
 // A position in `Stations.names`. What's shared has none.
 pub type Station = Size
 
-// `stem` is the pattern without its `*`.
-pub data Pattern { stem: Text, is_exact: Bool, station: Station? }
+// One of the file's patterns, and the station on whose line it is.
+pub data Rule { pattern: Pattern, station: Station? }
 
-pub Pattern is Shown {
-  fn text(self) -> Text {
-    if @is_exact { @stem } else { "{@stem}*" }
-  }
-}
-
-pub fn Pattern.matches(self, signal: Str) -> Bool {
-  if @is_exact { signal == @stem } else { signal.starts_with(@stem) }
-}
-
-// The names and patterns are in the file's order. `start` is the change that begins each cycle.
+// The names and rules are in the file's order. `start` is the change that begins each cycle.
 pub type Stations {
   pub readonly start: Change,
   pub readonly names: List<Text> = [],
-  pub readonly patterns: List<Pattern> = [],
+  pub readonly rules: List<Rule> = [],
 }
 
 pub fn Stations.name(self, station: Station?) -> Str {
   if station is some(position) { @names[position] } else { shared_name }
 }
 
-spec fn Pattern.beats(self, other: Pattern) -> Bool {
-  if @is_exact == other.is_exact { @stem.size > other.stem.size } else { @is_exact }
+spec fn beats(one: Pattern, other: Pattern) -> Bool {
+  if one.is_exact == other.is_exact { one.stem.size > other.stem.size } else { one.is_exact }
 }
 
 spec fn Stations.is_won_by(self, signal: Str, winner: Pattern) -> Bool {
-  winner.matches(signal)
-    and every other in @patterns { not (other.matches(signal) and other.beats(winner)) }
+  winner.matches(signal) and every other in @rules {
+    not (other.pattern.matches(signal) and beats(other.pattern, winner))
+  }
 }
 
 // An exact name wins, and then the longest pattern. Returns none for a shared signal.
 pub fn Stations.of_signal(self, signal: Str) -> Station? {
-  claim if @patterns.any(pattern => pattern.matches(signal)) {
-    any winner in @patterns { @is_won_by(signal, winner) and result == winner.station }
+  claim if @rules.any(rule => rule.pattern.matches(signal)) {
+    any winner in @rules {
+      @is_won_by(signal, winner.pattern) and result == winner.station
+    }
   } else {
     result is none
   }
 
-  best = try @patterns.max_by(pattern => {
-    (pattern.matches(signal), pattern.is_exact, pattern.stem.size)
+  best = try @rules.max_by(rule => {
+    (rule.pattern.matches(signal), rule.pattern.is_exact, rule.pattern.stem.size)
   })
 
-  if best.matches(signal) { best.station } else { none }
+  if best.pattern.matches(signal) { best.station } else { none }
 }
 
 // Every station follows a cycle's start and holds up the next, so those are always shared.
@@ -62,20 +56,27 @@ pub fn Stations.of_step(self, step: Step) -> Station? {
   if step.change == @start { none } else { @of_signal(step.change.signal) }
 }
 
-pub table Mistake  | reason: LogLine {
-  not_utf8         | "it isn't UTF-8"
-  no_colon         | "there's no colon after the station's name"
-  empty_name       | "the station's name is empty"
-  empty_pattern    | "a pattern is empty"
-  inner_star       | "a * can only end a pattern"
-  repeated_name    | "the name is repeated"
-  repeated_pattern | "a pattern is repeated"
+pub type Mistake =
+  | not_utf8
+  | no_colon
+  | empty_name
+  | bad_pattern(BadPattern)
+  | repeated_name
+  | repeated_pattern
+
+table Mistake.reason(self) -> LogLine {
+  :not_utf8         => "it isn't UTF-8"
+  :no_colon         => "there's no colon after the station's name"
+  :empty_name       => "the station's name is empty"
+  :bad_pattern(bad) => bad.reason
+  :repeated_name    => "the name is repeated"
+  :repeated_pattern => "a pattern is repeated"
 }
 
 pub data BadLine { number: Int, mistake: Mistake }
 
 pub BadLine is Shown {
-  fn text(self) -> LogLine { "line {@number}: {@mistake.reason}" }
+  fn text(self) -> LogLine { "line {@number}: {@mistake.reason()}" }
 }
 
 pub fn load(path: Path, start: Change) -> Stations {
@@ -111,14 +112,8 @@ fn Stations.add_line(edit self, line: [u8], edit given: Given) {
   station: Station? = if name == shared_name { none } else { @names.size }
   if station is not none { @names.push(name) }
   for written in patterns.split(',') {
-    @patterns.push(parse_pattern(written.trim(), station))
+    parsed = Pattern.parse(written) catch bad { fail Mistake.bad_pattern(bad) }
+    @rules.push(Rule { pattern: parsed, station })
     if not given.patterns.add(written.trim()) { fail Mistake.repeated_pattern }
   }
-}
-
-pub fn parse_pattern(text: Str, station: Station? = none) -> Pattern {
-  if text.is_empty() { fail Mistake.empty_pattern }
-  stem = text.trim_suffix("*")
-  if stem.has('*') { fail Mistake.inner_star }
-  Pattern { stem, is_exact: stem == text, station }
 }

@@ -34,7 +34,7 @@ test "spaces, blank lines and comments are dropped, and a name ends at the first
   top = "\u{feff}# The line\r\n\r\n \t\n  # Gr"
   read = parse(concat([top, [u8(0xf6)], "sse\n left arm \t: I:1/0 ,jaws *\t,#2\r\nb:b"]), go)
   expect read.names == ["left arm", "b"]
-  expect read.patterns.map(pattern => "{pattern}") == ["I:1/0", "jaws *", "#2", "b"]
+  expect read.rules.map(rule => "{rule.pattern}") == ["I:1/0", "jaws *", "#2", "b"]
   expect parse(each("", "# None yet\n"), go).names.is_empty()
 }
 
@@ -42,11 +42,11 @@ test "a mistake is refused with its line's number" {
   cases: List<(Text, Mistake)> = [
     ("capper cap_*", :no_colon),
     (" : cap_*", :empty_name),
-    ("capper:", :empty_pattern),
-    ("capper: cap_*,", :empty_pattern),
-    ("capper: a, ,b", :empty_pattern),
-    ("capper: *_done", :inner_star),
-    ("capper: cap**", :inner_star),
+    ("capper:", :bad_pattern(:empty)),
+    ("capper: cap_*,", :bad_pattern(:empty)),
+    ("capper: a, ,b", :bad_pattern(:empty)),
+    ("capper: *_done", :bad_pattern(:inner_star)),
+    ("capper: cap**", :bad_pattern(:inner_star)),
     ("filler : cap_*", :repeated_name),
     ("shared: cap_*", :repeated_name),
     ("capper: fill_* ", :repeated_pattern),

@@ -17,14 +17,15 @@ pub fn show(machine: Monitor) {
 
   signals = machine.signals()
   owners = signals.map(signal => given.of_signal(signal))
-  unmatched = given.patterns.filter(pattern => not signals.any(signal => pattern.matches(signal)))
+  unmatched = given.rules.filter(rule => not signals.any(signal => rule.pattern.matches(signal)))
   activities = machine.activities(rows)
 
   widest = rows.map(station => tui.display_width(given.name(station))).max() else 0
   count_width = "{signals.size.with_commas()} signals".size
   ui.scroll_list("stations", rows.size + unmatched.size, row => {
     if row >= rows.size {
-      return ui.text("{unmatched[row - rows.size]} matches no signal.", style: styles.warning)
+      pattern = unmatched[row - rows.size].pattern
+      return ui.text("{pattern} matches no signal.", style: styles.warning)
     }
 
     count = owners.count(owner => owner == rows[row])
