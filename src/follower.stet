@@ -2,6 +2,7 @@
 import io
 import ./history { History }
 import ./log
+import ./ordinary_file
 
 // A file is taken to be the one that was being read if it has these last bytes in the same place.
 const tail_size = 256
@@ -22,18 +23,12 @@ pub unique type Follower {
 // Reads all that the log has so far. The machine may have stopped long ago, so the file's age
 // counts as silence.
 pub fn Follower.open(path: Path, edit seen: History) -> Follower {
-  file = open_file(path)
+  file = ordinary_file.open(path)
   var position = Position {}
   position.read_on(file, edit seen)
   age = max(Clock.now() - file.stat().modified.moment(), 0s)
   now = Clock.monotonic()
   Follower { path, file, position, last_heard: now - age, last_polled: now }
-}
-
-// Opening a named pipe could wait forever, and it can't be read by position.
-fn open_file(path: Path) -> io.File {
-  if io.stat(path) is some(found) and found.kind is not :file { fail io.error(path, :not_file) }
-  io.open(path)
 }
 
 // The machine's clock may differ from this computer's, so the time now is taken to be the log's
@@ -52,7 +47,7 @@ pub fn Follower.poll(edit self, edit seen: History) {
   if is_intact { @read_on(edit seen) }
 
   // A logger may go on with the old file for a while after the new one is made.
-  latest = open_file(@path)
+  latest = ordinary_file.open(@path)
   if is_intact and latest.size() == 0 { return }
 
   if not @position.is_in(latest) { @position.begin_again(edit seen) }

@@ -4,6 +4,7 @@ import io
 import json { Json }
 import ./cycle { Cycle }
 import ./log { Change }
+import ./ordinary_file
 
 pub type Reference { pub readonly start: Change, pub readonly cycles: List<Cycle> = [] }
   claim every one in @cycles { one.progress is :finished }
@@ -78,12 +79,7 @@ pub fn load(path: Path, start: Change?) -> Reference? {
     }
   }
 
-  // Reading a named pipe could wait forever. A folder is refused by the read, in better words.
-  if io.stat(path) is some(found) and found.kind is not :file | :folder {
-    fail io.error(path, :not_file)
-  }
-
-  saved = io.read(path) catch io.Error { reason: :missing, .. } { return none }
+  saved = ordinary_file.read(path) catch io.Error { reason: :missing, .. } { return none }
   decode(saved, start)
 }
 

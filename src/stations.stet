@@ -1,8 +1,8 @@
 // Which signals belong to which station, and the file that says so. Each of its lines has a name
 // and some patterns, as in `capper: cap_*, torque_ok`.
-import io
 import ./cycle { Step }
 import ./log { Change }
+import ./ordinary_file
 import ./pattern { BadPattern, Pattern }
 
 const shared_name = "shared"
@@ -79,14 +79,7 @@ pub BadLine is Shown {
   fn text(self) -> LogLine { "line {@number}: {@mistake.reason()}" }
 }
 
-pub fn load(path: Path, start: Change) -> Stations {
-  // Reading a named pipe could wait forever. A folder is refused by the read, in better words.
-  if io.stat(path) is some(found) and found.kind is not :file | :folder {
-    fail io.error(path, :not_file)
-  }
-
-  parse(io.read(path), start)
-}
+pub fn load(path: Path, start: Change) -> Stations { parse(ordinary_file.read(path), start) }
 
 pub fn parse(contents: [u8], start: Change) -> Stations {
   var read = Stations { start }, given = Given {}
