@@ -47,7 +47,7 @@ pub fn show(machine: Monitor, index: Size, fits_whole: Bool, station: Station?) 
   heading = Run { text: "Cycle {index + 1} began at {shown.began}  ", style: Style { bold: true } }
   ui.styled_text([heading, Run { text: verdict, style }], wraps: false)
 
-  if station is not none and machine.usual.order.stations is some(given) {
+  if station is not none and machine.stations() is some(given) {
     ui.text("Station {given.name(station)}, with the shared signals", style: Style { bold: true })
     tracks.retain((signal, _) => (given.of_signal(signal) else station) == station)
   }

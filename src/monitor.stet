@@ -5,9 +5,9 @@ import ./follower { Follower }
 import ./history { History }
 import ./ignored { Ignored }
 import ./normal { Normal, every_stop_is_noticed }
-import ./order { always_happens, comes_next, is_ordered, station_of }
+import ./order { always_happens, comes_next, is_ordered }
 import ./slowing { Trend }
-import ./stations { Station, Stations }
+import ./stations { Stations }
 
 pub type Monitor {
   pub readonly seen: History,
@@ -50,9 +50,6 @@ pub type Status =
   | nothing_approved
   | running(awaited: List<Step>)
   | stalled(overdue: List<Step>)
-
-// What a station is doing in the running cycle. It's the first of these that fits.
-pub type Activity = overdue(List<Step>) | awaiting(List<Step>) | done | waiting
 
 pub fn Monitor.new(
   take seen: History,
@@ -100,6 +97,8 @@ pub fn Monitor.relearn(edit self, take approved: List<Cycle>) {
   @approved = approved
   @refresh_trends()
 }
+
+pub fn Monitor.stations(self) -> read Stations? { try @usual.order.stations }
 
 pub fn Monitor.cycle(self, index: Size) -> Frozen<Cycle> {
   claim identical(result, Frozen.of(@seen.cycle(index)))
@@ -184,18 +183,18 @@ fn last_cycle(seen: History) -> Frozen<Cycle>? {
 
 spec fn Monitor.ignores(self, step: Step) -> Bool { @seen.ignored.has(step.change.signal) }
 
-spec fn Monitor.is_judging(self) -> Bool {
+pub spec fn Monitor.is_judging(self) -> Bool {
   @log_problem is none
     and @latest is not none
     and @now is not none
     and not @usual.order.approved.is_empty()
 }
 
-spec fn Monitor.comes_next(self, step: Step) -> Bool {
+pub spec fn Monitor.comes_next(self, step: Step) -> Bool {
   @latest is some(current) and comes_next(@usual.order, current, step)
 }
 
-spec fn Monitor.is_overdue(self, step: Step) -> Bool {
+pub spec fn Monitor.is_overdue(self, step: Step) -> Bool {
   @latest is some(current) and @now is some(now) and @usual.is_overdue(current, now, step)
 }
 
@@ -228,71 +227,6 @@ pub fn Monitor.status(self) -> Status {
 
   overdue = @usual.overdue(current, now)
   if overdue.is_empty() { :running(@usual.order.awaited(current)) } else { :stalled(overdue) }
-}
-
-spec fn Monitor.is_in(self, station: Station?, step: Step) -> Bool {
-  station_of(@usual.order.stations, step) == station
-}
-
-spec fn Monitor.lacks(self, step: Step) -> Bool {
-  @latest is some(current)
-    and always_happens(@usual.order.approved, step)
-    and not current.times.has(step)
-}
-
-spec fn Monitor.is_doing(self, station: Station?, activity: Activity) -> Bool {
-  match activity {
-    :overdue(steps) => not steps.is_empty() and every step: Step {
-      steps.has(step) == (@is_in(station, step) and @is_overdue(step))
-    }
-    :awaiting(steps) => not steps.is_empty() and every step: Step {
-      steps.has(step) == (@is_in(station, step) and @comes_next(step))
-        and not (@is_in(station, step) and @is_overdue(step))
-    }
-    :done => every step: Step { not (@is_in(station, step) and @lacks(step)) }
-    :waiting => (any step: Step { @is_in(station, step) and @lacks(step) })
-      and every step: Step { not (@is_in(station, step) and @comes_next(step)) }
-  }
-}
-
-// What each of these stations is doing, or none while no cycle is being judged.
-pub fn Monitor.activities(self, stations: [Station?]) -> List<Activity>? {
-  claim (result is not none) == @is_judging()
-  claim if result is some(found) {
-    found.size == stations.size and every at in 0..found.size { @is_doing(stations[at], found[at]) }
-  }
-
-  overdue = match @status() {
-    :log_lost(_) | :between_cycles | :nothing_approved => return none
-    :running(_) => List<Step>()
-    :stalled(steps) => steps
-  }
-
-  current = @latest else panic("a cycle is being judged")
-  (awaited, missing) = (@usual.order.awaited(current), @usual.order.missing(current))
-  stations.map(station => @activity(station, overdue, awaited, missing))
-}
-
-fn Monitor.activity(
-  self,
-  station: Station?,
-  overdue: [Step],
-  awaited: [Step],
-  missing: [Step],
-) -> Activity {
-  proved require every step: Step {
-    overdue.has(step) == @is_overdue(step)
-      and awaited.has(step) == @comes_next(step)
-      and missing.has(step) == @lacks(step)
-  }
-
-  claim @is_doing(station, result)
-
-  own_overdue = @usual.order.steps_in(station, overdue)
-  if not own_overdue.is_empty() { return :overdue(own_overdue) }
-  own_awaited = @usual.order.steps_in(station, awaited)
-  if not own_awaited.is_empty() { return :awaiting(own_awaited) }
-  if @usual.order.steps_in(station, missing).is_empty() { :done } else { :waiting }
 }
 
 // Ignoring a signal takes its steps out of what's learned, and no others.

@@ -1,7 +1,8 @@
 // The page that says what each station is doing, and which patterns match nothing.
 import extra/term_ui as ui
 import extra/tui { Style }
-import ./monitor { Activity, Monitor }
+import ./activity { Activity }
+import ./monitor { Monitor }
 import ./stations { Station }
 import ./styles
 import ./words
@@ -10,7 +11,7 @@ import ./words
 const max_name_width = 24
 
 pub fn show(machine: Monitor) {
-  given = machine.usual.order.stations else return explain_the_option()
+  given = machine.stations() else return explain_the_option()
 
   var rows: List<Station?> = List.filled_by(given.names.size, station => some(Station(station)))
   rows.push(none)
@@ -18,7 +19,7 @@ pub fn show(machine: Monitor) {
   signals = machine.signals()
   owners = signals.map(signal => given.of_signal(signal))
   unmatched = given.rules.filter(rule => not signals.any(signal => rule.pattern.matches(signal)))
-  activities = machine.activities(rows)
+  activities = activity.of_stations(machine, rows)
 
   widest = rows.map(station => tui.display_width(given.name(station))).max() else 0
   count_width = "{signals.size.with_commas()} signals".size
@@ -41,8 +42,8 @@ pub fn show(machine: Monitor) {
   })
 }
 
-fn described(activity: Activity) -> (Text, Style) {
-  match activity {
+fn described(doing: Activity) -> (Text, Style) {
+  match doing {
     :overdue(steps) => ("overdue {words.listed(steps)}", styles.alarm)
     :awaiting(steps) => ("awaiting {words.listed(steps)}", styles.good)
     :done => ("done", styles.plain)

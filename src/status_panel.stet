@@ -109,7 +109,7 @@ fn describe_overdue(machine: Monitor, overdue: [Step]) -> List<Paragraph> {
 }
 
 fn with_station(machine: Monitor, step: Step) -> Text {
-  if machine.usual.order.stations is some(given) and given.of_step(step) is some(station) {
+  if machine.stations() is some(given) and given.of_step(step) is some(station) {
     return "[{given.names[station]}] {step}"
   }
 

@@ -105,7 +105,7 @@ fn cycle_page(edit state: App, machine: Monitor) -> Decision? {
   if ui.is_pressed(:right, help: "newer") { state.pick(index + 1, machine) }
   if ui.is_pressed(:char('l'), help: "live") { state.picked = none }
   if ui.is_pressed(:char('z'), help: "zoom") { state.fits_whole_cycle = not state.fits_whole_cycle }
-  if machine.usual.order.stations is some(given) and ui.is_pressed(:char('s'), help: "filter") {
+  if machine.stations() is some(given) and ui.is_pressed(:char('s'), help: "filter") {
     state.next_station(given)
   }
 
