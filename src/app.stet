@@ -52,7 +52,7 @@ pub fn App.ask_to_approve(edit self, one: Cycle, machine: Monitor) -> Decision? 
   }
 
   claim every step: Step {
-    if result is not none and always_happens(machine.approved, step) { one.times.has(step) }
+    if result is not none and always_happens(machine.whole_approvals, step) { one.times.has(step) }
   }
 
   // A cycle with no fault is only asked about if it lacks an ignored step.

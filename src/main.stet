@@ -129,16 +129,16 @@ fn read_ignored(options: Options, start: Change) -> Ignored {
 fn carry_out(decision: Decision, options: Options, edit machine: Monitor, edit state: App) {
   claim reference.save_decision(_, _, decision) called
   claim before reference.save_decision(_, given, _) {
-    identical(given.cycles, old machine.approved)
+    identical(given.cycles, old machine.whole_approvals)
   }
 
   claim every reference.save_decision(_, _, _) returned saved {
-    identical(machine.approved, saved.cycles)
+    identical(machine.whole_approvals, saved.cycles)
   }
 
   claim if reference.save_decision failed _ { identical(machine, old machine) }
 
-  known = Reference.new(machine.seen.start, machine.approved)
+  known = Reference.new(machine.seen.start, machine.whole_approvals)
   saved = reference.save_decision(options.reference.path(), known, decision) catch e {
     state.notice = "The reference couldn't be saved: {e}"
     return

@@ -9,10 +9,13 @@ import ./order { always_happens, comes_next, is_ordered }
 import ./slowing { Trend }
 import ./stations { Stations }
 
+part proofs/monitor
+
 pub type Monitor {
   pub readonly seen: History,
-  // The cycles as the reference has them. `usual` is learned from them without the ignored signals.
-  pub readonly approved: List<Cycle>,
+  // The approved cycles as the reference has them. Throughout the program, a cycle is called whole
+  // if it still has the ignored signals. Any other lacks them, as those in `usual` do.
+  pub readonly whole_approvals: List<Cycle>,
   pub readonly usual: Normal,
   // The last cycle of `seen`, which is too slow to unpack or copy for each frame if a long stop has
   // filled it with a blinking lamp.
@@ -23,9 +26,9 @@ pub type Monitor {
   pub readonly log_problem: Text? = none,
 }
   claim is_last_cycle(@seen, @latest)
-  claim is_learned_from(@usual, @approved, @seen.ignored)
+  claim is_learned_from(@usual, @whole_approvals, @seen.ignored)
   claim every method except [relearn] {
-    identical(@usual, old @usual) and identical(@approved, old @approved)
+    identical(@usual, old @usual) and identical(@whole_approvals, old @whole_approvals)
   }
   claim every method { identical(@seen.ignored, old @seen.ignored) }
   claim every method { identical(@usual.order.stations, old @usual.order.stations) }
@@ -38,9 +41,9 @@ spec fn is_last_cycle(seen: History, latest: Frozen<Cycle>?) -> Bool {
   }
 }
 
-spec fn is_learned_from(usual: Normal, approved: [Cycle], left_out: Ignored) -> Bool {
-  usual.order.approved.size == approved.size and every at in 0..approved.size {
-    identical(usual.order.approved[at], left_out.strip(approved[at]))
+spec fn is_learned_from(usual: Normal, whole_approvals: [Cycle], left_out: Ignored) -> Bool {
+  usual.order.approved.size == whole_approvals.size and every at in 0..whole_approvals.size {
+    identical(usual.order.approved[at], left_out.strip(whole_approvals[at]))
   }
 }
 
@@ -53,15 +56,16 @@ pub type Status =
 
 pub fn Monitor.new(
   take seen: History,
-  take approved: List<Cycle>,
+  take whole_approvals: List<Cycle>,
   take stations: Stations? = none,
 ) -> Monitor {
-  claim identical(result.approved, approved) and identical(result.seen.ignored, seen.ignored)
+  claim identical(result.whole_approvals, whole_approvals)
+    and identical(result.seen.ignored, seen.ignored)
   claim identical(result.usual.order.stations, stations)
 
   latest = last_cycle(seen)
-  usual = Normal.learn(approved.map(one => seen.ignored.strip(one)), stations)
-  var created = Monitor { seen, approved, usual, latest }
+  usual = learn(whole_approvals, seen.ignored, stations)
+  var created = Monitor { seen, whole_approvals, usual, latest }
   created.refresh_trends()
   created.set_silence(0s)
   created
@@ -90,12 +94,16 @@ pub fn Monitor.follow(edit self, edit source: Follower, log_delay: Duration) {
   @set_silence(max(source.silence() - log_delay, 0s))
 }
 
-pub fn Monitor.relearn(edit self, take approved: List<Cycle>) {
-  claim identical(@approved, approved)
+pub fn Monitor.relearn(edit self, take whole_approvals: List<Cycle>) {
+  claim identical(@whole_approvals, whole_approvals)
 
-  @usual = Normal.learn(approved.map(one => @seen.ignored.strip(one)), @usual.order.stations)
-  @approved = approved
+  @usual = learn(whole_approvals, @seen.ignored, @usual.order.stations)
+  @whole_approvals = whole_approvals
   @refresh_trends()
+}
+
+fn learn(whole_approvals: [Cycle], left_out: Ignored, take stations: Stations?) -> Normal {
+  Normal.learn(whole_approvals.map(whole => left_out.strip(whole)), stations)
 }
 
 pub fn Monitor.stations(self) -> read Stations? { try @usual.order.stations }
@@ -118,10 +126,10 @@ pub fn Monitor.is_approved(self, wanted: Cycle) -> Bool {
 // ignored signals may differ.
 pub fn Monitor.approval_of(self, index: Size) -> Cycle? {
   (whole, judged) = (@seen.whole_cycle(index), @cycle(index))
-  at = @approved.find_where(one => one.is_same_as(whole))
+  at = @whole_approvals.find_where(one => one.is_same_as(whole))
     else @usual.order.approved.find_where(one => one.is_same_as(judged))
 
-  @approved[try at]
+  @whole_approvals[try at]
 }
 
 // The faults of a cycle that still has its ignored signals.
@@ -133,12 +141,12 @@ pub fn Monitor.faults_of(self, whole: Cycle) -> List<Fault> {
 // run, so ignored steps count too, and come last.
 pub fn Monitor.lost_by(self, whole: Cycle) -> List<Step> {
   claim every step: Step {
-    result.has(step) == (always_happens(@approved, step) and not whole.times.has(step))
+    result.has(step) == (always_happens(@whole_approvals, step) and not whole.times.has(step))
   }
 
   prove every step: Step {
     always_happens(@usual.order.approved, step)
-      == (always_happens(@approved, step) and not @ignores(step))
+      == (always_happens(@whole_approvals, step) and not @ignores(step))
   }
 
   @usual.lost_by(whole) + @ignored_lost_by(whole)
@@ -147,14 +155,14 @@ pub fn Monitor.lost_by(self, whole: Cycle) -> List<Step> {
 fn Monitor.ignored_lost_by(self, whole: Cycle) -> List<Step> {
   claim every step: Step {
     result.has(step)
-      == (@ignores(step) and always_happens(@approved, step) and not whole.times.has(step))
+      == (@ignores(step) and always_happens(@whole_approvals, step) and not whole.times.has(step))
   }
 
-  first = @approved.first() else return []
+  first = @whole_approvals.first() else return []
   first.times.keys().filter(step => {
     @seen.ignored.has(step.change.signal)
       and not whole.times.has(step)
-      and @approved.all(one => one.times.has(step))
+      and @whole_approvals.all(one => one.times.has(step))
   })
 }
 
@@ -227,61 +235,4 @@ pub fn Monitor.status(self) -> Status {
 
   overdue = @usual.overdue(current, now)
   if overdue.is_empty() { :running(@usual.order.awaited(current)) } else { :stalled(overdue) }
-}
-
-// Ignoring a signal takes its steps out of what's learned, and no others.
-pub proof fn only_ignored_steps_are_dropped(machine: Monitor, step: Step) {
-  claim always_happens(machine.usual.order.approved, step)
-    == (always_happens(machine.approved, step) and not machine.ignores(step))
-}
-
-pub proof fn nothing_is_timed_from_an_ignored_step(machine: Monitor, step: Step, other: Step) {
-  require machine.ignores(step)
-  claim not machine.usual.timings.has(step)
-  claim not is_ordered(machine.usual.order, step, other)
-  claim if machine.usual.timings.get(other) is some(learned) {
-    not learned.gate.after.has(step) and not learned.cue.after.has(step)
-  }
-}
-
-pub proof fn no_fault_names_an_ignored_step(machine: Monitor, index: Size, fault: Fault) {
-  require index < machine.seen.cycle_count()
-  require fault.is_true_of(machine.seen.cycle(index), machine.usual)
-  claim match fault {
-    :missing(step) | :late(step, _) | :unexpected(step) => not machine.ignores(step)
-    :early(step, predecessor) => not machine.ignores(step) and not machine.ignores(predecessor)
-    :unreadable(_) | :cut_off => true
-  }
-
-  if fault is :missing(step) { only_ignored_steps_are_dropped(machine, step) }
-}
-
-// As in `every_stop_is_noticed`, but nothing is asked of the ignored signals, which may be in every
-// approved cycle and go on changing.
-pub proof fn no_ignored_signal_hides_a_stop(
-  machine: Monitor,
-  current: Cycle,
-  missing: Step,
-  stopped: Size,
-  length: Size,
-  now: Int,
-) {
-  require always_happens(machine.approved, missing), not machine.ignores(missing)
-  require not current.times.has(missing)
-  require every step, at in current.times {
-    if always_happens(machine.approved, step) and not machine.ignores(step) { at <= stopped }
-  }
-
-  require every one in machine.approved { one.is_within(length) }
-  require 4 * (now - stopped - 250) > 5 * length
-  claim any step: Step { machine.usual.is_overdue(current, now, step) }
-
-  prove every step: Step {
-    always_happens(machine.usual.order.approved, step)
-      == (always_happens(machine.approved, step) and not machine.ignores(step))
-  } by {
-    only_ignored_steps_are_dropped(machine, step)
-  }
-
-  every_stop_is_noticed(machine.usual, current, missing, stopped, length, now)
 }

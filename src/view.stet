@@ -40,7 +40,9 @@ pub fn show(edit state: App, machine: Monitor) -> Decision? {
   // a run that ignores nothing too.
   claim if result is some(:approve(one)) and not was_pressed('Y') {
     every step: Step {
-      if always_happens(machine.approved, step) { always_happens(machine.approved + [one], step) }
+      if always_happens(machine.whole_approvals, step) {
+        always_happens(machine.whole_approvals + [one], step)
+      }
     }
   }
 
@@ -136,7 +138,7 @@ fn approval_keys(edit state: App, machine: Monitor, index: Size) -> Decision? {
 
 fn approved_page(edit state: App, machine: Monitor) {
   state.approved_row = lists.approved(machine, state.approved_row)
-  one = machine.approved.get(state.approved_row) else return
+  one = machine.whole_approvals.get(state.approved_row) else return
   if ui.is_pressed(:char('w'), help: "withdraw") { state.ask_to_withdraw(one) }
 }
 
@@ -158,7 +160,7 @@ fn footer(edit state: App, machine: Monitor) {
 
 spec fn loses_a_step(question: Decision, machine: Monitor) -> Bool {
   question is :approve(one) and any step: Step {
-    always_happens(machine.approved, step) and not one.times.has(step)
+    always_happens(machine.whole_approvals, step) and not one.times.has(step)
   }
 }
 

@@ -120,8 +120,8 @@ test "whichever cycles are approved in turn, just the listed changes stop being 
     (by_small, by_capital) = (decisions(machine, "{asking}y"), decisions(machine, "{asking}Y"))
 
     before = plain.usual.schedule().map(((_, step)) => copy step)
-    plain.relearn(plain.approved + [one])
-    machine.relearn(plain.approved)
+    plain.relearn(plain.whole_approvals + [one])
+    machine.relearn(plain.whole_approvals)
     lost = before.filter(step => not plain.usual.timings.has(step)).map(step => "{step}")
 
     if lost.is_empty() {
@@ -235,7 +235,7 @@ test "any log, keys and size can be drawn, and only a, y or Y decides anything" 
     expect not open.frame(machine, key).contains("\x1b")
     decision = open.decisions.last() else continue
     expect key == "y" or key == "Y" or key == "a"
-    approved = machine.approved
+    approved = machine.whole_approvals
     machine.relearn(match decision {
       :approve(one) => approved + [one]
       :withdraw(one) => approved.filter(kept => kept != one)
