@@ -1,4 +1,5 @@
 // The state of the interface, and what the user can do to it.
+import ./approval
 import ./cycle { Cycle, Step }
 import ./monitor { Monitor }
 import ./order { always_happens, something_is_awaited }
@@ -48,7 +49,7 @@ pub fn App.ask_to_approve(edit self, one: Cycle, machine: Monitor) -> Decision? 
     decision is :approve(approved)
       and identical(approved, one)
       and one.progress is :finished
-      and machine.faults_of(one).is_empty()
+      and approval.excused_by(one, machine).is_empty()
   }
 
   claim every step: Step {
@@ -56,11 +57,13 @@ pub fn App.ask_to_approve(edit self, one: Cycle, machine: Monitor) -> Decision? 
   }
 
   // A cycle with no fault is only asked about if it lacks an ignored step.
-  claim if one.progress is :finished and machine.faults_of(one).is_empty() and result is none {
-    any step in machine.lost_by(one) { machine.seen.ignored.has(step.change.signal) }
+  claim if one.progress is :finished
+      and approval.excused_by(one, machine).is_empty()
+      and result is none {
+    any step in approval.lost_by(one, machine) { machine.seen.ignored.has(step.change.signal) }
   } by {
     // If any other step were missing, one would be awaited, and that's a fault.
-    if machine.lost_by(one).first() is some(step)
+    if approval.lost_by(one, machine).first() is some(step)
         and not machine.seen.ignored.has(step.change.signal) {
       something_is_awaited(machine.usual.order, machine.seen.ignored.strip(one), step)
     }
@@ -77,7 +80,10 @@ pub fn App.ask_to_approve(edit self, one: Cycle, machine: Monitor) -> Decision? 
     return none
   }
 
-  if machine.faults_of(one).is_empty() and machine.lost_by(one).is_empty() { return :approve(one) }
+  if approval.excused_by(one, machine).is_empty() and approval.lost_by(one, machine).is_empty() {
+    return :approve(one)
+  }
+
   @question = :approve(one)
   none
 }

@@ -1,6 +1,6 @@
 // All that's known about the machine: what its log says, and what's normal for it.
 import ./cycle { Cycle, Step }
-import ./fault { Fault, faults_of }
+import ./fault { Fault }
 import ./follower { Follower }
 import ./history { History }
 import ./ignored { Ignored }
@@ -122,50 +122,6 @@ pub fn Monitor.is_approved(self, wanted: Cycle) -> Bool {
   @usual.order.approved.any(one => one.is_same_as(wanted))
 }
 
-// The reference's own copy of a cycle that `is_approved`. If another log had that cycle too, their
-// ignored signals may differ.
-pub fn Monitor.approval_of(self, index: Size) -> Cycle? {
-  (whole, judged) = (@seen.whole_cycle(index), @cycle(index))
-  at = @whole_approvals.find_where(one => one.is_same_as(whole))
-    else @usual.order.approved.find_where(one => one.is_same_as(judged))
-
-  @whole_approvals[try at]
-}
-
-// The faults of a cycle that still has its ignored signals.
-pub fn Monitor.faults_of(self, whole: Cycle) -> List<Fault> {
-  faults_of(@seen.ignored.strip(whole), @usual)
-}
-
-// The steps that would no longer be awaited if this cycle were approved. An approval outlasts this
-// run, so ignored steps count too, and come last.
-pub fn Monitor.lost_by(self, whole: Cycle) -> List<Step> {
-  claim every step: Step {
-    result.has(step) == (always_happens(@whole_approvals, step) and not whole.times.has(step))
-  }
-
-  prove every step: Step {
-    always_happens(@usual.order.approved, step)
-      == (always_happens(@whole_approvals, step) and not @ignores(step))
-  }
-
-  @usual.lost_by(whole) + @ignored_lost_by(whole)
-}
-
-fn Monitor.ignored_lost_by(self, whole: Cycle) -> List<Step> {
-  claim every step: Step {
-    result.has(step)
-      == (@ignores(step) and always_happens(@whole_approvals, step) and not whole.times.has(step))
-  }
-
-  first = @whole_approvals.first() else return []
-  first.times.keys().filter(step => {
-    @seen.ignored.has(step.change.signal)
-      and not whole.times.has(step)
-      and @whole_approvals.all(one => one.times.has(step))
-  })
-}
-
 // The signals of the log and of the approved cycles, except those that are ignored.
 pub fn Monitor.signals(self) -> List<Text> {
   var signals = Set.of(@seen.signals())
@@ -189,7 +145,7 @@ fn last_cycle(seen: History) -> Frozen<Cycle>? {
   Frozen.of(seen.cycle(try Size.of(seen.cycle_count() - 1)))
 }
 
-spec fn Monitor.ignores(self, step: Step) -> Bool { @seen.ignored.has(step.change.signal) }
+pub spec fn Monitor.ignores(self, step: Step) -> Bool { @seen.ignored.has(step.change.signal) }
 
 pub spec fn Monitor.is_judging(self) -> Bool {
   @log_problem is none

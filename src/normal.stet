@@ -78,8 +78,8 @@ pub fn Normal.schedule(self) -> List<(Int, Step)> {
     .sorted_by(((at, _)) => at)
 }
 
-// The steps that would no longer be awaited if this cycle were approved, in the schedule's order.
-pub fn Normal.lost_by(self, one: Cycle) -> List<Step> {
+// The steps of every approved cycle that this one lacks, in the schedule's order.
+pub fn Normal.absent_from(self, one: Cycle) -> List<Step> {
   claim every step: Step {
     result.has(step) == (always_happens(@order.approved, step) and not one.times.has(step))
   }

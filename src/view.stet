@@ -2,6 +2,7 @@
 import extra/term_ui as ui
 import extra/tui { Run, Style }
 import ./app { App, Page }
+import ./approval
 import ./chart_page
 import ./cycle { Step }
 import ./fault { Fault }
@@ -20,7 +21,9 @@ const fault_and_loss_rows = 12
 spec fn was_pressed(letter: Char) -> Bool { ui.is_pressed(key: :char(letter)) returned true }
 
 spec fn needs_no_question(decision: Decision, machine: Monitor) -> Bool {
-  decision is :approve(one) and one.progress is :finished and machine.faults_of(one).is_empty()
+  decision is :approve(one)
+    and one.progress is :finished
+    and approval.excused_by(one, machine).is_empty()
 }
 
 // Returns what the user has just decided about the reference, for the caller to save.
@@ -126,7 +129,7 @@ fn approval_keys(edit state: App, machine: Monitor, index: Size) -> Decision? {
   }
 
   if ui.is_pressed(:char('w'), help: "withdraw") {
-    if machine.approval_of(index) is some(one) {
+    if approval.saved_copy(index, machine) is some(one) {
       state.ask_to_withdraw(one)
     } else {
       state.notice = "That cycle isn't approved."
@@ -170,12 +173,12 @@ fn confirm(question: Decision, machine: Monitor) -> Bool? {
     == if loses_a_step(question, machine) { was_pressed('Y') } else { was_pressed('y') }
   claim if result == true and question is :approve(one) {
     any list_findings(listed, steps) returned _ {
-      listed == machine.faults_of(one) and steps == machine.lost_by(one)
+      listed == approval.excused_by(one, machine) and steps == approval.lost_by(one, machine)
     }
   }
 
-  faults = if question is :approve(one) { machine.faults_of(one) } else { [] }
-  lost = if question is :approve(one) { machine.lost_by(one) } else { [] }
+  faults = if question is :approve(one) { approval.excused_by(one, machine) } else { [] }
+  lost = if question is :approve(one) { approval.lost_by(one, machine) } else { [] }
   (title, consequence) = match question {
     :approve(_) if faults.is_empty() =>
       ("Approve this cycle?", "It lacks ignored changes, which a run without --ignore awaits.")
