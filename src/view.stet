@@ -5,20 +5,16 @@ import ./app { App, Page }
 import ./approval
 import ./chart_page
 import ./cycle { Step }
-import ./fault { Fault }
 import ./lists
 import ./monitor { Monitor }
 import ./order { always_happens }
+import ./question { confirm, was_pressed }
 import ./reference { Decision }
 import ./stations_page
 import ./status_panel
 import ./styles
 
 const notice_time = 6s
-const fault_rows = 5
-const fault_and_loss_rows = 12
-
-spec fn was_pressed(letter: Char) -> Bool { ui.is_pressed(key: :char(letter)) returned true }
 
 spec fn needs_no_question(decision: Decision, machine: Monitor) -> Bool {
   decision is :approve(one)
@@ -159,69 +155,4 @@ fn footer(edit state: App, machine: Monitor) {
   }
 
   ui.key_help()
-}
-
-spec fn loses_a_step(question: Decision, machine: Monitor) -> Bool {
-  question is :approve(one) and any step: Step {
-    always_happens(machine.whole_approvals, step) and not one.times.has(step)
-  }
-}
-
-// Returns the answer, once there is one.
-fn confirm(question: Decision, machine: Monitor) -> Bool? {
-  claim (result == true)
-    == if loses_a_step(question, machine) { was_pressed('Y') } else { was_pressed('y') }
-  claim if result == true and question is :approve(one) {
-    any list_findings(listed, steps) returned _ {
-      listed == approval.excused_by(one, machine) and steps == approval.lost_by(one, machine)
-    }
-  }
-
-  faults = if question is :approve(one) { approval.excused_by(one, machine) } else { [] }
-  lost = if question is :approve(one) { approval.lost_by(one, machine) } else { [] }
-  (title, consequence) = match question {
-    :approve(_) if faults.is_empty() =>
-      ("Approve this cycle?", "It lacks ignored changes, which a run without --ignore awaits.")
-    :approve(_) => ("Approve a faulty cycle?", "If you do, all of this will count as normal.")
-    :withdraw(one) =>
-      ("Withdraw this approval?", "The cycle that began at {one.began} won't be learned from.")
-  }
-
-  var answer: Bool? = none
-  ui.dialog("confirm", title, width: :fixed(70), () => {
-    if question is :approve(_) { list_findings(faults, lost) }
-    ui.text(consequence)
-    if not lost.is_empty() {
-      ui.text("Those changes could no longer be named in a stall.", style: styles.alarm)
-      ui.text("Only a capital Y approves.", style: styles.alarm)
-    }
-
-    if ui.is_pressed(:char(if lost.is_empty() { 'y' } else { 'Y' }), help: "yes") {
-      answer = true
-    } else if ui.is_pressed(:char('n'), help: "no") or ui.is_pressed(:escape) {
-      answer = false
-    }
-
-    ui.key_help()
-  })
-
-  answer
-}
-
-// The lost steps share the faults' list, so that the same keys scroll through both.
-fn list_findings(faults: [Fault], lost: [Step]) {
-  var counts = faults.size.with_noun("fault", "faults"), rows = fault_rows
-  if not lost.is_empty() {
-    counts.add(", and {lost.size.with_noun("change", "changes")} would no longer be awaited")
-    rows = fault_and_loss_rows
-  }
-
-  ui.text("It has {counts}:")
-  ui.scroll_list("findings", faults.size + lost.size, height: :at_most(rows), row => {
-    if row < faults.size {
-      ui.text("! {faults[row]}", style: styles.warning)
-    } else {
-      ui.text("- {lost[row - faults.size]} would no longer be awaited", style: styles.alarm)
-    }
-  })
 }
