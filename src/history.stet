@@ -2,27 +2,19 @@
 import ./cycle { Cycle, Progress, Step }
 import ./ignored { Ignored }
 import ./log { Change, Entry, Level, Millis }
+import ./signals { ChangeId, Signals, Snapshot }
 import ./tally { Selection, Tally }
 
 // A time that's further back than this, in milliseconds, is taken for a restart.
 const max_step_back = 1000
 
-// A log may have millions of changes, so each holds its signal's position in `levels`, and not its
-// name.
-type PackedChange { signal: u32, level: Level, at: Millis }
-
-// Numbers the changes that the log's signals can have.
-fn kind_of(signal: u32, level: Level) -> Size { 2 * Int(signal) + Int(level) }
+type PackedChange { id: ChangeId, at: Millis }
 
 type PackedCycle {
   stamp: Text,
   began: Millis,
   changes: List<PackedChange> = [],
-  on_at_start: List<u32>,
-  // These were the history's when the cycle began. They tell a signal that was off from one that
-  // wasn't known, without another list for each cycle.
-  restart_count: Size,
-  mention_count: Size,
+  levels_at_start: Snapshot,
   progress: Progress = :running,
   unreadable_line: Int? = none,
 }
@@ -41,15 +33,11 @@ pub type History {
   pub readonly last_unreadable_line: Int? = none,
   // Goes up whenever a cycle changes.
   pub readonly revision: Size = 0,
-  // A level is none if the signal hasn't been mentioned since the last restart.
-  levels: Map<Text, Level?> = Map(),
-  restart_count: Size = 0,
-  // The first mention of each signal after each count of restarts, in the log's order.
-  mentions: Set<(Size, u32)> = Set(),
+  signals: Signals = Signals(),
   // The changes that have come since the clock last moved, each with the time on its line.
   since_clock_moved: Set<(Millis, Change)> = Set(),
   cycles: List<PackedCycle> = [],
-  tallies: List<Tally> = [],  // for each kind of change
+  tallies: List<Tally> = [],  // by each change's number
 }
   claim not @ignored.has(@start.signal)
   claim every method except [running_cycle] { @is_revision_of(old self) }
@@ -60,7 +48,7 @@ pub spec fn History.is_revision_of(self, earlier: History) -> Bool {
     and identical(@ignored, earlier.ignored)
     and @revision >= earlier.revision
     and if @revision == earlier.revision {
-      identical(@cycles, earlier.cycles) and identical(@levels, earlier.levels)
+      identical(@cycles, earlier.cycles) and identical(@signals, earlier.signals)
     }
 }
 
@@ -78,11 +66,11 @@ pub fn History.ended_count(self) -> Size {
 }
 
 // Returns none if that isn't known.
-pub fn History.level(self, signal: Str) -> Level? { try @levels.get(signal) }
+pub fn History.level(self, signal: Str) -> Level? { @signals.level(signal) }
 
 // Every signal that the log has mentioned, and that isn't ignored.
-pub fn History.signals(self) -> List<Text> {
-  @levels.keys().filter(signal => not @ignored.has(signal))
+pub fn History.signal_names(self) -> List<Text> {
+  @signals.names().filter(signal => not @ignored.has(signal))
 }
 
 // How long the last cycle has run by the log's clock, unless it has ended.
@@ -145,47 +133,32 @@ fn History.move_clock(edit self, to: Millis) {
 // The machine or its logger has been restarted, so any signal may have moved unseen.
 fn History.restart(edit self) {
   @revision += 1
-  @restart_count += 1
   if edit @running_cycle() is some(running) { running.progress = :cut_off }
-  for _, edit level in @levels { level = none }
+  @signals.forget_levels()
 }
 
 // Ends the running cycle, if there is one. The start belongs to both cycles.
 fn History.begin_cycle(edit self, entry: Entry) {
-  var on_at_start = List<u32>()
-  for signal in 0..@levels.size {
-    if @levels.value_at(signal) is some(:on) { on_at_start.push(u32(signal)) }
-  }
-
-  mention_count = @mentions.size
+  levels_at_start = @signals.snapshot()
   @record(entry.change)
   if edit @running_cycle() is some(running) {
     running.progress = :finished
     running.changes.shrink_to_fit()
   }
 
-  @cycles.push(PackedCycle {
-    stamp: entry.stamp,
-    began: @clock,
-    on_at_start,
-    restart_count: @restart_count,
-    mention_count,
-  })
-
+  @cycles.push(PackedCycle { stamp: entry.stamp, began: @clock, levels_at_start })
   @record(entry.change)
 }
 
 fn History.record(edit self, change: Change) {
   @revision += 1
-  position = @levels.position_or_insert(change.signal, none)
-  if @levels.value_at(position) is none { @mentions.add((@restart_count, u32(position))) }
-  @levels.value_at(position) = change.level
-  while @tallies.size < 2 * @levels.size { @tallies.push(Tally()) }
+  id = @signals.apply(change)
+  while @tallies.size < @signals.id_count() { @tallies.push(Tally()) }
 
   at = @running_time() else return
-  @tallies[kind_of(u32(position), change.level)].add(@cycles.size - 1)
+  @tallies[id].add(@cycles.size - 1)
   edit running = @running_cycle() else return
-  running.changes.push(PackedChange { signal: u32(position), level: change.level, at })
+  running.changes.push(PackedChange { id, at })
 }
 
 fn History.running_cycle(self) -> edit PackedCycle? {
@@ -197,16 +170,12 @@ pub fn History.began(self, index: Size) -> Str { @cycles[index].stamp }
 
 // Whether the signal was known to be off when this cycle began.
 pub fn History.began_off(self, index: Size, signal: Str) -> Bool {
-  one = @cycles[index]
-  position = u32(@levels.position(signal) else return false)
-  @mentions.position((one.restart_count, position)) is some(mention)
-    and mention < one.mention_count
-    and not one.on_at_start.has(position)
+  @signals.was_off(signal, @cycles[index].levels_at_start)
 }
 
 pub fn History.length(self, index: Size) -> Millis {
   changes = @cycles[index].changes
-  changes.last_where(change => not @ignored.has(@levels.key_at(change.signal)))?.at else 0
+  changes.last_where(change => not @ignored.has(@signals.name_of(change.id)))?.at else 0
 }
 
 // The oldest cycle is at 0.
@@ -214,31 +183,28 @@ pub fn History.cycle(self, index: Size) -> Cycle {
   require index < @cycle_count()
   claim every step, _ in result.times { not @ignored.has(step.change.signal) }
 
-  @cycles[index].unpack(@levels, @start, @ignored)
+  @cycles[index].unpack(@signals, @start, @ignored)
 }
 
 // The same with the ignored signals, which may have far more changes than the rest.
 pub fn History.whole_cycle(self, index: Size) -> Cycle {
   require index < @cycle_count()
 
-  @cycles[index].unpack(@levels, @start, Ignored {})
+  @cycles[index].unpack(@signals, @start, Ignored {})
 }
 
-fn PackedCycle.unpack(self, levels: Map<Text, Level?>, start: Change, left_out: Ignored) -> Cycle {
-  var times = Map<Step, Millis>(), counts = Map<(u32, Level), Int>()
-  for PackedChange { signal, level, at } in @changes {
-    if left_out.has(levels.key_at(signal)) { continue }
-    counts.increment((signal, level))
-    change = Change { signal: levels.key_at(signal), level }
-    times[step_of(change, counts[(signal, level)], start)] = at
+fn PackedCycle.unpack(self, known: Signals, start: Change, left_out: Ignored) -> Cycle {
+  var times = Map<Step, Millis>(), counts = Map<ChangeId, Int>()
+  for PackedChange { id, at } in @changes {
+    if left_out.has(known.name_of(id)) { continue }
+    counts.increment(id)
+    times[step_of(known.change_of(id), counts[id], start)] = at
   }
 
   Cycle {
     began: @stamp,
     times,
-    on_at_start: @on_at_start
-      .map(signal => copy levels.key_at(signal))
-      .filter(signal => not left_out.has(signal)),
+    on_at_start: known.that_were_on(@levels_at_start).filter(signal => not left_out.has(signal)),
     progress: @progress,
     unreadable_line: @unreadable_line,
   }
@@ -250,20 +216,20 @@ fn step_of(take change: Change, count: Size, start: Change) -> Step {
   Step { change, nth: if is_next_start { 1 } else { count }, is_next_start }
 }
 
-// A step's kind of change and its count, or none if no cycle of this log can have it.
+// The number of a step's change, and its count, or none if no cycle of this log can have it.
 fn History.pack(self, step: Step) -> (Size, Size)? {
-  signal = try @levels.position(step.change.signal)
+  id = try @signals.id_of(step.change)
   count = if step.is_next_start { 2 } else { step.nth }
   if count == 0 or step != step_of(step.change, count, @start) { return none }
-  (kind_of(u32(signal), step.change.level), count)
+  (id, count)
 }
 
 // The cycles that have ended, and have all of these steps.
 pub fn History.cycles_with(self, steps: [Step]) -> Selection {
   var found = Selection.first(@ended_count())
   for step in steps {
-    (kind, count) = @pack(step) else return Selection.first(0)
-    found = @tallies[kind].narrow(found, count)
+    (id, count) = @pack(step) else return Selection.first(0)
+    found = @tallies[id].narrow(found, count)
   }
 
   found
@@ -284,10 +250,9 @@ pub fn History.pack_all(self, steps: [Step]) -> PackedSteps {
 // The time of each of the steps in one cycle. This is much quicker than unpacking the cycle.
 pub fn History.times_of(self, steps: PackedSteps, index: Size) -> List<Millis?> {
   var times = List<Millis?>.filled(steps.size, none), counts = List<Size>.filled(@tallies.size, 0)
-  for PackedChange { signal, level, at } in @cycles[index].changes {
-    kind = kind_of(signal, level)
-    counts[kind] += 1
-    if steps.positions.get((kind, counts[kind])) is some(position) { times[position] = at }
+  for PackedChange { id, at } in @cycles[index].changes {
+    counts[id] += 1
+    if steps.positions.get((id, counts[id])) is some(position) { times[position] = at }
   }
 
   times

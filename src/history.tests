@@ -171,7 +171,9 @@ test "once the clock has gone back by over a second, nothing from before changes
 test "an ignored signal tells the time, but is only in the whole cycle" {
   read = history_of("0 lamp on; 0 go on; 1 a on; 2 lamp off; 3 lamp on", ignoring: "lamp")
   expect steps(read.cycle(0)) == "go on 0, a on 1000" and read.cycle(0).on_at_start.is_empty()
-  expect read.length(0) == 1000 and read.running_time() == 3000 and read.signals() == ["go", "a"]
+  expect read.length(0) == 1000
+    and read.running_time() == 3000
+    and read.signal_names() == ["go", "a"]
   expect steps(read.whole_cycle(0)) == "go on 0, a on 1000, lamp off 2000, lamp on 3000"
 }
 
@@ -197,7 +199,7 @@ test "in any log, an ignored signal's lines count as heartbeats, and the whole c
     expect ignoring.running_time() == beating.running_time()
   }
 
-  expect ignoring.signals() == beating.signals()
+  expect ignoring.signal_names() == beating.signal_names()
   expect ignoring.cycle_count() == beating.cycle_count()
   for index in 0..ignoring.cycle_count() {
     expect ignoring.cycle(index) == beating.cycle(index)

@@ -124,7 +124,7 @@ pub fn Monitor.is_approved(self, wanted: Cycle) -> Bool {
 
 // The signals of the log and of the approved cycles, except those that are ignored.
 pub fn Monitor.signals(self) -> List<Text> {
-  var signals = Set.of(@seen.signals())
+  var signals = Set.of(@seen.signal_names())
   for step in @usual.allowed { signals.add(step.change.signal) }
   for one in @usual.order.approved { signals.extend(one.on_at_start) }
   signals.keys()
