@@ -1,28 +1,18 @@
 // Cuts the log into cycles, and remembers all of them.
-import ./cycle { Cycle, Progress, Step }
+import ./cycle { Cycle }
 import ./ignored { Ignored }
 import ./log { Change, Entry, Level, Millis }
-import ./signals { ChangeId, Signals, Snapshot }
-import ./tally { Selection, Tally }
+import ./packed { PackedChange, PackedCycle }
+import ./signals { Signals }
+import ./tally { Tallies }
 
 // A time that's further back than this, in milliseconds, is taken for a restart.
 const max_step_back = 1000
 
-type PackedChange { id: ChangeId, at: Millis }
-
-type PackedCycle {
-  stamp: Text,
-  began: Millis,
-  changes: List<PackedChange> = [],
-  levels_at_start: Snapshot,
-  progress: Progress = :running,
-  unreadable_line: Int? = none,
-}
-
 pub type History {
   pub readonly start: Change,
-  // These signals' changes are recorded, so that an approval can save them, but only `whole_cycle`
-  // gives them out.
+  // These signals' changes are recorded, so that an approval can save them. `whole_cycle` has them,
+  // and `cycle` doesn't.
   pub readonly ignored: Ignored,
   // The latest time since the last restart.
   pub readonly clock: Millis = 0,
@@ -33,11 +23,11 @@ pub type History {
   pub readonly last_unreadable_line: Int? = none,
   // Goes up whenever a cycle changes.
   pub readonly revision: Size = 0,
-  signals: Signals = Signals(),
+  pub readonly signals: Signals = Signals(),
+  pub readonly cycles: List<PackedCycle> = [],
+  pub readonly tallies: Tallies = Tallies(),  // of the changes in `cycles`
   // The changes that have come since the clock last moved, each with the time on its line.
   since_clock_moved: Set<(Millis, Change)> = Set(),
-  cycles: List<PackedCycle> = [],
-  tallies: List<Tally> = [],  // by each change's number
 }
   claim not @ignored.has(@start.signal)
   claim every method except [running_cycle] { @is_revision_of(old self) }
@@ -153,10 +143,8 @@ fn History.begin_cycle(edit self, entry: Entry) {
 fn History.record(edit self, change: Change) {
   @revision += 1
   id = @signals.apply(change)
-  while @tallies.size < @signals.id_count() { @tallies.push(Tally()) }
-
   at = @running_time() else return
-  @tallies[id].add(@cycles.size - 1)
+  @tallies.add(id, @cycles.size - 1)
   edit running = @running_cycle() else return
   running.changes.push(PackedChange { id, at })
 }
@@ -191,69 +179,4 @@ pub fn History.whole_cycle(self, index: Size) -> Cycle {
   require index < @cycle_count()
 
   @cycles[index].unpack(@signals, @start, Ignored {})
-}
-
-fn PackedCycle.unpack(self, known: Signals, start: Change, left_out: Ignored) -> Cycle {
-  var times = Map<Step, Millis>(), counts = Map<ChangeId, Int>()
-  for PackedChange { id, at } in @changes {
-    if left_out.has(known.name_of(id)) { continue }
-    counts.increment(id)
-    times[step_of(known.change_of(id), counts[id], start)] = at
-  }
-
-  Cycle {
-    began: @stamp,
-    times,
-    on_at_start: known.that_were_on(@levels_at_start).filter(signal => not left_out.has(signal)),
-    progress: @progress,
-    unreadable_line: @unreadable_line,
-  }
-}
-
-// The step at which a cycle has had this change `count` times.
-fn step_of(take change: Change, count: Size, start: Change) -> Step {
-  is_next_start = count > 1 and change == start
-  Step { change, nth: if is_next_start { 1 } else { count }, is_next_start }
-}
-
-// The number of a step's change, and its count, or none if no cycle of this log can have it.
-fn History.pack(self, step: Step) -> (Size, Size)? {
-  id = try @signals.id_of(step.change)
-  count = if step.is_next_start { 2 } else { step.nth }
-  if count == 0 or step != step_of(step.change, count, @start) { return none }
-  (id, count)
-}
-
-// The cycles that have ended, and have all of these steps.
-pub fn History.cycles_with(self, steps: [Step]) -> Selection {
-  var found = Selection.first(@ended_count())
-  for step in steps {
-    (id, count) = @pack(step) else return Selection.first(0)
-    found = @tallies[id].narrow(found, count)
-  }
-
-  found
-}
-
-// Some steps, made ready for `times_of`.
-pub type PackedSteps { size: Size, positions: Map<(Size, Size), Size> }
-
-pub fn History.pack_all(self, steps: [Step]) -> PackedSteps {
-  var positions = Map<(Size, Size), Size>()
-  for position, step in steps {
-    if @pack(step) is some(packed) { positions[packed] = position }
-  }
-
-  PackedSteps { size: steps.size, positions }
-}
-
-// The time of each of the steps in one cycle. This is much quicker than unpacking the cycle.
-pub fn History.times_of(self, steps: PackedSteps, index: Size) -> List<Millis?> {
-  var times = List<Millis?>.filled(steps.size, none), counts = List<Size>.filled(@tallies.size, 0)
-  for PackedChange { id, at } in @cycles[index].changes {
-    counts[id] += 1
-    if steps.positions.get((id, counts[id])) is some(position) { times[position] = at }
-  }
-
-  times
 }

@@ -46,7 +46,7 @@ test "an unreadable line is counted, and marks its cycle" {
   expect read.cycle(0).unreadable_line == 3 and read.cycle(1).unreadable_line is none
 }
 
-type Switch = go | a
+pub type Switch = go | a
 
 test "in any log, times never fall within a cycle, and only the last can be running" (
   lines: List<(u8, Switch, Level)>,
@@ -86,7 +86,7 @@ fn plain_cycles(entries: [Entry]) -> List<Cycle> {
         last.progress = :finished
       } else if is_change {
         nth = last.times.count((earlier, _) => earlier.change == entry.change) + 1
-        last.times[Step { change: entry.change, nth }] = Millis(at - began)
+        last.times[cycle.Step { change: entry.change, nth }] = Millis(at - began)
       }
     }
 
@@ -107,14 +107,14 @@ fn plain_cycles(entries: [Entry]) -> List<Cycle> {
 }
 
 // Mostly it's the same or goes on, so that cycles get finished.
-table Tick | millis: Int {
-  same     | 0
-  soon     | 1
-  later    | 70
-  long     | 90_000
-  back     | -1
-  set_back | -1000
-  restart  | -1001
+pub table Tick | millis: Int {
+  same         | 0
+  soon         | 1
+  later        | 70
+  long         | 90_000
+  back         | -1
+  set_back     | -1000
+  restart      | -1001
 }
 
 test "any log is cut into the cycles that a plain model finds" (
@@ -214,30 +214,4 @@ fn History.add_heartbeat(edit self, at: Millis) {
   is_restart = @clock - at > 1000
   if is_restart { @restart() }
   if is_restart or at > @clock { @move_clock(at) }
-}
-
-type Nth = Size where it <= 2
-
-test "in any log, the cycles that have some steps, and their times, are as in the unpacked cycles" (
-  lines: List<(Tick, Switch, Level)>,
-  wanted: (Switch, Level, Nth, Bool),
-) {
-  var read = History.new(go), at = lines.size * 1001
-  for (tick, switch, level) in lines {
-    at += tick.millis
-    read.add(Entry { stamp: "", at: Millis(at), change: Change { signal: switch.name, level } })
-  }
-
-  (switch, level, nth, is_next_start) = wanted
-  drawn = Step { change: Change { signal: switch.name, level }, nth, is_next_start }
-  steps = Set.of([drawn, each(step("go on"), next_start, step("a on", 2), step("b on"))]).keys()
-  var expected = List<Size>()
-  for index in 0..read.cycle_count() {
-    times = steps.map(one => read.cycle(index).times.get(one))
-    expect read.times_of(read.pack_all(steps), index) == times
-    if index < read.ended_count() and not times.has(none) { expected.push(index) }
-  }
-
-  found = read.cycles_with(steps)
-  expect List.filled_by(found.size, rank => found.at(rank)) == expected
 }

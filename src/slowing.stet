@@ -4,7 +4,8 @@
 // of a few cycles at each place ignores a jam, and the way that the five medians climb tells wear
 // from a sudden change.
 import ./cycle { Step }
-import ./history { History, PackedSteps }
+import ./history { History }
+import ./lookup { StepFinder }
 import ./movement { Movement, Predecessor, Times }
 import ./normal { Normal }
 import ./order { Order }
@@ -42,7 +43,7 @@ pub fn trends(seen: History, usual: Normal) -> List<Trend> {
   claim every trend in result { trend.is_timed_from_cue(usual) }
 
   if seen.ended_count() < cycles_needed { return [] }
-  var samples = Samples { steps: seen.pack_all(usual.order.times.keys()) }, found = List<Trend>()
+  var samples = Samples { steps: StepFinder(seen, usual.order.times.keys()) }, found = List<Trend>()
   for step, learned in usual.timings {
     if largest_rise(seen, usual.order, step, learned.cue, edit samples) is some(trend) {
       found.push(trend)
@@ -62,7 +63,7 @@ fn largest_rise(
   claim if result is some(trend) { trend.step == step and trend.after == cue.after }
 
   timed = Movement(known, step, cue)
-  own_cycles = seen.cycles_with(cue.after + [step])
+  own_cycles = lookup.cycles_with(seen, cue.after + [step])
 
   // It has to rise with its waits too, or a shrinking wait would make a steady movement look worn.
   rising = stretch_lengths(own_cycles.size)
@@ -123,7 +124,7 @@ fn Stretch.measure(self, lag: fn(Times) -> Int) -> List<List<Int>> {
 }
 
 // Most movements are sampled in the same cycles, so each cycle is read once.
-type Samples { steps: PackedSteps, by_index: Map<Size, Frozen<Times>> = Map() }
+type Samples { steps: StepFinder, by_index: Map<Size, Frozen<Times>> = Map() }
 
 // Samples the last `cycle_count` cycles of `among`.
 fn Samples.stretch(edit self, seen: History, among: Selection, cycle_count: Size) -> Stretch {
@@ -133,7 +134,7 @@ fn Samples.stretch(edit self, seen: History, among: Selection, cycle_count: Size
     List.filled_by(cycles_per_place, offset => {
       index = among.at(first + offset)
       if not @by_index.has(index) {
-        @by_index[index] = Frozen.of(Times(seen.times_of(@steps, index)))
+        @by_index[index] = Frozen.of(Times(@steps.times_in(seen, index)))
       }
 
       copy @by_index[index]

@@ -1,14 +1,27 @@
 // Remembers which cycles had a change, so that they can be found without going through the log.
+import ./signals { ChangeId }
+
+pub type Tallies { by_change: List<Tally> = [] }
+
+pub fn Tallies.new() -> Tallies { Tallies {} }
+
+// The cycles have to be given in order.
+pub fn Tallies.add(edit self, change: ChangeId, cycle: Size) {
+  while @by_change.size <= change { @by_change.push(Tally {}) }
+  @by_change[change].add(cycle)
+}
+
+// Keeps the cycles that had the change at least this many times.
+pub fn Tallies.narrow(self, among: Selection, change: ChangeId, count: Size) -> Selection {
+  if @by_change.get(change) is some(own) { own.narrow(among, count) } else { Selection {} }
+}
 
 // Each cycle in `from..until` had the change `count` times. A regular change needs only one run.
 type Run { from: Size, until: Size, count: Size }
 
-pub type Tally { runs: List<Run> = [] }
+type Tally { runs: List<Run> = [] }
 
-pub fn Tally.new() -> Tally { Tally {} }
-
-// The cycles have to be given in order.
-pub fn Tally.add(edit self, cycle: Size) {
+fn Tally.add(edit self, cycle: Size) {
   if edit @runs.last() is some(last) and last.from == cycle {
     last.count += 1
     return
@@ -26,8 +39,7 @@ pub fn Tally.add(edit self, cycle: Size) {
   @runs.push(Run { from: cycle, until: cycle + 1, count: 1 })
 }
 
-// Keeps the cycles that had the change at least this many times.
-pub fn Tally.narrow(self, among: Selection, count: Size) -> Selection {
+fn Tally.narrow(self, among: Selection, count: Size) -> Selection {
   var kept = Selection {}, (run_at, span_at) = (0, 0)
   while @runs.get(run_at) is some(run) and among.spans.get(span_at) is some(span) {
     if run.count >= count {
