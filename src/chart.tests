@@ -1,16 +1,19 @@
-import ./fault { faults_of }
 import ./samples { cycle_of, history_of, press_log }
 
-fn press() -> Normal {
-  seen = history_of("{press_log(0)}{press_log(2, clamped: 600)}{press_log(4)}6 go on")
-  Normal.learn([seen.cycle(0), seen.cycle(1), seen.cycle(2)])
+// Has approved three of the press's cycles, and has read a log with these lines.
+fn press(lines: Str) -> Monitor {
+  taught = history_of("{press_log(0)}{press_log(2, clamped: 600)}{press_log(4)}6 go on")
+  Monitor.new(history_of(lines), [taught.cycle(0), taught.cycle(1), taught.cycle(2)])
 }
 
-// Draws one signal, at 100 ms to a column.
+// Draws one signal of the first cycle, when that has run until `now`, at 100 ms to a column.
 fn drawn(lines: Str, signal: Str, now: Int) -> Text {
-  (shown, usual) = (cycle_of(lines), press())
-  track = tracks(shown, usual, faults_of(shown, usual), usual.overdue(shown, now))[signal]
-  cells = track.cells(Scale { columns: 22, millis_per_column: 100 }, 2000, now)
+  var machine = press(lines)
+  machine.set_silence(Duration.from_ms(now - machine.seen.length(0)))
+  made = Chart(machine, 0)
+  expect made.now == now and made.normal_end == 2000
+
+  cells = made.tracks[signal].cells(Scale { columns: 22, millis_per_column: 100 }, 2000, now)
   cells.map(one => one.glyph).join("")
 }
 
@@ -32,8 +35,7 @@ test "an overdue signal is marked where it was due, and what waits for it isn't"
 
 test "so is a signal that never came in a finished cycle" {
   abandoned = "0 go on; 0.1 go off; 0.4 clamped on; 2 go on"
-  shown = cycle_of(abandoned)
-  marked = tracks(shown, press(), faults_of(shown, press()), [])
+  marked = Chart(press(abandoned), 0).tracks
   expect marked["fed"].marks == [(500, :absent)] and marked["punched"].marks.is_empty()
 }
 
@@ -47,28 +49,29 @@ test "a fault is marked, at the edge if it's off the scale" {
 }
 
 test "a pulse that's shorter than a column is drawn" {
-  pulse = [Edge { at: 250, level: :on }, Edge { at: 250, level: :off }]
-  expect columns_on(false, pulse, 400, Scale.to_fit(399, 4)) == [false, false, true, false]
+  pulse = Trace { edges: [Edge { at: 250, level: :on }, Edge { at: 250, level: :off }] }
+  expect pulse.columns_on(400, Scale.to_fit(399, 4)) == [false, false, true, false]
 }
 
 // Two signals' levels before a cycle starts, and in each tenth of a second after that.
 type Levels = [(Level, Level); 4]
 
-fn cycle_with(levels: Levels) -> Cycle {
+fn log_with(levels: Levels) -> Text {
   var lines = ""
   for tenth, (a, b) in levels {
     lines.add("0.{tenth} a {a.name}; 0.{tenth} b {b.name}; 0.{tenth} go on;")
   }
 
-  cycle_of("{lines} 0.4 go off; 0.4 go on")
+  "{lines} 0.4 go off; 0.4 go on"
 }
 
 test "whatever is drawn over one approved cycle, each track shows the levels of both" (
   normal: Levels,
   current: Levels,
 ) {
-  drawn_tracks = tracks(cycle_with(current), Normal.learn([cycle_with(normal)]), [], [])
-  for signal, track in drawn_tracks.filter((name, _) => name != "go") {
+  machine = Monitor.new(history_of(log_with(current)), [cycle_of(log_with(normal))])
+  tracks = unmarked_tracks(machine, 0, machine.cycle(0))
+  for signal, track in tracks.filter((name, _) => name != "go") {
     expected = List.filled_by(4, tenth => {
       (usual, now) = if signal == "a" {
         (normal[tenth].0, current[tenth].0)

@@ -1,8 +1,7 @@
 // The page that draws a cycle over the normal one.
 import extra/term_ui as ui
 import extra/tui { Run, Style }
-import ./chart { Cell, Scale, Track }
-import ./fault { faults_of }
+import ./chart { Cell, Chart, Scale, Track }
 import ./lists
 import ./log { Level }
 import ./monitor { Monitor }
@@ -30,53 +29,74 @@ table style_of(kind: Cell) -> Style {
   :faulty                        => Style { color: :yellow, bold: true, reverse: true }
 }
 
-// The scale is the normal cycle's, so that a long stop doesn't squash it, unless `fits_whole`.
 pub fn show(machine: Monitor, index: Size, fits_whole: Bool, station: Station?) {
-  shown = machine.cycle(index)
-  is_latest = index == machine.seen.cycle_count() - 1
-  now = if is_latest and machine.now is some(running) { running } else { shown.length() }
-  overdue = if is_latest and machine.status() is :stalled(steps) { steps } else { [] }
-  faults = faults_of(shown, machine.usual)
-  dropped = machine.usual.always_on.keys().filter(signal => machine.seen.began_off(index, signal))
-  var tracks = chart.tracks(shown, machine.usual, faults, overdue, dropped)
-
-  normal_end = machine.usual.schedule().last()?.0 else 0
-  span = if fits_whole or normal_end == 0 { max(now, normal_end) } else { normal_end * 9 / 8 }
-
-  (verdict, style) = lists.verdict(shown, faults, machine)
-  heading = Run { text: "Cycle {index + 1} began at {shown.began}  ", style: Style { bold: true } }
-  ui.styled_text([heading, Run { text: verdict, style }], wraps: false)
-
+  var drawn = Chart(machine, index)
+  show_heading(drawn, machine)
   if station is not none and machine.stations() is some(given) {
     ui.text("Station {given.name(station)}, with the shared signals", style: Style { bold: true })
-    tracks.retain((signal, _) => (given.of_signal(signal) else station) == station)
+    drawn.tracks.retain((signal, _) => (given.of_signal(signal) else station) == station)
   }
 
   ui.with_size((width, _) => {
-    name_width = min(tracks.keys().map(name => tui.display_width(name)).max() else 0, width / 3)
-    columns = width - name_width - name_padding - scrollbar_width
-    if columns <= 0 { return }
-    scale = Scale.to_fit(span, columns)
-
-    ui.label(" ".repeat(name_width + name_padding) + axis(scale), style: styles.muted)
-    ui.scroll_list("tracks", tracks.size, row => {
-      (name, track) = (tracks.key_at(row), tracks.value_at(row))
-      lamp = if is_latest { lamp_of(machine.seen.level(name)) } else { " " }
-      title = Run { text: "{lamp} {padded(name, name_width)} ", style: name_style(track) }
-      cells = track.cells(scale, normal_end, now)
-      runs = cells.map(kind => Run { text: kind.glyph, style: style_of(kind) })
-      ui.styled_text([title] + runs, wraps: false)
-    })
-
-    // Among a hundred signals, the overdue one is probably out of sight.
-    is_new =
-      ui.has_changed("overdue", "{index} {station else -1} {overdue}") or ui.after("opened", 0s)
-    if is_new
-        and overdue.filter_map(step => tracks.position(step.change.signal)).first() is some(row) {
-      ui.scroll_to("tracks", row)
-    }
+    layout = Layout.to_fit(drawn, width, fits_whole) else return
+    show_tracks(drawn, layout, machine)
+    scroll_to_overdue(drawn, station)
   })
 
+  show_legend()
+}
+
+fn show_heading(drawn: Chart, machine: Monitor) {
+  (verdict, style) = lists.verdict(drawn.shown, drawn.faults, machine)
+  title = "Cycle {drawn.index + 1} began at {drawn.shown.began}  "
+  ui.styled_text(
+    [Run { text: title, style: Style { bold: true } }, Run { text: verdict, style }],
+    wraps: false,
+  )
+}
+
+type Layout { name_width: Size, scale: Scale }
+
+// The scale is the normal cycle's, so that a long stop doesn't squash it, unless `fits_whole`.
+// Returns none if there's no room for the tracks.
+fn Layout.to_fit(drawn: Chart, width: Size, fits_whole: Bool) -> Layout? {
+  widest = drawn.tracks.keys().map(name => tui.display_width(name)).max() else 0
+  name_width = min(widest, width / 3)
+  columns = width - name_width - name_padding - scrollbar_width
+  if columns <= 0 { return none }
+
+  span = if fits_whole or drawn.normal_end == 0 {
+    max(drawn.now, drawn.normal_end)
+  } else {
+    drawn.normal_end * 9 / 8
+  }
+
+  Layout { name_width, scale: Scale.to_fit(span, columns) }
+}
+
+fn show_tracks(drawn: Chart, layout: Layout, machine: Monitor) {
+  Layout { name_width, scale } = layout
+  ui.label(" ".repeat(name_width + name_padding) + axis(scale), style: styles.muted)
+  ui.scroll_list("tracks", drawn.tracks.size, row => {
+    (name, track) = (drawn.tracks.key_at(row), drawn.tracks.value_at(row))
+    lamp = if drawn.is_latest { lamp_of(machine.seen.level(name)) } else { " " }
+    title = Run { text: "{lamp} {padded(name, name_width)} ", style: name_style(track) }
+    cells = track.cells(scale, drawn.normal_end, drawn.now)
+    runs = cells.map(kind => Run { text: kind.glyph, style: style_of(kind) })
+    ui.styled_text([title] + runs, wraps: false)
+  })
+}
+
+// Among a hundred signals, the overdue one is probably out of sight.
+fn scroll_to_overdue(drawn: Chart, station: Station?) {
+  subject = "{drawn.index} {station else -1} {drawn.overdue}"
+  is_new = ui.has_changed("overdue", subject) or ui.after("opened", 0s)
+  if not is_new { return }
+  rows = drawn.overdue.filter_map(step => drawn.tracks.position(step.change.signal))
+  if rows.first() is some(row) { ui.scroll_to("tracks", row) }
+}
+
+fn show_legend() {
   ui.styled_text(
     legend.flat_map(((kind, meaning)) => [
       Run { text: kind.glyph, style: style_of(kind) },

@@ -1,3 +1,4 @@
+import ./cycle { Step }
 import ./samples { cycle_of, go, history_of, ignored_by, next_start, step }
 
 fn steps(of: Cycle) -> Text {
@@ -86,7 +87,7 @@ fn plain_cycles(entries: [Entry]) -> List<Cycle> {
         last.progress = :finished
       } else if is_change {
         nth = last.times.count((earlier, _) => earlier.change == entry.change) + 1
-        last.times[cycle.Step { change: entry.change, nth }] = Millis(at - began)
+        last.times[Step { change: entry.change, nth }] = Millis(at - began)
       }
     }
 

@@ -71,8 +71,8 @@ fn dropouts(machine: Monitor) -> List<Warning> {
     result.has(one) == (one is :dropout(_) and one.is_true_of(machine, []))
   }
 
-  dropped = machine.usual.always_on.keys().filter(signal => machine.seen.level(signal) == :off)
-  dropped.map(signal => Warning.dropout(signal))
+  now_off = machine.usual.always_on.keys().filter(signal => machine.seen.level(signal) == :off)
+  now_off.map(signal => Warning.dropout(signal))
 }
 
 // A signal gets one warning, though two overdue changes may each follow a flicker of it.
