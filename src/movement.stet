@@ -1,80 +1,96 @@
-// Measures how long a movement took in one cycle, with or without its waits.
+// Measures how long a movement took in one cycle, with or without its waits. Steps are known here
+// by their positions in the learned order's `times`.
 import ./cycle { Step }
 import ./log { Millis }
 import ./order { Order }
 import ./timing { Lag }
 
-// A cycle's time for each row of the learned order, and the latest time in the rows up to each.
-pub type Times { by_row: List<Millis?>, latest: List<Millis> }
+// One cycle's time for each learned step, and the latest time among the steps up to each.
+pub type Sample { times: List<Millis?>, latest: List<Millis> }
 
-pub fn Times.new(take by_row: List<Millis?>) -> Times {
+pub fn Sample.new(take times: List<Millis?>) -> Sample {
   var so_far: Millis = 0
-  latest = by_row.map(time => {
+  latest = times.map(time => {
     if time is some(at) { so_far = max(so_far, at) }
     so_far
   })
 
-  Times { by_row, latest }
+  Sample { times, latest }
 }
 
-fn Times.of(self, row: Size) -> Int { @by_row[row] else panic("the cycle has the movement") }
+fn Sample.time_of(self, position: Size) -> Int {
+  @times[position] else panic("the cycle has the movement")
+}
 
-// The rows of a step and of its cue, and its shortest lag from that cue in an approved cycle.
-pub type Movement { row: Size, cue: List<Size>, shortest: Int }
+// A step, its cue, and its shortest lag from that cue in an approved cycle.
+pub type Movement { position: Size, cue: List<Size>, shortest: Int }
 
 // `closest` is the shortest time from it to the movement in an approved cycle.
-pub data Predecessor { row: Size, closest: Int, is_in_other_station: Bool }
+pub data Predecessor { position: Size, closest: Int, is_in_other_station: Bool }
 
 pub fn Movement.new(known: Order, step: Step, cue: Lag) -> Movement {
   Movement {
-    row: row_of(known, step),
-    cue: cue.after.map(earlier => row_of(known, earlier)),
+    position: position_of(known, step),
+    cue: cue.after.map(earlier => position_of(known, earlier)),
     shortest: cue.shortest,
   }
 }
 
-fn row_of(known: Order, step: Step) -> Size {
+fn position_of(known: Order, step: Step) -> Size {
   known.times.position(step) else panic("the step is learned")
 }
 
 // All of them, since a worn one can overtake those that used to come after it. They're in the
-// order of their rows.
+// order of their positions.
 pub fn Movement.predecessors(self, known: Order) -> List<Predecessor> {
   var found = List<Predecessor>()
-  own = known.times.value_at(@row)
-  for row in 0..known.times.size {
-    if not known.precedes_at(row, @row) { continue }
+  own = known.times.value_at(@position)
+  for position in 0..known.times.size {
+    if not known.precedes_at(position, @position) { continue }
     var closest = Int.max_value()
-    for at, time in known.times.value_at(row) { closest = min(closest, own[at] - time) }
-    found.push(Predecessor { row, closest, is_in_other_station: known.are_apart_at(row, @row) })
+    for at, time in known.times.value_at(position) { closest = min(closest, own[at] - time) }
+    is_in_other_station = known.are_apart_at(position, @position)
+    found.push(Predecessor { position, closest, is_in_other_station })
   }
 
   found
 }
 
 // Counts from the cue.
-pub fn Movement.lag(self, times: Times) -> Int { times.of(@row) - @cue_time(times) }
+pub fn Movement.lag(self, sample: Sample) -> Int { sample.time_of(@position) - @cue_time(sample) }
 
-fn Movement.cue_time(self, times: Times) -> Int { @cue.map(row => times.of(row)).max() else 0 }
+fn Movement.cue_time(self, sample: Sample) -> Int {
+  @cue.map(position => sample.time_of(position)).max() else 0
+}
 
 // Returns none if the movement went ahead without that predecessor.
-pub fn Movement.lag_from(self, earlier: Predecessor, times: Times) -> Int? {
-  lag = times.of(@row) - try times.by_row[earlier.row]
+pub fn Movement.lag_from(self, earlier: Predecessor, sample: Sample) -> Int? {
+  lag = sample.time_of(@position) - try sample.times[earlier.position]
   if lag >= 0 { lag } else { none }
 }
 
-// The lag without any wait for a predecessor that came after the cue. One that does so in approved
-// cycles too may be a bystander, so only its further delay counts as a wait.
-pub fn Movement.own_lag(self, predecessors: [Predecessor], times: Times) -> Int {
-  began = @cue_time(times)
-  var own = times.of(@row) - began
+// The lag without any wait for a predecessor. One that came after the cue kept the movement waiting
+// for as long as it overran its allowance, and the longest such wait is taken off.
+pub fn Movement.own_lag(self, predecessors: [Predecessor], sample: Sample) -> Int {
+  (began, ended) = (@cue_time(sample), sample.time_of(@position))
+  var wait = 0
   for earlier in reverse predecessors {
     // Of thousands, only a few are likely to have come after the cue.
-    if times.latest[earlier.row] <= began { break }
-    if not earlier.is_in_other_station and @lag_from(earlier, times) is some(lag) {
-      own = min(own, lag + max(@shortest - earlier.closest, 0))
+    if sample.latest[earlier.position] <= began { break }
+    if earlier.is_in_other_station { continue }
+    if sample.times[earlier.position] is some(came) and came <= ended {
+      wait = max(wait, came - began - @allowance(earlier))
     }
   }
 
-  own
+  ended - began - wait
 }
+
+// How long after the cue a predecessor can come without holding the movement up. One that does so
+// in the approved cycles too may be a bystander, so only its further delay counts as a wait.
+//
+// Say that a ram has taken at least 500 ms from its valve, and a lamp has come as little as 100 ms
+// before the ram. The lamp can then come 400 ms after the valve, and leave the ram its quickest
+// time. If it comes after 550 ms and the ram after 650, the ram waited 150 ms, and took its usual
+// 500. If it comes after 400 ms and the ram after 650, all 650 are the ram's own.
+fn Movement.allowance(self, earlier: Predecessor) -> Int { max(@shortest - earlier.closest, 0) }

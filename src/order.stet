@@ -64,8 +64,8 @@ pub type Order {
   pub readonly approved: List<Cycle>,
   pub readonly stations: Stations?,
   pub readonly times: Map<Step, List<Millis>>,
-  // These have an item for each row: its step's station, and for a station's step, the rows of the
-  // first shared steps after it. Only those need be tried between it and another station's step.
+  // These have an item for each row: its step's station, and for a station's step, the positions
+  // of the first shared steps after it. Only those need be tried between it and another station's.
   homes: List<Station?>,
   handovers: List<List<Int>>,
 }
@@ -94,23 +94,23 @@ spec fn is_shared_after(
   times: Map<Step, List<Millis>>,
   homes: [Station?],
   from: Int,
-  row: Int,
+  position: Int,
 ) -> Bool {
-  homes.get(row) is some(none) and is_earlier_row(times, from, row)
+  homes.get(position) is some(none) and is_earlier_row(times, from, position)
 }
 
-// `listed` has shared rows that come after `from`, and every other such row comes after one of
-// them.
+// `listed` has the positions of shared steps that come after `from`, and every other such step
+// comes after one of them.
 spec fn leads_to_all_shared(
   times: Map<Step, List<Millis>>,
   homes: [Station?],
   from: Int,
   listed: [Int],
 ) -> Bool {
-  (every row in listed { is_shared_after(times, homes, from, row) })
-    and every row in 0..times.size {
-      if is_shared_after(times, homes, from, row) {
-        any kept in listed { kept == row or is_earlier_row(times, kept, row) }
+  (every position in listed { is_shared_after(times, homes, from, position) })
+    and every position in 0..times.size {
+      if is_shared_after(times, homes, from, position) {
+        any kept in listed { kept == position or is_earlier_row(times, kept, position) }
       }
     }
 }
@@ -139,11 +139,13 @@ fn first_shared_after(times: Map<Step, List<Millis>>, homes: [Station?], from: I
   claim leads_to_all_shared(times, homes, from, result)
 
   var first = List<Int>()
-  for row, home in homes {
+  for position, home in homes {
     if home is none
-        and is_always_earlier(times.value_at(from), times.value_at(row))
-        and not first.any(kept => is_always_earlier(times.value_at(kept), times.value_at(row))) {
-      first.push(row)
+        and is_always_earlier(times.value_at(from), times.value_at(position))
+        and not first.any(
+          kept => is_always_earlier(times.value_at(kept), times.value_at(position))
+        ) {
+      first.push(position)
     }
   }
 
@@ -174,9 +176,9 @@ fn is_always_earlier(first: [Millis], second: [Millis]) -> Bool {
 pub fn Order.precedes(self, first: Step, second: Step) -> Bool {
   claim result == is_ordered(self, first, second)
 
-  first_row = @times.position(first) else return false
-  second_row = @times.position(second) else return false
-  @precedes_at(first_row, second_row)
+  first_position = @times.position(first) else return false
+  second_position = @times.position(second) else return false
+  @precedes_at(first_position, second_position)
 }
 
 // The same by positions in `times`, which saves looking the steps up.

@@ -6,7 +6,7 @@
 import ./cycle { Step }
 import ./history { History }
 import ./lookup { StepFinder }
-import ./movement { Movement, Predecessor, Times }
+import ./movement { Movement, Predecessor, Sample }
 import ./normal { Normal }
 import ./order { Order }
 import ./tally { Selection }
@@ -43,9 +43,9 @@ pub fn trends(seen: History, usual: Normal) -> List<Trend> {
   claim every trend in result { trend.is_timed_from_cue(usual) }
 
   if seen.ended_count() < cycles_needed { return [] }
-  var samples = Samples { steps: StepFinder(seen, usual.order.times.keys()) }, found = List<Trend>()
+  var sampler = Sampler { steps: StepFinder(seen, usual.order.times.keys()) }, found = List<Trend>()
   for step, learned in usual.timings {
-    if largest_rise(seen, usual.order, step, learned.cue, edit samples) is some(trend) {
+    if largest_rise(seen, usual.order, step, learned.cue, edit sampler) is some(trend) {
       found.push(trend)
     }
   }
@@ -58,7 +58,7 @@ fn largest_rise(
   known: Order,
   step: Step,
   cue: Lag,
-  edit samples: Samples,
+  edit sampler: Sampler,
 ) -> Trend? {
   claim if result is some(trend) { trend.step == step and trend.after == cue.after }
 
@@ -67,19 +67,20 @@ fn largest_rise(
 
   // It has to rise with its waits too, or a shrinking wait would make a steady movement look worn.
   rising = stretch_lengths(own_cycles.size)
-    .map(cycle_count => samples.stretch(seen, own_cycles, cycle_count))
-    .filter(stretch => is_large_rise(stretch.measure(times => timed.lag(times))))
+    .map(cycle_count => sampler.stretch(seen, own_cycles, cycle_count))
+    .filter(stretch => is_large_rise(stretch.measure(sample => timed.lag(sample))))
   if rising.is_empty() { return none }
 
   predecessors = timed.predecessors(known)
   var best: Trend? = none
   for stretch in rising {
-    lags = gradual_rise(stretch.measure(times => timed.own_lag(predecessors, times))) else continue
+    lags =
+      gradual_rise(stretch.measure(sample => timed.own_lag(predecessors, sample))) else continue
     if predecessors.any(earlier => is_held_back(timed, earlier, stretch, rise_of(lags))) {
       continue
     }
 
-    has_waits = lags != stretch.measure(times => timed.lag(times)).map(median)
+    has_waits = lags != stretch.measure(sample => timed.lag(sample)).map(median)
     trend = Trend { step, after: cue.after, lags, cycle_count: stretch.cycle_count, has_waits }
     if best is some(kept) and kept.percent() >= trend.percent() { continue }
     best = trend
@@ -95,13 +96,13 @@ fn is_held_back(timed: Movement, earlier: Predecessor, stretch: Stretch, rise: I
   later = stretch.groups[places / 2..]
   has_closed_in = later.all(group => {
     closer =
-      group.count(times => timed.lag_from(earlier, times) is some(lag) and lag < earlier.closest)
+      group.count(sample => timed.lag_from(earlier, sample) is some(lag) and lag < earlier.closest)
     closer > cycles_per_place / 2
   })
 
   if not has_closed_in { return false }
   distances =
-    later.map(group => median(group.filter_map(times => timed.lag_from(earlier, times)))).sorted()
+    later.map(group => median(group.filter_map(sample => timed.lag_from(earlier, sample)))).sorted()
   (distances[distances.size - 1] - distances[0]) * 10 < rise
 }
 
@@ -117,24 +118,24 @@ fn stretch_lengths(available: Size) -> List<Size> {
 }
 
 // `groups` has the cycles at each place.
-type Stretch { cycle_count: Size, groups: List<List<Frozen<Times>>> }
+type Stretch { cycle_count: Size, groups: List<List<Frozen<Sample>>> }
 
-fn Stretch.measure(self, lag: fn(Times) -> Int) -> List<List<Int>> {
-  @groups.map(group => group.map(times => lag(times)))
+fn Stretch.measure(self, lag: fn(Sample) -> Int) -> List<List<Int>> {
+  @groups.map(group => group.map(sample => lag(sample)))
 }
 
 // Most movements are sampled in the same cycles, so each cycle is read once.
-type Samples { steps: StepFinder, by_index: Map<Size, Frozen<Times>> = Map() }
+type Sampler { steps: StepFinder, by_index: Map<Size, Frozen<Sample>> = Map() }
 
-// Samples the last `cycle_count` cycles of `among`.
-fn Samples.stretch(edit self, seen: History, among: Selection, cycle_count: Size) -> Stretch {
+// Sampler the last `cycle_count` cycles of `among`.
+fn Sampler.stretch(edit self, seen: History, among: Selection, cycle_count: Size) -> Stretch {
   oldest = among.size - cycle_count
   groups = List.filled_by(places, place => {
     first = oldest + (cycle_count - cycles_per_place) * place / (places - 1)
     List.filled_by(cycles_per_place, offset => {
       index = among.at(first + offset)
       if not @by_index.has(index) {
-        @by_index[index] = Frozen.of(Times(@steps.times_in(seen, index)))
+        @by_index[index] = Frozen.of(Sample(@steps.times_in(seen, index)))
       }
 
       copy @by_index[index]
