@@ -20,6 +20,19 @@ pub const cycles_needed = places * cycles_per_place
 // If some of those lack a movement, its places overlap. Most of each has to be cycles of its own.
 const shortest_stretch = places * (cycles_per_place / 2 + 1)
 
+// The limits of a large rise. The percentage is of the first median.
+const min_rise_percent = 10
+const noise_multiple = 2
+
+// The limits of a gradual rise. A gain is from one place to the next, and each percentage from here
+// on is of the whole rise.
+const min_gain_percent = 10
+const gains_needed = 3
+const max_gain_percent = 60
+
+// A movement keeps its distance from a predecessor if that distance varies by less than this.
+const max_drift_percent = 10
+
 // `lags` has the median at each place, the oldest first. They cover the last `cycle_count` cycles
 // that have the movement. `has_waits` is whether they'd differ if its waits were counted.
 pub data Trend {
@@ -64,29 +77,42 @@ fn largest_rise(
 
   timed = Movement(known, step, cue)
   own_cycles = lookup.cycles_with(seen, cue.after + [step])
+  candidates = rising_stretches(timed, seen, own_cycles, edit sampler)
 
-  // It has to rise with its waits too, or a shrinking wait would make a steady movement look worn.
-  rising = stretch_lengths(own_cycles.size)
-    .map(cycle_count => sampler.stretch(seen, own_cycles, cycle_count))
-    .filter(stretch => is_large_rise(stretch.measure(sample => timed.lag(sample))))
-  if rising.is_empty() { return none }
-
+  // Finding the predecessors is slow in a long cycle, and most movements are steady.
+  if candidates.is_empty() { return none }
   predecessors = timed.predecessors(known)
-  var best: Trend? = none
-  for stretch in rising {
-    lags =
-      gradual_rise(stretch.measure(sample => timed.own_lag(predecessors, sample))) else continue
-    if predecessors.any(earlier => is_held_back(timed, earlier, stretch, rise_of(lags))) {
-      continue
-    }
 
-    has_waits = lags != stretch.measure(sample => timed.lag(sample)).map(median)
-    trend = Trend { step, after: cue.after, lags, cycle_count: stretch.cycle_count, has_waits }
-    if best is some(kept) and kept.percent() >= trend.percent() { continue }
-    best = trend
-  }
+  found = candidates.filter_map(((stretch, with_waits)) => {
+    lags = try own_slowing(timed, predecessors, stretch)
+    has_waits = lags != with_waits.medians
+    Trend { step, after: cue.after, lags, cycle_count: stretch.cycle_count, has_waits }
+  })
 
-  best
+  copy try found.max_by(trend => trend.percent())
+}
+
+// The stretches over which the movement's lag rose by a lot with its waits left in, each with that
+// lag. Only these are tried, or a shrinking wait would make a steady movement look worn.
+fn rising_stretches(
+  timed: Movement,
+  seen: History,
+  own_cycles: Selection,
+  edit sampler: Sampler,
+) -> List<(Stretch, Profile)> {
+  stretch_lengths(own_cycles.size).filter_map(cycle_count => {
+    stretch = sampler.stretch(seen, own_cycles, cycle_count)
+    with_waits = stretch.measure(sample => timed.lag(sample))
+    if with_waits.is_large_rise() { (stretch, with_waits) } else { none }
+  })
+}
+
+// The movement's lag at each place, without its waits, if it has been slowing by itself.
+fn own_slowing(timed: Movement, predecessors: [Predecessor], stretch: Stretch) -> List<Int>? {
+  own = stretch.measure(sample => timed.own_lag(predecessors, sample))
+  if not own.is_slowing() { return none }
+  if predecessors.any(earlier => is_held_back(timed, earlier, stretch, own.rise())) { return none }
+  own.medians
 }
 
 // A movement may need a pause after a predecessor, as when a filled bottle has to settle, and then
@@ -103,7 +129,8 @@ fn is_held_back(timed: Movement, earlier: Predecessor, stretch: Stretch, rise: I
   if not has_closed_in { return false }
   distances =
     later.map(group => median(group.filter_map(sample => timed.lag_from(earlier, sample)))).sorted()
-  (distances[distances.size - 1] - distances[0]) * 10 < rise
+  drift = distances[distances.size - 1] - distances[0]
+  drift * 100 < rise * max_drift_percent
 }
 
 fn stretch_lengths(available: Size) -> List<Size> {
@@ -120,8 +147,8 @@ fn stretch_lengths(available: Size) -> List<Size> {
 // `groups` has the cycles at each place.
 type Stretch { cycle_count: Size, groups: List<List<Frozen<Sample>>> }
 
-fn Stretch.measure(self, lag: fn(Sample) -> Int) -> List<List<Int>> {
-  @groups.map(group => group.map(sample => lag(sample)))
+fn Stretch.measure(self, lag: fn(Sample) -> Int) -> Profile {
+  Profile(@groups.map(group => group.map(sample => lag(sample))))
 }
 
 // Most movements are sampled in the same cycles, so each cycle is read once.
@@ -145,31 +172,32 @@ fn Sampler.stretch(edit self, seen: History, among: Selection, cycle_count: Size
   Stretch { cycle_count, groups }
 }
 
-// Takes a movement's lags at each place, and returns their medians if those show it slowing.
-fn gradual_rise(groups: [List<Int>]) -> List<Int>? {
-  medians = groups.map(median)
-  (rise, noise) = (rise_of(medians), noise_of(groups))
-  gains = List.filled_by(places - 1, place => medians[place + 1] - medians[place])
-  is_gradual = gains.count(gain => gain * 10 >= rise) >= 3
-    and gains.all(gain => gain >= -noise and gain * 10 <= rise * 6)
+// A movement's median lag at each place, and how much its lags usually vary within a place.
+type Profile { medians: List<Int>, noise: Int }
 
-  if is_large_rise(groups) and is_gradual { medians } else { none }
+// Takes the lags at each place.
+fn Profile.new(take groups: List<List<Int>>) -> Profile {
+  for edit lags in groups { lags.sort() }
+
+  // The least and the greatest are left out, since they may be a glitch and a jam.
+  spreads = groups.map(lags => lags[lags.size - 2] - lags[1])
+  Profile { medians: groups.map(lags => lags[lags.size / 2]), noise: median(spreads) }
 }
 
-fn is_large_rise(groups: [List<Int>]) -> Bool {
-  medians = groups.map(median)
-  rise = rise_of(medians)
-  medians[0] > 0 and rise * 10 >= medians[0] and rise > 2 * noise_of(groups)
+fn Profile.rise(self) -> Int { @medians[places - 1] - @medians[0] }
+
+fn Profile.is_slowing(self) -> Bool { @is_large_rise() and @is_gradual() }
+
+fn Profile.is_large_rise(self) -> Bool {
+  @medians[0] > 0
+    and @rise() * 100 >= @medians[0] * min_rise_percent
+    and @rise() > @noise * noise_multiple
 }
 
-fn rise_of(medians: [Int]) -> Int { medians[places - 1] - medians[0] }
-
-fn noise_of(groups: [List<Int>]) -> Int { median(groups.map(spread)) }
+fn Profile.is_gradual(self) -> Bool {
+  gains = List.filled_by(places - 1, place => @medians[place + 1] - @medians[place])
+  gains.count(gain => gain * 100 >= @rise() * min_gain_percent) >= gains_needed
+    and gains.all(gain => gain >= -@noise and gain * 100 <= @rise() * max_gain_percent)
+}
 
 fn median(values: [Int]) -> Int { values.sorted()[values.size / 2] }
-
-// The range without the least and the greatest.
-fn spread(values: [Int]) -> Int {
-  ordered = values.sorted()
-  ordered[ordered.size - 2] - ordered[1]
-}

@@ -104,7 +104,7 @@ fn is_slowing(medians: [Int], noise: Int = 0) -> Bool {
     lags
   })
 
-  gradual_rise(groups) is not none
+  Profile(groups).is_slowing()
 }
 
 test "each limit on a gradual rise is where NOTES.md puts it" {
