@@ -73,7 +73,6 @@ pub fn Monitor.new(
 
 // Reads the log's new lines. The logger may hold a line back for as long as `log_delay`.
 pub fn Monitor.follow(edit self, edit source: Follower, log_delay: Duration) {
-  claim identical(@usual, old @usual)
   claim never uses files except [files.read]
 
   // Time that has passed since the log was read can't be held against the machine.

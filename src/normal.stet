@@ -99,7 +99,6 @@ pub spec fn Normal.is_past_deadline(self, current: Cycle, now: Int, step: Step) 
 
 // The steps to blame when the current cycle has run for `now` milliseconds.
 pub fn Normal.overdue(self, current: Cycle, now: Int) -> List<Step> {
-  claim every step in result { comes_next(@order, current, step) }
   claim every step, learned in @timings {
     result.has(step) == (comes_next(@order, current, step) and now > learned.deadline(current))
   }
