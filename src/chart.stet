@@ -47,15 +47,16 @@ pub data Chart {
 pub fn Chart.new(machine: Monitor, index: Size) -> Chart {
   shown = machine.cycle(index)
   is_latest = index == machine.seen.cycle_count() - 1
+  tracks = unmarked_tracks(machine, index, shown)
   var made = Chart {
     index,
     shown,
     is_latest,
     now: if is_latest and machine.now is some(running) { running } else { shown.length() },
-    normal_end: machine.usual.schedule().last()?.0 else 0,
+    normal_end: tracks.filter_map((_, track) => track.normal.edges.last()?.at).max() else 0,
     faults: faults_of(shown, machine.usual),
     overdue: if is_latest and machine.status() is :stalled(steps) { steps } else { [] },
-    tracks: unmarked_tracks(machine, index, shown),
+    tracks,
   }
 
   made.add_marks(machine.usual)
