@@ -67,7 +67,7 @@ test "in any log, times never fall within a cycle, and only the last can be runn
   }
 }
 
-// Cuts a log into cycles in the plainest way, by the rules in NOTES.md.
+// Cuts a log into cycles in the plainest way, by the rules in README.md and NOTES.md.
 fn plain_cycles(entries: [Entry]) -> List<Cycle> {
   var cycles = List<Cycle>(), levels = Map<Text, Level>(), began = 0
   var since_restart = List<Int>()

@@ -124,7 +124,7 @@ fn lasted(lines: [Line], step: Step) -> Int {
   (next?.at else end_of(lines)) - lines[at].at
 }
 
-// A slow model of NOTES.md's rule on flickers. The approved cycles have the same changes in the
+// A slow model of the rule on flickers. The approved cycles have the same changes in the
 // same order.
 fn flicker_of(switch: Switch, approved: [List<Line>], lines: [Line], machine: Monitor) -> Text? {
   :stalled(overdue) = machine.status() else panic("the machine has stopped")
