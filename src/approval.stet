@@ -17,6 +17,7 @@ pub fn lost_by(whole: Cycle, machine: Monitor) -> List<Step> {
     result.has(step)
       == (always_happens(machine.whole_approvals, step) and not whole.times.has(step))
   } by {
+    // So each step of every whole cycle is either learned or ignored, and is in one of the lists.
     only_ignored_steps_are_dropped(machine, step)
   }
 
